@@ -1,0 +1,119 @@
+// One ant on one outing. Other modules may wish it to step anywhere, and may carry it anywhere, but
+// they can only do so through these methods. So the rules here hold whatever they do.
+import ./grid { Offset, Step }
+import ./heat { Cover, Heat, Sun }
+import ./reckoning { Reckoning }
+
+pub const nest = grid.zero
+
+// An ant is `searching` once its sum has run down to zero somewhere other than the nest.
+pub type Errand = foraging | homing | searching | fainted | home
+
+// `at` is where the ant really is, which it has no way to know.
+pub type Ant {
+  pub readonly at: Offset,
+  pub readonly reckoning: Reckoning,
+  pub readonly heat: Heat = 0,
+  pub readonly errand: Errand = :foraging,
+  pub readonly was_carried: Bool = false,
+}
+  // An ant that nobody has carried is right about where home is, and never gets lost or faints.
+  claim @was_carried or (@at == @reckoning.sum and @errand is :foraging | :homing | :home)
+  // Any ant can get to where it thinks home is, even if the sun turns fierce and all shade goes.
+  claim if @errand is :foraging | :homing { can_get_back(@reckoning.sum, @heat) }
+  // No ant goes on foraging once it has reached its limit.
+  claim if @errand == :foraging { @heat < heat.limit }
+
+// Going in at the door takes the time of a step, even for an ant that's standing on it.
+fn can_get_back(sum: Offset, body: Heat) -> Bool {
+  body + max(sum.steps(), 1) * heat.fiercest_sun < heat.fainting
+}
+
+pub fn Ant.new() -> Ant {
+  claim result.at == nest and result.reckoning.walked.is_empty() and not result.was_carried
+
+  Ant { at: nest, reckoning: Reckoning() }
+}
+
+// How much more heat it's willing to take.
+pub fn Ant.margin(self) -> Int { heat.limit - @heat }
+
+// The heat that it expects a straight run home to add.
+pub fn Ant.return_cost(self, sun: Sun) -> Int { @reckoning.sum.steps() * sun }
+
+spec fn is_spent(ant: Ant, sun: Sun) -> Bool {
+  ant.reckoning.sum.steps() * sun >= heat.limit - ant.heat
+}
+
+// Lives through the time of one step. With no `wish`, the ant runs toward where it thinks home is.
+// It also does that in place of a step from which it might not get back.
+pub fn Ant.advance(edit self, wish: Step?, sun: Sun, cover: Cover) {
+  // It counts exactly the step that it takes.
+  claim @reckoning.walked == old @reckoning.walked + [@at.minus(old @at)]
+  claim @was_carried == old @was_carried
+
+  // It turns back as soon as its estimated return would use up its heat margin, and no sooner.
+  claim if old @errand == :foraging {
+    @errand == (if is_spent(self, sun) { :homing } else { :foraging })
+  }
+
+  // Each step of a run home takes at least one off its estimate.
+  claim if old @errand == :homing and wish is none {
+    @reckoning.sum.steps() <= max(old @reckoning.sum.steps() - 1, 0)
+  }
+
+  // Shade never adds heat.
+  claim if cover != :open_sand { @heat <= old @heat }
+
+  body = heat.after_step(@heat, sun, cover)
+  step = @choose_step(wish, body)
+  @at = @at.plus(step)
+  @reckoning.count(step)
+  @heat = body
+  @errand = next_errand(@errand, @at == nest, @reckoning.sum, body, sun)
+}
+
+// `body` is the heat that the ant will have after the step.
+fn Ant.choose_step(self, wish: Step?, body: Heat) -> Step {
+  sum = @reckoning.sum
+  if @errand is :fainted | :home { return grid.zero }
+  if wish is some(step) and (@errand == :searching or can_get_back(sum.plus(step), body)) {
+    return step
+  }
+
+  sum.one_step_shorter().minus(sum)
+}
+
+fn next_errand(errand: Errand, is_at_nest: Bool, sum: Offset, body: Heat, sun: Sun) -> Errand {
+  match errand {
+    :foraging if body + sum.steps() * sun >= heat.limit => :homing
+    :homing | :searching if is_at_nest => :home
+    :homing if sum == grid.zero => :searching
+    :searching if body == heat.fainting => :fainted
+    :fainted if body <= heat.limit => :searching
+    else => errand
+  }
+}
+
+// Ends the hunt early, as when the ant has found food.
+pub fn Ant.head_home(edit self) {
+  claim identical(self, Ant { ..old self, errand: @errand })
+
+  if @errand == :foraging { @errand = :homing }
+}
+
+// Takes up the hunt again, if the ant has cooled enough to have some margin to spare.
+pub fn Ant.forage_again(edit self, sun: Sun) {
+  claim identical(self, Ant { ..old self, errand: @errand })
+  claim if is_spent(self, sun) { @errand == old @errand }
+
+  if @errand == :homing and @return_cost(sun) < @margin() { @errand = :foraging }
+}
+
+pub fn Ant.carry_to(edit self, place: Offset) {
+  // Being carried changes where the ant is, and nothing that it knows.
+  claim identical(self, Ant { ..old self, at: place, was_carried: true })
+
+  @was_carried = true
+  @at = place
+}

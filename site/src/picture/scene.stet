@@ -1,0 +1,39 @@
+// Draws the world, from the sand upward.
+import browser
+import graphics { Frame, RenderPass }
+import shading { Rgb, Vec2, black, noise, rgb, transparent, vec2, white }
+import ../desert/day
+import ../desert/world { World }
+import ./camera { Camera }
+import ./light { Light }
+import ./sand
+
+// `between` is how far the moment that's drawn has gone from the last tick to this one.
+pub fn draw(canvas: HTMLCanvasElement, world: World, camera: Camera, between: F32) {
+  var frame = Frame.new(canvas)
+  bounds = camera.bounds()
+  time = (F32(world.day.tick) + between) / F32(day.ticks_per_second)
+  sun = Light.new(world.day, time, bounds.size.y / F32(frame.height))
+  desert = frame.render_to_texture(frame.width, frame.height, transparent, (edit pass) => {
+    pass.camera = bounds
+    pass.fill(pixel => sand.color_at(pixel.position_2d(), sun))
+  })
+
+  frame.render_to_screen(black, (edit pass) => {
+    pass.camera = bounds
+    pass.fill(pixel => {
+      uv = pixel.uv + shimmer(pixel.position_2d(), sun) / bounds.size
+      pixel.sample(desert, uv).rgb() * vignette(pixel.uv)
+    })
+  })
+}
+
+// How far the rising air bends the view, in steps.
+fn shimmer(at: Vec2, sun: Light) -> Vec2 {
+  rising = at * vec2(0.04, 0.09) + vec2(0, sun.time * 1.7)
+  vec2(noise(rising) - 0.5, noise(rising + 31) - 0.5) * (sun.glare * 0.9)
+}
+
+fn vignette(uv: Vec2) -> Rgb {
+  white.mix(rgb(0.62, 0.48, 0.5), (uv - 0.5).length_squared() * 1.3)
+}

@@ -1,8 +1,38 @@
 // The whole desert. It lives on the CPU, and the same seed always gives the same day.
-import ./day { Day }
+import random { Rng }
+import ./day { Day, ticks_per_second }
+import ./forager { Forager }
+import ./ground
 
-pub type World { pub readonly day: Day = Day {} }
+pub const forager_count = 44
 
-pub fn World.new() -> World { World {} }
+pub type ForagerId = Int where 0 <= it < forager_count
 
-pub fn World.tick(edit self) { @day.advance() }
+pub type World { pub readonly day: Day = Day {}, pub readonly foragers: List<Forager>, rng: Rng }
+
+pub fn World.new(seed: Int) -> World {
+  var rng = random.new(seed)
+  foragers = List.filled_by(forager_count, id => Forager(ground.any_angle(edit rng), id * 14))
+  World { foragers, rng }
+}
+
+// The page opens a little way into the noon, so that there's already something to see.
+pub fn World.opening() -> World {
+  var world = World(1)
+  world.run_for(26)
+  world
+}
+
+pub fn World.run_for(edit self, seconds: Int) {
+  for _ in 0..seconds * ticks_per_second { @tick() }
+}
+
+pub fn World.tick(edit self) {
+  @day.advance()
+  for edit worker in @foragers {
+    worker.tick(@day, edit @rng)
+    if worker.ant.errand == :home {
+      worker = Forager(ground.any_angle(edit @rng), @rng.between(30, 150))
+    }
+  }
+}

@@ -4,7 +4,7 @@ import ../desert/day
 import ../desert/world { World }
 import ../picture/camera { Camera }
 
-pub var world = World.new()
+pub var world = World.opening()
 pub var camera = Camera {}
 
 // The part of a tick that has passed since the last whole one.

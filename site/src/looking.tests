@@ -1,6 +1,7 @@
 // Helpers for tests that open the page and look at its picture.
 import shading { Vec2, vec2 }
 import test_tabs { BrowserTab, TestColor, css, open_blank_tab, wait }
+import ./desert/world { World }
 import ./picture/camera { Camera }
 
 // The GPU is drawn in software, so the window is small, and it's only drawn for a look.
@@ -31,3 +32,12 @@ pub fn color_at(tab: BrowserTab, place: Vec2, seen_by: Camera = view_of_page) ->
 pub fn is_sand(color: TestColor) -> Bool {
   color.r > 170 and color.r > color.g + 35 and color.g > color.b + 30
 }
+
+// The world is the same on every visit, so a twin of it can say where things ought to be drawn.
+pub fn twin_after(time: Duration) -> World {
+  var twin = World.opening()
+  for _ in 0..time.ms() * 30 / 1000 { twin.tick() }
+  twin
+}
+
+pub fn is_silver(color: TestColor) -> Bool { color.b > 150 and color.b > color.r - 25 }

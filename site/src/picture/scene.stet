@@ -4,6 +4,7 @@ import graphics { Frame, RenderPass }
 import shading { Rgb, Vec2, black, noise, rgb, transparent, vec2, white }
 import ../desert/day
 import ../desert/world { World }
+import ./ants
 import ./camera { Camera }
 import ./light { Light }
 import ./sand
@@ -17,6 +18,7 @@ pub fn draw(canvas: HTMLCanvasElement, world: World, camera: Camera, between: F3
   desert = frame.render_to_texture(frame.width, frame.height, transparent, (edit pass) => {
     pass.camera = bounds
     pass.fill(pixel => sand.color_at(pixel.position_2d(), sun))
+    ants.draw(edit pass, world.foragers.filter(worker => worker.is_out()), between, sun)
   })
 
   frame.render_to_screen(black, (edit pass) => {

@@ -1,0 +1,105 @@
+// Silver ants, drawn larger than life. They blush as they heat up.
+import gpu
+import graphics { RenderPass }
+import shading {
+  Quad, Rgb, Rgba, Vec2, abs, direction, rgb, sign, sin, smoothstep, transparent, vec2,
+}
+import ../desert/forager { Forager }
+import ../rules/heat
+import ./light { Light }
+import ./shapes { line, oval, paint, seen_facing }
+
+const chitin = rgb(0.035, 0.014, 0.012)
+const pewter = rgb(0.13, 0.16, 0.24)
+const silver = rgb(0.8, 0.87, 0.98)
+const ember = rgb(1.15, 0.1, 0.05)
+
+// `fever` is 1 at the heat limit, and `gait` is the angle that the legs have reached in their
+// cycle.
+data Figure { at: Vec2, forward: Vec2, size: F32, height: F32, gait: F32, fever: F32 }
+
+pub fn draw(edit pass: RenderPass, foragers: [Forager], between: F32, sun: Light) {
+  figures = gpu.Buffer.of(foragers.map(worker => Figure.of(worker, between)))
+  pass.draw_quads(
+    figures,
+    :multiply,
+    figure => Quad.square(figure.at + sun.slant * figure.height, figure.size * 7),
+    (pixel, figure) => figure.shadow_at(pixel.position_2d() - sun.slant * figure.height),
+  )
+  pass.draw_quads(
+    figures,
+    :premultiplied,
+    figure => Quad.square(figure.at, figure.size * 9),
+    (pixel, figure) => figure.color_at(pixel.position_2d(), sun),
+  )
+}
+
+fn Figure.of(worker: Forager, between: F32) -> Figure {
+  at = worker.came_from.mix(worker.place(), between)
+  Figure {
+    at,
+    forward: direction(worker.heading),
+
+    // An ant dwindles as it goes down the hole.
+    size: 0.25 + smoothstep(0, 7, at.length()) * 0.7,
+    height: 3,
+    gait: F32(worker.paces) * 1.3,
+    fever: F32(worker.ant.heat) / F32(heat.limit),
+  }
+}
+
+fn Figure.local(self, place: Vec2) -> Vec2 { seen_facing(place - @at, @forward) / @size }
+
+fn Figure.shadow_at(self, place: Vec2) -> Rgba {
+  light.shadow(smoothstep(1, -0.5, nearest_segment(@local(place)).outside) * 0.85).opaque()
+}
+
+fn Figure.color_at(self, place: Vec2, sun: Light) -> Rgba {
+  at = @local(place)
+  body = nearest_segment(at)
+  dark_parts = min(body.outside - 0.26, min(@legs(at), feelers(at)))
+  outlined = paint(transparent, chitin, sun.coverage(dark_parts * @size))
+  paint(outlined, @sheen(body.bulge, sun), sun.coverage(body.outside * @size))
+}
+
+// The ant's prism-shaped hairs mirror the sun on the side that faces it.
+fn Figure.sheen(self, bulge: Vec2, sun: Light) -> Rgb {
+  from_highlight = (bulge + seen_facing(sun.slant.normalize_or_zero(), @forward) * 0.35).length()
+  metal = silver.mix(pewter, smoothstep(0.45, 1.4, from_highlight))
+  blushing = metal.mix(metal * ember, smoothstep(0.55, 1.5, @fever))
+  (blushing + silver * smoothstep(0.4, 0.1, from_highlight) * 0.6) * sun.color
+}
+
+// `bulge` says where a point is on a segment of the body, and is 1 long at its edge.
+data Segment { outside: F32, bulge: Vec2 }
+
+fn segment(at: Vec2, ahead: F32, radii: Vec2) -> Segment {
+  offset = at - vec2(ahead, 0)
+  Segment { outside: oval(offset, radii), bulge: offset / radii }
+}
+
+fn nearest_segment(at: Vec2) -> Segment {
+  head = segment(at, 3, vec2(1.4, 1.3))
+  thorax = segment(at, 0.3, vec2(1.8, 0.9))
+  gaster = segment(at, -3.5, vec2(2.3, 1.65))
+  front = if head.outside < thorax.outside { head } else { thorax }
+  if front.outside < gaster.outside { front } else { gaster }
+}
+
+// The front and hind legs of one side swing with the middle leg of the other.
+fn Figure.legs(self, at: Vec2) -> F32 {
+  swing = vec2(sin(@gait) * sign(at.y), 0)
+  side = vec2(at.x, abs(at.y))
+  front = limb(side, vec2(1, 0), vec2(2.3, 2.4) + swing * 0.4, vec2(4.6, 3.7) + swing)
+  middle = limb(side, vec2(0.3, 0), vec2(0.4, 3) - swing * 0.5, vec2(-0.6, 5.5) - swing * 1.3)
+  hind = limb(side, vec2(-0.2, 0), vec2(-2.2, 3) + swing * 0.4, vec2(-6, 4.7) + swing)
+  min(front, min(middle, hind)) - 0.17
+}
+
+fn feelers(at: Vec2) -> F32 {
+  limb(vec2(at.x, abs(at.y)), vec2(3.8, 0.4), vec2(5, 1.8), vec2(7.2, 1.7)) - 0.1
+}
+
+fn limb(at: Vec2, root: Vec2, joint: Vec2, tip: Vec2) -> F32 {
+  min(line(at, root, joint), line(at, joint, tip) + 0.04)
+}

@@ -3,12 +3,18 @@ import random { Rng }
 import ./day { Day, ticks_per_second }
 import ./forager { Forager }
 import ./ground
+import ./tracks { Tracks }
 
 pub const forager_count = 44
 
 pub type ForagerId = Int where 0 <= it < forager_count
 
-pub type World { pub readonly day: Day = Day {}, pub readonly foragers: List<Forager>, rng: Rng }
+pub type World {
+  pub readonly day: Day = Day {},
+  pub readonly foragers: List<Forager>,
+  pub readonly tracks: Tracks = Tracks(),
+  rng: Rng,
+}
 
 pub fn World.new(seed: Int) -> World {
   var rng = random.new(seed)
@@ -29,8 +35,10 @@ pub fn World.run_for(edit self, seconds: Int) {
 
 pub fn World.tick(edit self) {
   @day.advance()
-  for edit worker in @foragers {
+  @tracks.fade()
+  for id, edit worker in @foragers {
     worker.tick(@day, edit @rng)
+    @tracks.record(u8(id), worker)
     if worker.ant.errand == :home {
       worker = Forager(ground.any_angle(edit @rng), @rng.between(30, 150))
     }

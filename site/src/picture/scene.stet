@@ -7,6 +7,7 @@ import ../desert/world { World }
 import ./ants
 import ./camera { Camera }
 import ./light { Light }
+import ./lines
 import ./sand
 
 // `between` is how far the moment that's drawn has gone from the last tick to this one.
@@ -18,6 +19,7 @@ pub fn draw(canvas: HTMLCanvasElement, world: World, camera: Camera, between: F3
   desert = frame.render_to_texture(frame.width, frame.height, transparent, (edit pass) => {
     pass.camera = bounds
     pass.fill(pixel => sand.color_at(pixel.position_2d(), sun))
+    lines.draw(edit pass, world.tracks.marks, sun)
     ants.draw(edit pass, world.foragers.filter(worker => worker.is_out()), between, sun)
   })
 

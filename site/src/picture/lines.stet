@@ -1,0 +1,46 @@
+// The ants' tracks. Each kind of walking has its own ink, which the page's key repeats.
+import gpu
+import graphics { RenderPass }
+import shading { Quad, Rgb, Rgba, Vec2, abs, fract, rgb, smoothstep, vec2 }
+import ../desert/forager { Activity }
+import ../desert/tracks { Mark }
+import ./light { Light }
+
+// A dotted line has this many dots to a mark.
+const dots = 2
+
+data Ink { color: Rgb, radius: F32, is_dotted: Bool = false }
+
+table ink_for(activity: Activity) -> Ink {
+  :returning => Ink { color: rgb(1, 0.95, 0.84), radius: 0.38 }
+  else       => Ink { color: rgb(0.17, 0.028, 0.018), radius: 0.52, is_dotted: true }
+}
+
+pub fn draw(edit pass: RenderPass, marks: [Mark], sun: Light) {
+  pass.draw_quads(
+    gpu.Buffer.of(marks),
+    :alpha,
+    mark => quad(mark, sun),
+    (pixel, mark) => color_at(pixel.uv, mark, sun),
+  )
+}
+
+// A mark has square ends, so that it doesn't darken the next one by overlapping it.
+fn quad(mark: Mark, sun: Light) -> Quad {
+  half = (mark.to - mark.from) / 2
+  down = half.normalize_or_zero().perpendicular() * half_width(sun)
+  Quad { center: mark.from + half, across: half, down }
+}
+
+fn half_width(sun: Light) -> F32 { 1 + sun.pixel }
+
+fn color_at(uv: Vec2, mark: Mark, sun: Light) -> Rgba {
+  ink = ink_for(mark.activity)
+  aside = abs(uv.y * 2 - 1) * half_width(sun)
+  past_dot = (fract(uv.x * dots) - 0.5) * (mark.to - mark.from).length() / dots
+  distance = if ink.is_dotted { vec2(past_dot, aside).length() } else { aside }
+
+  // The lines fade where they crowd together, or they'd hide the nest.
+  strength = smoothstep(0, 0.9, mark.freshness()) * smoothstep(6, 34, mark.to.length()) * 0.9
+  (ink.color * (1 - sun.dark * 0.6)).with_alpha(sun.coverage(distance - ink.radius) * strength)
+}

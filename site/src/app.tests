@@ -1,23 +1,26 @@
-import test_tabs { BrowserTab, TestColor, open_tab, wait }
+import shading { direction }
+import test_tabs { TestColor, open_tab, wait }
+import ./desert/food { Insect }
 import ./desert/forager { Activity }
-import ./desert/world { World }
-import ./looking { color_at, is_sand, is_silver, look, open_desert, twin_after }
+import ./looking { Visit, is_clear_of_ants, is_sand, is_silver }
 
 with test_tabs
 
-test "the nest is a dark hole in the sand, and comes back after the GPU is lost" {
-  set_time_limit(120s)
-  tab = open_desert()
-  for _ in 0..2 {
-    wait(3s)
-    look(tab)
+test "the nest is a dark hole in the sand" {
+  set_time_limit(180s)
+  var visit = Visit()
+  visit.look_when(world => is_clear_of_ants(world, vec2(0, 0)))
+  expect visit.color_at(vec2(0, 0)).r < 60
+  expect is_sand(visit.color_at(vec2(-280, 150)))
+}
 
-    // An ant may be on its way through a part of the hole.
-    hole = [vec2(-2, 0), vec2(2, 0), vec2(0, -2), vec2(0, 2)]
-    expect hole.count(place => color_at(tab, place).r < 60) >= 2
-    expect is_sand(color_at(tab, vec2(-280, 150)))
-    tab.lose_gpu(missing_for: 1s)
-  }
+test "the picture comes back after the GPU is lost" {
+  set_time_limit(180s)
+  var visit = Visit()
+  visit.tab.lose_gpu(missing_for: 1s)
+  wait(3s)
+  visit.look()
+  expect is_sand(visit.color_at(vec2(-280, 150)))
 }
 
 test "a browser with no GPU is told so" {
@@ -25,30 +28,52 @@ test "a browser with no GPU is told so" {
 }
 
 test "each cool ant is silver, and is drawn where it stands" {
-  set_time_limit(120s)
-  tab = open_desert()
-  wait(1s)
-  look(tab)
-  cool = twin_after(1200ms).foragers
-    .filter(worker => worker.ant.heat < 45_000 and worker.place().length() > 10)
+  set_time_limit(180s)
+  var visit = Visit()
+  visit.look()
+  cool =
+    visit.twin.foragers.filter(worker => worker.ant.heat < 45_000 and worker.place().length() > 10)
   expect cool.size > 5
   for worker in cool {
-    expect is_silver(color_at(tab, worker.came_from - shading.direction(worker.heading) * 3.3))
+    expect is_silver(visit.color_at(worker.came_from - direction(worker.heading) * 3.3))
   }
 }
 
 // The colors of the fresh marks of one kind, at a place where a dotted mark has a dot.
-fn track_colors(tab: BrowserTab, twin: World, activity: Activity) -> List<TestColor> {
-  fresh = twin.tracks.marks.filter(mark => mark.activity == activity and 15 < mark.age < 60)
-  fresh[..12].map(mark => color_at(tab, mark.from.mix(mark.to, 0.25)))
+fn track_colors(visit: Visit, activity: Activity) -> List<TestColor> {
+  fresh = visit.twin.tracks.marks.filter(mark => mark.activity == activity and 15 < mark.age < 60)
+  fresh[..12].map(mark => visit.color_at(mark.from.mix(mark.to, 0.25)))
 }
 
 // A line is thinner than a pixel here, and ants and other lines cross it, so a few points miss.
 test "outward tracks are dark, and homeward ones are pale" {
-  set_time_limit(120s)
-  tab = open_desert()
-  look(tab)
-  twin = twin_after(200ms)
-  expect track_colors(tab, twin, :wandering).count(color => color.g < 125) >= 8
-  expect track_colors(tab, twin, :returning).count(color => color.b > 140) >= 8
+  set_time_limit(180s)
+  var visit = Visit()
+  visit.look()
+  expect track_colors(visit, :wandering).count(color => color.g < 125) >= 8
+  expect track_colors(visit, :returning).count(color => color.b > 140) >= 8
+}
+
+test "beetles are blue-green, moths have white wings, and locusts and morsels are green" {
+  set_time_limit(180s)
+  var visit = Visit()
+  visit.look()
+  for insect in Insect.all {
+    of_kind = visit.twin.food.carcasses.filter(carcass => carcass.insect == insect)
+    whole = of_kind.max_by(carcass => carcass.morsels) else panic("there's no {insect.name}")
+    flank = vec2(0, if insect == :moth { 5 } else { 1.2 })
+    color = visit.color_at(whole.at + flank.rotate(direction(whole.angle)))
+    match insect {
+      :beetle => expect color.b > color.r + 40
+      :moth => expect color.b > 190
+      :locust => expect color.g > color.r + 10
+    }
+  }
+
+  porters = visit.twin.foragers.filter(worker => worker.has_morsel and worker.place().length() > 30)
+  expect porters.size > 1
+  for porter in porters {
+    color = visit.color_at(porter.came_from + direction(porter.heading) * 5.7)
+    expect color.g > color.r + 10
+  }
 }

@@ -1,10 +1,11 @@
 import random
 import ./day { Day }
+import ./food { Food }
 
 fn one_outing() -> Tracks {
-  var tracks = Tracks(), worker = Forager(1), rng = random.new(5)
+  var tracks = Tracks(), worker = Forager(1), food = Food([]), rng = random.new(5)
   while worker.ant.errand != :home {
-    worker.tick(Day {}, edit rng)
+    worker.tick(Day {}, edit food, edit rng)
     tracks.record(0, worker)
   }
 

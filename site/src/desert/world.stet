@@ -1,6 +1,7 @@
 // The whole desert. It lives on the CPU, and the same seed always gives the same day.
 import random { Rng }
 import ./day { Day, ticks_per_second }
+import ./food { Food }
 import ./forager { Forager }
 import ./ground
 import ./tracks { Tracks }
@@ -9,17 +10,21 @@ pub const forager_count = 44
 
 pub type ForagerId = Int where 0 <= it < forager_count
 
+// `gathered` counts the morsels that have reached the nest today.
 pub type World {
   pub readonly day: Day = Day {},
   pub readonly foragers: List<Forager>,
   pub readonly tracks: Tracks = Tracks(),
+  pub readonly food: Food,
+  pub readonly gathered: Int = 0,
   rng: Rng,
 }
 
 pub fn World.new(seed: Int) -> World {
   var rng = random.new(seed)
-  foragers = List.filled_by(forager_count, id => Forager(ground.any_angle(edit rng), id * 14))
-  World { foragers, rng }
+  foragers = List.filled_by(forager_count, id => Forager(ground.any_angle(edit rng), id * 17))
+  food = Food.scattered(edit rng)
+  World { foragers, food, rng }
 }
 
 // The page opens a little way into the noon, so that there's already something to see.
@@ -35,12 +40,15 @@ pub fn World.run_for(edit self, seconds: Int) {
 
 pub fn World.tick(edit self) {
   @day.advance()
+  if @day.tick == 0 { @gathered = 0 }
+  @food.tick(@day, edit @rng)
   @tracks.fade()
   for id, edit worker in @foragers {
-    worker.tick(@day, edit @rng)
+    worker.tick(@day, edit @food, edit @rng)
     @tracks.record(u8(id), worker)
     if worker.ant.errand == :home {
-      worker = Forager(ground.any_angle(edit @rng), @rng.between(30, 150))
+      if worker.has_morsel { @gathered += 1 }
+      worker = worker.next_outing(edit @rng)
     }
   }
 }

@@ -1,4 +1,6 @@
+import shading { vec2 }
 import ../rules/heat
+import ./food { Carcass }
 
 test "left alone, foragers go far out and come home, and hardly pass their heat limit" {
   var world = World(3), farthest: F32 = 0, homecomings = 0
@@ -25,4 +27,15 @@ test "everyone is indoors by the end of the night" {
   expect world.foragers.all(worker => not worker.is_out())
   world.run_for(10)
   expect world.foragers.any(worker => worker.is_out())
+}
+
+test "every morsel that's bitten off is in an ant's jaws or in the nest" {
+  var world = World(3)
+  world.food = Food([Carcass { insect: :locust, at: vec2(50, 0), morsels: 30 }])
+  while world.gathered < 10 {
+    world.tick()
+    world.food = Food(world.food.carcasses[..1])
+    in_jaws = world.foragers.count(worker => worker.has_morsel)
+    expect world.food.carcasses[0].morsels + in_jaws + world.gathered == 30
+  }
 }

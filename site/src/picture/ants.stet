@@ -7,16 +7,25 @@ import shading {
 import ../desert/forager { Forager }
 import ../rules/heat
 import ./light { Light }
-import ./shapes { line, oval, paint, seen_facing }
+import ./shapes { limb, oval, paint, seen_facing }
 
 const chitin = rgb(0.035, 0.014, 0.012)
 const pewter = rgb(0.13, 0.16, 0.24)
 const silver = rgb(0.8, 0.87, 0.98)
+const meat = rgb(0.42, 0.85, 0.06)
 const ember = rgb(1.15, 0.1, 0.05)
 
 // `fever` is 1 at the heat limit, and `gait` is the angle that the legs have reached in their
 // cycle.
-data Figure { at: Vec2, forward: Vec2, size: F32, height: F32, gait: F32, fever: F32 }
+data Figure {
+  at: Vec2,
+  forward: Vec2,
+  size: F32,
+  height: F32,
+  gait: F32,
+  fever: F32,
+  has_morsel: Bool,
+}
 
 pub fn draw(edit pass: RenderPass, foragers: [Forager], between: F32, sun: Light) {
   figures = gpu.Buffer.of(foragers.map(worker => Figure.of(worker, between)))
@@ -45,6 +54,7 @@ fn Figure.of(worker: Forager, between: F32) -> Figure {
     height: 3,
     gait: F32(worker.paces) * 1.3,
     fever: F32(worker.ant.heat) / F32(heat.limit),
+    has_morsel: worker.has_morsel,
   }
 }
 
@@ -59,7 +69,11 @@ fn Figure.color_at(self, place: Vec2, sun: Light) -> Rgba {
   body = nearest_segment(at)
   dark_parts = min(body.outside - 0.26, min(@legs(at), feelers(at)))
   outlined = paint(transparent, chitin, sun.coverage(dark_parts * @size))
-  paint(outlined, @sheen(body.bulge, sun), sun.coverage(body.outside * @size))
+  bare = paint(outlined, @sheen(body.bulge, sun), sun.coverage(body.outside * @size))
+  if not @has_morsel { return bare }
+
+  morsel = oval(at - vec2(6, 0), vec2(1.7, 2.1)) * @size
+  paint(paint(bare, chitin, sun.coverage(morsel - 0.25)), meat * sun.color, sun.coverage(morsel))
 }
 
 // The ant's prism-shaped hairs mirror the sun on the side that faces it.
@@ -98,8 +112,4 @@ fn Figure.legs(self, at: Vec2) -> F32 {
 
 fn feelers(at: Vec2) -> F32 {
   limb(vec2(at.x, abs(at.y)), vec2(3.8, 0.4), vec2(5, 1.8), vec2(7.2, 1.7)) - 0.1
-}
-
-fn limb(at: Vec2, root: Vec2, joint: Vec2, tip: Vec2) -> F32 {
-  min(line(at, root, joint), line(at, joint, tip) + 0.04)
 }

@@ -6,6 +6,7 @@ import ../desert/day
 import ../desert/world { World }
 import ./ants
 import ./camera { Camera }
+import ./insects
 import ./light { Light }
 import ./lines
 import ./sand
@@ -20,6 +21,7 @@ pub fn draw(canvas: HTMLCanvasElement, world: World, camera: Camera, between: F3
     pass.camera = bounds
     pass.fill(pixel => sand.color_at(pixel.position_2d(), sun))
     lines.draw(edit pass, world.tracks.marks, sun)
+    insects.draw(edit pass, world.food.carcasses, sun)
     ants.draw(edit pass, world.foragers.filter(worker => worker.is_out()), between, sun)
   })
 

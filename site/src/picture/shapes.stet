@@ -6,6 +6,10 @@ pub fn line(at: Vec2, from: Vec2, to: Vec2) -> F32 {
   (at - from.mix(to, along)).length()
 }
 
+pub fn limb(at: Vec2, root: Vec2, joint: Vec2, tip: Vec2) -> F32 {
+  min(line(at, root, joint), line(at, joint, tip))
+}
+
 pub fn oval(at: Vec2, radii: Vec2) -> F32 { ((at / radii).length() - 1) * min(radii.x, radii.y) }
 
 // Turns an offset into the frame of something that faces `forward`, so that x runs ahead of it.

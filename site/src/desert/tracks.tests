@@ -1,11 +1,12 @@
 import random
 import ./day { Day }
 import ./food { Food }
+import ./shade { Shade }
 
 fn one_outing() -> Tracks {
   var tracks = Tracks(), worker = Forager(1), food = Food([]), rng = random.new(5)
   while worker.ant.errand != :home {
-    worker.tick(Day {}, edit food, edit rng)
+    worker.tick(Day {}, Shade(), edit food, edit rng)
     tracks.record(0, worker)
   }
 

@@ -4,6 +4,7 @@ import ./day { Day, ticks_per_second }
 import ./food { Food }
 import ./forager { Forager }
 import ./ground
+import ./shade { Shade }
 import ./tracks { Tracks }
 
 pub const forager_count = 44
@@ -16,6 +17,7 @@ pub type World {
   pub readonly foragers: List<Forager>,
   pub readonly tracks: Tracks = Tracks(),
   pub readonly food: Food,
+  pub shade: Shade = Shade(),
   pub readonly gathered: Int = 0,
   rng: Rng,
 }
@@ -42,9 +44,10 @@ pub fn World.tick(edit self) {
   @day.advance()
   if @day.tick == 0 { @gathered = 0 }
   @food.tick(@day, edit @rng)
+  @shade.tick()
   @tracks.fade()
   for id, edit worker in @foragers {
-    worker.tick(@day, edit @food, edit @rng)
+    worker.tick(@day, @shade, edit @food, edit @rng)
     @tracks.record(u8(id), worker)
     if worker.ant.errand == :home {
       if worker.has_morsel { @gathered += 1 }

@@ -38,7 +38,7 @@ test "a lost ant faints in the sun, and comes round in the shade" {
   ant.advance(east, 100, :open_sand)
   expect ant.errand == :fainted and ant.at == Offset { x: 9000, y: 0 }
 
-  wait_in(edit ant, :shadow, 240)
+  wait_in(edit ant, :shadow, 410)
   expect ant.errand == :searching
 }
 

@@ -16,10 +16,10 @@ pub type Sun = Int where mildest_sun <= it <= fiercest_sun
 
 pub type Cover = open_sand | shadow | stalk
 
-const shadow_cooling = 450
+const shadow_cooling = 260
 
 // A stalk lifts an ant out of the hottest air, so it cools faster than a shadow does.
-const stalk_cooling = 700
+const stalk_cooling = 380
 
 pub fn after_step(heat: Heat, sun: Sun, cover: Cover) -> Heat {
   // Shade never adds heat, and takes some away if there's any to take.

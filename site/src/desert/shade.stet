@@ -1,0 +1,54 @@
+// The shade that the viewer offers: planted stalks, and the shadow of one palm frond.
+import shading { Vec2 }
+import ../rules/heat { Cover }
+
+pub const most_stalks = 8
+pub const stalk_radius = 14
+pub const frond_radius = 32
+
+// An ant notices shade when its edge is this many steps away.
+const sight_steps = 70
+
+// `age` is in ticks.
+pub data Stalk { at: Vec2, age: Int = 0 }
+
+pub data Patch { at: Vec2, radius: F32, cover: Cover }
+
+pub type Shade { pub readonly stalks: List<Stalk> = [], pub frond: Vec2? = none }
+
+pub fn Shade.new() -> Shade { Shade {} }
+
+pub fn Shade.is_empty(self) -> Bool { @stalks.is_empty() and @frond is none }
+
+pub fn Shade.tick(edit self) {
+  for edit stalk in @stalks { stalk.age += 1 }
+}
+
+// Pulls up the stalk that's here, or else plants one. With none to spare, the oldest is moved.
+pub fn Shade.plant_or_pull(edit self, place: Vec2) {
+  if @stalks.find_where(stalk => (stalk.at - place).length() < stalk_radius) is some(index) {
+    _ = @stalks.remove(index)
+    return
+  }
+
+  if @stalks.size == most_stalks { _ = @stalks.remove(0) }
+  @stalks.push(Stalk { at: place })
+}
+
+fn Patch.steps_from(self, place: Vec2) -> F32 { (@at - place).length() - @radius }
+
+// The nearest patch of shade, if it's in sight.
+pub fn Shade.seen_from(self, place: Vec2) -> Patch? {
+  var patches = @stalks.map(stalk => Patch { at: stalk.at, radius: stalk_radius, cover: :stalk })
+  if @frond is some(at) {
+    patches.push(Patch { at, radius: frond_radius, cover: :shadow })
+  }
+
+  nearest = try patches.min_by(patch => patch.steps_from(place))
+  if nearest.steps_from(place) < sight_steps { nearest } else { none }
+}
+
+pub fn Shade.cover_at(self, place: Vec2) -> Cover {
+  if @seen_from(place) is some(patch) and patch.steps_from(place) < 0 { return patch.cover }
+  :open_sand
+}

@@ -41,17 +41,18 @@ test "each cool ant is silver, and is drawn where it stands" {
 
 // The colors of the fresh marks of one kind, at a place where a dotted mark has a dot.
 fn track_colors(visit: Visit, activity: Activity) -> List<TestColor> {
-  fresh = visit.twin.tracks.marks.filter(mark => mark.activity == activity and 15 < mark.age < 60)
+  fresh = visit.twin.tracks.marks.filter(mark => mark.activity == activity and 15 < mark.age < 75)
   fresh[..12].map(mark => visit.color_at(mark.from.mix(mark.to, 0.25)))
 }
 
 // A line is thinner than a pixel here, and ants and other lines cross it, so a few points miss.
-test "outward tracks are dark, and homeward ones are pale" {
+test "outward tracks are dark, homeward ones are pale, and spirals are blue" {
   set_time_limit(180s)
   var visit = Visit()
   visit.look()
   expect track_colors(visit, :wandering).count(color => color.g < 125) >= 8
   expect track_colors(visit, :returning).count(color => color.b > 140) >= 8
+  expect track_colors(visit, :searching).count(color => color.b > color.g + 15) >= 8
 }
 
 test "beetles are blue-green, moths have white wings, and locusts and morsels are green" {
@@ -76,4 +77,13 @@ test "beetles are blue-green, moths have white wings, and locusts and morsels ar
     color = visit.color_at(porter.came_from + direction(porter.heading) * 5.7)
     expect color.g > color.r + 10
   }
+}
+
+test "a whirlwind raises pale dust where it is" {
+  set_time_limit(180s)
+  var visit = Visit()
+  visit.look_when(world => world.wind?.strength() == 1)
+  eye = visit.twin.wind?.at else panic("the look waited for a whirlwind")
+  ring = List.filled_by(16, k => visit.color_at(eye + direction(F32(k) * 0.4) * 14))
+  expect ring.count(color => color.b > 135) >= 6
 }

@@ -1,23 +1,38 @@
 // A worker, and the choices that she makes. Her `Ant` keeps the rules, so these are only wishes.
 import random { Rng }
 import shading { Vec2, direction }
-import ../rules/ant { Ant }
+import ../rules/ant { Ant, Errand }
 import ../rules/grid { Step }
 import ../rules/heat { Cover }
 import ./day { Day }
 import ./food { Food }
 import ./ground
 import ./shade { Shade }
+import ./spiral { Spiral }
 import ./wander { Wander }
 
 // She looks for shade from 39 °C. That's before a run straight out would have to turn back.
 const uncomfortable = 30_000
 
+// A lost ant holds out until 46 °C, or she would spend more time in resting than in searching.
+const desperate = 100_000
+
 // With enough shade she could hunt for ever, so she gives up after this many steps.
 const most_paces = 1200
 
+// An ant that has fainted lasts this long without shade.
+const ticks_to_perish = 40 * day.ticks_per_second
+
 // What she's doing, as a viewer would describe it.
-pub type Activity = indoors | wandering | returning | detouring | cooling
+pub type Activity =
+  | indoors
+  | wandering
+  | returning
+  | searching
+  | detouring
+  | cooling
+  | carried
+  | fainted
 
 // `came_from` is where she was a tick ago, and `paces` counts her steps since she left the nest.
 pub type Forager {
@@ -28,12 +43,20 @@ pub type Forager {
   pub readonly paces: Int = 0,
   pub readonly has_morsel: Bool = false,
   wander: Wander,
+  spiral: Spiral,
   ticks_to_wait: Int,
+  ticks_scorched: Int = 0,
 }
 
 // She begins in the nest, and sets out with a sum of zero after her wait.
 pub fn Forager.new(bearing: F32, ticks_to_wait: Int = 0) -> Forager {
-  Forager { ant: Ant(), heading: bearing, wander: Wander(bearing), ticks_to_wait }
+  Forager {
+    ant: Ant(),
+    heading: bearing,
+    wander: Wander(bearing),
+    spiral: Spiral(bearing),
+    ticks_to_wait,
+  }
 }
 
 // With no scent trail, she can't tell her sisters of a find. But she can go back to it herself.
@@ -50,46 +73,88 @@ pub fn Forager.sum(self) -> Vec2 { ground.in_steps(@ant.reckoning.sum) }
 
 pub fn Forager.is_out(self) -> Bool { @activity != :indoors }
 
+pub fn Forager.has_perished(self) -> Bool { @ticks_scorched >= ticks_to_perish }
+
+fn Forager.sees_nest(self) -> Bool { @place().length() < spiral.nest_sight }
+
+// Until she's set down, she takes no steps, and is too far from the sand to heat up.
+pub fn Forager.carry_to(edit self, place: Vec2) {
+  claim identical(@ant.reckoning, old @ant.reckoning)
+
+  @ant.carry_to(ground.in_grains(place))
+  @came_from = @place()
+  @activity = :carried
+}
+
+pub fn Forager.set_down(edit self) {
+  claim identical(@ant, old @ant)
+
+  @activity = usual_activity(@ant.errand)
+}
+
+table usual_activity(errand: Errand) -> Activity {
+  :foraging        => :wandering
+  :homing or :home => :returning
+  :searching       => :searching
+  :fainted         => :fainted
+}
+
 pub fn Forager.tick(edit self, today: Day, shade: Shade, edit food: Food, edit rng: Rng) {
   @came_from = @place()
-  if not @is_out() {
-    if today.is_noon() { @ticks_to_wait -= 1 }
-    if @ticks_to_wait >= 0 { return }
-  }
+  if not @is_out() and today.is_noon() { @ticks_to_wait -= 1 }
+  if @ticks_to_wait >= 0 or @activity == :carried { return }
 
-  if today.is_noon() and not @has_morsel and @paces < most_paces {
-    if @activity == :cooling { @ant.forage_again(today.sun()) }
-  } else {
-    @ant.head_home()
-  }
-
-  cover: Cover = if today.is_noon() { shade.cover_at(@place()) } else { :shadow }
+  @reconsider(today)
   (activity, wish) = @decide(shade, food, edit rng)
   @activity = activity
-  @ant.advance(wish, today.sun(), cover)
+  @ant.advance(wish, today.sun(), @cover(today, shade))
   @face_forward()
+  @ticks_scorched = if @ant.heat == heat.fainting { @ticks_scorched + 1 } else { 0 }
   if @ant.errand == :foraging and food.bite(@place()) { @take_morsel_home() }
 }
 
+fn Forager.reconsider(edit self, today: Day) {
+  if not today.is_noon() or @has_morsel or @paces >= most_paces {
+    @ant.head_home()
+  } else if @activity == :cooling {
+    @ant.forage_again(today.sun())
+  }
+}
+
+// The night shades everyone, and the nest's doorway shades an ant that's laid there in a faint.
+fn Forager.cover(self, today: Day, shade: Shade) -> Cover {
+  if not today.is_noon() or (@ant.errand == :fainted and @sees_nest()) { return :shadow }
+  shade.cover_at(@place())
+}
+
 fn Forager.decide(edit self, shade: Shade, food: Food, edit rng: Rng) -> (Activity, Step?) {
+  if @ant.errand == :fainted { return (:fainted, none) }
+  if @ant.errand != :foraging and @sees_nest() { return (:returning, ground.step_along(-@place())) }
   if @wanted_perch(shade) is some(perch) {
     way = perch - @place()
     return (if way.length() < 1 { :cooling } else { :detouring }, ground.step_along(way))
   }
 
-  if @ant.errand == :foraging { return (:wandering, @hunt(food, edit rng)) }
-  (:returning, none)
+  match @ant.errand {
+    :foraging => (:wandering, @hunt(food, edit rng))
+    :searching => (:searching, @spiral.next_step(@sum()))
+    else => (:returning, none)
+  }
 }
 
-// Where she'd like to stand and cool off. Once she has set out for shade, she stays until she's
-// cool.
+// Once she has set out for shade, she stays until she's quite cool.
+table bearable_heat(activity: Activity) -> Int {
+  :detouring or :cooling => 0
+  :searching             => desperate
+  else                   => uncomfortable
+}
+
 fn Forager.wanted_perch(self, shade: Shade) -> Vec2? {
-  is_committed = @activity is :detouring | :cooling
-  if @ant.heat <= (if is_committed { 0 } else { uncomfortable }) { return none }
+  if @ant.heat <= bearable_heat(@activity) { return none }
 
   patch = try shade.seen_from(@place())
-  is_home_nearer = @ant.errand == :homing and @sum().length() < (patch.at - @place()).length()
-  if is_home_nearer { return none }
+  is_home_as_near = @sum().length() < (patch.at - @place()).length() + patch.radius
+  if @activity == :returning and is_home_as_near { return none }
 
   // Each ant has her own side of a patch, so that they don't stand on each other.
   patch.at + direction(@wander.bearing * 7) * patch.radius * 0.65

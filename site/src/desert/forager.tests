@@ -65,3 +65,64 @@ test "a meal that's too far to reach comes within reach of a stalk" {
   trial.finish_outing()
   expect trial.worker.ant.errand == :home and trial.worker.has_morsel == has_stalk
 }
+
+fn Trial.displace(edit self, by: Vec2) {
+  @run_until(worker => worker.ant.errand == :homing)
+  @worker.carry_to(@worker.place() + by)
+  @worker.set_down()
+}
+
+test "a spiral finds the nest from a short way off, in any direction" {
+  var trial = Trial {}
+  trial.displace(direction(F32(each(0..12)) * 0.52) * F32(each(15, 30, 45)))
+  trial.finish_outing()
+  expect trial.worker.ant.errand == :home
+}
+
+test "a spiral widens around the place where the nest would have been" {
+  var trial = Trial {}
+  trial.displace(vec2(0, 400))
+  trial.run_until(worker => worker.activity == :searching)
+  var radius: F32 = 0
+  for _ in 0..10 {
+    paces = trial.worker.paces
+    trial.run_until(worker => worker.paces == paces + 50)
+    wider = (trial.worker.place() - vec2(0, 400)).length()
+    expect radius < wider < 50
+    radius = wider
+  }
+}
+
+test "stalks let a lost ant search for long enough to get home" {
+  has_stalks = each(true, false)
+  var trial = Trial {}
+  trial.displace(vec2(0, 90))
+  if has_stalks { trial.shade.plant_or_pull(vec2(0, 90)) }
+  trial.finish_outing()
+  expect trial.worker.ant.errand == (if has_stalks { :home } else { :fainted })
+}
+
+test "an ant that has fainted perishes, unless she's laid at the nest's door" {
+  var trial = Trial {}
+  trial.displace(vec2(0, 400))
+  trial.finish_outing()
+  is_rescued = each(true, false)
+  if is_rescued {
+    trial.worker.carry_to(vec2(5, 5))
+    trial.worker.set_down()
+  }
+
+  trial.run_until(worker => worker.has_perished() or worker.ant.errand == :home)
+  expect trial.worker.has_perished() != is_rescued
+}
+
+test "an ant that's held takes no steps and no heat" {
+  var trial = Trial {}
+  trial.run_until(worker => worker.paces == 50)
+  trial.worker.carry_to(vec2(70, 70))
+  before = trial.worker.ant
+  trial.run_until(_ => true)
+  after = trial.worker.ant
+  expect (after.at, after.reckoning.sum, after.heat)
+    == (before.at, before.reckoning.sum, before.heat)
+}

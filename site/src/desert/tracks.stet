@@ -15,8 +15,9 @@ pub type Tracks { pub readonly marks: List<Mark> = [], growing: Map<u8, Mark> = 
 pub fn Tracks.new() -> Tracks { Tracks {} }
 
 table seconds_to_fade(activity: Activity) -> F32 {
-  :returning => 14
-  else       => 22
+  :returning or :detouring => 14
+  :searching               => 50
+  else                     => 22
 }
 
 // This falls from 1 to 0 as the wind wears the mark away.

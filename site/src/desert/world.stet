@@ -6,19 +6,23 @@ import ./forager { Forager }
 import ./ground
 import ./shade { Shade }
 import ./tracks { Tracks }
+import ./whirlwind { Whirlwind }
 
 pub const forager_count = 44
 
 pub type ForagerId = Int where 0 <= it < forager_count
 
-// `gathered` counts the morsels that have reached the nest today.
+// `gathered` counts the morsels that have reached the nest today, and `perished` the ants that
+// never will.
 pub type World {
   pub readonly day: Day = Day {},
   pub readonly foragers: List<Forager>,
   pub readonly tracks: Tracks = Tracks(),
   pub readonly food: Food,
   pub shade: Shade = Shade(),
+  pub readonly wind: Whirlwind? = none,
   pub readonly gathered: Int = 0,
+  pub readonly perished: Int = 0,
   rng: Rng,
 }
 
@@ -31,8 +35,8 @@ pub fn World.new(seed: Int) -> World {
 
 // The page opens a little way into the noon, so that there's already something to see.
 pub fn World.opening() -> World {
-  var world = World(1)
-  world.run_for(26)
+  var world = World(6)
+  world.run_for(32)
   world
 }
 
@@ -42,16 +46,30 @@ pub fn World.run_for(edit self, seconds: Int) {
 
 pub fn World.tick(edit self) {
   @day.advance()
-  if @day.tick == 0 { @gathered = 0 }
+  if @day.tick == 0 { (@gathered, @perished) = (0, 0) }
   @food.tick(@day, edit @rng)
   @shade.tick()
   @tracks.fade()
+  @move_foragers()
+  @blow()
+}
+
+fn World.blow(edit self) {
+  if whirlwind.is_due(@day) { @wind = Whirlwind(edit @rng) }
+  if edit @wind is some(devil) { devil.tick(edit @foragers) }
+  if @wind?.is_spent() == true { @wind = none }
+}
+
+fn World.move_foragers(edit self) {
   for id, edit worker in @foragers {
     worker.tick(@day, @shade, edit @food, edit @rng)
     @tracks.record(u8(id), worker)
     if worker.ant.errand == :home {
       if worker.has_morsel { @gathered += 1 }
       worker = worker.next_outing(edit @rng)
+    } else if worker.has_perished() {
+      @perished += 1
+      worker = Forager(ground.any_angle(edit @rng), 10 * ticks_per_second)
     }
   }
 }

@@ -8,7 +8,7 @@ test "left alone, foragers go far out and come home, and hardly pass their heat 
     was_out = world.foragers[0].is_out()
     world.tick()
     if was_out and not world.foragers[0].is_out() { homecomings += 1 }
-    for worker in world.foragers {
+    for worker in world.foragers.filter(other => not other.ant.was_carried) {
       farthest = max(farthest, ground.remoteness(worker.sum()))
 
       // The sun may grow a little hotter during the run home.
@@ -38,4 +38,15 @@ test "every morsel that's bitten off is in an ant's jaws or in the nest" {
     in_jaws = world.foragers.count(worker => worker.has_morsel)
     expect world.food.carcasses[0].morsels + in_jaws + world.gathered == 30
   }
+}
+
+test "a whirlwind carries an ant some way, and sets it down with the same sum" {
+  var world = World(3)
+  while world.wind?.rider is none { world.tick() }
+  id = world.wind?.rider else panic("the loop waited for a rider")
+  before = world.foragers[id]
+
+  while world.foragers[id].activity == :carried { world.tick() }
+  expect world.foragers[id].ant.reckoning.sum == before.ant.reckoning.sum
+  expect 10 < (world.foragers[id].place() - before.place()).length() < 80
 }

@@ -12,8 +12,10 @@ const dots = 2
 data Ink { color: Rgb, radius: F32, is_dotted: Bool = false }
 
 table ink_for(activity: Activity) -> Ink {
-  :returning => Ink { color: rgb(1, 0.95, 0.84), radius: 0.38 }
-  else       => Ink { color: rgb(0.17, 0.028, 0.018), radius: 0.52, is_dotted: true }
+  :returning             => Ink { color: rgb(1, 0.95, 0.84), radius: 0.38 }
+  :searching             => Ink { color: rgb(0.07, 0.035, 0.55), radius: 0.6 }
+  :detouring or :cooling => Ink { color: rgb(0, 0.36, 0.33), radius: 0.45 }
+  else                   => Ink { color: rgb(0.17, 0.028, 0.018), radius: 0.52, is_dotted: true }
 }
 
 pub fn draw(edit pass: RenderPass, marks: [Mark], sun: Light) {
@@ -40,7 +42,8 @@ fn color_at(uv: Vec2, mark: Mark, sun: Light) -> Rgba {
   past_dot = (fract(uv.x * dots) - 0.5) * (mark.to - mark.from).length() / dots
   distance = if ink.is_dotted { vec2(past_dot, aside).length() } else { aside }
 
-  // The lines fade where they crowd together, or they'd hide the nest.
-  strength = smoothstep(0, 0.9, mark.freshness()) * smoothstep(6, 34, mark.to.length()) * 0.9
+  // The everyday lines fade where they crowd together, or they'd hide the nest.
+  room: F32 = if mark.activity == :searching { 1 } else { smoothstep(6, 34, mark.to.length()) }
+  strength = smoothstep(0, 0.9, mark.freshness()) * room * 0.9
   (ink.color * (1 - sun.dark * 0.6)).with_alpha(sun.coverage(distance - ink.radius) * strength)
 }

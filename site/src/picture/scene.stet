@@ -6,6 +6,7 @@ import ../desert/day
 import ../desert/world { World }
 import ./ants
 import ./camera { Camera }
+import ./dust
 import ./insects
 import ./light { Light }
 import ./lines
@@ -23,6 +24,7 @@ pub fn draw(canvas: HTMLCanvasElement, world: World, camera: Camera, between: F3
     lines.draw(edit pass, world.tracks.marks, sun)
     insects.draw(edit pass, world.food.carcasses, sun)
     ants.draw(edit pass, world.foragers.filter(worker => worker.is_out()), between, sun)
+    dust.draw(edit pass, world.wind, between, sun)
   })
 
   frame.render_to_screen(black, (edit pass) => {

@@ -1,6 +1,13 @@
 @import "stet/look";
-@palette { color: #f2b45a; gray: warm }
+@palette { color: #8a3c1c; gray: warm }
+
+:root {
+  --font-heading: "Iowan Old Style", Palatino, Georgia, serif;
+  --ink: #2e1209;
+  --paper: #fff4e0;
+  --lifted: 0 2px 12px #4a1a0a55;
+}
 
 html, body { height: 100%; overflow: hidden; background: #d99558; }
-canvas { position: fixed; inset: 0; width: 100%; height: 100%; touch-action: none; }
+canvas { position: fixed; inset: 0; width: 100%; height: 100%; outline-offset: -3px; touch-action: none; }
 main > .alert { position: fixed; inset: 0; width: fit-content; height: fit-content; margin: auto; }

@@ -3,7 +3,11 @@ import browser
 import gpu
 import graphics
 import shading { vec2 }
+import widgets/tooltips
+import ./page/pointer
+import ./page/readout { Key, Readout }
 import ./page/session
+import ./page/toolbar { Toolbar }
 import ./picture/scene
 
 // A hidden tab gets no frames, and the world shouldn't rush to catch up afterward.
@@ -40,12 +44,23 @@ task play {
 }
 
 view Page() {
-  <main class="dark">
+  <main class="light" on.keydown={toolbar.press_key(event)}>
     <canvas
       role="img"
       aria-label="Silver ants foraging around their nest, on dunes at noon"
       on.mount={@screen = element}
+      tabindex="0"
+      on.keydown={pointer.press_key(event)}
+      on.pointerdown={pointer.press(event)}
+      on.pointermove={pointer.move(event)}
+      on.pointerup={pointer.lift(event)}
+      on.pointercancel={pointer.cancel(event)}
+      on.wheel.prevent={pointer.turn_wheel(event)}
     ></canvas>
+    <Readout/>
+    <Key/>
+    <Toolbar/>
+    <tooltips.Tooltips/>
     if @has_gpu == false {
       <p class="alert">"This page needs a browser that has WebGPU."</p>
     }

@@ -1,5 +1,6 @@
 import shading { direction }
-import test_tabs { TestColor, open_tab, wait }
+import test_tabs { TestColor, css, open_tab, wait }
+import extra/gestures
 import ./desert/food { Insect }
 import ./desert/forager { Activity }
 import ./looking { Visit, is_clear_of_ants, is_sand, is_silver }
@@ -86,4 +87,36 @@ test "a whirlwind raises pale dust where it is" {
   eye = visit.twin.wind?.at else panic("the look waited for a whirlwind")
   ring = List.filled_by(16, k => visit.color_at(eye + direction(F32(k) * 0.4) * 14))
   expect ring.count(color => color.b > 135) >= 6
+}
+
+// ## The controls
+
+test "the page tells the time and the tally, and can be paused and hurried" {
+  set_time_limit(180s)
+  visit = Visit()
+  tab = visit.tab
+  tally = "{visit.twin.gathered} morsels brought home"
+  expect tab.texts(css(".readout p")) == ["11:55:32", "Sand at 57 °C", tally]
+
+  tab.click("Pause")
+  wait(3s)
+  expect tab.is_visible("11:55:32")
+  tab.press("p")
+  wait(3s)
+  expect tab.is_visible("11:55:35")
+  tab.click("Hurry")
+  wait(2s)
+  expect tab.is_visible("11:55:43")
+}
+
+test "dragging the sand moves the nest with it, and the wheel enlarges it" {
+  set_time_limit(180s)
+  var visit = Visit()
+  visit.drag(vec2(-290, 0), vec2(-190, 40))
+  visit.tab.scroll_by(css("canvas"), 0.0, -100.0)
+  visit.look_when(world => is_clear_of_ants(world, vec2(0, 0)))
+
+  // The wheel zooms about the middle of the window, which pushes the nest farther out.
+  growth = F32(gestures.wheel(PointerEvent { dy: -100.0 }, always_zooms: true).scale)
+  expect growth > 1.1 and visit.color_at(vec2(100, 40) * growth).r < 60
 }

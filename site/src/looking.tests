@@ -44,6 +44,18 @@ pub fn Visit.color_at(self, place: Vec2) -> TestColor {
   @tab.color_at(css("canvas"), F64(pixel.x), F64(pixel.y))
 }
 
+pub fn Visit.point_at(self, place: Vec2) {
+  pixel = @camera.pixel_of(place)
+  @tab.point_at(css("canvas"), F64(pixel.x), F64(pixel.y))
+}
+
+pub fn Visit.drag(self, from: Vec2, to: Vec2) {
+  @point_at(from)
+  @tab.pointer_down()
+  @point_at(to)
+  @tab.pointer_up()
+}
+
 pub fn is_sand(color: TestColor) -> Bool {
   color.r > 170 and color.r > color.g + 35 and color.g > color.b + 30
 }

@@ -4,14 +4,21 @@ import ../desert/day
 import ../desert/world { World }
 import ../picture/camera { Camera }
 
+const hurried_speed = 4
+
 pub var world = World.opening()
 pub var camera = Camera {}
+pub var is_paused = false
+pub var is_hurried = false
 
 // The part of a tick that has passed since the last whole one.
 pub var between: F32 = 0
 
 pub fn pass_time(seconds: F32) {
-  @between += seconds * F32(day.ticks_per_second)
+  if @is_paused { return }
+
+  speed: F32 = if @is_hurried { hurried_speed } else { 1 }
+  @between += seconds * speed * F32(day.ticks_per_second)
   while @between >= 1 {
     @world.tick()
     @between -= 1
@@ -19,3 +26,9 @@ pub fn pass_time(seconds: F32) {
 }
 
 pub fn resize(window: Vec2) { @camera.window = window }
+
+pub fn drag_view(from: Vec2, to: Vec2, growth: F32) { @camera.drag(from, to, growth) }
+
+pub fn toggle_pause() { @is_paused = not @is_paused }
+
+pub fn toggle_hurry() { @is_hurried = not @is_hurried }

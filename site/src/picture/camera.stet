@@ -1,6 +1,9 @@
 // Which part of the desert the window shows.
-import shading { Camera2d, Vec2, sqrt, vec2 }
+import shading { Camera2d, Vec2, clamp, sqrt, vec2 }
 import ../desert/ground
+
+const least_zoom = 0.5
+const most_zoom = 6
 
 // `window` is in CSS pixels.
 pub data Camera { window: Vec2 = vec2(1280, 800), center: Vec2 = Vec2.zero(), zoom: F32 = 1 }
@@ -16,4 +19,25 @@ pub fn Camera.pixel_of(self, place: Vec2) -> Vec2 { (place - @center) * @scale()
 
 pub fn Camera.bounds(self) -> Camera2d {
   Camera2d { top_left: @place_at(Vec2.zero()), size: @window / @scale() }
+}
+
+// Zooms by `growth`, and slides the sand that was under one pixel to another. The middle of the
+// window stays over the colony's range, so the viewer can't get lost.
+pub fn Camera.drag(edit self, from: Vec2, to: Vec2, growth: F32) {
+  held = @place_at(from)
+  @zoom = clamp(@zoom * growth, least_zoom, most_zoom)
+  @center = (@center + held - @place_at(to)).max(-ground.range).min(ground.range)
+}
+
+test "the sand under the pointer stays under it" {
+  var camera = Camera {}
+  held = camera.place_at(vec2(900, 300))
+  camera.drag(vec2(900, 300), vec2(850, 420), 2.5)
+  expect (camera.pixel_of(held) - vec2(850, 420)).length() < 0.01
+}
+
+test "the camera can't leave the range, or zoom without end" {
+  var camera = Camera {}
+  camera.drag(vec2(90_000, 90_000), vec2(0, 0), 0)
+  expect camera.center == ground.range and camera.zoom == least_zoom
 }

@@ -1,0 +1,34 @@
+// What the mouse, the fingers and the arrow keys do on the sand.
+import shading { Vec2, vec2 }
+import extra/gestures { Motion }
+import ./session
+
+var pointers = gestures.Pointers.new()
+
+pub fn press(event: PointerEvent) {
+  if event.button != 0 { return }
+  @pointers.press(event)
+}
+
+pub fn move(event: PointerEvent) {
+  motion = @pointers.move(event) else return
+  move_view(motion)
+}
+
+pub fn lift(event: PointerEvent) { @pointers.lift(event) }
+
+pub fn cancel(event: PointerEvent) { @pointers.cancel(event) }
+
+pub fn turn_wheel(event: PointerEvent) { move_view(gestures.wheel(event, always_zooms: true)) }
+
+pub fn press_key(event: KeyEvent) {
+  window = session.camera.window.to_f64()
+  if gestures.key(event, window.x, window.y) is some(motion) { move_view(motion) }
+}
+
+fn move_view(motion: Motion) {
+  to = pixel(motion.x, motion.y)
+  session.drag_view(to - pixel(motion.dx, motion.dy), to, F32(motion.scale))
+}
+
+fn pixel(x: F64, y: F64) -> Vec2 { vec2(F32(x), F32(y)) }

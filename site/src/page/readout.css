@@ -1,0 +1,24 @@
+.readout, .key { position: fixed; left: 1.25rem; margin: 0; color: var(--ink); pointer-events: none; }
+
+.readout { top: 1rem; }
+h1 { font: italic 600 1.35rem/1.2 var(--font-heading); }
+p { margin: 0; font-weight: 500; }
+.clock { font: 2.4rem/1.2 var(--font-heading); font-variant-numeric: lining-nums tabular-nums; }
+
+/* These are the inks of picture/lines.stet. */
+.key { bottom: 1rem; padding: 0; font-weight: 500; }
+li { display: flex; align-items: center; gap: 0.5rem; margin: 0; }
+li::before { content: ""; width: 1.6rem; border-top: 2px solid; }
+.wandering::before { border-top: 3px dotted #732e24; }
+.returning::before { color: #fff9ec; }
+.detouring::before { color: #00827d; }
+.searching::before { color: #4b35c4; }
+
+@media (width < 56rem), (height < 30rem) {
+  .readout { top: 0.6rem; left: 0.75rem; font-size: 0.75rem; }
+  h1 { font-size: 0.9rem; }
+  .clock { font-size: 1.6rem; }
+  .key { inset: auto 0 6rem; display: flex; flex-wrap: wrap; justify-content: center; gap: 0 0.6rem; font-size: 0.7rem; }
+  li { gap: 0.25rem; }
+  li::before { width: 0.7rem; }
+}

@@ -120,3 +120,31 @@ test "dragging the sand moves the nest with it, and the wheel enlarges it" {
   growth = F32(gestures.wheel(PointerEvent { dy: -100.0 }, always_zooms: true).scale)
   expect growth > 1.1 and visit.color_at(vec2(100, 40) * growth).r < 60
 }
+
+test "a stalk grows where it's planted, and ants leave green tracks to it" {
+  set_time_limit(180s)
+  var visit = Visit()
+  visit.tab.click("Plant")
+  visit.tap(vec2(130, -60))
+  visit.twin.shade.plant_or_pull(vec2(130, -60))
+  visit.look_when(world => world.shade.stalks[0].age > 70)
+  expect visit.color_at(vec2(132, -60)).g > visit.color_at(vec2(132, -60)).r + 30
+  expect track_colors(visit, :detouring).count(color => color.g > color.r - 10) >= 8
+}
+
+test "the frond's shadow stays where it's dragged, until the shade is cleared" {
+  set_time_limit(180s)
+  var visit = Visit()
+  (first, last) = (vec2(280, 40), vec2(-280, 40))
+  visit.tab.click("Shade")
+  visit.drag(first, last)
+  visit.look()
+  expect is_sand(visit.color_at(first))
+  for k in 0..8 {
+    expect visit.color_at(last + direction(F32(k) * 0.8) * 29).r < 150
+  }
+
+  visit.tab.click("Clear all shade")
+  visit.look()
+  expect is_sand(visit.color_at(last))
+}

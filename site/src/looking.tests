@@ -56,6 +56,8 @@ pub fn Visit.drag(self, from: Vec2, to: Vec2) {
   @tab.pointer_up()
 }
 
+pub fn Visit.tap(self, place: Vec2) { @drag(place, place) }
+
 pub fn is_sand(color: TestColor) -> Bool {
   color.r > 170 and color.r > color.g + 35 and color.g > color.b + 30
 }

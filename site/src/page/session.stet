@@ -1,6 +1,7 @@
 // The page's state: the world, and how it's being watched.
 import shading { Vec2 }
 import ../desert/day
+import ../desert/shade { Shade }
 import ../desert/world { World }
 import ../picture/camera { Camera }
 
@@ -32,3 +33,9 @@ pub fn drag_view(from: Vec2, to: Vec2, growth: F32) { @camera.drag(from, to, gro
 pub fn toggle_pause() { @is_paused = not @is_paused }
 
 pub fn toggle_hurry() { @is_hurried = not @is_hurried }
+
+pub fn plant_or_pull(place: Vec2) { @world.shade.plant_or_pull(place) }
+
+pub fn cast_shade(place: Vec2) { @world.shade.frond = place }
+
+pub fn clear_shade() { @world.shade = Shade() }

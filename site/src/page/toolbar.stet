@@ -1,11 +1,21 @@
 // The buttons along the bottom, and the keys that do the same things.
 import icons { Icon }
 import widgets/shortcuts { Command }
+import ../desert/shade
+import ./pointer { Tool }
 import ./session
 
-table Control | label: Str | shortcut: shortcuts.Keys {
-  pause       | "Pause"    | "p"
-  hurry       | "Hurry"    | "h"
+table Control | label: Str        | shortcut: shortcuts.Keys {
+  plant       | "Plant"           | "2"
+  shade       | "Shade"           | "3"
+  clear       | "Clear all shade" | "c"
+  pause       | "Pause"           | "p"
+  hurry       | "Hurry"           | "h"
+}
+
+table hint(tool: Tool) -> Text {
+  :plant => "Tap to plant a cooling stalk, or to pull one up. You have {shade.most_stalks}."
+  :shade => "Press to cast a palm frond's shadow, and drag to move it."
 }
 
 live commands = Control.all.map(id => Command { id, label: id.label, keys: id.shortcut })
@@ -17,6 +27,9 @@ pub fn press_key(event: KeyEvent) {
 
 fn operate(control: Control) {
   match control {
+    :plant => pointer.choose(:plant)
+    :shade => pointer.choose(:shade)
+    :clear => session.clear_shade()
     :pause => session.toggle_pause()
     :hurry => session.toggle_hurry()
   }
@@ -24,7 +37,15 @@ fn operate(control: Control) {
 
 pub view Toolbar() {
   <footer>
+    <p>{hint(pointer.tool)}</p>
     <div class="buttons">
+      <Button control={:plant} is_on={pointer.tool == :plant}>
+        <Icon name={icons.sprout}/><span>"Plant"</span>
+      </Button>
+      <Button control={:shade} is_on={pointer.tool == :shade}>
+        <Icon name={icons.tree_palm}/><span>"Shade"</span>
+      </Button>
+      <Button control={:clear}><Icon name={icons.eraser}/></Button>
       <Button control={:pause} is_on={session.is_paused}><Icon name={icons.pause}/></Button>
       <Button control={:hurry} is_on={session.is_hurried}><Icon name={icons.fast_forward}/></Button>
     </div>

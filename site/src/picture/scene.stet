@@ -10,6 +10,7 @@ import ./dust
 import ./insects
 import ./light { Light }
 import ./lines
+import ./plants
 import ./sand
 
 // `between` is how far the moment that's drawn has gone from the last tick to this one.
@@ -23,7 +24,9 @@ pub fn draw(canvas: HTMLCanvasElement, world: World, camera: Camera, between: F3
     pass.fill(pixel => sand.color_at(pixel.position_2d(), sun))
     lines.draw(edit pass, world.tracks.marks, sun)
     insects.draw(edit pass, world.food.carcasses, sun)
+    plants.draw_stalks(edit pass, world.shade.stalks, sun)
     ants.draw(edit pass, world.foragers.filter(worker => worker.is_out()), between, sun)
+    plants.draw_frond(edit pass, world.shade.frond, sun)
     dust.draw(edit pass, world.wind, between, sun)
   })
 

@@ -11,3 +11,6 @@
 html, body { height: 100%; overflow: hidden; background: #d99558; }
 canvas { position: fixed; inset: 0; width: 100%; height: 100%; outline-offset: -3px; touch-action: none; }
 main > .alert { position: fixed; inset: 0; width: fit-content; height: fit-content; margin: auto; }
+canvas.lift { cursor: grab; }
+canvas.lift:active { cursor: grabbing; }
+canvas.plant, canvas.shade { cursor: crosshair; }

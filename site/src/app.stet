@@ -46,6 +46,7 @@ task play {
 view Page() {
   <main class="light" on.keydown={toolbar.press_key(event)}>
     <canvas
+      class={pointer.tool.name}
       role="img"
       aria-label="Silver ants foraging around their nest, on dunes at noon"
       on.mount={@screen = element}
@@ -53,7 +54,7 @@ view Page() {
       on.keydown={pointer.press_key(event)}
       on.pointerdown={pointer.press(event)}
       on.pointermove={pointer.move(event)}
-      on.pointerup={pointer.lift(event)}
+      on.pointerup={pointer.release(event)}
       on.pointercancel={pointer.cancel(event)}
       on.wheel.prevent={pointer.turn_wheel(event)}
     ></canvas>

@@ -148,3 +148,20 @@ test "the frond's shadow stays where it's dragged, until the shade is cleared" {
   visit.look()
   expect is_sand(visit.color_at(last))
 }
+
+test "a lifted ant hangs under the pointer until she's let go" {
+  set_time_limit(180s)
+  var visit = Visit()
+  cool = visit.twin.foragers.first_where(worker => 5000 < worker.ant.heat < 30_000)
+  visit.point_at(cool?.place() else panic("no ant is cool"))
+  visit.tab.pointer_down()
+  visit.point_at(vec2(-280, 60))
+  wait(2s)
+  visit.look()
+  expect is_silver(visit.color_at(vec2(-280, 60)))
+
+  visit.tab.pointer_up()
+  wait(1s)
+  visit.look()
+  expect not is_silver(visit.color_at(vec2(-280, 60)))
+}

@@ -1,5 +1,6 @@
 // The whole desert. It lives on the CPU, and the same seed always gives the same day.
 import random { Rng }
+import shading { Vec2 }
 import ./day { Day, ticks_per_second }
 import ./food { Food }
 import ./forager { Forager }
@@ -10,8 +11,6 @@ import ./whirlwind { Whirlwind }
 
 pub const forager_count = 44
 
-pub type ForagerId = Int where 0 <= it < forager_count
-
 // `gathered` counts the morsels that have reached the nest today, and `perished` the ants that
 // never will.
 pub type World {
@@ -21,6 +20,7 @@ pub type World {
   pub readonly food: Food,
   pub shade: Shade = Shade(),
   pub readonly wind: Whirlwind? = none,
+  pub readonly in_hand: Int? = none,
   pub readonly gathered: Int = 0,
   pub readonly perished: Int = 0,
   rng: Rng,
@@ -72,4 +72,34 @@ fn World.move_foragers(edit self) {
       worker = Forager(ground.any_angle(edit @rng), 10 * ticks_per_second)
     }
   }
+}
+
+// ## The viewer's hand
+
+// Lifts the nearest ant that's on the sand, if there's one within `reach` steps.
+pub fn World.pick_up(edit self, place: Vec2, reach: F32) {
+  @set_down()
+  var nearest = reach
+  for id, worker in @foragers {
+    distance = (worker.place() - place).length()
+    if distance < nearest and worker.activity is not :indoors | :carried {
+      (nearest, @in_hand) = (distance, id)
+    }
+  }
+
+  if @in_hand is some(id) { @carry_to(@foragers[id].place()) }
+}
+
+pub fn World.carry_to(edit self, place: Vec2) {
+  // Carrying one ant changes no ant's estimate.
+  claim @foragers.size == old @foragers.size
+  claim every id, worker in old @foragers {
+    identical(@foragers[id].ant.reckoning, worker.ant.reckoning)
+  }
+
+  if @in_hand is some(id) { @foragers[id].carry_to(place) }
+}
+
+pub fn World.set_down(edit self) {
+  if @in_hand.take() is some(id) { @foragers[id].set_down() }
 }

@@ -50,3 +50,61 @@ test "a whirlwind carries an ant some way, and sets it down with the same sum" {
   expect world.foragers[id].ant.reckoning.sum == before.ant.reckoning.sum
   expect 10 < (world.foragers[id].place() - before.place()).length() < 80
 }
+
+test "the hand lifts the nearest ant, and none that's indoors or out of reach" {
+  var world = World(3)
+  world.pick_up(vec2(0, 0), 20)
+  expect world.in_hand is none
+
+  world.run_for(3)
+  world.pick_up(vec2(250, 0), 20)
+  expect world.in_hand is none
+  world.pick_up(world.foragers[2].place() + vec2(1, 0), 200)
+  expect world.in_hand == 2
+}
+
+test "an ant that's left far away is lost, and another takes her place" {
+  var world = World(3)
+  world.run_for(1)
+  world.pick_up(world.foragers[0].place(), 1)
+  world.carry_to(vec2(0, 600))
+  world.set_down()
+  while world.foragers[0].is_out() { world.tick() }
+  expect world.perished == 1
+
+  world.run_for(11)
+  expect world.foragers[0].activity == :wandering
+}
+
+type Meddling = pick_up(u8) | carry(i8, i8) | set_down | plant(i8, i8) | shade(i8, i8) | clear
+
+fn meddle(edit world: World, meddling: Meddling) {
+  match meddling {
+    :pick_up(id) => world.pick_up(world.foragers[id % 8].place(), 20)
+    :carry(x, y) => world.carry_to(vec2(F32(x), F32(y)) * 8)
+    :set_down => world.set_down()
+    :plant(x, y) => world.shade.plant_or_pull(vec2(F32(x), F32(y)))
+    :shade(x, y) => world.shade.frond = vec2(F32(x), F32(y))
+    :clear => world.shade = Shade()
+  }
+}
+
+// The proofs take the cover as given, so this checks that each ant is given the right one.
+test "whatever the viewer does, shade never warms an ant, and none is left in the air" (
+  meddlings: [Meddling; 6],
+) {
+  set_time_limit(120s)
+  var world = World(3)
+  for meddling in meddlings {
+    meddle(edit world, meddling)
+    for _ in 0..50 {
+      before = copy world.foragers
+      world.tick()
+      for id, worker in world.foragers {
+        is_shaded = world.shade.cover_at(before[id].place()) != :open_sand
+        if is_shaded { expect worker.ant.heat <= before[id].ant.heat }
+        expect (worker.activity == :carried) == (world.in_hand == id or world.wind?.rider == id)
+      }
+    }
+  }
+}

@@ -1,11 +1,19 @@
 // What the mouse, the fingers and the arrow keys do on the sand.
 import shading { Vec2, vec2 }
 import extra/gestures { Motion }
+
 import ./session
 
-pub type Tool = plant | shade
+// Ants are small and quick, so a press catches the nearest one within this many pixels.
+const catching_pixels = 30
 
-pub var tool = Tool.plant
+pub type Tool = lift | plant | shade
+
+// What a drag would move.
+type Grip = sand | ant | frond
+
+pub var tool = Tool.lift
+var grip = Grip.sand
 var pointers = gestures.Pointers.new()
 
 pub fn choose(chosen: Tool) { @tool = chosen }
@@ -13,24 +21,43 @@ pub fn choose(chosen: Tool) { @tool = chosen }
 pub fn press(event: PointerEvent) {
   if event.button != 0 { return }
   @pointers.press(event)
-  if @pointers.count() == 1 and @tool == :shade { session.cast_shade(place_of(event)) }
+
+  // A second finger begins a pinch, so the first lets go of whatever it had.
+  let_go()
+  if @pointers.count() > 1 { return }
+
+  reach = max(catching_pixels / session.camera.scale(), 8)
+  if @tool == :lift and session.pick_up(place_of(event), reach) { @grip = :ant }
+  if @tool == :shade {
+    @grip = :frond
+    session.cast_shade(place_of(event))
+  }
 }
 
 pub fn move(event: PointerEvent) {
   motion = @pointers.move(event) else return
-  if motion.pointer_count == 1 and @tool == :shade {
-    session.cast_shade(place_of(event))
-  } else {
-    move_view(motion)
+  match @grip {
+    :sand => move_view(motion)
+    :ant => session.carry_to(place_of(event))
+    :frond => session.cast_shade(place_of(event))
   }
 }
 
-pub fn lift(event: PointerEvent) {
+pub fn release(event: PointerEvent) {
   is_tap = @pointers.lift(event)
   if is_tap and @tool == :plant { session.plant_or_pull(place_of(event)) }
+  let_go()
 }
 
-pub fn cancel(event: PointerEvent) { @pointers.cancel(event) }
+pub fn cancel(event: PointerEvent) {
+  @pointers.cancel(event)
+  let_go()
+}
+
+fn let_go() {
+  session.set_down()
+  @grip = :sand
+}
 
 pub fn turn_wheel(event: PointerEvent) { move_view(gestures.wheel(event, always_zooms: true)) }
 

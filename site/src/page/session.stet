@@ -39,3 +39,13 @@ pub fn plant_or_pull(place: Vec2) { @world.shade.plant_or_pull(place) }
 pub fn cast_shade(place: Vec2) { @world.shade.frond = place }
 
 pub fn clear_shade() { @world.shade = Shade() }
+
+// Returns false if there's no ant in reach.
+pub fn pick_up(place: Vec2, reach: F32) -> Bool {
+  @world.pick_up(place, reach)
+  @world.in_hand is not none
+}
+
+pub fn carry_to(place: Vec2) { @world.carry_to(place) }
+
+pub fn set_down() { @world.set_down() }

@@ -6,6 +6,7 @@ import ./pointer { Tool }
 import ./session
 
 table Control | label: Str        | shortcut: shortcuts.Keys {
+  lift        | "Lift"            | "1"
   plant       | "Plant"           | "2"
   shade       | "Shade"           | "3"
   clear       | "Clear all shade" | "c"
@@ -14,6 +15,7 @@ table Control | label: Str        | shortcut: shortcuts.Keys {
 }
 
 table hint(tool: Tool) -> Text {
+  :lift  => "Drag an ant somewhere else, and see where she looks for home."
   :plant => "Tap to plant a cooling stalk, or to pull one up. You have {shade.most_stalks}."
   :shade => "Press to cast a palm frond's shadow, and drag to move it."
 }
@@ -27,6 +29,7 @@ pub fn press_key(event: KeyEvent) {
 
 fn operate(control: Control) {
   match control {
+    :lift => pointer.choose(:lift)
     :plant => pointer.choose(:plant)
     :shade => pointer.choose(:shade)
     :clear => session.clear_shade()
@@ -39,6 +42,9 @@ pub view Toolbar() {
   <footer>
     <p>{hint(pointer.tool)}</p>
     <div class="buttons">
+      <Button control={:lift} is_on={pointer.tool == :lift}>
+        <Icon name={icons.hand}/><span>"Lift"</span>
+      </Button>
       <Button control={:plant} is_on={pointer.tool == :plant}>
         <Icon name={icons.sprout}/><span>"Plant"</span>
       </Button>

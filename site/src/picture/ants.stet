@@ -4,7 +4,7 @@ import graphics { RenderPass }
 import shading {
   Quad, Rgb, Rgba, Vec2, abs, direction, rgb, sign, sin, smoothstep, transparent, vec2,
 }
-import ../desert/forager { Forager }
+import ../desert/forager { Activity, Forager }
 import ../rules/heat
 import ./light { Light }
 import ./shapes { limb, oval, paint, seen_facing }
@@ -16,19 +16,20 @@ const meat = rgb(0.42, 0.85, 0.06)
 const ember = rgb(1.15, 0.1, 0.05)
 
 // `fever` is 1 at the heat limit, and `gait` is the angle that the legs have reached in their
-// cycle.
+// cycle. `sprawl` is 1 unless they have curled up in a faint.
 data Figure {
   at: Vec2,
   forward: Vec2,
   size: F32,
   height: F32,
   gait: F32,
+  sprawl: F32,
   fever: F32,
   has_morsel: Bool,
 }
 
 pub fn draw(edit pass: RenderPass, foragers: [Forager], between: F32, sun: Light) {
-  figures = gpu.Buffer.of(foragers.map(worker => Figure.of(worker, between)))
+  figures = gpu.Buffer.of(foragers.map(worker => Figure.of(worker, between, sun.time)))
   pass.draw_quads(
     figures,
     :multiply,
@@ -43,16 +44,25 @@ pub fn draw(edit pass: RenderPass, foragers: [Forager], between: F32, sun: Light
   )
 }
 
-fn Figure.of(worker: Forager, between: F32) -> Figure {
+table height_of(activity: Activity) -> F32 {
+  :carried => 26
+  :cooling => 6
+  :fainted => 1
+  else     => 3
+}
+
+fn Figure.of(worker: Forager, between: F32, time: F32) -> Figure {
+  height = height_of(worker.activity)
   at = worker.came_from.mix(worker.place(), between)
   Figure {
     at,
     forward: direction(worker.heading),
 
-    // An ant dwindles as it goes down the hole.
-    size: 0.25 + smoothstep(0, 7, at.length()) * 0.7,
-    height: 3,
-    gait: F32(worker.paces) * 1.3,
+    // An ant looms as it's lifted, and dwindles as it goes down the hole.
+    size: 0.15 + height * 0.033 + smoothstep(0, 7, at.length()) * 0.7,
+    height,
+    gait: if worker.activity == :carried { time * 25 } else { F32(worker.paces) * 1.3 },
+    sprawl: if worker.ant.errand == :fainted { 0.55 } else { 1 },
     fever: F32(worker.ant.heat) / F32(heat.limit),
     has_morsel: worker.has_morsel,
   }
@@ -103,11 +113,11 @@ fn nearest_segment(at: Vec2) -> Segment {
 // The front and hind legs of one side swing with the middle leg of the other.
 fn Figure.legs(self, at: Vec2) -> F32 {
   swing = vec2(sin(@gait) * sign(at.y), 0)
-  side = vec2(at.x, abs(at.y))
+  side = vec2(at.x, abs(at.y)) / @sprawl
   front = limb(side, vec2(1, 0), vec2(2.3, 2.4) + swing * 0.4, vec2(4.6, 3.7) + swing)
   middle = limb(side, vec2(0.3, 0), vec2(0.4, 3) - swing * 0.5, vec2(-0.6, 5.5) - swing * 1.3)
   hind = limb(side, vec2(-0.2, 0), vec2(-2.2, 3) + swing * 0.4, vec2(-6, 4.7) + swing)
-  min(front, min(middle, hind)) - 0.17
+  min(front, min(middle, hind)) * @sprawl - 0.17
 }
 
 fn feelers(at: Vec2) -> F32 {

@@ -4,6 +4,7 @@ import gpu
 import graphics
 import shading { vec2 }
 import widgets/tooltips
+import ./page/card { Card }
 import ./page/pointer
 import ./page/readout { Key, Readout }
 import ./page/session
@@ -39,7 +40,7 @@ task play {
     session.resize(vec2(F32(max(canvas.client_width, 1)), F32(max(canvas.client_height, 1))))
     session.pass_time(F32(min(now - last_frame, longest_frame_ms) / 1000.0))
     last_frame = now
-    scene.draw(canvas, session.world, session.camera, session.between)
+    scene.draw(canvas, session.world, session.camera, session.followed, session.between)
   }
 }
 
@@ -60,6 +61,7 @@ view Page() {
     ></canvas>
     <Readout/>
     <Key/>
+    if session.followed is some(id) { <Card id={id}/> }
     <Toolbar/>
     <tooltips.Tooltips/>
     if @has_gpu == false {

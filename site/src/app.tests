@@ -165,3 +165,56 @@ test "a lifted ant hangs under the pointer until she's let go" {
   visit.look()
   expect not is_silver(visit.color_at(vec2(-280, 60)))
 }
+
+// ## Following an ant
+
+test "a carried ant's card stays as it was, while her idea of home moves with her" {
+  set_time_limit(180s)
+  var visit = Visit()
+  id = visit.twin.foragers.find_where(worker => 60 < worker.paces < 160) else panic("none is out")
+  worker = visit.twin.foragers[id]
+  card = visit.tab.texts(css("dd"))
+
+  // The sun adds 0.011 °C to a step just now, and her limit is 43 °C.
+  expect card == ["60 east, 90 north", "109 steps away", "37.3 °C", "1.2 °C", "4.5 °C"]
+  expect visit.tab.texts(css("aside :is(h2, p)")) == ["Forager {id + 1}", "Looking for food"]
+
+  home = vec2(-240, 30) - worker.sum()
+  visit.point_at(worker.place())
+  visit.tab.pointer_down()
+  visit.point_at(home + worker.sum())
+  wait(2s)
+  visit.look()
+  expect visit.tab.texts(css("dd")) == card
+  expect visit.tab.is_visible("In the air, counting nothing")
+
+  // The crosshairs and the ruler are in dark ink.
+  expect visit.color_at(home + vec2(3, 3)).r < 160
+  expect visit.color_at(home + worker.sum().normalize_or_zero() * 30).r < 160
+}
+
+test "the red circle reaches the followed ant as she turns back" {
+  set_time_limit(180s)
+  var visit = Visit()
+  id = visit.twin.foragers.find_where(
+    worker => worker.activity == :wandering and worker.paces > 380
+  ) else panic("none is about to turn")
+  visit.tab.click("Stop following")
+  expect visit.tab.count(css("aside")) == 0
+  for _ in 0..visit.twin.foragers[..id + 1].count(worker => worker.is_out()) {
+    visit.tab.press("n")
+  }
+
+  visit.look_when(world => world.foragers[id].activity == :returning)
+  expect visit.tab.texts(css("aside :is(h2, p)"))
+    == ["Forager {id + 1}", "Running home with nothing"]
+  expect visit.tab.texts(css("dd"))[4] == "0.0 °C"
+  radius = visit.twin.foragers[id].place().length()
+
+  // She and the circle close in by up to two steps in a tick, so it can be that far past her.
+  for k in 0..4 {
+    near =
+      List.filled_by(4, past => visit.color_at(direction(F32(k) * 0.1) * (radius + 1 - F32(past))))
+    expect near.any(color => color.r > color.g + 90)
+  }
+}

@@ -68,6 +68,9 @@ pub fn Forager.next_outing(self, edit rng: Rng) -> Forager {
 
 pub fn Forager.place(self) -> Vec2 { ground.in_steps(@ant.at) }
 
+// `between` runs from 0 at the tick before the latest to 1 at the latest.
+pub fn Forager.place_between_ticks(self, between: F32) -> Vec2 { @came_from.mix(@place(), between) }
+
 // Where she thinks she is.
 pub fn Forager.sum(self) -> Vec2 { ground.in_steps(@ant.reckoning.sum) }
 

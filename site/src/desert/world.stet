@@ -74,6 +74,16 @@ fn World.move_foragers(edit self) {
   }
 }
 
+// The first forager after this one who's out of the nest, going round to the start if need be.
+pub fn World.next_one_out(self, after: Int) -> Int? {
+  for ahead in 1..=forager_count {
+    id = (after + ahead) % forager_count
+    if @foragers[id].is_out() { return id }
+  }
+
+  none
+}
+
 // ## The viewer's hand
 
 // Lifts the nearest ant that's on the sand, if there's one within `reach` steps.

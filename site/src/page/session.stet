@@ -12,6 +12,9 @@ pub var camera = Camera {}
 pub var is_paused = false
 pub var is_hurried = false
 
+// The page opens on an ant that has just set out, so that the viewer sees a whole outing.
+pub var followed: Int? = @world.foragers.find_where(worker => 60 < worker.paces < 160)
+
 // The part of a tick that has passed since the last whole one.
 pub var between: F32 = 0
 
@@ -40,12 +43,17 @@ pub fn cast_shade(place: Vec2) { @world.shade.frond = place }
 
 pub fn clear_shade() { @world.shade = Shade() }
 
-// Returns false if there's no ant in reach.
+// Lifts an ant and follows her. Returns false if there's no ant in reach.
 pub fn pick_up(place: Vec2, reach: F32) -> Bool {
   @world.pick_up(place, reach)
-  @world.in_hand is not none
+  @followed = @world.in_hand else return false
+  true
 }
 
 pub fn carry_to(place: Vec2) { @world.carry_to(place) }
 
 pub fn set_down() { @world.set_down() }
+
+pub fn follow_next() { @followed = @world.next_one_out(@followed else -1) }
+
+pub fn follow_none() { @followed = none }

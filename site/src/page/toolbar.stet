@@ -5,13 +5,14 @@ import ../desert/shade
 import ./pointer { Tool }
 import ./session
 
-table Control | label: Str        | shortcut: shortcuts.Keys {
-  lift        | "Lift"            | "1"
-  plant       | "Plant"           | "2"
-  shade       | "Shade"           | "3"
-  clear       | "Clear all shade" | "c"
-  pause       | "Pause"           | "p"
-  hurry       | "Hurry"           | "h"
+table Control | label: Str            | shortcut: shortcuts.Keys {
+  lift        | "Lift"                | "1"
+  plant       | "Plant"               | "2"
+  shade       | "Shade"               | "3"
+  clear       | "Clear all shade"     | "c"
+  next        | "Follow the next ant" | "n"
+  pause       | "Pause"               | "p"
+  hurry       | "Hurry"               | "h"
 }
 
 table hint(tool: Tool) -> Text {
@@ -33,6 +34,7 @@ fn operate(control: Control) {
     :plant => pointer.choose(:plant)
     :shade => pointer.choose(:shade)
     :clear => session.clear_shade()
+    :next => session.follow_next()
     :pause => session.toggle_pause()
     :hurry => session.toggle_hurry()
   }
@@ -52,6 +54,7 @@ pub view Toolbar() {
         <Icon name={icons.tree_palm}/><span>"Shade"</span>
       </Button>
       <Button control={:clear}><Icon name={icons.eraser}/></Button>
+      <Button control={:next}><Icon name={icons.footprints}/></Button>
       <Button control={:pause} is_on={session.is_paused}><Icon name={icons.pause}/></Button>
       <Button control={:hurry} is_on={session.is_hurried}><Icon name={icons.fast_forward}/></Button>
     </div>

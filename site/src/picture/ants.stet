@@ -53,7 +53,7 @@ table height_of(activity: Activity) -> F32 {
 
 fn Figure.of(worker: Forager, between: F32, time: F32) -> Figure {
   height = height_of(worker.activity)
-  at = worker.came_from.mix(worker.place(), between)
+  at = worker.place_between_ticks(between)
   Figure {
     at,
     forward: direction(worker.heading),

@@ -18,12 +18,14 @@ table ink_for(activity: Activity) -> Ink {
   else                   => Ink { color: rgb(0.17, 0.028, 0.018), radius: 0.52, is_dotted: true }
 }
 
-pub fn draw(edit pass: RenderPass, marks: [Mark], sun: Light) {
+// The followed ant's track is bolder than the rest.
+pub fn draw(edit pass: RenderPass, marks: [Mark], followed: Int?, sun: Light) {
+  bold = followed.map(id => u8(id))
   pass.draw_quads(
     gpu.Buffer.of(marks),
     :alpha,
     mark => quad(mark, sun),
-    (pixel, mark) => color_at(pixel.uv, mark, sun),
+    (pixel, mark) => color_at(pixel.uv, mark, bold == mark.walker, sun),
   )
 }
 
@@ -36,8 +38,9 @@ fn quad(mark: Mark, sun: Light) -> Quad {
 
 fn half_width(sun: Light) -> F32 { 1 + sun.pixel }
 
-fn color_at(uv: Vec2, mark: Mark, sun: Light) -> Rgba {
+fn color_at(uv: Vec2, mark: Mark, is_bold: Bool, sun: Light) -> Rgba {
   ink = ink_for(mark.activity)
+  radius = if is_bold { ink.radius + 0.35 } else { ink.radius }
   aside = abs(uv.y * 2 - 1) * half_width(sun)
   past_dot = (fract(uv.x * dots) - 0.5) * (mark.to - mark.from).length() / dots
   distance = if ink.is_dotted { vec2(past_dot, aside).length() } else { aside }
@@ -45,5 +48,5 @@ fn color_at(uv: Vec2, mark: Mark, sun: Light) -> Rgba {
   // The everyday lines fade where they crowd together, or they'd hide the nest.
   room: F32 = if mark.activity == :searching { 1 } else { smoothstep(6, 34, mark.to.length()) }
   strength = smoothstep(0, 0.9, mark.freshness()) * room * 0.9
-  (ink.color * (1 - sun.dark * 0.6)).with_alpha(sun.coverage(distance - ink.radius) * strength)
+  (ink.color * (1 - sun.dark * 0.6)).with_alpha(sun.coverage(distance - radius) * strength)
 }

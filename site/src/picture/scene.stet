@@ -6,6 +6,7 @@ import ../desert/day
 import ../desert/world { World }
 import ./ants
 import ./camera { Camera }
+import ./diagram { Diagram }
 import ./dust
 import ./insects
 import ./light { Light }
@@ -14,20 +15,14 @@ import ./plants
 import ./sand
 
 // `between` is how far the moment that's drawn has gone from the last tick to this one.
-pub fn draw(canvas: HTMLCanvasElement, world: World, camera: Camera, between: F32) {
+pub fn draw(canvas: HTMLCanvasElement, world: World, camera: Camera, followed: Int?, between: F32) {
   var frame = Frame.new(canvas)
   bounds = camera.bounds()
   time = (F32(world.day.tick) + between) / F32(day.ticks_per_second)
   sun = Light.new(world.day, time, bounds.size.y / F32(frame.height))
   desert = frame.render_to_texture(frame.width, frame.height, transparent, (edit pass) => {
     pass.camera = bounds
-    pass.fill(pixel => sand.color_at(pixel.position_2d(), sun))
-    lines.draw(edit pass, world.tracks.marks, sun)
-    insects.draw(edit pass, world.food.carcasses, sun)
-    plants.draw_stalks(edit pass, world.shade.stalks, sun)
-    ants.draw(edit pass, world.foragers.filter(worker => worker.is_out()), between, sun)
-    plants.draw_frond(edit pass, world.shade.frond, sun)
-    dust.draw(edit pass, world.wind, between, sun)
+    draw_layers(edit pass, world, followed, between, sun)
   })
 
   frame.render_to_screen(black, (edit pass) => {
@@ -37,6 +32,22 @@ pub fn draw(canvas: HTMLCanvasElement, world: World, camera: Camera, between: F3
       pixel.sample(desert, uv).rgb() * vignette(pixel.uv)
     })
   })
+}
+
+fn draw_layers(edit pass: RenderPass, world: World, followed: Int?, between: F32, sun: Light) {
+  var diagrams = List<Diagram>()
+  if followed is some(id) and world.foragers[id].is_out() {
+    diagrams.push(Diagram.of(world.foragers[id], world.day.sun(), between))
+  }
+
+  pass.fill(pixel => sand.color_at(pixel.position_2d(), sun))
+  lines.draw(edit pass, world.tracks.marks, followed, sun)
+  plants.draw_stalks(edit pass, world.shade.stalks, sun)
+  insects.draw(edit pass, world.food.carcasses, sun)
+  diagram.draw(edit pass, diagrams, sun)
+  ants.draw(edit pass, world.foragers.filter(worker => worker.is_out()), between, sun)
+  plants.draw_frond(edit pass, world.shade.frond, sun)
+  dust.draw(edit pass, world.wind, between, sun)
 }
 
 // How far the rising air bends the view, in steps.

@@ -1,0 +1,59 @@
+// A card with the numbers that the followed ant keeps in her head.
+import icons { Icon }
+import ../desert/forager { Activity }
+import ../rules/grid { Offset }
+import ../rules/heat
+import ./session
+
+pub view Card(id: Int) {
+  live worker = session.world.foragers[id]
+  live cost = @worker.ant.return_cost(session.world.day.sun())
+
+  <aside aria-label="The followed ant">
+    <header>
+      <h2>"Forager {id + 1}"</h2>
+      <button class="ghost icon small" aria-label="Stop following" on.click={session.follow_none()}>
+        <Icon name={icons.x}/>
+      </button>
+    </header>
+    <p>{describe(@worker.activity, @worker.has_morsel)}</p>
+    <dl>
+      <dt>"Sum of steps"</dt><dd>{in_words(@worker.ant.reckoning.sum)}</dd>
+      <dt>"So home is"</dt><dd>"{@worker.ant.reckoning.sum.steps().with_noun("step")} away"</dd>
+      <dt class="body">"Body"</dt><dd>"{heat.celsius(@worker.ant.heat).to_fixed(1)} °C"</dd>
+      <dt class="cost">"Return adds"</dt><dd>"{heat.degrees(@cost).to_fixed(1)} °C"</dd>
+      <dt class="spare">"To spare"</dt>
+      <dd>"{heat.degrees(max(@worker.ant.margin() - @cost, 0)).to_fixed(1)} °C"</dd>
+    </dl>
+    <div class="gauge">
+      <div class="body" style.width="{percent_of_limit(@worker.ant.heat)}%"></div>
+      <div class="cost" style.width="{percent_of_limit(@cost)}%"></div>
+    </div>
+    <small>"When the bar is full, the red circle has reached her, and she turns back."</small>
+  </aside>
+}
+
+table describe(activity: Activity, has_morsel: Bool) -> Str {
+  :indoors   | _     => "Resting in the nest"
+  :wandering | _     => "Looking for food"
+  :returning | true  => "Running home with a morsel"
+  :returning | false => "Running home with nothing"
+  :searching | _     => "The nest isn't here. Searching"
+  :detouring | _     => "Making for the shade"
+  :cooling   | _     => "Cooling off"
+  :carried   | _     => "In the air, counting nothing"
+  :fainted   | _     => "Fainted. Only shade can save her"
+}
+
+fn in_words(sum: Offset) -> Text {
+  across = if sum.x < 0 { "west" } else { "east" }
+  down = if sum.y < 0 { "north" } else { "south" }
+  "{nearest_steps(sum.x)} {across}, {nearest_steps(sum.y)} {down}"
+}
+
+fn nearest_steps(grains: Int) -> Int { (grains.abs() + grid.stride / 2) / grid.stride }
+
+fn percent_of_limit(amount: Int) -> F64 { F64(amount) * 100.0 / F64(heat.limit) }
+
+expect in_words(Offset { x: 1249, y: -350 }) == "12 east, 4 north"
+expect in_words(Offset { x: -100, y: 700 }) == "1 west, 7 south"

@@ -1,0 +1,62 @@
+// One ant's private arithmetic, drawn on the sand. A ruler runs from her to where she thinks home
+// is. A red circle around that place shows how far she could run on the heat margin that she has
+// left. It shrinks as she warms, and she turns back when it reaches her.
+import gpu
+import graphics { RenderPass }
+import shading { Quad, Rgba, Vec2, abs, fract, rgb, smoothstep, step, transparent, vec2 }
+import ../desert/forager { Forager }
+import ../rules/heat { Sun }
+import ./light { Light }
+import ./shapes { line, paint }
+
+const ink = rgb(0.012, 0.008, 0.02)
+const red = rgb(0.62, 0.008, 0.03)
+const halo_radius = 10
+const steps_per_notch = 10
+
+// `reach` is 0 if there's no circle to draw.
+pub data Diagram { ant: Vec2, home: Vec2, reach: F32 }
+
+pub fn Diagram.of(worker: Forager, sun: Sun, between: F32) -> Diagram {
+  has_plan = worker.ant.errand is :foraging | :homing
+  Diagram {
+    ant: worker.place_between_ticks(between),
+    home: worker.place() - worker.sum(),
+    reach: if has_plan { F32(max(worker.ant.margin(), 0)) / F32(sun) } else { 0 },
+  }
+}
+
+pub fn draw(edit pass: RenderPass, diagrams: [Diagram], sun: Light) {
+  pass.draw_quads(
+    gpu.Buffer.of(diagrams),
+    :premultiplied,
+    shown => Quad.square(shown.home, max(shown.reach, (shown.ant - shown.home).length()) + 30),
+    (pixel, shown) => shown.color_at(pixel.position_2d(), sun),
+  )
+}
+
+fn Diagram.color_at(self, at: Vec2, sun: Light) -> Rgba {
+  beyond = (at - @home).length() - @reach
+  glow = step(0, beyond) * smoothstep(30, 0, beyond).powi(2) * 0.16
+  circle = max(sun.coverage(abs(beyond) - 0.8), glow) * smoothstep(4, 16, @reach)
+
+  from_halo = (at - @ant).length() - halo_radius
+  lines = max(sun.coverage(@ruler(at)), @sides(at, sun) * 0.7) * step(0, from_halo)
+  ends = sun.coverage(min(abs(from_halo), crosshairs(at - @home)) - 0.45)
+  paint(paint(transparent, red, circle * (1 - sun.dark)), ink, max(lines, ends))
+}
+
+fn Diagram.ruler(self, at: Vec2) -> F32 {
+  aside = line(at, @home, @ant)
+  from_notch = abs(fract((at - @home).length() / steps_per_notch + 0.5) - 0.5) * steps_per_notch
+  min(aside, max(from_notch, aside - 1.6)) - 0.4
+}
+
+// Dashes show the two parts of her sum: east or west, and then north or south.
+fn Diagram.sides(self, at: Vec2, sun: Light) -> F32 {
+  corner = vec2(@ant.x, @home.y)
+  dash = step(0.5, fract((abs(at.x - @home.x) + abs(at.y - @home.y)) / 5))
+  sun.coverage(min(line(at, @home, corner), line(at, corner, @ant)) - 0.25) * dash
+}
+
+fn crosshairs(at: Vec2) -> F32 { line(at.abs(), vec2(1.5, 1.5), vec2(5, 5)) }

@@ -5,6 +5,7 @@
   --font-heading: "Iowan Old Style", Palatino, Georgia, serif;
   --ink: #2e1209;
   --paper: #fff4e0;
+  --halo: 0 0 4px #e6ab6e, 0 0 8px #e6ab6e;
   --lifted: 0 2px 12px #4a1a0a55;
 }
 

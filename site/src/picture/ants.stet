@@ -79,11 +79,13 @@ fn Figure.color_at(self, place: Vec2, sun: Light) -> Rgba {
   body = nearest_segment(at)
   dark_parts = min(body.outside - 0.26, min(@legs(at), feelers(at)))
   outlined = paint(transparent, chitin, sun.coverage(dark_parts * @size))
-  bare = paint(outlined, @sheen(body.bulge, sun), sun.coverage(body.outside * @size))
+  coated = paint(outlined, @sheen(body.bulge, sun), sun.coverage(body.outside * @size))
+  bare = paint(coated, chitin, sun.coverage(eyes(at) * @size))
   if not @has_morsel { return bare }
 
-  morsel = oval(at - vec2(6, 0), vec2(1.7, 2.1)) * @size
-  paint(paint(bare, chitin, sun.coverage(morsel - 0.25)), meat * sun.color, sun.coverage(morsel))
+  morsel = (oval(at - vec2(6, 0), vec2(1.7, 2)) + sin(at.y * 3 + at.x * 2) * 0.2) * @size
+  flesh = meat * sun.color * (0.55 - min(morsel, 0) * 0.45)
+  paint(paint(bare, chitin, sun.coverage(morsel - 0.25)), flesh, sun.coverage(morsel))
 }
 
 // The ant's prism-shaped hairs mirror the sun on the side that faces it.
@@ -119,6 +121,8 @@ fn Figure.legs(self, at: Vec2) -> F32 {
   hind = limb(side, vec2(-0.2, 0), vec2(-2.2, 3) + swing * 0.4, vec2(-6, 4.7) + swing)
   min(front, min(middle, hind)) * @sprawl - 0.17
 }
+
+fn eyes(at: Vec2) -> F32 { oval(vec2(at.x - 3.4, abs(at.y) - 0.95), vec2(0.5, 0.33)) }
 
 fn feelers(at: Vec2) -> F32 {
   limb(vec2(at.x, abs(at.y)), vec2(3.8, 0.4), vec2(5, 1.8), vec2(7.2, 1.7)) - 0.1

@@ -38,25 +38,25 @@ pub fn draw(edit pass: RenderPass, diagrams: [Diagram], sun: Light) {
 fn Diagram.color_at(self, at: Vec2, sun: Light) -> Rgba {
   beyond = (at - @home).length() - @reach
   glow = step(0, beyond) * smoothstep(30, 0, beyond).powi(2) * 0.16
-  circle = max(sun.coverage(abs(beyond) - 0.8), glow) * smoothstep(4, 16, @reach)
+  circle = max(sun.coverage(abs(beyond) - sun.pen * 0.8), glow) * smoothstep(4, 16, @reach)
 
   from_halo = (at - @ant).length() - halo_radius
-  lines = max(sun.coverage(@ruler(at)), @sides(at, sun) * 0.7) * step(0, from_halo)
-  ends = sun.coverage(min(abs(from_halo), crosshairs(at - @home)) - 0.45)
+  lines = max(sun.coverage(@ruler(at) - sun.pen * 0.4), @sides(at, sun) * 0.7) * step(0, from_halo)
+  ends = sun.coverage(min(abs(from_halo), crosshairs(at - @home)) - sun.pen * 0.45)
   paint(paint(transparent, red, circle * (1 - sun.dark)), ink, max(lines, ends))
 }
 
 fn Diagram.ruler(self, at: Vec2) -> F32 {
   aside = line(at, @home, @ant)
   from_notch = abs(fract((at - @home).length() / steps_per_notch + 0.5) - 0.5) * steps_per_notch
-  min(aside, max(from_notch, aside - 1.6)) - 0.4
+  min(aside, max(from_notch, aside - 1.6))
 }
 
 // Dashes show the two parts of her sum: east or west, and then north or south.
 fn Diagram.sides(self, at: Vec2, sun: Light) -> F32 {
   corner = vec2(@ant.x, @home.y)
   dash = step(0.5, fract((abs(at.x - @home.x) + abs(at.y - @home.y)) / 5))
-  sun.coverage(min(line(at, @home, corner), line(at, corner, @ant)) - 0.25) * dash
+  sun.coverage(min(line(at, @home, corner), line(at, corner, @ant)) - sun.pen * 0.3) * dash
 }
 
 fn crosshairs(at: Vec2) -> F32 { line(at.abs(), vec2(1.5, 1.5), vec2(5, 5)) }

@@ -4,12 +4,13 @@ import ../desert/day { Day }
 
 // `slant` reaches from the foot of something that's one step tall to the tip of its shadow.
 // `pixel` is the width of one of the screen's pixels, in steps. `glare` and `dark` run from 0 to 1.
-pub data Light { color: Rgb, slant: Vec2, glare: F32, dark: F32, time: F32, pixel: F32 }
+// `pen` scales the width of drawn lines, which would look clumsy if they grew with the zoom.
+pub data Light { color: Rgb, slant: Vec2, glare: F32, dark: F32, time: F32, pixel: F32, pen: F32 }
 
 // Only the blue of the sky reaches into a shadow.
 const sky = rgb(0.3, 0.33, 0.72)
 
-pub fn Light.new(day: Day, time: F32, pixel: F32) -> Light {
+pub fn Light.new(day: Day, time: F32, pixel: F32, zoom: F32) -> Light {
   night = day.night_progress()
   from_noon = min(night, 1 - night)
   (low, dark) = (smoothstep(0, 0.2, from_noon), smoothstep(0.14, 0.34, from_noon))
@@ -22,6 +23,7 @@ pub fn Light.new(day: Day, time: F32, pixel: F32) -> Light {
     dark,
     time,
     pixel,
+    pen: zoom.pow(-0.4),
   }
 }
 

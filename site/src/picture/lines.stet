@@ -40,7 +40,7 @@ fn half_width(sun: Light) -> F32 { 1 + sun.pixel }
 
 fn color_at(uv: Vec2, mark: Mark, is_bold: Bool, sun: Light) -> Rgba {
   ink = ink_for(mark.activity)
-  radius = if is_bold { ink.radius + 0.35 } else { ink.radius }
+  radius = (if is_bold { ink.radius + 0.35 } else { ink.radius }) * sun.pen
   aside = abs(uv.y * 2 - 1) * half_width(sun)
   past_dot = (fract(uv.x * dots) - 0.5) * (mark.to - mark.from).length() / dots
   distance = if ink.is_dotted { vec2(past_dot, aside).length() } else { aside }

@@ -1,7 +1,7 @@
 // Draws the world, from the sand upward.
 import browser
 import graphics { Frame, RenderPass }
-import shading { Rgb, Vec2, black, noise, rgb, transparent, vec2, white }
+import shading { Rgb, Vec2, black, noise, rgb, vec2, white }
 import ../desert/day
 import ../desert/world { World }
 import ./ants
@@ -16,21 +16,13 @@ import ./sand
 
 // `between` is how far the moment that's drawn has gone from the last tick to this one.
 pub fn draw(canvas: HTMLCanvasElement, world: World, camera: Camera, followed: Int?, between: F32) {
-  var frame = Frame.new(canvas)
+  frame = Frame.new(canvas)
   bounds = camera.bounds()
   time = (F32(world.day.tick) + between) / F32(day.ticks_per_second)
-  sun = Light.new(world.day, time, bounds.size.y / F32(frame.height))
-  desert = frame.render_to_texture(frame.width, frame.height, transparent, (edit pass) => {
-    pass.camera = bounds
-    draw_layers(edit pass, world, followed, between, sun)
-  })
-
+  sun = Light.new(world.day, time, bounds.size.y / F32(frame.height), camera.zoom)
   frame.render_to_screen(black, (edit pass) => {
     pass.camera = bounds
-    pass.fill(pixel => {
-      uv = pixel.uv + shimmer(pixel.position_2d(), sun) / bounds.size
-      pixel.sample(desert, uv).rgb() * vignette(pixel.uv)
-    })
+    draw_layers(edit pass, world, followed, between, sun)
   })
 }
 
@@ -40,7 +32,11 @@ fn draw_layers(edit pass: RenderPass, world: World, followed: Int?, between: F32
     diagrams.push(Diagram.of(world.foragers[id], world.day.sun(), between))
   }
 
-  pass.fill(pixel => sand.color_at(pixel.position_2d(), sun))
+  pass.fill(pixel => {
+    at = pixel.position_2d()
+    sand.color_at(at + shimmer(at, sun), sun) * vignette(pixel.uv)
+  })
+
   lines.draw(edit pass, world.tracks.marks, followed, sun)
   plants.draw_stalks(edit pass, world.shade.stalks, sun)
   insects.draw(edit pass, world.food.carcasses, sun)
@@ -50,10 +46,10 @@ fn draw_layers(edit pass: RenderPass, world: World, followed: Int?, between: F32
   dust.draw(edit pass, world.wind, between, sun)
 }
 
-// How far the rising air bends the view, in steps.
+// How far the rising air bends the view of the sand, in steps.
 fn shimmer(at: Vec2, sun: Light) -> Vec2 {
   rising = at * vec2(0.04, 0.09) + vec2(0, sun.time * 1.7)
-  vec2(noise(rising) - 0.5, noise(rising + 31) - 0.5) * (sun.glare * 0.9)
+  vec2(noise(rising) - 0.5, noise(rising + 31) - 0.5) * (sun.glare * 2.2)
 }
 
 fn vignette(uv: Vec2) -> Rgb {

@@ -5,9 +5,12 @@
   --font-heading: "Iowan Old Style", Palatino, Georgia, serif;
   --ink: #2e1209;
   --paper: #fff4e0;
+  --on-sand: var(--ink);
   --halo: 0 0 4px #e6ab6e, 0 0 8px #e6ab6e;
   --lifted: 0 2px 12px #4a1a0a55;
 }
+
+main.after-dark { --on-sand: var(--paper); --halo: none; }
 
 html, body { height: 100%; overflow: hidden; background: #d99558; }
 canvas { position: fixed; inset: 0; width: 100%; height: 100%; outline-offset: -3px; touch-action: none; }

@@ -45,7 +45,11 @@ task play {
 }
 
 view Page() {
-  <main class="light" on.keydown={toolbar.press_key(event)}>
+  <main
+    class="light"
+    class.after-dark={0.2 < session.world.day.night_progress() < 0.8}
+    on.keydown={toolbar.press_key(event)}
+  >
     <canvas
       class={pointer.tool.name}
       role="img"

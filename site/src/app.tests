@@ -95,7 +95,7 @@ test "the page tells the time and the tally, and can be paused and hurried" {
   set_time_limit(180s)
   visit = Visit()
   tab = visit.tab
-  tally = "{visit.twin.gathered} morsels brought home"
+  tally = "{visit.twin.tally.gathered} morsels brought home"
   expect tab.texts(css(".readout p")) == ["11:55:32", "Sand at 57 °C", tally]
 
   tab.click("Pause")
@@ -217,4 +217,50 @@ test "the red circle reaches the followed ant as she turns back" {
       List.filled_by(4, past => visit.color_at(direction(F32(k) * 0.1) * (radius + 1 - F32(past))))
     expect near.any(color => color.r > color.g + 90)
   }
+}
+
+// ## Later in the day
+
+test "an ant that's left far away turns red and faints, and the page asks for shade" {
+  set_time_limit(180s)
+  var visit = Visit()
+  id = visit.twin.foragers.find_where(worker => worker.activity == :searching)
+    else panic("none is lost")
+  visit.carry(id, vec2(-200, 0) + visit.twin.foragers[id].sum())
+  visit.look_when(world => world.foragers[id].activity == :fainted)
+  expect visit.tab.is_visible("1 ant needs shade!")
+  worker = visit.twin.foragers[id]
+  body = visit.color_at(worker.place() - direction(worker.heading) * 3)
+  expect body.r > body.g + 80
+  expect List
+    .filled_by(7, k => visit.color_at(worker.place() + vec2(8 + F32(k), 0)))
+    .any(ring => ring.r > ring.g + 90)
+
+  visit.tab.click("Shade")
+  visit.tap(worker.place())
+  wait(1s)
+  expect not visit.tab.is_visible("1 ant needs shade!")
+  visit.tab.press("c")
+  wait(45s)
+  expect visit.tab.is_visible("1 ant lost to the heat")
+}
+
+test "a blue night ends the noon, and the next one has its tally to beat" {
+  set_time_limit(300s)
+  var visit = Visit()
+  visit.tab.click("Hurry")
+  wait(146s)
+  visit.look()
+  sand = visit.color_at(vec2(-280, 150))
+  expect sand.b > sand.r + 20 and sand.r < 70
+
+  readout = visit.tab.texts(css(".readout p"))
+  expect readout[0] == "Night"
+  wait(4s)
+  expect visit.tab.texts(css(".readout p")) == [
+    "11:55:00",
+    "Sand at 55 °C",
+    "0 morsels brought home",
+    "The best noon brought {readout[1].cut(' ').0}",
+  ]
 }

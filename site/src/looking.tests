@@ -56,6 +56,16 @@ pub fn Visit.drag(self, from: Vec2, to: Vec2) {
   @tab.pointer_up()
 }
 
+// Drags a forager to a place, in both the page and its twin.
+pub fn Visit.carry(edit self, id: Int, to: Vec2) {
+  from = @twin.foragers[id].place()
+  on_a_pixel = @camera.place_at(@camera.pixel_of(to).map(shading.round))
+  @drag(from, on_a_pixel)
+  @twin.pick_up(from, 1)
+  @twin.carry_to(on_a_pixel)
+  @twin.set_down()
+}
+
 pub fn Visit.tap(self, place: Vec2) { @drag(place, place) }
 
 pub fn is_sand(color: TestColor) -> Bool {

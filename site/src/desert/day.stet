@@ -7,6 +7,8 @@ pub const ticks_per_second = 30
 pub const noon_ticks = 600 * ticks_per_second
 pub const night_ticks = 32 * ticks_per_second
 
+const night_phases: List<Text> = ["Dusk", "Night", "Dawn"]
+
 // `tick` counts from five minutes to twelve.
 pub data Day { number: Int = 1, tick: Int = 0 }
 
@@ -33,7 +35,10 @@ pub fn Day.sun(self) -> Sun {
 pub fn Day.sand_celsius(self) -> Int { 30 + @sun() / 4 }
 
 pub fn Day.clock(self) -> Text {
-  if not @is_noon() { return "Night" }
+  if not @is_noon() {
+    return night_phases[(@tick - noon_ticks) * night_phases.size / night_ticks]
+  }
+
   seconds = (11 * 60 + 55) * 60 + @tick / ticks_per_second
   "{seconds / 3600}:{(seconds / 60 % 60).zero_pad(2)}:{(seconds % 60).zero_pad(2)}"
 }

@@ -6,7 +6,12 @@ test "the sand is hottest at twelve, in the middle of the ten minutes" {
 
 test "a short night leads to the next noon" {
   var day = Day { tick: noon_ticks }
-  expect day.clock() == "Night"
-  for _ in 0..night_ticks { day.advance() }
+  var phases = Set<Text>()
+  for _ in 0..night_ticks {
+    phases.add(day.clock())
+    day.advance()
+  }
+
+  expect phases == Set.of<Text>(["Dusk", "Night", "Dawn"])
   expect day == Day { number: 2, tick: 0 }
 }

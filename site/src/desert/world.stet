@@ -12,7 +12,9 @@ import ./whirlwind { Whirlwind }
 pub const forager_count = 44
 
 // `gathered` counts the morsels that have reached the nest today, and `perished` the ants that
-// never will.
+// never will. `best` is the most that was gathered on any earlier day.
+pub data Tally { gathered: Int = 0, perished: Int = 0, best: Int = 0 }
+
 pub type World {
   pub readonly day: Day = Day {},
   pub readonly foragers: List<Forager>,
@@ -21,8 +23,7 @@ pub type World {
   pub shade: Shade = Shade(),
   pub readonly wind: Whirlwind? = none,
   pub readonly in_hand: Int? = none,
-  pub readonly gathered: Int = 0,
-  pub readonly perished: Int = 0,
+  pub readonly tally: Tally = Tally {},
   rng: Rng,
 }
 
@@ -46,7 +47,7 @@ pub fn World.run_for(edit self, seconds: Int) {
 
 pub fn World.tick(edit self) {
   @day.advance()
-  if @day.tick == 0 { (@gathered, @perished) = (0, 0) }
+  if @day.tick == 0 { @tally = Tally { best: max(@tally.best, @tally.gathered) } }
   @food.tick(@day, edit @rng)
   @shade.tick()
   @tracks.fade()
@@ -65,10 +66,10 @@ fn World.move_foragers(edit self) {
     worker.tick(@day, @shade, edit @food, edit @rng)
     @tracks.record(u8(id), worker)
     if worker.ant.errand == :home {
-      if worker.has_morsel { @gathered += 1 }
+      if worker.has_morsel { @tally.gathered += 1 }
       worker = worker.next_outing(edit @rng)
     } else if worker.has_perished() {
-      @perished += 1
+      @tally.perished += 1
       worker = Forager(ground.any_angle(edit @rng), 10 * ticks_per_second)
     }
   }

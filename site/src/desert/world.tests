@@ -32,11 +32,11 @@ test "everyone is indoors by the end of the night" {
 test "every morsel that's bitten off is in an ant's jaws or in the nest" {
   var world = World(3)
   world.food = Food([Carcass { insect: :locust, at: vec2(50, 0), morsels: 30 }])
-  while world.gathered < 10 {
+  while world.tally.gathered < 10 {
     world.tick()
     world.food = Food(world.food.carcasses[..1])
     in_jaws = world.foragers.count(worker => worker.has_morsel)
-    expect world.food.carcasses[0].morsels + in_jaws + world.gathered == 30
+    expect world.food.carcasses[0].morsels + in_jaws + world.tally.gathered == 30
   }
 }
 
@@ -70,7 +70,7 @@ test "an ant that's left far away is lost, and another takes her place" {
   world.carry_to(vec2(0, 600))
   world.set_down()
   while world.foragers[0].is_out() { world.tick() }
-  expect world.perished == 1
+  expect world.tally.perished == 1
 
   world.run_for(11)
   expect world.foragers[0].activity == :wandering
@@ -106,5 +106,15 @@ test "whatever the viewer does, shade never warms an ant, and none is left in th
         expect (worker.activity == :carried) == (world.in_hand == id or world.wind?.rider == id)
       }
     }
+  }
+}
+
+test "each noon has its own tally, and the best is remembered" {
+  var world = World(3)
+  for gathered in [30, 20] {
+    world.day.tick = day.noon_ticks + day.night_ticks - 1
+    (world.tally.gathered, world.tally.perished) = (gathered, 2)
+    world.tick()
+    expect world.tally == Tally { gathered: 0, perished: 0, best: 30 }
   }
 }

@@ -1,8 +1,9 @@
-.readout, .key { position: fixed; left: 1.25rem; margin: 0; color: var(--ink); pointer-events: none; }
+.readout, .key { position: fixed; left: 1.25rem; margin: 0; color: var(--on-sand); transition: color 2s; pointer-events: none; }
 
 .readout { top: 1rem; }
 h1 { font: italic 600 1.35rem/1.2 var(--font-heading); }
 p { margin: 0; font-weight: 500; }
+strong { display: inline-block; margin-top: 0.3em; padding: 0 0.7em; border-radius: 1em; background: #b3122a; color: white; }
 .clock { font: 2.4rem/1.2 var(--font-heading); font-variant-numeric: lining-nums tabular-nums; }
 
 /* These are the inks of picture/lines.stet. */

@@ -1,15 +1,24 @@
 // The words that are written on the sand: the time, the day's tally, and the key to the tracks.
+import ../rules/heat
 import ./session
 
 pub view Readout() {
+  live fainted = session.world.foragers.count(worker => worker.ant.heat == heat.fainting)
+
   <header class="readout">
     <h1>"Ten Minutes of Noon"</h1>
     <p class="clock">{session.world.day.clock()}</p>
     if session.world.day.is_noon() { <p>"Sand at {session.world.day.sand_celsius()} °C"</p> }
-    <p>"{session.world.gathered.with_noun("morsel")} brought home"</p>
-    if session.world.perished > 0 {
-      <p>"{session.world.perished.with_noun("ant")} lost to the heat"</p>
+    <p>"{session.world.tally.gathered.with_noun("morsel")} brought home"</p>
+    if session.world.tally.perished > 0 {
+      <p>"{session.world.tally.perished.with_noun("ant")} lost to the heat"</p>
     }
+    if session.world.day.number > 1 { <p>"The best noon brought {session.world.tally.best}"</p> }
+    <div role="status">
+      if @fainted > 0 {
+        <strong>"{@fainted.with_noun("ant needs", "ants need")} shade!"</strong>
+      }
+    </div>
   </header>
 }
 

@@ -16,14 +16,14 @@ const meat = rgb(0.42, 0.85, 0.06)
 const ember = rgb(1.15, 0.1, 0.05)
 
 // `fever` is 1 at the heat limit, and `gait` is the angle that the legs have reached in their
-// cycle. `sprawl` is 1 unless they have curled up in a faint.
+// cycle.
 data Figure {
   at: Vec2,
   forward: Vec2,
   size: F32,
   height: F32,
   gait: F32,
-  sprawl: F32,
+  has_fainted: Bool,
   fever: F32,
   has_morsel: Bool,
 }
@@ -39,7 +39,7 @@ pub fn draw(edit pass: RenderPass, foragers: [Forager], between: F32, sun: Light
   pass.draw_quads(
     figures,
     :premultiplied,
-    figure => Quad.square(figure.at, figure.size * 9),
+    figure => Quad.square(figure.at, figure.size * (if figure.has_fainted { 22 } else { 9 })),
     (pixel, figure) => figure.color_at(pixel.position_2d(), sun),
   )
 }
@@ -62,7 +62,7 @@ fn Figure.of(worker: Forager, between: F32, time: F32) -> Figure {
     size: 0.15 + height * 0.033 + smoothstep(0, 7, at.length()) * 0.7,
     height,
     gait: if worker.activity == :carried { time * 25 } else { F32(worker.paces) * 1.3 },
-    sprawl: if worker.ant.errand == :fainted { 0.55 } else { 1 },
+    has_fainted: worker.ant.errand == :fainted,
     fever: F32(worker.ant.heat) / F32(heat.limit),
     has_morsel: worker.has_morsel,
   }
@@ -78,7 +78,8 @@ fn Figure.color_at(self, place: Vec2, sun: Light) -> Rgba {
   at = @local(place)
   body = nearest_segment(at)
   dark_parts = min(body.outside - 0.26, min(@legs(at), feelers(at)))
-  outlined = paint(transparent, chitin, sun.coverage(dark_parts * @size))
+  alarm = paint(transparent, ember * 0.6, @distress(at, sun.time))
+  outlined = paint(alarm, chitin, sun.coverage(dark_parts * @size))
   coated = paint(outlined, @sheen(body.bulge, sun), sun.coverage(body.outside * @size))
   bare = paint(coated, chitin, sun.coverage(eyes(at) * @size))
   if not @has_morsel { return bare }
@@ -86,6 +87,13 @@ fn Figure.color_at(self, place: Vec2, sun: Light) -> Rgba {
   morsel = (oval(at - vec2(6, 0), vec2(1.7, 2)) + sin(at.y * 3 + at.x * 2) * 0.2) * @size
   flesh = meat * sun.color * (0.55 - min(morsel, 0) * 0.45)
   paint(paint(bare, chitin, sun.coverage(morsel - 0.25)), flesh, sun.coverage(morsel))
+}
+
+// Rings spread from an ant that has fainted, so that the viewer can find it in time.
+fn Figure.distress(self, at: Vec2, time: F32) -> F32 {
+  if not @has_fainted { return 0 }
+  out = at.length()
+  smoothstep(0.3, 0.9, sin(out * 1.1 - time * 5)) * smoothstep(6, 9, out) * smoothstep(22, 10, out)
 }
 
 // The ant's prism-shaped hairs mirror the sun on the side that faces it.
@@ -115,11 +123,12 @@ fn nearest_segment(at: Vec2) -> Segment {
 // The front and hind legs of one side swing with the middle leg of the other.
 fn Figure.legs(self, at: Vec2) -> F32 {
   swing = vec2(sin(@gait) * sign(at.y), 0)
-  side = vec2(at.x, abs(at.y)) / @sprawl
+  sprawl: F32 = if @has_fainted { 0.55 } else { 1 }
+  side = vec2(at.x, abs(at.y)) / sprawl
   front = limb(side, vec2(1, 0), vec2(2.3, 2.4) + swing * 0.4, vec2(4.6, 3.7) + swing)
   middle = limb(side, vec2(0.3, 0), vec2(0.4, 3) - swing * 0.5, vec2(-0.6, 5.5) - swing * 1.3)
   hind = limb(side, vec2(-0.2, 0), vec2(-2.2, 3) + swing * 0.4, vec2(-6, 4.7) + swing)
-  min(front, min(middle, hind)) * @sprawl - 0.17
+  min(front, min(middle, hind)) * sprawl - 0.17
 }
 
 fn eyes(at: Vec2) -> F32 { oval(vec2(at.x - 3.4, abs(at.y) - 0.95), vec2(0.5, 0.33)) }

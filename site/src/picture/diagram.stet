@@ -3,7 +3,7 @@
 // left. It shrinks as she warms, and she turns back when it reaches her.
 import gpu
 import graphics { RenderPass }
-import shading { Quad, Rgba, Vec2, abs, fract, rgb, smoothstep, step, transparent, vec2 }
+import shading { Quad, Rgba, Vec2, abs, fract, rgb, smoothstep, step, transparent, vec2, white }
 import ../desert/forager { Forager }
 import ../rules/heat { Sun }
 import ./light { Light }
@@ -43,7 +43,11 @@ fn Diagram.color_at(self, at: Vec2, sun: Light) -> Rgba {
   from_halo = (at - @ant).length() - halo_radius
   lines = max(sun.coverage(@ruler(at) - sun.pen * 0.4), @sides(at, sun) * 0.7) * step(0, from_halo)
   ends = sun.coverage(min(abs(from_halo), crosshairs(at - @home)) - sun.pen * 0.45)
-  paint(paint(transparent, red, circle * (1 - sun.dark)), ink, max(lines, ends))
+  paint(
+    paint(transparent, red, circle * (1 - sun.dark)),
+    ink.mix(white, sun.dark),
+    max(lines, ends),
+  )
 }
 
 fn Diagram.ruler(self, at: Vec2) -> F32 {

@@ -12,6 +12,7 @@
 
 main.after-dark { --on-sand: var(--paper); --halo: none; }
 
+dialog { background: var(--paper); color: var(--ink); }
 html, body { height: 100%; overflow: hidden; background: #d99558; }
 canvas { position: fixed; inset: 0; width: 100%; height: 100%; outline-offset: -3px; touch-action: none; }
 main > .alert { position: fixed; inset: 0; width: fit-content; height: fit-content; margin: auto; }

@@ -166,13 +166,36 @@ test "a lifted ant hangs under the pointer until she's let go" {
   expect not is_silver(visit.color_at(vec2(-280, 60)))
 }
 
+test "on a phone, the buttons fit, and a second finger makes the first let go of its ant" {
+  set_time_limit(180s)
+  var visit = Visit(width: 360, height: 700)
+  tab = visit.tab
+  buttons = tab.bounding_box(css(".buttons"))
+  expect buttons.x >= 0.0 and buttons.x + buttons.width <= 360.0
+
+  ant = visit.camera.pixel_of(visit.twin.foragers[1].place()).to_f64()
+  tab.finger_down(css("canvas"), ant.x, ant.y)
+  expect tab.is_visible("In the air, counting nothing")
+  tab.finger_down(css("canvas"), 100.0, 450.0, finger: 2)
+  expect tab.is_visible("Looking for food")
+}
+
+test "the page explains itself" {
+  tab = open_tab("/")
+  tab.click("About the ants")
+  expect tab.is_visible("Ants that count")
+  tab.click("Back to the sand")
+  expect not tab.is_visible("Ants that count")
+}
+
 // ## Following an ant
 
 test "a carried ant's card stays as it was, while her idea of home moves with her" {
   set_time_limit(180s)
   var visit = Visit()
-  id = visit.twin.foragers.find_where(worker => 60 < worker.paces < 160) else panic("none is out")
+  id = 1
   worker = visit.twin.foragers[id]
+  visit.tap(worker.place())
   card = visit.tab.texts(css("dd"))
 
   // The sun adds 0.011 °C to a step just now, and her limit is 43 °C.

@@ -11,14 +11,14 @@ const ticks_per_frame = 6
 pub data Visit { tab: BrowserTab, twin: World, camera: Camera }
 
 // The GPU is drawn in software, so the window is small, and it's only drawn for a look.
-pub fn Visit.new() -> Visit {
+pub fn Visit.new(width: Int = 640, height: Int = 400) -> Visit {
   tab = open_blank_tab()
   tab.add_gpu()
-  tab.resize(640, 400)
+  tab.resize(width, height)
   tab.set_frame_rate(5)
   tab.visit("/")
   tab.set_gpu_drawing(false)
-  Visit { tab, twin: World.opening(), camera: Camera { window: vec2(640, 400) } }
+  Visit { tab, twin: World.opening(), camera: Camera { window: vec2(F32(width), F32(height)) } }
 }
 
 // Goes on to the first frame that's ready, and draws it.

@@ -4,7 +4,7 @@ import shading { Vec2, direction }
 import ./day { Day, ticks_per_second }
 import ./ground
 
-const most_carcasses = 7
+const most_carcasses = 10
 const ticks_between_falls = 11 * ticks_per_second
 pub const falling_ticks = ticks_per_second
 pub const burying_ticks = 4 * ticks_per_second

@@ -2,7 +2,7 @@
 import shading { Vec2 }
 import ../desert/day
 import ../desert/shade { Shade }
-import ../desert/world { World }
+import ../desert/world { World, forager_count }
 import ../picture/camera { Camera }
 
 const hurried_speed = 4
@@ -12,8 +12,8 @@ pub var camera = Camera {}
 pub var is_paused = false
 pub var is_hurried = false
 
-// The page opens on an ant that has just set out, so that the viewer sees a whole outing.
-pub var followed: Int? = @world.foragers.find_where(worker => 60 < worker.paces < 160)
+// The page opens on the last ant to have set out, who'll soon have to turn back.
+pub var followed: Int? = forager_count - 1
 
 // The part of a tick that has passed since the last whole one.
 pub var between: F32 = 0

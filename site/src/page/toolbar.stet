@@ -2,6 +2,7 @@
 import icons { Icon }
 import widgets/shortcuts { Command }
 import ../desert/shade
+import ./about { About }
 import ./pointer { Tool }
 import ./session
 
@@ -13,6 +14,7 @@ table Control | label: Str            | shortcut: shortcuts.Keys {
   next        | "Follow the next ant" | "n"
   pause       | "Pause"               | "p"
   hurry       | "Hurry"               | "h"
+  about       | "About the ants"      | "?"
 }
 
 table hint(tool: Tool) -> Text {
@@ -22,6 +24,7 @@ table hint(tool: Tool) -> Text {
 }
 
 live commands = Control.all.map(id => Command { id, label: id.label, keys: id.shortcut })
+var shows_about = false
 var listener = shortcuts.Listener()
 
 pub fn press_key(event: KeyEvent) {
@@ -37,6 +40,7 @@ fn operate(control: Control) {
     :next => session.follow_next()
     :pause => session.toggle_pause()
     :hurry => session.toggle_hurry()
+    :about => @shows_about = true
   }
 }
 
@@ -57,8 +61,12 @@ pub view Toolbar() {
       <Button control={:next}><Icon name={icons.footprints}/></Button>
       <Button control={:pause} is_on={session.is_paused}><Icon name={icons.pause}/></Button>
       <Button control={:hurry} is_on={session.is_hurried}><Icon name={icons.fast_forward}/></Button>
+      <Button control={:about}><Icon name={icons.info}/></Button>
     </div>
   </footer>
+  if @shows_about {
+    <About on.close={@shows_about = false}><shortcuts.Sheet commands={@commands}/></About>
+  }
 }
 
 view Button(control: Control, is_on: Bool? = none, children: view()) {

@@ -1,0 +1,1 @@
+h2 { font-family: var(--font-heading); outline: none; }

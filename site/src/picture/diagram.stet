@@ -38,16 +38,14 @@ pub fn draw(edit pass: RenderPass, diagrams: [Diagram], sun: Light) {
 fn Diagram.color_at(self, at: Vec2, sun: Light) -> Rgba {
   beyond = (at - @home).length() - @reach
   glow = step(0, beyond) * smoothstep(30, 0, beyond).powi(2) * 0.16
+  urgency = 0.25 + smoothstep(160, 20, @reach - (@ant - @home).length()) * 0.75
   circle = max(sun.coverage(abs(beyond) - sun.pen * 0.8), glow) * smoothstep(4, 16, @reach)
+  warning = paint(transparent, red, circle * urgency * (1 - sun.dark))
 
   from_halo = (at - @ant).length() - halo_radius
   lines = max(sun.coverage(@ruler(at) - sun.pen * 0.4), @sides(at, sun) * 0.7) * step(0, from_halo)
   ends = sun.coverage(min(abs(from_halo), crosshairs(at - @home)) - sun.pen * 0.45)
-  paint(
-    paint(transparent, red, circle * (1 - sun.dark)),
-    ink.mix(white, sun.dark),
-    max(lines, ends),
-  )
+  paint(warning, ink.mix(white, sun.dark), max(lines, ends))
 }
 
 fn Diagram.ruler(self, at: Vec2) -> F32 {

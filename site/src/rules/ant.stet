@@ -62,8 +62,12 @@ pub fn Ant.advance(edit self, wish: Step?, sun: Sun, cover: Cover) {
     @reckoning.sum.steps() <= max(old @reckoning.sum.steps() - 1, 0)
   }
 
-  // Shade never adds heat.
+  // It only goes indoors at the real nest.
+  claim if @errand == :home and old @errand != :home { @at == nest }
+
+  // Shade never adds heat, and open sand adds just what the ant reckons on.
   claim if cover != :open_sand { @heat <= old @heat }
+  claim if cover == :open_sand { @heat == min(old @heat + sun, heat.fainting) }
 
   body = heat.after_step(@heat, sun, cover)
   step = @choose_step(wish, body)

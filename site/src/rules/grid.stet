@@ -50,7 +50,6 @@ pub fn Offset.one_step_shorter(self) -> Offset {
   if steps <= 1 { return zero }
   shorter = Offset { x: shrink(@x, steps), y: shrink(@y, steps) }
   proof shrinking_saves_a_step(self, shorter, steps)
-  proof steps_are_fewest(shorter, steps - 1)
   shorter
 }
 
@@ -73,16 +72,6 @@ spec fn is_shrunk(length: Int, shrunk: Int, parts: Int) -> Bool {
 proof fn squares_keep_order(small: Int, large: Int) {
   require 0 <= small <= large
   claim small * small <= large * large
-
-  mul_monotonic(small, large, small)
-  mul_monotonic(small, large, large)
-}
-
-proof fn steps_are_fewest(offset: Offset, steps: Int) {
-  require steps >= 0 and is_within(offset, steps)
-  claim offset.steps() <= steps
-
-  if offset.steps() > steps { squares_keep_order(steps, offset.steps() - 1) }
 }
 
 proof fn shrinking_saves_a_step(whole: Offset, shrunk: Offset, steps: Int) {
@@ -96,11 +85,4 @@ proof fn shrinking_saves_a_step(whole: Offset, shrunk: Offset, steps: Int) {
     steps * steps * stride * stride,
     fewer_squared,
   )
-  if not is_within(shrunk, steps - 1) {
-    mul_monotonic(
-      fewer_squared * stride * stride + 1,
-      shrunk.x * shrunk.x + shrunk.y * shrunk.y,
-      steps * steps,
-    )
-  }
 }

@@ -126,3 +126,29 @@ test "an ant that's held takes no steps and no heat" {
   expect (after.at, after.reckoning.sum, after.heat)
     == (before.at, before.reckoning.sum, before.heat)
 }
+
+test "an ant makes for shade at 39 °C, or at 46 °C if she's lost" {
+  var trial = Trial {}
+  is_lost = each(true, false)
+  if is_lost {
+    trial.displace(vec2(0, 400))
+    trial.run_until(worker => worker.activity == :searching)
+  }
+
+  while trial.worker.activity != :detouring {
+    trial.shade.frond = trial.worker.place() + vec2(80, 0)
+    trial.run_until(_ => true)
+  }
+
+  expect heat.celsius(trial.worker.ant.heat).to_fixed(1) == (if is_lost { "46.0" } else { "39.0" })
+}
+
+test "an ant that has fainted lasts for 40 seconds" {
+  var trial = Trial {}
+  trial.displace(vec2(0, 400))
+  trial.finish_outing()
+  for second in 1..=40 {
+    for _ in 0..30 { trial.run_until(_ => true) }
+    expect trial.worker.has_perished() == (second == 40)
+  }
+}

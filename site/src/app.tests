@@ -242,6 +242,43 @@ test "the red circle reaches the followed ant as she turns back" {
   }
 }
 
+// ## Watching an ant rest
+
+const stalk_pixel = vec2(904, 278)
+const resting_pixel = vec2(890, 290)
+
+// Forager 38 is resting at a stalk, two seconds after it was planted.
+fn visit_resting_ant() -> Visit {
+  visit = Visit(width: 1280, height: 800)
+  visit.tab.click("Plant")
+  visit.tap(visit.camera.place_at(stalk_pixel))
+  visit.tab.click("Lift")
+  wait(2s)
+  expect visit.tab.is_visible("11:55:34")
+  visit
+}
+
+fn expect_whole_rest(visit: Visit) {
+  for body in ["39.0 °C", "37.8 °C", "36.7 °C"] {
+    if body != "39.0 °C" { wait(1s) }
+    expect visit.tab.texts(css("aside :is(h2, p)")) == ["Forager 38", "Cooling off"]
+    expect visit.tab.texts(css("dd"))[..3] == ["123 east, 54 north", "135 steps away", body]
+  }
+
+  // She reaches 36 °C in a little over half a second.
+  wait(600ms)
+  expect visit.tab.is_visible("Cooling off") and visit.tab.texts(css("dd"))[2] == "36.0 °C"
+  wait(200ms)
+  expect visit.tab.is_visible("Looking for food")
+}
+
+test "a resting ant that's tapped stays until she's cool" {
+  set_time_limit(180s)
+  visit = visit_resting_ant()
+  visit.tap(visit.camera.place_at(resting_pixel))
+  expect_whole_rest(visit)
+}
+
 // ## Later in the day
 
 test "an ant that's left far away turns red and faints, and the page asks for shade" {

@@ -1,4 +1,4 @@
-import shading { vec2 }
+import shading { Vec2, vec2 }
 import ../rules/heat
 import ./food { Carcass }
 
@@ -73,6 +73,71 @@ test "an ant that's left far away is lost, and another takes her place" {
   expect world.tally.perished == 1
 
   world.run_for(11)
+  expect world.foragers[0].activity == :wandering
+}
+
+fn tap(edit world: World, id: Int) {
+  world.pick_up(world.foragers[id].place(), 1)
+  expect world.in_hand == id
+  world.set_down()
+}
+
+fn drag(edit world: World, id: Int, to: Vec2) {
+  world.pick_up(world.foragers[id].place(), 1)
+  world.carry_to(to)
+  world.set_down()
+}
+
+test "a lost ant that's tapped at a stalk rests until she's cool, and then takes up her spiral" {
+  var world = World(3)
+  world.run_for(1)
+  drag(edit world, 0, vec2(0, 600))
+  while world.foragers[0].activity != :searching { world.tick() }
+  world.shade.plant_or_pull(vec2(0, 600))
+  while world.foragers[0].activity != :cooling { world.tick() }
+  while world.foragers[0].ant.heat > 90_000 { world.tick() }
+  expect heat.celsius(world.foragers[0].ant.heat).to_fixed(1) == "45.0"
+
+  tap(edit world, 0)
+  while world.foragers[0].activity == :cooling { world.tick() }
+  expect heat.celsius(world.foragers[0].ant.heat) == 36.0
+  expect world.foragers[0].activity == :searching
+}
+
+test "a whirlwind can take an ant that has been tapped, but not while she's held" {
+  var untouched = World(3)
+  while untouched.wind?.rider is none { untouched.tick() }
+  id = untouched.wind?.rider else panic("the loop waited for a rider")
+
+  // She's pressed a tick before it would have taken her.
+  var world = World(3)
+  for _ in 1..untouched.day.tick { world.tick() }
+  expect world.foragers[id].activity == :wandering
+  world.pick_up(world.foragers[id].place(), 1)
+  for _ in 0..each(0, 5) {
+    world.tick()
+    expect world.wind?.rider is none
+  }
+
+  world.set_down()
+  world.tick()
+  expect world.wind?.rider == id
+}
+
+test "a resting ant that's dragged to open sand counts as carried, and looks for food again" {
+  var world = World(3)
+  while world.foragers[0].ant.heat < 30_000 { world.tick() }
+  world.shade.plant_or_pull(world.foragers[0].place())
+  while world.foragers[0].ant.heat > 20_000 { world.tick() }
+  before = world.foragers[0]
+  expect before.activity == :cooling and not before.has_morsel
+
+  drag(edit world, 0, -before.place())
+  after = world.foragers[0].ant
+  expect (after.reckoning.sum, after.heat) == (before.ant.reckoning.sum, before.ant.heat)
+  expect after.was_carried and not before.ant.was_carried
+  expect world.foragers[0].activity == :wandering
+  world.run_for(1)
   expect world.foragers[0].activity == :wandering
 }
 

@@ -46,6 +46,14 @@ pub fn World.run_for(edit self, seconds: Int) {
 }
 
 pub fn World.tick(edit self) {
+  // An ant that the viewer holds stays as she is, and no whirlwind takes her.
+  claim @in_hand == old @in_hand and @foragers.size == old @foragers.size
+  claim if @in_hand is some(id) and old @foragers.get(id) is some(held) and old @wind?.rider != id {
+    identical(@foragers[id].ant, held.ant)
+      and @foragers[id].activity == held.activity
+      and @wind?.rider != id
+  }
+
   @day.advance()
   if @day.tick == 0 { @tally = Tally { best: max(@tally.best, @tally.gathered) } }
   @food.tick(@day, edit @rng)
@@ -89,6 +97,10 @@ pub fn World.next_one_out(self, after: Int) -> Int? {
 
 // Lifts the nearest ant that's on the sand, if there's one within `reach` steps.
 pub fn World.pick_up(edit self, place: Vec2, reach: F32) {
+  // A press changes nothing about any ant, and never takes one out of the air.
+  claim if old @in_hand is none { identical(@foragers, old @foragers) }
+  claim if @in_hand is some(id) { @foragers[id].activity != :carried }
+
   @set_down()
   var nearest = reach
   for id, worker in @foragers {
@@ -112,5 +124,11 @@ pub fn World.carry_to(edit self, place: Vec2) {
 }
 
 pub fn World.set_down(edit self) {
+  // Letting go changes nothing about an ant that's on the sand.
+  claim @foragers.size == old @foragers.size
+  claim every id, worker in old @foragers {
+    if worker.activity != :carried { identical(@foragers[id], worker) }
+  }
+
   if @in_hand.take() is some(id) { @foragers[id].set_down() }
 }

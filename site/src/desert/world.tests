@@ -1,6 +1,7 @@
-import shading { Vec2, vec2 }
+import shading { Vec2, direction, vec2 }
 import ../rules/heat
 import ./food { Carcass }
+import ./forager { Activity }
 
 test "left alone, foragers go far out and come home, and hardly pass their heat limit" {
   var world = World(3), farthest: F32 = 0, homecomings = 0
@@ -171,6 +172,42 @@ test "whatever the viewer does, shade never warms an ant, and none is left in th
         expect (worker.activity == :carried) == (world.in_hand == id or world.wind?.rider == id)
       }
     }
+  }
+}
+
+// A desert in which ants are soon doing everything that an ant on the sand can do.
+fn busy_desert(seed: Int) -> World {
+  var world = World(seed)
+  world.run_for(1)
+  drag(edit world, 0, vec2(0, 600))
+  for k in 0..4 { world.shade.plant_or_pull(direction(F32(k) * 1.57) * 130) }
+  world
+}
+
+test "whatever an ant is doing, and however long she's looked at, she goes on as she was" (
+  seed: u8,
+  ticks_held: u8,
+) {
+  set_time_limit(120s)
+  var world = busy_desert(seed)
+  for activity in [Activity.wandering, :returning, :searching, :detouring, :cooling, :fainted] {
+    while world.foragers.all(worker => worker.activity != activity) { world.tick() }
+    id = world.foragers.find_where(worker => worker.activity == activity)
+      else panic("the loop waited for her")
+    before = copy world.foragers[id]
+    world.pick_up(before.place(), 1)
+    expect world.in_hand == id
+    for _ in 0..ticks_held {
+      world.tick()
+      expect world.foragers[id].came_from == before.place()
+    }
+
+    world.set_down()
+    after = world.foragers[id]
+    expect (after.activity, after.ant.errand, after.ant.was_carried)
+      == (activity, before.ant.errand, before.ant.was_carried)
+    expect (after.ant.at, after.ant.reckoning.sum, after.ant.heat)
+      == (before.ant.at, before.ant.reckoning.sum, before.ant.heat)
   }
 }
 

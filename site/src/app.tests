@@ -175,6 +175,7 @@ test "on a phone, the buttons fit, and a second finger makes the first let go of
 
   ant = visit.camera.pixel_of(visit.twin.foragers[1].place()).to_f64()
   tab.finger_down(css("canvas"), ant.x, ant.y)
+  tab.finger_move(css("canvas"), ant.x + 40.0, ant.y)
   expect tab.is_visible("In the air, counting nothing")
   tab.finger_down(css("canvas"), 100.0, 450.0, finger: 2)
   expect tab.is_visible("Looking for food")
@@ -276,6 +277,18 @@ test "a resting ant that's tapped stays until she's cool" {
   set_time_limit(180s)
   visit = visit_resting_ant()
   visit.tap(visit.camera.place_at(resting_pixel))
+  expect_whole_rest(visit)
+}
+
+test "a long press that trembles is still only a look" {
+  set_time_limit(180s)
+  visit = visit_resting_ant()
+  visit.point_at(visit.camera.place_at(resting_pixel))
+  visit.tab.pointer_down()
+  visit.point_at(visit.camera.place_at(resting_pixel + vec2(2, 1)))
+  wait(2s)
+  expect visit.tab.is_visible("Cooling off")
+  visit.tab.pointer_up()
   expect_whole_rest(visit)
 }
 

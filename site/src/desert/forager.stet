@@ -80,6 +80,8 @@ pub fn Forager.has_perished(self) -> Bool { @ticks_scorched >= ticks_to_perish }
 
 fn Forager.sees_nest(self) -> Bool { @place().length() < spiral.nest_sight }
 
+pub fn Forager.stand_still(edit self) { @came_from = @place() }
+
 // Until she's set down, she takes no steps, and is too far from the sand to heat up.
 pub fn Forager.carry_to(edit self, place: Vec2) {
   claim identical(@ant.reckoning, old @ant.reckoning)
@@ -92,7 +94,7 @@ pub fn Forager.carry_to(edit self, place: Vec2) {
 pub fn Forager.set_down(edit self) {
   claim identical(@ant, old @ant)
 
-  @activity = usual_activity(@ant.errand)
+  if @activity == :carried { @activity = usual_activity(@ant.errand) }
 }
 
 table usual_activity(errand: Errand) -> Activity {

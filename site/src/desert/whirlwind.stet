@@ -38,14 +38,14 @@ pub fn Whirlwind.is_spent(self) -> Bool { @age >= life_ticks and @rider is none 
 // This grows from 0 to 1, and dies away again.
 pub fn Whirlwind.strength(self) -> F32 { smoothstep(0, 75, F32(min(@age, life_ticks - @age))) }
 
-pub fn Whirlwind.tick(edit self, edit foragers: [Forager]) {
+pub fn Whirlwind.tick(edit self, edit foragers: [Forager], in_hand: Int?) {
   @age += 1
   @came_from = @at
   @at += direction(@heading + sin(F32(@age) * 0.02) * 0.7) * 0.9
   if @rider is some(id) {
     @whirl(edit foragers[id])
   } else if @strength() == 1 and @age >= @next_change {
-    @snatch(edit foragers)
+    @snatch(edit foragers, in_hand)
   }
 }
 
@@ -58,12 +58,15 @@ fn Whirlwind.whirl(edit self, edit rider: Forager) {
   @next_change = @age + ticks_between_rides
 }
 
-// It spares an ant that has been carried already, which includes one in the viewer's hand.
-fn Whirlwind.snatch(edit self, edit foragers: [Forager]) {
-  id = foragers.find_where(worker => @can_take(worker)) else return
-  foragers[id].carry_to(foragers[id].place())
-  @rider = id
-  @next_change = @age + ride_ticks
+// It spares an ant that has been carried already, and the one in the viewer's hand.
+fn Whirlwind.snatch(edit self, edit foragers: [Forager], in_hand: Int?) {
+  for id, edit worker in foragers {
+    if in_hand == id or not @can_take(worker) { continue }
+    worker.carry_to(worker.place())
+    @rider = id
+    @next_change = @age + ride_ticks
+    return
+  }
 }
 
 fn Whirlwind.can_take(self, worker: Forager) -> Bool {

@@ -65,12 +65,17 @@ pub fn World.tick(edit self) {
 
 fn World.blow(edit self) {
   if whirlwind.is_due(@day) { @wind = Whirlwind(edit @rng) }
-  if edit @wind is some(devil) { devil.tick(edit @foragers) }
+  if edit @wind is some(devil) { devil.tick(edit @foragers, @in_hand) }
   if @wind?.is_spent() == true { @wind = none }
 }
 
 fn World.move_foragers(edit self) {
   for id, edit worker in @foragers {
+    if @in_hand == id {
+      worker.stand_still()
+      continue
+    }
+
     worker.tick(@day, @shade, edit @food, edit @rng)
     @tracks.record(u8(id), worker)
     if worker.ant.errand == :home {
@@ -95,7 +100,8 @@ pub fn World.next_one_out(self, after: Int) -> Int? {
 
 // ## The viewer's hand
 
-// Lifts the nearest ant that's on the sand, if there's one within `reach` steps.
+// Takes hold of the nearest ant that's on the sand, if there's one within `reach` steps. She's only
+// kept still, and doesn't leave the sand until she's carried.
 pub fn World.pick_up(edit self, place: Vec2, reach: F32) {
   // A press changes nothing about any ant, and never takes one out of the air.
   claim if old @in_hand is none { identical(@foragers, old @foragers) }
@@ -109,8 +115,6 @@ pub fn World.pick_up(edit self, place: Vec2, reach: F32) {
       (nearest, @in_hand) = (distance, id)
     }
   }
-
-  if @in_hand is some(id) { @carry_to(@foragers[id].place()) }
 }
 
 pub fn World.carry_to(edit self, place: Vec2) {

@@ -115,14 +115,16 @@ test "a whirlwind can take an ant that has been tapped, but not while she's held
   for _ in 1..untouched.day.tick { world.tick() }
   expect world.foragers[id].activity == :wandering
   world.pick_up(world.foragers[id].place(), 1)
-  for _ in 0..each(0, 5) {
+  ticks_held = each(0, 3, 200)
+  for _ in 0..ticks_held {
     world.tick()
-    expect world.wind?.rider is none
+    expect world.wind?.rider != id
   }
 
+  // By the end of the longest hold, it has gone by.
   world.set_down()
   world.tick()
-  expect world.wind?.rider == id
+  expect (world.wind?.rider == id) == (ticks_held < 200)
 }
 
 test "a resting ant that's dragged to open sand counts as carried, and looks for food again" {
@@ -160,16 +162,18 @@ test "whatever the viewer does, shade never warms an ant, and none is left in th
   meddlings: [Meddling; 6],
 ) {
   set_time_limit(120s)
-  var world = World(3)
+  var world = World(3), dragged: Int? = none
   for meddling in meddlings {
     meddle(edit world, meddling)
+    if meddling is :carry(_, _) { dragged = world.in_hand }
+    if meddling is :pick_up(_) | :set_down { dragged = none }
     for _ in 0..50 {
       before = copy world.foragers
       world.tick()
       for id, worker in world.foragers {
         is_shaded = world.shade.cover_at(before[id].place()) != :open_sand
         if is_shaded { expect worker.ant.heat <= before[id].ant.heat }
-        expect (worker.activity == :carried) == (world.in_hand == id or world.wind?.rider == id)
+        expect (worker.activity == :carried) == (dragged == id or world.wind?.rider == id)
       }
     }
   }

@@ -292,6 +292,15 @@ test "a long press that trembles is still only a look" {
   expect_whole_rest(visit)
 }
 
+test "an ant that's resting at a stalk cools as fast when the frond comes over her" {
+  set_time_limit(180s)
+  visit = visit_resting_ant()
+  while not visit.tab.is_visible("Forager 38") { visit.tab.click("Follow the next ant") }
+  visit.tab.click("Shade")
+  visit.tap(visit.camera.place_at(stalk_pixel))
+  expect_whole_rest(visit)
+}
+
 // ## Later in the day
 
 test "an ant that's left far away turns red and faints, and the page asks for shade" {

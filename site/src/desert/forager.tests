@@ -152,3 +152,39 @@ test "an ant that has fainted lasts for 40 seconds" {
     expect trial.worker.has_perished() == (second == 40)
   }
 }
+
+// ## Shade upon shade
+
+test "a stalk under the frond cools at the stalk's rate, and the rest of the frond at its own" {
+  (east, celsius) = each((105, "40.962"), (120, "40.974"))
+  var trial = Trial {}
+  trial.shade.plant_or_pull(vec2(100, 0))
+  trial.shade.frond = vec2(100, 0)
+  trial.run_until(worker => worker.is_out())
+  while trial.worker.ant.heat < 50_000 { trial.worker.ant.advance(grid.zero, 140, :open_sand) }
+  trial.worker.carry_to(vec2(F32(east), 0))
+  trial.worker.set_down()
+  expect heat.celsius(trial.worker.ant.heat) == 41.0
+
+  trial.run_until(_ => true)
+  expect heat.celsius(trial.worker.ant.heat).to_fixed(3) == celsius
+}
+
+test "a stalk cools as fast at night" {
+  var trial = Trial {}
+  trial.run_until(worker => worker.paces == 100)
+  trial.shade.plant_or_pull(trial.worker.place())
+  trial.worker.tick(Day { tick: day.noon_ticks }, trial.shade, edit trial.food, edit trial.rng)
+  expect trial.worker.ant.heat == 100 * 160 - 380
+}
+
+test "a stalk cools as fast in the nest's doorway" {
+  var trial = Trial {}
+  trial.displace(vec2(0, 400))
+  trial.finish_outing()
+  trial.worker.carry_to(vec2(5, 5))
+  trial.worker.set_down()
+  trial.shade.plant_or_pull(vec2(5, 5))
+  trial.run_until(_ => true)
+  expect trial.worker.ant.heat == heat.fainting - 380
+}

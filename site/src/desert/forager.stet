@@ -105,6 +105,12 @@ table usual_activity(errand: Errand) -> Activity {
 }
 
 pub fn Forager.tick(edit self, today: Day, shade: Shade, edit food: Food, edit rng: Rng) {
+  // Whatever else shades her, an ant on the sand gets all the cooling that the viewer's shade
+  // gives.
+  claim if @ticks_to_wait < 0 and old @activity != :carried {
+    @ant.heat <= heat.after_step(old @ant.heat, today.sun(), shade.cover_at(old @place()))
+  }
+
   @came_from = @place()
   if not @is_out() and today.is_noon() { @ticks_to_wait -= 1 }
   if @ticks_to_wait >= 0 or @activity == :carried { return }

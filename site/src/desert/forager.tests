@@ -188,3 +188,24 @@ test "a stalk cools as fast in the nest's doorway" {
   trial.run_until(_ => true)
   expect trial.worker.ant.heat == heat.fainting - 380
 }
+
+test "wherever the frond falls, an ant rests at her stalk just as she would without it" (
+  bearing: u8,
+  east: i8,
+  south: i8,
+) {
+  var alone = Trial { worker: Forager(F32(bearing)) }
+  alone.run_until(worker => worker.ant.heat > uncomfortable)
+  stalk = alone.worker.place()
+  alone.shade.plant_or_pull(stalk)
+  alone.run_until(worker => worker.activity == :cooling)
+
+  var covered = copy alone
+  covered.shade.frond = stalk + vec2(F32(east), F32(south)) / 3
+  while alone.worker.ant.heat > 0 {
+    alone.run_until(_ => true)
+    covered.run_until(_ => true)
+    expect covered.worker.activity == :cooling and covered.worker.place() == alone.worker.place()
+    expect covered.worker.ant.heat == alone.worker.ant.heat
+  }
+}

@@ -1,6 +1,6 @@
 // The shade that the viewer offers: planted stalks, and the shadow of one palm frond.
 import shading { Vec2 }
-import ../rules/heat { Cover }
+import ../rules/heat { Cover, Heat, Sun }
 
 pub const most_stalks = 8
 pub const stalk_radius = 14
@@ -51,4 +51,13 @@ pub fn Shade.seen_from(self, place: Vec2) -> Patch? {
 pub fn Shade.cover_at(self, place: Vec2) -> Cover {
   if @seen_from(place) is some(patch) and patch.steps_from(place) < 0 { return patch.cover }
   :open_sand
+}
+
+// Adding stalks or the frond never makes a place worse for cooling. So where patches overlap, they
+// cool at least as fast as any one of them would alone.
+pub proof fn more_shade_is_never_worse(less: Shade, more: Shade, place: Vec2, body: Heat, sun: Sun) {
+  require every stalk in less.stalks { any other in more.stalks { identical(other.at, stalk.at) } }
+  require less.frond is none or identical(more.frond, less.frond)
+  claim heat.after_step(body, sun, more.cover_at(place))
+    <= heat.after_step(body, sun, less.cover_at(place))
 }

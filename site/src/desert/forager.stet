@@ -105,8 +105,7 @@ table usual_activity(errand: Errand) -> Activity {
 }
 
 pub fn Forager.tick(edit self, today: Day, shade: Shade, edit food: Food, edit rng: Rng) {
-  // Whatever else shades her, an ant on the sand gets all the cooling that the viewer's shade
-  // gives.
+  // Whatever else shades her, an ant on the sand gets the full cooling of the viewer's shade.
   claim if @ticks_to_wait < 0 and old @activity != :carried {
     @ant.heat <= heat.after_step(old @ant.heat, today.sun(), shade.cover_at(old @place()))
   }
@@ -134,8 +133,9 @@ fn Forager.reconsider(edit self, today: Day) {
 
 // The night shades everyone, and the nest's doorway shades an ant that's laid there in a faint.
 fn Forager.cover(self, today: Day, shade: Shade) -> Cover {
-  if not today.is_noon() or (@ant.errand == :fainted and @sees_nest()) { return :shadow }
-  shade.cover_at(@place())
+  offered = shade.cover_at(@place())
+  is_sheltered = not today.is_noon() or (@ant.errand == :fainted and @sees_nest())
+  if offered == :open_sand and is_sheltered { :shadow } else { offered }
 }
 
 fn Forager.decide(edit self, shade: Shade, food: Food, edit rng: Rng) -> (Activity, Step?) {

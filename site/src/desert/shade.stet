@@ -12,7 +12,7 @@ const sight_steps = 70
 // `age` is in ticks.
 pub data Stalk { at: Vec2, age: Int = 0 }
 
-pub data Patch { at: Vec2, radius: F32, cover: Cover }
+pub data Patch { at: Vec2, radius: F32 }
 
 pub type Shade { pub readonly stalks: List<Stalk> = [], pub frond: Vec2? = none }
 
@@ -35,28 +35,43 @@ pub fn Shade.plant_or_pull(edit self, place: Vec2) {
   @stalks.push(Stalk { at: place })
 }
 
+fn Stalk.patch(self) -> Patch { Patch { at: @at, radius: stalk_radius } }
+
+fn Shade.frond_patch(self) -> Patch? { Patch { at: try @frond, radius: frond_radius } }
+
 fn Patch.steps_from(self, place: Vec2) -> F32 { (@at - place).length() - @radius }
 
-// The nearest patch of shade, if it's in sight.
+fn Patch.covers(self, place: Vec2) -> Bool { @steps_from(place) < 0 }
+
+// The nearest patch of shade, if it's in sight. An ant at a stalk has no use for the frond.
 pub fn Shade.seen_from(self, place: Vec2) -> Patch? {
-  var patches = @stalks.map(stalk => Patch { at: stalk.at, radius: stalk_radius, cover: :stalk })
-  if @frond is some(at) {
-    patches.push(Patch { at, radius: frond_radius, cover: :shadow })
-  }
+  var patches = @stalks.map(stalk => stalk.patch())
+  if @frond_patch() is some(frond) and @cover_at(place) != :stalk { patches.push(frond) }
 
   nearest = try patches.min_by(patch => patch.steps_from(place))
   if nearest.steps_from(place) < sight_steps { nearest } else { none }
 }
 
+// Where patches overlap, the one that cools fastest counts.
 pub fn Shade.cover_at(self, place: Vec2) -> Cover {
-  if @seen_from(place) is some(patch) and patch.steps_from(place) < 0 { return patch.cover }
+  if @stalks.any(stalk => stalk.patch().covers(place)) { return :stalk }
+  if @frond_patch() is some(frond) and frond.covers(place) { return :shadow }
   :open_sand
 }
 
 // Adding stalks or the frond never makes a place worse for cooling. So where patches overlap, they
 // cool at least as fast as any one of them would alone.
-pub proof fn more_shade_is_never_worse(less: Shade, more: Shade, place: Vec2, body: Heat, sun: Sun) {
-  require every stalk in less.stalks { any other in more.stalks { identical(other.at, stalk.at) } }
+pub proof fn more_shade_is_never_worse(
+  less: Shade,
+  more: Shade,
+  place: Vec2,
+  body: Heat,
+  sun: Sun,
+) {
+  require every stalk in less.stalks {
+    any other in more.stalks { identical(other.at, stalk.at) }
+  }
+
   require less.frond is none or identical(more.frond, less.frond)
   claim heat.after_step(body, sun, more.cover_at(place))
     <= heat.after_step(body, sun, less.cover_at(place))

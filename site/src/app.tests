@@ -1,5 +1,5 @@
 import shading { direction }
-import test_tabs { TestColor, css, open_tab, wait }
+import test_tabs { TestColor, becomes_true, css, open_tab, wait }
 import extra/gestures
 import ./desert/food { Insect }
 import ./desert/forager { Activity }
@@ -240,6 +240,26 @@ test "the red circle reaches the followed ant as she turns back" {
     near =
       List.filled_by(4, past => visit.color_at(direction(F32(k) * 0.1) * (radius + 1 - F32(past))))
     expect near.any(color => color.r > color.g + 90)
+  }
+}
+
+const turning_back = "When the bar is full, the red circle has reached her, and she turns back."
+
+test "the card speaks of turning back while she hunts, and not once the hunt is over" {
+  set_time_limit(180s)
+  var visit = Visit(width: 1280, height: 800)
+  visit.tap(visit.twin.foragers[1].place())
+  expect visit.tab.is_visible("Looking for food") and visit.tab.is_visible(turning_back)
+
+  visit.carry(1, vec2(-280, 60))
+  for doing in [
+    "Running home with nothing",
+    "The nest isn't here. Searching",
+    "Fainted. Only shade can save her",
+    "Resting in the nest",
+  ] {
+    expect becomes_true(60s, () => visit.tab.is_visible(doing))
+    expect not visit.tab.is_visible(turning_back)
   }
 }
 

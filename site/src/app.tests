@@ -263,6 +263,35 @@ test "the card speaks of turning back while she hunts, and not once the hunt is 
   }
 }
 
+// An ant that's making for shade, cooling off or in the air may or may not have turned back.
+test "whatever an ant is doing outdoors, her card speaks of turning back just if she has yet to" {
+  set_time_limit(180s)
+  var visit = Visit(width: 1280, height: 800)
+  stalk = visit.camera.place_at(stalk_pixel)
+  visit.tab.click("Plant")
+  visit.tap(stalk)
+  visit.twin.shade.plant_or_pull(stalk)
+  visit.tab.click("Lift")
+
+  var seen = Set<(Activity, Bool)>()
+  for _ in 0..40 * 5 {
+    wait(200ms)
+    for _ in 0..6 { visit.twin.tick() }
+    for id, worker in visit.twin.foragers {
+      is_hunting = worker.ant.errand == :foraging
+      if not worker.is_out() or seen.has((worker.activity, is_hunting)) { continue }
+      seen.add((worker.activity, is_hunting))
+      if worker.activity == :carried { visit.follow(id) } else { visit.tap(worker.place()) }
+      expect visit.tab.is_visible("Forager {id + 1}")
+      expect visit.tab.is_visible(turning_back) == is_hunting
+    }
+  }
+
+  for activity in [Activity.wandering, :detouring, :cooling, :carried] {
+    expect seen.has((activity, true)) and seen.has((activity, false))
+  }
+}
+
 // ## Watching an ant rest
 
 const stalk_pixel = vec2(904, 278)
@@ -315,7 +344,7 @@ test "a long press that trembles is still only a look" {
 test "an ant that's resting at a stalk cools as fast when the frond comes over her" {
   set_time_limit(180s)
   visit = visit_resting_ant()
-  while not visit.tab.is_visible("Forager 38") { visit.tab.click("Follow the next ant") }
+  visit.follow(37)
   visit.tab.click("Shade")
   visit.tap(visit.camera.place_at(stalk_pixel))
   expect_whole_rest(visit)

@@ -68,6 +68,16 @@ pub fn Visit.carry(edit self, id: Int, to: Vec2) {
 
 pub fn Visit.tap(self, place: Vec2) { @drag(place, place) }
 
+// Follows a forager by the button, which doesn't touch her.
+pub fn Visit.follow(self, id: Int) {
+  for _ in @twin.foragers {
+    @tab.press_in("Follow the next ant", "enter")
+    if @tab.is_visible("Forager {id + 1}") { return }
+  }
+
+  panic("she isn't out")
+}
+
 pub fn is_sand(color: TestColor) -> Bool {
   color.r > 170 and color.r > color.g + 35 and color.g > color.b + 30
 }

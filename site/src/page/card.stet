@@ -29,7 +29,9 @@ pub view Card(id: Int) {
       <div class="body" style.width="{percent_of_limit(@worker.ant.heat)}%"></div>
       <div class="cost" style.width="{percent_of_limit(@cost)}%"></div>
     </div>
-    <small>"When the bar is full, the red circle has reached her, and she turns back."</small>
+    if @worker.is_out() and @worker.ant.errand == :foraging {
+      <small>"When the bar is full, the red circle has reached her, and she turns back."</small>
+    }
   </aside>
 }
 

@@ -153,6 +153,18 @@ test "an ant that has fainted lasts for 40 seconds" {
   }
 }
 
+test "an ant that's kept cool gives up her hunt after 1,200 steps" {
+  var trial = Trial {}
+  for _ in 0..1200 {
+    trial.shade.frond = trial.worker.place()
+    trial.run_until(_ => true)
+    expect trial.worker.activity == :wandering
+  }
+
+  trial.run_until(_ => true)
+  expect trial.worker.activity == :returning
+}
+
 // ## Shade upon shade
 
 test "a stalk under the frond cools at the stalk's rate, and the rest of the frond at its own" {

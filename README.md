@@ -22,7 +22,7 @@ These hold for an ant however she's steered, shaded or carried. Her places and s
 - Being carried moves her, and doesn't change her estimate or her heat.
 - Heat turns her back on the first step at which her estimated return would use up her margin, and on no earlier one. The margin is what's left below 43 °C, and the estimate is her distance in steps times the heat that the sun now adds to a step.
 - Shade never adds heat.
-- Adding a stalk or the frond never makes any spot worse for cooling, so where patches overlap, an ant cools as fast as the best of them would cool her. Nor do the night or the nest's doorway slow that.
+- Adding a stalk or the frond never makes any spot worse for cooling, so where patches overlap, an ant cools at least as fast as the best of them would cool her. Nor do the night or the nest's doorway slow that.
 - Each step of a straight run home takes at least one off her estimate, and she only goes in at the real nest.
 - An ant that hasn't been carried is right about where home is, and never gets lost or faints, even if shade lures her away and then vanishes.
 - Taking hold of an ant and letting her go, without a drag, doesn't change her place, her sum, her heat or what she's doing, and doesn't count as carrying her. While she's held she keeps still, and no whirlwind picks her up.

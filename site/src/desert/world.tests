@@ -52,7 +52,17 @@ test "a whirlwind carries an ant some way, and sets it down with the same sum" {
   expect 10 < (world.foragers[id].place() - before.place()).length() < 80
 }
 
-test "the hand lifts the nearest ant, and none that's indoors or out of reach" {
+test "the hand can't take an ant out of a whirlwind" {
+  var world = World(3)
+  while world.wind?.rider is none { world.tick() }
+  while world.wind?.rider is some(id) {
+    world.pick_up(world.foragers[id].place(), 1)
+    expect world.in_hand != id
+    world.tick()
+  }
+}
+
+test "the hand holds the nearest ant, and none that's indoors or out of reach" {
   var world = World(3)
   world.pick_up(vec2(0, 0), 20)
   expect world.in_hand is none

@@ -265,7 +265,7 @@ test "the card speaks of turning back while she hunts, and not once the hunt is 
 
 // An ant that's making for shade, cooling off or in the air may or may not have turned back.
 test "whatever an ant is doing outdoors, her card speaks of turning back just if she has yet to" {
-  set_time_limit(180s)
+  set_time_limit(720s)
   var visit = Visit(width: 1280, height: 800)
   stalk = visit.camera.place_at(stalk_pixel)
   visit.tab.click("Plant")

@@ -21,6 +21,30 @@ test "left alone, foragers go far out and come home, and hardly pass their heat 
   expect homecomings >= 2
 }
 
+// The sun grows fastest in the first minutes, and is fiercest in the middle ones.
+test "in every minute of a noon, ants that are left alone peak within 0.1 °C of 43 °C" {
+  set_time_limit(120s)
+  var world = World(each(3, 6, 11)), ranges = List<Int>()
+  for _ in 0..10 {
+    var hottest = 0, farthest = 0
+    for _ in 0..60 * ticks_per_second {
+      world.tick()
+      for worker in world.foragers {
+        if worker.ant.was_carried { continue }
+        hottest = max(hottest, worker.ant.heat)
+        farthest = max(farthest, worker.ant.at.steps())
+      }
+    }
+
+    expect 42.9 < heat.celsius(hottest) < 43.1
+    ranges.push(farthest)
+  }
+
+  // Around twelve a step adds 0.016 °C, so 7 °C takes her about 220 steps out and back.
+  expect ranges[4..6].all(steps => 200 < steps < 230)
+  expect ranges[0] > 260 and ranges[9] > 260
+}
+
 test "everyone is indoors by the end of the night" {
   var world = World(3)
   world.day.tick = day.noon_ticks - 20 * ticks_per_second

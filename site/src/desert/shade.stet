@@ -41,7 +41,7 @@ fn Shade.frond_patch(self) -> Patch? { Patch { at: try @frond, radius: frond_rad
 
 fn Patch.steps_from(self, place: Vec2) -> F32 { (@at - place).length() - @radius }
 
-fn Patch.covers(self, place: Vec2) -> Bool { @steps_from(place) < 0 }
+fn Patch.covers(self, place: Vec2) -> Bool { (@at - place).length() < @radius }
 
 // The nearest patch of shade, if it's in sight. An ant at a stalk has no use for the frond.
 pub fn Shade.seen_from(self, place: Vec2) -> Patch? {
@@ -54,6 +54,12 @@ pub fn Shade.seen_from(self, place: Vec2) -> Patch? {
 
 // Where patches overlap, the one that cools fastest counts.
 pub fn Shade.cover_at(self, place: Vec2) -> Cover {
+  // A stalk shades what's within 14 steps of it, and the frond what's within 32.
+  spec is_at_stalk = any stalk in @stalks { (stalk.at - place).length() < 14 }
+  spec is_under_frond = @frond is some(center) and (center - place).length() < 32
+  claim (result == :stalk) == is_at_stalk
+  claim (result == :open_sand) == (not is_at_stalk and not is_under_frond)
+
   if @stalks.any(stalk => stalk.patch().covers(place)) { return :stalk }
   if @frond_patch() is some(frond) and frond.covers(place) { return :shadow }
   :open_sand

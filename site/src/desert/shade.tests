@@ -1,4 +1,6 @@
 import shading { vec2 }
+import ../rules/grid { Offset }
+import ./plain_shade
 
 test "shade covers what's under it, and nothing beside it" {
   var shade = Shade()
@@ -6,6 +8,27 @@ test "shade covers what's under it, and nothing beside it" {
   shade.frond = vec2(0, 100)
   expect shade.cover_at(vec2(113, 0)) == :stalk and shade.cover_at(vec2(115, 0)) == :open_sand
   expect shade.cover_at(vec2(0, 131)) == :shadow and shade.cover_at(vec2(0, 133)) == :open_sand
+}
+
+// Planted this close together, patches often overlap.
+fn crowded_shade(touches: [(i8, i8)], frond: (i8, i8)?) -> Shade {
+  var shade = Shade()
+  for (x, y) in touches { shade.plant_or_pull(vec2(F32(x / 3), F32(y / 3))) }
+  shade.frond = frond.map(((x, y)) => vec2(F32(x / 3), F32(y / 3)))
+  shade
+}
+
+test "each spot has the cover that a plain count of grains gives it" (
+  touches: [(i8, i8); 10],
+  frond: (i8, i8)?,
+) {
+  shade = crowded_shade(touches[..each(0, 1, 10)], frond)
+  for x in -76..=76 {
+    for y in -76..=76 {
+      expect shade.cover_at(vec2(F32(x), F32(y)))
+        == plain_shade.cover(shade, Offset { x: x * 100, y: y * 100 })
+    }
+  }
 }
 
 test "a second touch pulls a stalk up" {

@@ -2,6 +2,7 @@ import shading { Vec2, direction, vec2 }
 import ../rules/heat
 import ./food { Carcass }
 import ./forager { Activity }
+import ./plain_shade
 
 test "left alone, foragers go far out and come home, and hardly pass their heat limit" {
   var world = World(3), farthest: F32 = 0, homecomings = 0
@@ -191,7 +192,6 @@ fn meddle(edit world: World, meddling: Meddling) {
   }
 }
 
-// The proofs take the cover as given, so this checks that each ant is given the right one.
 test "whatever the viewer does, shade never warms an ant, and none is left in the air" (
   meddlings: [Meddling; 6],
 ) {
@@ -205,7 +205,7 @@ test "whatever the viewer does, shade never warms an ant, and none is left in th
       before = copy world.foragers
       world.tick()
       for id, worker in world.foragers {
-        is_shaded = world.shade.cover_at(before[id].place()) != :open_sand
+        is_shaded = plain_shade.cover(world.shade, before[id].ant.at) != :open_sand
         if is_shaded { expect worker.ant.heat <= before[id].ant.heat }
         expect (worker.activity == :carried) == (dragged == id or world.wind?.rider == id)
       }

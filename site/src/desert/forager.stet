@@ -78,7 +78,7 @@ pub fn Forager.is_out(self) -> Bool { @activity != :indoors }
 
 pub fn Forager.has_perished(self) -> Bool { @ticks_scorched >= ticks_to_perish }
 
-fn Forager.sees_nest(self) -> Bool { @place().length() < spiral.nest_sight }
+fn Forager.sees_nest(self) -> Bool { @ant.at.steps() <= spiral.nest_sight }
 
 pub fn Forager.stand_still(edit self) { @came_from = @place() }
 
@@ -140,7 +140,7 @@ fn Forager.cover(self, today: Day, shade: Shade) -> Cover {
 
 fn Forager.decide(edit self, shade: Shade, food: Food, edit rng: Rng) -> (Activity, Step?) {
   if @ant.errand == :fainted { return (:fainted, none) }
-  if @ant.errand != :foraging and @sees_nest() { return (:returning, ground.step_along(-@place())) }
+  if @ant.errand != :foraging and @sees_nest() { return (:returning, @ant.at.step_back()) }
   if @wanted_perch(shade) is some(perch) {
     way = perch - @place()
     return (if way.length() < 1 { :cooling } else { :detouring }, ground.step_along(way))

@@ -1,4 +1,5 @@
 import shading { vec2 }
+import ../rules/grid { Offset }
 import ./food { Carcass, falling_ticks }
 
 // One forager, alone under the fiercest sun.
@@ -163,6 +164,34 @@ test "an ant that's kept cool gives up her hunt after 1,200 steps" {
 
   trial.run_until(_ => true)
   expect trial.worker.activity == :returning
+}
+
+// ## The run home
+
+// She has walked straight there under the mildest sun.
+fn trial_at(spot: Offset) -> Trial {
+  var trial = Trial {}
+  (trial.worker.activity, trial.worker.ticks_to_wait) = (:wandering, -1)
+  while trial.worker.ant.at != spot {
+    way = spot.minus(trial.worker.ant.at)
+    trial.worker.ant.advance(way.minus(way.one_step_shorter()), 100, :open_sand)
+  }
+
+  trial
+}
+
+test "in sight of the nest, each step home still takes one off her estimate" {
+  // These spots are all just under nine steps away, where rounding matters most.
+  for x in 0..900 {
+    var trial = trial_at(Offset { x, y: (900 * 900 - x * x).isqrt() })
+    trial.worker.ant.head_home()
+    for left in reverse 0..9 {
+      trial.run_until(_ => true)
+      expect trial.worker.ant.reckoning.sum.steps() == left
+    }
+
+    expect trial.worker.ant.errand == :home
+  }
 }
 
 // ## Shade upon shade

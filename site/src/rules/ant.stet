@@ -85,7 +85,7 @@ fn Ant.choose_step(self, wish: Step?, body: Heat) -> Step {
     return step
   }
 
-  sum.one_step_shorter().minus(sum)
+  sum.step_back()
 }
 
 fn next_errand(errand: Errand, is_at_nest: Bool, sum: Offset, body: Heat, sun: Sun) -> Errand {

@@ -53,6 +53,9 @@ pub fn Offset.one_step_shorter(self) -> Offset {
   shorter
 }
 
+// The step that leads from this offset straight toward zero.
+pub fn Offset.step_back(self) -> Step { @one_step_shorter().minus(self) }
+
 // Takes one of `parts` equal parts off a length, and rounds toward zero.
 fn shrink(length: Int, parts: Int) -> Int {
   require parts >= 2

@@ -7,6 +7,7 @@ import ../rules/heat { Cover }
 import ./day { Day }
 import ./food { Food }
 import ./ground
+import ./laws
 import ./shade { Shade }
 import ./spiral { Spiral }
 import ./wander { Wander }
@@ -105,14 +106,28 @@ table usual_activity(errand: Errand) -> Activity {
 }
 
 pub fn Forager.tick(edit self, today: Day, shade: Shade, edit food: Food, edit rng: Rng) {
+  // An ant that's on the sand stays on it, and one that's indoors or in the air is left as she is.
+  claim if laws.is_on_sand(old self) { laws.is_on_sand(self) }
+  claim (@activity == :carried) == (old @activity == :carried)
+  claim if not laws.is_on_sand(self) { identical(@ant, old @ant) }
+
+  claim if laws.is_on_sand(self) { laws.takes_heat(old self, self, today, shade) }
+
   // Whatever else shades her, an ant on the sand gets the full cooling of the viewer's shade.
-  claim if @ticks_to_wait < 0 and old @activity != :carried {
+  claim if laws.is_on_sand(self) {
     @ant.heat <= heat.after_step(old @ant.heat, today.sun(), shade.cover_at(old @place()))
+  }
+
+  // Shade never warms her, and at noon nothing else cools her unless she has fainted.
+  spec is_shaded = shade.cover_at(old @place()) != :open_sand
+  claim if is_shaded { @ant.heat <= old @ant.heat }
+  claim if @ant.heat < old @ant.heat and today.is_noon() {
+    is_shaded or old @ant.errand == :fainted
   }
 
   @came_from = @place()
   if not @is_out() and today.is_noon() { @ticks_to_wait -= 1 }
-  if @ticks_to_wait >= 0 or @activity == :carried { return }
+  if @activity == :carried or (not @is_out() and @ticks_to_wait >= 0) { return }
 
   @reconsider(today)
   (activity, wish) = @decide(shade, food, edit rng)

@@ -171,7 +171,7 @@ test "an ant that's kept cool gives up her hunt after 1,200 steps" {
 // She has walked straight there under the mildest sun.
 fn trial_at(spot: Offset) -> Trial {
   var trial = Trial {}
-  (trial.worker.activity, trial.worker.ticks_to_wait) = (:wandering, -1)
+  trial.worker.activity = :wandering
   while trial.worker.ant.at != spot {
     way = spot.minus(trial.worker.ant.at)
     trial.worker.ant.advance(way.minus(way.one_step_shorter()), 100, :open_sand)

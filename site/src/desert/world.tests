@@ -222,6 +222,48 @@ fn busy_desert(seed: Int) -> World {
   world
 }
 
+// The clock is set to a mild or a fierce minute, or to just before dusk.
+type Hour = early | twelve | late
+data Scene { seed: u8, hour: Hour, meddlings: [Meddling; 6] }
+
+// Shows `check` each ant that walks in each tick, as she was before it and as she is after.
+fn watch_walkers(scene: Scene, check: fn(Forager, Forager, World)) {
+  var world = busy_desert(scene.seed)
+  world.day.tick = [0, day.noon_ticks / 2, day.noon_ticks - 700][Int(scene.hour)]
+  world.run_for(10)
+  for meddling in scene.meddlings {
+    meddle(edit world, meddling)
+    for _ in 0..100 {
+      before = copy world.foragers
+      world.tick()
+      for id, after in world.foragers {
+        is_left_out = [before[id], after].any(worker => worker.activity is :indoors | :carried)
+        if not is_left_out and world.in_hand != id { check(before[id], after, world) }
+      }
+    }
+  }
+}
+
+test "whatever the viewer does, each ant takes just the heat of the spot that she's on" (
+  scene: Scene,
+) {
+  set_time_limit(120s)
+  watch_walkers(scene, (before, after, world) => {
+    is_in_doorway = plain_shade.is_nearer_than(1001, vec2(0, 0), before.ant.at)
+    is_sheltered = not world.day.is_noon() or (before.ant.errand == :fainted and is_in_doorway)
+
+    // The desert rounds differently, so within a grain of a patch's edge either side is right.
+    changes = [-1, 1].map(
+      wider => match plain_shade.cover(world.shade, before.ant.at, wider: wider) {
+        :stalk => -380
+        :shadow => -260
+        :open_sand => if is_sheltered { -260 } else { world.day.sun() }
+      }
+    )
+    expect changes.any(change => after.ant.heat == (before.ant.heat + change).clamp(0, 176_000))
+  })
+}
+
 test "whatever an ant is doing, and however long she's looked at, she goes on as she was" (
   seed: u8,
   ticks_held: u8,

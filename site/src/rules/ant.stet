@@ -68,6 +68,7 @@ pub fn Ant.advance(edit self, wish: Step?, sun: Sun, cover: Cover) {
   // Shade never adds heat, and open sand adds just what the ant reckons on.
   claim if cover != :open_sand { @heat <= old @heat }
   claim if cover == :open_sand { @heat == min(old @heat + sun, heat.fainting) }
+  claim @heat == heat.after_step(old @heat, sun, cover)
 
   body = heat.after_step(@heat, sun, cover)
   step = @choose_step(wish, body)

@@ -48,6 +48,8 @@ pub type Forager {
   ticks_to_wait: Int,
   ticks_scorched: Int = 0,
 }
+  // Only the passing of time changes her sum, her heat or her errand. Handling her never does.
+  claim every pub method except [tick] { laws.knows_the_same(old self, self) }
 
 // She begins in the nest, and sets out with a sum of zero after her wait.
 pub fn Forager.new(bearing: F32, ticks_to_wait: Int = 0) -> Forager {
@@ -111,6 +113,8 @@ pub fn Forager.tick(edit self, today: Day, shade: Shade, edit food: Food, edit r
   claim (@activity == :carried) == (old @activity == :carried)
   claim if not laws.is_on_sand(self) { identical(@ant, old @ant) }
 
+  claim @ant.was_carried == old @ant.was_carried
+  claim if laws.is_on_sand(self) { laws.counts_her_step(old self, self) }
   claim if laws.is_on_sand(self) { laws.takes_heat(old self, self, today, shade) }
 
   // Whatever else shades her, an ant on the sand gets the full cooling of the viewer's shade.

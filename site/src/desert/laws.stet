@@ -9,6 +9,28 @@ pub spec fn is_on_sand(worker: Forager) -> Bool { worker.activity is not :indoor
 
 spec fn is_in_doorway(worker: Forager) -> Bool { worker.ant.at.steps() <= 10 }
 
+// ## Her sum
+
+// She moves by one step at most, and adds just that step to her sum.
+pub spec fn counts_her_step(before: Forager, after: Forager) -> Bool {
+  step = after.ant.at.minus(before.ant.at)
+  step.x * step.x + step.y * step.y <= 102 * 102
+    and after.ant.reckoning.walked == before.ant.reckoning.walked + [step]
+    and after.ant.reckoning.sum.x == before.ant.reckoning.sum.x + step.x
+    and after.ant.reckoning.sum.y == before.ant.reckoning.sum.y + step.y
+}
+
+// She may have been moved, but nothing that she goes by has changed.
+pub spec fn knows_the_same(before: Forager, after: Forager) -> Bool {
+  identical(after.ant.reckoning, before.ant.reckoning)
+    and after.ant.heat == before.ant.heat
+    and after.ant.errand == before.ant.errand
+    and after.has_morsel == before.has_morsel
+    and after.paces == before.paces
+}
+
+// ## Her heat
+
 // A stalk takes 0.038 °C off her and a shadow 0.026 °C, and otherwise the sun adds its heat. The
 // night is a shadow, and so is the nest's doorway to an ant that has fainted.
 pub spec fn takes_heat(before: Forager, after: Forager, today: Day, shade: Shade) -> Bool {

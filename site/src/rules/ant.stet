@@ -50,6 +50,7 @@ spec fn is_spent(ant: Ant, sun: Sun) -> Bool {
 pub fn Ant.advance(edit self, wish: Step?, sun: Sun, cover: Cover) {
   // It counts exactly the step that it takes.
   claim @reckoning.walked == old @reckoning.walked + [@at.minus(old @at)]
+  claim Step.of(@at.minus(old @at)) is not none
   claim @was_carried == old @was_carried
 
   // It turns back as soon as its estimated return would use up its heat margin, and no sooner.

@@ -116,6 +116,17 @@ pub fn Forager.tick(edit self, today: Day, shade: Shade, edit food: Food, edit r
   claim @ant.was_carried == old @ant.was_carried
   claim if laws.is_on_sand(self) { laws.counts_her_step(old self, self) }
   claim if laws.is_on_sand(self) { laws.takes_heat(old self, self, today, shade) }
+  claim if laws.is_on_sand(self) { laws.turns_back_on_time(old self, self, today) }
+  claim if laws.is_on_sand(self) { laws.goes_home(old self, self, today, shade) }
+  claim if laws.is_on_sand(self) { laws.keeps_running(old self, self, today) }
+
+  // She keeps a morsel that she has, and only gets one at a carcass.
+  claim if old @has_morsel { @has_morsel }
+  claim if @has_morsel and not old @has_morsel {
+    any carcass in old food.carcasses {
+      carcass.morsels > 0 and (carcass.at - @place()).length() < 8
+    }
+  }
 
   // Whatever else shades her, an ant on the sand gets the full cooling of the viewer's shade.
   claim if laws.is_on_sand(self) {
@@ -143,6 +154,8 @@ pub fn Forager.tick(edit self, today: Day, shade: Shade, edit food: Food, edit r
 }
 
 fn Forager.reconsider(edit self, today: Day) {
+  claim (@ant.errand == :foraging) == laws.hunts_in_this_tick(old self, today)
+
   if not today.is_noon() or @has_morsel or @paces >= most_paces {
     @ant.head_home()
   } else if @activity == :cooling {
@@ -158,6 +171,9 @@ fn Forager.cover(self, today: Day, shade: Shade) -> Cover {
 }
 
 fn Forager.decide(edit self, shade: Shade, food: Food, edit rng: Rng) -> (Activity, Step?) {
+  claim identical(self, Forager { ..old self, wander: @wander, spiral: @spiral })
+  claim if @ant.errand == :foraging { result.0 is :wandering | :detouring | :cooling }
+
   if @ant.errand == :fainted { return (:fainted, none) }
   if @ant.errand != :foraging and @sees_nest() { return (:returning, @ant.at.step_back()) }
   if @wanted_perch(shade) is some(perch) {
@@ -202,6 +218,9 @@ fn Forager.take_morsel_home(edit self) {
 }
 
 fn Forager.face_forward(edit self) {
+  claim identical(self, Forager { ..old self, heading: @heading, paces: @paces })
+  claim @paces <= old @paces + 1
+
   if @place() == @came_from { return }
   @heading = ground.angle_of(@place() - @came_from)
   @paces += 1

@@ -1,6 +1,7 @@
 // What one tick may do to a forager, from how she was `before` it to how she is `after`. Only the
 // claims on Forager and World read this. Its numbers are written out, so that a slip in one of the
 // code's constants doesn't change them too.
+import ../rules/grid { Offset }
 import ./day { Day }
 import ./forager { Forager }
 import ./shade { Shade }
@@ -44,4 +45,76 @@ pub spec fn takes_heat(before: Forager, after: Forager, today: Day, shade: Shade
     } else {
       min(before.ant.heat + today.sun(), 176_000)
     }
+}
+
+// ## Turning back
+
+spec fn has_margin_to_spare(worker: Forager, today: Day) -> Bool {
+  worker.ant.heat + worker.ant.reckoning.sum.steps() * today.sun() < 70_000
+}
+
+// These are the only things but heat that end a hunt.
+spec fn is_called_home(worker: Forager, today: Day) -> Bool {
+  not today.is_noon() or worker.has_morsel or worker.paces >= 1200
+}
+
+// An ant that has turned back takes up the hunt again only by cooling off in the shade.
+pub spec fn hunts_in_this_tick(before: Forager, today: Day) -> Bool {
+  not is_called_home(before, today) and match before.ant.errand {
+    :foraging => true
+    :homing => before.activity == :cooling and has_margin_to_spare(before, today)
+    else => false
+  }
+}
+
+// She hunts on just as long as she has margin to spare and no other reason to stop, whether or not
+// she has ever been carried.
+pub spec fn turns_back_on_time(before: Forager, after: Forager, today: Day) -> Bool {
+  hunts = hunts_in_this_tick(before, today)
+  (after.ant.errand == :foraging)
+      == (hunts and has_margin_to_spare(after, today) and not after.has_morsel)
+    and (if hunts { after.ant.errand is :foraging | :homing })
+    and (if hunts { after.activity is :wandering | :detouring | :cooling })
+    and after.paces <= before.paces + 1
+}
+
+// She has run one step along the straight line to where she thinks home is, or else to the real
+// nest, which she can see from its doorway.
+spec fn runs_straight(before: Forager, after: Forager) -> Bool {
+  (sum, at) = (before.ant.reckoning.sum, before.ant.at)
+  after.ant.reckoning.sum == sum.one_step_shorter()
+    or (is_in_doorway(before) and after.ant.at == at.one_step_shorter())
+}
+
+spec fn is_a_step_nearer(before: Offset, after: Offset) -> Bool {
+  after.steps() <= max(before.steps() - 1, 0)
+}
+
+// She's at 39 °C or was already making for shade, and some is in sight.
+spec fn may_detour(before: Forager, shade: Shade) -> Bool {
+  is_hot = before.ant.heat > (if before.activity is :detouring | :cooling { 0 } else { 30_000 })
+  is_hot and shade.is_in_sight_of(before.place())
+}
+
+spec fn is_homeward(before: Forager, today: Day) -> Bool {
+  before.ant.errand is :foraging | :homing and not hunts_in_this_tick(before, today)
+}
+
+// Once her hunt is over, nothing but shade keeps her from running home, and each step of that run
+// brings her a step nearer.
+pub spec fn goes_home(before: Forager, after: Forager, today: Day, shade: Shade) -> Bool {
+  if after.activity is :detouring | :cooling { return may_detour(before, shade) }
+  if not is_homeward(before, today) { return true }
+
+  after.activity == :returning
+    and runs_straight(before, after)
+    and (is_a_step_nearer(before.ant.reckoning.sum, after.ant.reckoning.sum)
+      or (is_in_doorway(before) and is_a_step_nearer(before.ant.at, after.ant.at)))
+}
+
+// Her run goes on until she's at the real nest, or her sum is zero somewhere else.
+pub spec fn keeps_running(before: Forager, after: Forager, today: Day) -> Bool {
+  if not is_homeward(before, today) { return true }
+  if after.ant.at == grid.zero { return after.ant.errand == :home }
+  after.ant.errand == (if after.ant.reckoning.sum == grid.zero { :searching } else { :homing })
 }

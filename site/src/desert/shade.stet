@@ -43,8 +43,16 @@ fn Patch.steps_from(self, place: Vec2) -> F32 { (@at - place).length() - @radius
 
 fn Patch.covers(self, place: Vec2) -> Bool { (@at - place).length() < @radius }
 
+// The edge of a stalk's shade or the frond's is within 70 steps.
+pub spec fn Shade.is_in_sight_of(self, place: Vec2) -> Bool {
+  (any stalk in @stalks { (stalk.at - place).length() - 14 < 70 })
+    or (@frond is some(center) and (center - place).length() - 32 < 70)
+}
+
 // The nearest patch of shade, if it's in sight. An ant at a stalk has no use for the frond.
 pub fn Shade.seen_from(self, place: Vec2) -> Patch? {
+  claim if result is not none { @is_in_sight_of(place) }
+
   var patches = @stalks.map(stalk => stalk.patch())
   if @frond_patch() is some(frond) and @cover_at(place) != :stalk { patches.push(frond) }
 

@@ -63,6 +63,14 @@ pub fn Ant.advance(edit self, wish: Step?, sun: Sun, cover: Cover) {
     @reckoning.sum.steps() <= max(old @reckoning.sum.steps() - 1, 0)
   }
 
+  // It takes the step that it wishes for, or else the one straight toward where it thinks home is.
+  claim if old @errand is :foraging | :homing | :searching {
+    wish == @at.minus(old @at) or @reckoning.sum == old @reckoning.sum.one_step_shorter()
+  }
+
+  // Walking never starts a hunt.
+  claim if @errand == :foraging { old @errand == :foraging }
+
   // It only goes indoors at the real nest.
   claim if @errand == :home and old @errand != :home { @at == nest }
 

@@ -86,12 +86,19 @@ fn Forager.sees_nest(self) -> Bool { @ant.at.steps() <= spiral.nest_sight }
 pub fn Forager.stand_still(edit self) { @came_from = @place() }
 
 // Until she's set down, she takes no steps, and is too far from the sand to heat up.
+pub fn Forager.lift(edit self) {
+  claim laws.is_lifted(old self, self)
+
+  @ant.carry_to(@ant.at)
+  @came_from = @place()
+  @activity = :carried
+}
+
 pub fn Forager.carry_to(edit self, place: Vec2) {
   claim identical(@ant.reckoning, old @ant.reckoning)
 
   @ant.carry_to(ground.in_grains(place))
-  @came_from = @place()
-  @activity = :carried
+  @lift()
 }
 
 pub fn Forager.set_down(edit self) {
@@ -111,7 +118,9 @@ pub fn Forager.tick(edit self, today: Day, shade: Shade, edit food: Food, edit r
   // An ant that's on the sand stays on it, and one that's indoors or in the air is left as she is.
   claim if laws.is_on_sand(old self) { laws.is_on_sand(self) }
   claim (@activity == :carried) == (old @activity == :carried)
-  claim if not laws.is_on_sand(self) { identical(@ant, old @ant) }
+  claim if not laws.is_on_sand(self) {
+    identical(@ant, old @ant) and laws.knows_the_same(old self, self)
+  }
 
   claim @ant.was_carried == old @ant.was_carried
   claim if laws.is_on_sand(self) { laws.counts_her_step(old self, self) }

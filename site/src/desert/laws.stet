@@ -28,6 +28,15 @@ pub spec fn knows_the_same(before: Forager, after: Forager) -> Bool {
     and after.ant.errand == before.ant.errand
     and after.has_morsel == before.has_morsel
     and after.paces == before.paces
+    and after.has_perished() == before.has_perished()
+}
+
+// She's in the air now, just above where she stood.
+pub spec fn is_lifted(before: Forager, after: Forager) -> Bool {
+  knows_the_same(before, after)
+    and after.ant.at == before.ant.at
+    and after.ant.was_carried
+    and after.activity == :carried
 }
 
 // ## Her heat

@@ -4,6 +4,7 @@ import shading { Vec2, direction, sin, smoothstep }
 import ./day { Day, ticks_per_second }
 import ./forager { Forager }
 import ./ground
+import ./laws
 
 const ticks_between = 55 * ticks_per_second
 const life_ticks = 20 * ticks_per_second
@@ -39,6 +40,22 @@ pub fn Whirlwind.is_spent(self) -> Bool { @age >= life_ticks and @rider is none 
 pub fn Whirlwind.strength(self) -> F32 { smoothstep(0, 75, F32(min(@age, life_ticks - @age))) }
 
 pub fn Whirlwind.tick(edit self, edit foragers: [Forager], in_hand: Int?) {
+  // A ride changes nothing that the rider knows, and the whirlwind touches nobody else.
+  claim every id, before in old foragers {
+    after = foragers[id]
+    if old @rider == id {
+      laws.knows_the_same(before, after)
+        and after.ant.was_carried
+        and (if @rider == id { after.activity == :carried } else { laws.is_on_sand(after) })
+    } else if @rider == id {
+      in_hand != id and before.activity is :wandering | :returning and laws.is_lifted(before, after)
+    } else {
+      identical(after, before)
+    }
+  }
+
+  claim if @rider is some(id) { 0 <= id < foragers.size }
+
   @age += 1
   @came_from = @at
   @at += direction(@heading + sin(F32(@age) * 0.02) * 0.7) * 0.9
@@ -62,7 +79,7 @@ fn Whirlwind.whirl(edit self, edit rider: Forager) {
 fn Whirlwind.snatch(edit self, edit foragers: [Forager], in_hand: Int?) {
   for id, edit worker in foragers {
     if in_hand == id or not @can_take(worker) { continue }
-    worker.carry_to(worker.place())
+    worker.lift()
     @rider = id
     @next_change = @age + ride_ticks
     return

@@ -5,6 +5,7 @@ import ./day { Day, ticks_per_second }
 import ./food { Food }
 import ./forager { Forager }
 import ./ground
+import ./laws
 import ./shade { Shade }
 import ./tracks { Tracks }
 import ./whirlwind { Whirlwind }
@@ -26,6 +27,23 @@ pub type World {
   pub readonly tally: Tally = Tally {},
   rng: Rng,
 }
+  // No ant is left in the air, and the hand and the whirlwind never have the same one.
+  claim every id, worker in @foragers {
+    if worker.activity == :carried { @in_hand == id or @wind?.rider == id }
+  }
+  claim if @wind?.rider is some(id) {
+    0 <= id < @foragers.size and @foragers[id].activity == :carried and @in_hand != id
+  }
+  claim if @in_hand is some(id) { 0 <= id < @foragers.size and @foragers[id].is_out() }
+  // An outing that's over has been counted, and a new one begun.
+  claim every worker in @foragers { worker.ant.errand != :home and not worker.has_perished() }
+  // Nothing that the viewer does changes what an ant knows, or touches one that isn't in hand.
+  claim every pub method except [tick, run_for] {
+    @foragers.size == old @foragers.size and every id, before in old @foragers {
+      laws.knows_the_same(before, @foragers[id])
+        and (old @in_hand == id or identical(@foragers[id], before))
+    }
+  }
 
 pub fn World.new(seed: Int) -> World {
   var rng = random.new(seed)
@@ -48,7 +66,7 @@ pub fn World.run_for(edit self, seconds: Int) {
 pub fn World.tick(edit self) {
   // An ant that the viewer holds stays as she is, and no whirlwind takes her.
   claim @in_hand == old @in_hand and @foragers.size == old @foragers.size
-  claim if @in_hand is some(id) and old @foragers.get(id) is some(held) and old @wind?.rider != id {
+  claim if @in_hand is some(id) and old @foragers.get(id) is some(held) {
     identical(@foragers[id].ant, held.ant)
       and @foragers[id].activity == held.activity
       and @wind?.rider != id
@@ -64,7 +82,7 @@ pub fn World.tick(edit self) {
 }
 
 fn World.blow(edit self) {
-  if whirlwind.is_due(@day) { @wind = Whirlwind(edit @rng) }
+  if whirlwind.is_due(@day) and @wind is none { @wind = Whirlwind(edit @rng) }
   if edit @wind is some(devil) { devil.tick(edit @foragers, @in_hand) }
   if @wind?.is_spent() == true { @wind = none }
 }

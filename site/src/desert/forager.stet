@@ -48,6 +48,8 @@ pub type Forager {
   ticks_to_wait: Int,
   ticks_scorched: Int = 0,
 }
+  // She only perishes of lying at 53.6 °C.
+  claim @ticks_scorched == 0 or @ant.heat == heat.fainting
   // Only the passing of time changes her sum, her heat or her errand. Handling her never does.
   claim every pub method except [tick] { laws.knows_the_same(old self, self) }
 
@@ -122,12 +124,17 @@ pub fn Forager.tick(edit self, today: Day, shade: Shade, edit food: Food, edit r
     identical(@ant, old @ant) and laws.knows_the_same(old self, self)
   }
 
+  // On the sand she keeps each law. `walks` is all of them together, for the world's claim.
   claim @ant.was_carried == old @ant.was_carried
   claim if laws.is_on_sand(self) { laws.counts_her_step(old self, self) }
   claim if laws.is_on_sand(self) { laws.takes_heat(old self, self, today, shade) }
   claim if laws.is_on_sand(self) { laws.turns_back_on_time(old self, self, today) }
   claim if laws.is_on_sand(self) { laws.goes_home(old self, self, today, shade) }
   claim if laws.is_on_sand(self) { laws.keeps_running(old self, self, today) }
+  claim if laws.is_on_sand(self) { laws.walks(old self, self, today, shade) }
+  claim if old @ant.errand != :home and (@ant.errand == :home or @has_perished()) {
+    laws.may_end_outing(old self, today)
+  }
 
   // She keeps a morsel that she has, and only gets one at a carcass.
   claim if old @has_morsel { @has_morsel }
@@ -157,8 +164,8 @@ pub fn Forager.tick(edit self, today: Day, shade: Shade, edit food: Food, edit r
   (activity, wish) = @decide(shade, food, edit rng)
   @activity = activity
   @ant.advance(wish, today.sun(), @cover(today, shade))
-  @face_forward()
   @ticks_scorched = if @ant.heat == heat.fainting { @ticks_scorched + 1 } else { 0 }
+  @face_forward()
   if @ant.errand == :foraging and food.bite(@place()) { @take_morsel_home() }
 }
 

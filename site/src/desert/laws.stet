@@ -83,7 +83,9 @@ pub spec fn turns_back_on_time(before: Forager, after: Forager, today: Day) -> B
   (after.ant.errand == :foraging)
       == (hunts and has_margin_to_spare(after, today) and not after.has_morsel)
     and (if hunts { after.ant.errand is :foraging | :homing })
-    and (if hunts { after.activity is :wandering | :detouring | :cooling })
+    and (if hunts {
+      after.activity is :wandering | :detouring | :cooling | :carried
+    })
     and after.paces <= before.paces + 1
 }
 
@@ -115,7 +117,7 @@ pub spec fn goes_home(before: Forager, after: Forager, today: Day, shade: Shade)
   if after.activity is :detouring | :cooling { return may_detour(before, shade) }
   if not is_homeward(before, today) { return true }
 
-  after.activity == :returning
+  after.activity is :returning | :carried
     and runs_straight(before, after)
     and (is_a_step_nearer(before.ant.reckoning.sum, after.ant.reckoning.sum)
       or (is_in_doorway(before) and is_a_step_nearer(before.ant.at, after.ant.at)))
@@ -126,4 +128,43 @@ pub spec fn keeps_running(before: Forager, after: Forager, today: Day) -> Bool {
   if not is_homeward(before, today) { return true }
   if after.ant.at == grid.zero { return after.ant.errand == :home }
   after.ant.errand == (if after.ant.reckoning.sum == grid.zero { :searching } else { :homing })
+}
+
+// ## A whole tick
+
+// She may end the step in the air, if a whirlwind takes her just after it.
+pub spec fn walks(before: Forager, after: Forager, today: Day, shade: Shade) -> Bool {
+  opaque
+
+  after.activity != :indoors
+    and counts_her_step(before, after)
+    and takes_heat(before, after, today, shade)
+    and turns_back_on_time(before, after, today)
+    and goes_home(before, after, today, shade)
+    and keeps_running(before, after, today)
+}
+
+// She's in the nest, cool, with nothing in her sum or her jaws.
+pub spec fn is_fresh(worker: Forager) -> Bool {
+  worker.activity == :indoors
+    and worker.ant.at == grid.zero
+    and worker.ant.reckoning.walked.is_empty()
+    and worker.ant.heat == 0
+    and worker.ant.errand == :foraging
+    and not worker.ant.was_carried
+    and not worker.has_morsel
+    and worker.paces == 0
+}
+
+// An outing only ends with a homeward step into the real nest, or with her lying in a faint.
+pub spec fn may_end_outing(before: Forager, today: Day) -> Bool {
+  (x, y) = (before.ant.at.x, before.ant.at.y)
+  is_at_door = x * x + y * y <= 102 * 102 and not hunts_in_this_tick(before, today)
+  is_at_door or before.ant.heat == 176_000
+}
+
+// This is all that can become of an ant that neither the hand nor a whirlwind had.
+pub spec fn lives_a_tick(before: Forager, after: Forager, today: Day, shade: Shade) -> Bool {
+  if after.is_out() { return walks(before, after, today, shade) }
+  is_fresh(after) and (not before.is_out() or may_end_outing(before, today))
 }

@@ -37,6 +37,7 @@ pub type World {
   claim if @in_hand is some(id) { 0 <= id < @foragers.size and @foragers[id].is_out() }
   // An outing that's over has been counted, and a new one begun.
   claim every worker in @foragers { worker.ant.errand != :home and not worker.has_perished() }
+  claim every worker in @foragers { worker.is_out() or laws.is_fresh(worker) }
   // Nothing that the viewer does changes what an ant knows, or touches one that isn't in hand.
   claim every pub method except [tick, run_for] {
     @foragers.size == old @foragers.size and every id, before in old @foragers {
@@ -72,6 +73,24 @@ pub fn World.tick(edit self) {
       and @wind?.rider != id
   }
 
+  // Every other ant keeps the laws, and only counts as carried once a whirlwind has taken her.
+  claim every id, before in old @foragers {
+    after = @foragers[id]
+    if @in_hand == id or old @wind?.rider == id {
+      laws.knows_the_same(before, after)
+    } else {
+      laws.lives_a_tick(before, after, @day, @shade)
+        and (if after.is_out() {
+          after.ant.was_carried == (before.ant.was_carried or @wind?.rider == id)
+        })
+    }
+  }
+
+  // The clock and the shade that those laws go by are the next tick's and the viewer's.
+  claim @day.tick == (if old @day.tick + 1 == 632 * 30 { 0 } else { old @day.tick + 1 })
+  claim identical(@shade.frond, old @shade.frond) and @shade.stalks.size == old @shade.stalks.size
+  claim every k, stalk in old @shade.stalks { identical(@shade.stalks[k].at, stalk.at) }
+
   @day.advance()
   if @day.tick == 0 { @tally = Tally { best: max(@tally.best, @tally.gathered) } }
   @food.tick(@day, edit @rng)
@@ -87,8 +106,36 @@ fn World.blow(edit self) {
   if @wind?.is_spent() == true { @wind = none }
 }
 
+// How an ant stands once the ants have moved, and before the whirlwind has.
+spec fn has_moved(
+  before: Forager,
+  after: Forager,
+  is_held: Bool,
+  today: Day,
+  shade: Shade,
+) -> Bool {
+  if is_held or before.activity == :carried {
+    return laws.knows_the_same(before, after)
+      and identical(after.ant, before.ant)
+      and after.activity == before.activity
+  }
+
+  laws.lives_a_tick(before, after, today, shade)
+    and after.activity != :carried
+    and (if after.is_out() { after.ant.was_carried == before.ant.was_carried })
+}
+
 fn World.move_foragers(edit self) {
+  claim @foragers.size == old @foragers.size
+  claim every id, before in old @foragers {
+    has_moved(before, @foragers[id], @in_hand == id, @day, @shade)
+  }
+
   for id, edit worker in @foragers {
+    invariant every done in 0..id {
+      has_moved((old @foragers)[done], @foragers[done], @in_hand == done, @day, @shade)
+    }
+
     if @in_hand == id {
       worker.stand_still()
       continue

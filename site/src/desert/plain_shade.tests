@@ -5,10 +5,21 @@ import ../rules/grid { Offset }
 import ../rules/heat { Cover }
 import ./shade { Shade }
 
-pub fn is_nearer_than(grains: Int, center: Vec2, at: Offset) -> Bool {
+fn squared_grains(center: Vec2, at: Offset) -> Int {
   east = (F64(center.x) * 100.0).round().to_int_clamped() - at.x
   south = (F64(center.y) * 100.0).round().to_int_clamped() - at.y
-  east * east + south * south < grains * grains
+  east * east + south * south
+}
+
+pub fn is_nearer_than(grains: Int, center: Vec2, at: Offset) -> Bool {
+  squared_grains(center, at) < grains * grains
+}
+
+// How far it is to the nearest patch, rounded down. This is negative inside one.
+pub fn grains_to_edge(shade: Shade, at: Offset) -> Int? {
+  var edges = shade.stalks.map(stalk => squared_grains(stalk.at, at).isqrt() - 1400)
+  if shade.frond is some(center) { edges.push(squared_grains(center, at).isqrt() - 3200) }
+  edges.min()
 }
 
 // Each patch is taken to be `wider` by that many grains.

@@ -264,6 +264,26 @@ test "whatever the viewer does, each ant takes just the heat of the spot that sh
   })
 }
 
+// The claims say when an ant may detour. They don't say that she does, or where that takes her.
+test "whatever the viewer does, a hot ant makes straight for shade that's in sight" (scene: Scene) {
+  set_time_limit(120s)
+  watch_walkers(scene, (before, after, world) => {
+    edge = plain_shade.grains_to_edge(world.shade, before.ant.at) else return
+    is_hunting = before.ant.errand == :foraging and after.ant.errand == :foraging
+    if is_hunting and before.ant.heat > 30_000 and edge < 6999 {
+      expect after.activity is :detouring | :cooling
+    }
+
+    if after.activity == :cooling { expect edge < 0 }
+
+    // She aims a little to one side of the patch's middle, so she may not gain a full step.
+    if after.activity == :detouring and edge >= 0 {
+      expect plain_shade.grains_to_edge(world.shade, after.ant.at) is some(left)
+        and left < edge - 70
+    }
+  })
+}
+
 test "whatever an ant is doing, and however long she's looked at, she goes on as she was" (
   seed: u8,
   ticks_held: u8,

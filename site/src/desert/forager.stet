@@ -216,7 +216,8 @@ fn Forager.wanted_perch(self, shade: Shade) -> Vec2? {
 
   patch = try shade.seen_from(@place())
   is_home_as_near = @sum().length() < (patch.at - @place()).length() + patch.radius
-  if @activity == :returning and is_home_as_near { return none }
+  has_just_turned = @activity == :wandering and @ant.errand == :homing
+  if (@activity == :returning or has_just_turned) and is_home_as_near { return none }
 
   // Each ant has her own side of a patch, so that they don't stand on each other.
   patch.at + direction(@wander.bearing * 7) * patch.radius * 0.65

@@ -39,7 +39,11 @@ test "a forager goes back to a meal that she has found" {
 
 test "a hot ant detours to either kind of shade, and stays until she's cool" {
   var trial = Trial {}
+  trial.worker.wander.goal = vec2(280, 0)
   trial.run_until(worker => worker.ant.errand == :homing)
+
+  // Home is farther off than the far side of either patch.
+  expect trial.worker.sum().length() > 60 + 32
   aside = trial.worker.place() + trial.worker.place().normalize_or_zero().perpendicular() * 60
   if each(true, false) { trial.shade.plant_or_pull(aside) } else { trial.shade.frond = aside }
 
@@ -192,6 +196,24 @@ test "in sight of the nest, each step home still takes one off her estimate" {
 
     expect trial.worker.ant.errand == :home
   }
+}
+
+test "from the step after she turns back, she passes shade if home is nearer than its far side" {
+  var trial = trial_at(Offset { x: 6000, y: 0 })
+  while trial.worker.ant.heat <= 30_000 { trial.worker.ant.advance(grid.zero, 100, :open_sand) }
+  trial.worker.take_morsel_home()
+  trial.worker.activity = each(Activity.wandering, :returning)
+
+  (far_side, activity) =
+    each((59, Activity.detouring), (61, Activity.returning), (90, Activity.returning))
+  if each(true, false) {
+    trial.shade.plant_or_pull(vec2(60, F32(far_side - 14)))
+  } else {
+    trial.shade.frond = vec2(60, F32(far_side - 32))
+  }
+
+  trial.run_until(_ => true)
+  expect trial.worker.activity == activity
 }
 
 // ## Shade upon shade

@@ -69,6 +69,10 @@ pub fn Food.smelled_from(self, place: Vec2) -> Vec2? {
 
 // Takes one morsel, and returns false if there's none in reach. The sand soon buries an empty husk.
 pub fn Food.bite(edit self, place: Vec2) -> Bool {
+  claim if result {
+    any meal in old @carcasses { meal.morsels > 0 and (meal.at - place).length() < 8 }
+  }
+
   index = @carcasses.find_where(near => near.has_meat_within(bite_steps, place)) else return false
   edit carcass = @carcasses[index]
   carcass.morsels -= 1

@@ -189,6 +189,11 @@ pub fn World.carry_to(edit self, place: Vec2) {
     identical(@foragers[id].ant.reckoning, worker.ant.reckoning)
   }
 
+  // The one in hand is then in the air, over that place.
+  claim if old @in_hand is some(id) {
+    @foragers[id].activity == :carried and @foragers[id].ant.at == ground.in_grains(place)
+  }
+
   if @in_hand is some(id) { @foragers[id].carry_to(place) }
 }
 
@@ -198,6 +203,10 @@ pub fn World.set_down(edit self) {
   claim every id, worker in old @foragers {
     if worker.activity != :carried { identical(@foragers[id], worker) }
   }
+
+  // An ant that's let go lands where she is.
+  claim @in_hand is none
+  claim every id, worker in old @foragers { identical(@foragers[id].ant, worker.ant) }
 
   if @in_hand.take() is some(id) { @foragers[id].set_down() }
 }

@@ -16,24 +16,40 @@ Drag the sand to pan, and scroll or pinch to zoom. `?` lists the keys. It needs 
 ## The rules
 
 ### Proved
-These hold for an ant however she's steered, shaded or carried. Her places and steps are whole numbers of grains, with 100 to a full step.
+These hold for every ant, in each tick of the world that the page runs, and through all that the viewer's hand or a whirlwind does to her. Her places and steps are whole numbers of grains, with 100 to a full step.
 
-- Her estimate of home is exactly the sum of the steps that she has walked since she left the nest.
-- Being carried moves her, and doesn't change her estimate or her heat.
-- Heat turns her back on the first step at which her estimated return would use up her margin, and on no earlier one. The margin is what's left below 43 °C, and the estimate is her distance in steps times the heat that the sun now adds to a step.
-- Shade never adds heat.
-- Adding a stalk or the frond never makes any spot worse for cooling, so where patches overlap, an ant cools at least as fast as the best of them would cool her. Nor do the night or the nest's doorway slow that.
-- Each step of a straight run home takes at least one off her estimate, and she only goes in at the real nest.
+**Her sum**
+- Her estimate of home is exactly the sum of the steps that she has walked since she left the nest. On the sand she moves by at most one step in a tick, and counts just that step.
+- She only starts again from zero in the nest, after she has come within a step of the real one with her hunt over, or in place of an ant that lay at 53.6 °C.
+- Being carried, by the hand or by a whirlwind, doesn't change her estimate, her heat or whether she has turned back. Nothing else counts as carrying her.
 - An ant that hasn't been carried is right about where home is, and never gets lost or faints, even if shade lures her away and then vanishes.
-- Taking hold of an ant and letting her go, without a drag, doesn't change her place, her sum, her heat or what she's doing, and doesn't count as carrying her. While she's held she keeps still, and no whirlwind picks her up.
 
-The proofs say nothing of a call that panics, as one would for a sum of 30 million steps. Three things that they build on are only tested: how far each patch of shade reaches and how fast it cools, how the page tells a tap from a drag, and that an ant who's already in a whirlwind can't be held.
+**Turning back**
+- Heat turns her back on the first step at which her estimated return would use up her margin, and on no earlier one, whether or not she has been carried. The margin is what's left below 43 °C, and the estimate is her distance in steps times the heat that the sun now adds to a step.
+- She also turns back when she has food, at dusk, or once she has counted 1,200 steps, and for no other reason. She only hunts again by cooling off until she has margin to spare.
+- Once she has turned back, each step takes at least one off her estimate, or within ten steps of the real nest, off her distance from that. This goes on until she's at the nest or her sum is zero. The one exception is a detour, which she can only begin above 39 °C, and only keep up while there's shade within 70 steps.
+
+**Shade**
+- Shade never adds heat.
+- In each tick on the sand, she cools by 0.038 °C within 14 steps of a stalk, and otherwise by 0.026 °C within 32 steps of the frond's middle, at night, or if she has fainted within ten steps of the nest. Anywhere else the sun adds its heat. She stays between 36 and 53.6 °C.
+- Adding a stalk or the frond never makes any spot worse for cooling, so where patches overlap, an ant cools at least as fast as the best of them would cool her. Nor do the night or the nest's doorway slow that.
+
+**The hand**
+- Taking hold of an ant and letting her go, without a drag, doesn't change her place, her sum, her heat or what she's doing, and doesn't count as carrying her. While she's held she keeps still, and no whirlwind picks her up.
+- An ant that's dragged moves to where she's taken, and lands there. The hand touches no other ant, and can't take one from a whirlwind. No ant is in the air unless one of those two has her.
+
+### Where the proofs stop
+- They say nothing of a call that panics, as one would for a sum of 30 million steps. That a step is at most 102 grains long is checked on every call, and isn't proved of the steering.
+- They take the sun's strength and the time of dusk as given, and also the conversion between grains and the floats in which shade and the pointer are placed. Those are tested, and who's in shade is compared with a plain count of grains.
+- They end at `World`'s methods. That the page calls the right ones at the right places, and tells a tap from a drag, is only tested.
 
 ### Only tested
-- From 39 °C an ant detours to shade that's in sight, unless she's homeward bound and home is as near. She stays until she's down to 36 °C, and keeps to her stalk if the frond comes over it. A lost ant holds out until 46 °C before she detours.
-- She also turns for home when she has food, or at dusk, and she gives up her hunt after 1,200 steps. She goes back to a meal that she has found, and each morsel is counted once.
+- Ants set out, wander far and come home. Left alone, the hottest of them reaches 43 °C to within 0.1 °C in every minute of the noon, and their range shrinks toward twelve.
+- From 39 °C an ant does detour to shade that's in sight, and makes straight for it, unless she's homeward bound and home is nearer than that shade's far side. She stays until she's down to 36 °C, and keeps to her stalk if the frond comes over it. A lost ant holds out until 46 °C before she detours.
+- She goes back to a meal that she has found, and each morsel is counted once. Her count toward 1,200 misses no step.
 - Her run home is straight, and her search widens around the place where the nest would have been.
 - She faints at 53.6 °C. Shade or the nest's doorway revives her. Without them she's lost after 40 seconds, and another takes her place.
+- A whirlwind carries its rider some way, and sets her down.
 - The card only speaks of turning back while she's out and has yet to. It does so again if she cools off and takes up the hunt anew.
 - The picture and the words. Tests open the page on a software GPU, look for the nest, ants, tracks, insects, shade, whirlwind, diagram and night, and read the clock, the tally and the card. It hasn't been run on a real GPU.
 
@@ -43,7 +59,7 @@ It's in site/src. Each folder uses only those above it here.
 | Folder | What it has |
 |-|-|
 | rules/ | One ant's steps, sum and heat, in whole numbers, with the claims. Start with ant.stet. |
-| desert/ | What the ants choose to do, and their food, shade and weather. world.stet moves it all, 30 times a second. |
+| desert/ | What the ants choose to do, and their food, shade and weather. world.stet moves it all, 30 times a second, and laws.stet says what its claims let a tick do to an ant. |
 | picture/ | The shaders. scene.stet draws the layers in order. There are no images or meshes. |
 | page/ | The page's state, the pointer, the buttons and the words. |
 

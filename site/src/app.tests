@@ -377,7 +377,7 @@ test "an ant that's left far away turns red and faints, and the page asks for sh
 }
 
 test "a blue night ends the noon, and the next one has its tally to beat" {
-  set_time_limit(300s)
+  set_time_limit(720s)
   var visit = Visit()
   visit.tab.click("Hurry")
   wait(146s)

@@ -216,6 +216,17 @@ test "from the step after she turns back, she passes shade if home is nearer tha
   expect trial.worker.activity == activity
 }
 
+test "an ant whose margin runs out on her way to shade goes home instead, if that's nearer" {
+  var trial = trial_at(Offset { x: 2000, y: 0 })
+  while trial.worker.ant.heat < 66_000 { trial.worker.ant.advance(grid.zero, 100, :open_sand) }
+  trial.shade.plant_or_pull(vec2(100, 0))
+  trial.run_until(_ => true)
+  expect trial.worker.activity == :detouring and trial.worker.ant.errand == :foraging
+
+  trial.run_until(worker => worker.ant.errand == :home or worker.ant.heat > 71_000)
+  expect trial.worker.ant.errand == :home
+}
+
 // ## Shade upon shade
 
 test "a stalk under the frond cools at the stalk's rate, and the rest of the frond at its own" {

@@ -227,6 +227,25 @@ test "an ant whose margin runs out on her way to shade goes home instead, if tha
   expect trial.worker.ant.errand == :home
 }
 
+test "shade that stays put never draws an ant past 43.1 °C, wherever and whenever it's offered" (
+  spot: (i8, i8),
+  stalks: [(i8, i8); 3],
+  frond: (i8, i8),
+  steps_to_spare: u8,
+) {
+  set_time_limit(120s)
+  var trial = trial_at(Offset { x: Int(spot.0) * 50, y: Int(spot.1) * 50 })
+  spare = (Int(steps_to_spare) / 4 + 1) * heat.fiercest_sun
+  while trial.worker.ant.margin() - trial.worker.ant.return_cost(heat.fiercest_sun) > spare {
+    trial.worker.ant.advance(grid.zero, 100, :open_sand)
+  }
+
+  for (x, y) in stalks[..each(0, 1, 3)] { trial.shade.plant_or_pull(vec2(F32(x), F32(y))) }
+  if each(true, false) { trial.shade.frond = vec2(F32(frond.0), F32(frond.1)) }
+  trial.run_until(worker => worker.ant.errand == :home or worker.ant.heat > 71_000)
+  expect trial.worker.ant.errand == :home
+}
+
 // ## Shade upon shade
 
 test "a stalk under the frond cools at the stalk's rate, and the rest of the frond at its own" {

@@ -101,10 +101,13 @@ spec fn is_a_step_nearer(before: Offset, after: Offset) -> Bool {
   after.steps() <= max(before.steps() - 1, 0)
 }
 
-// She's at 39 °C or was already making for shade, and some is in sight.
-spec fn may_detour(before: Forager, shade: Shade) -> Bool {
+// She's at 39 °C or was already making for shade, and some is in sight. If her hunt is over, some
+// is also nearer than she thinks home is.
+spec fn may_detour(before: Forager, today: Day, shade: Shade) -> Bool {
   is_hot = before.ant.heat > (if before.activity is :detouring | :cooling { 0 } else { 30_000 })
-  is_hot and shade.is_in_sight_of(before.place())
+  is_hot
+    and shade.is_within(70, before.place())
+    and (if is_homeward(before, today) { shade.is_within(before.sum().length(), before.place()) })
 }
 
 spec fn is_homeward(before: Forager, today: Day) -> Bool {
@@ -114,7 +117,7 @@ spec fn is_homeward(before: Forager, today: Day) -> Bool {
 // Once her hunt is over, nothing but shade keeps her from running home, and each step of that run
 // brings her a step nearer.
 pub spec fn goes_home(before: Forager, after: Forager, today: Day, shade: Shade) -> Bool {
-  if after.activity is :detouring | :cooling { return may_detour(before, shade) }
+  if after.activity is :detouring | :cooling { return may_detour(before, today, shade) }
   if not is_homeward(before, today) { return true }
 
   after.activity is :returning | :carried

@@ -43,15 +43,15 @@ fn Patch.steps_from(self, place: Vec2) -> F32 { (@at - place).length() - @radius
 
 fn Patch.covers(self, place: Vec2) -> Bool { (@at - place).length() < @radius }
 
-// The edge of a stalk's shade or the frond's is within 70 steps.
-pub spec fn Shade.is_in_sight_of(self, place: Vec2) -> Bool {
-  (any stalk in @stalks { (stalk.at - place).length() - 14 < 70 })
-    or (@frond is some(center) and (center - place).length() - 32 < 70)
+// The edge of a stalk's shade or the frond's is less than this many steps away.
+pub spec fn Shade.is_within(self, steps: F32, place: Vec2) -> Bool {
+  (any stalk in @stalks { (stalk.at - place).length() - 14 < steps })
+    or (@frond is some(center) and (center - place).length() - 32 < steps)
 }
 
 // The nearest patch of shade, if it's in sight. An ant at a stalk has no use for the frond.
 pub fn Shade.seen_from(self, place: Vec2) -> Patch? {
-  claim if result is not none { @is_in_sight_of(place) }
+  claim if result is not none { @is_within(70, place) }
 
   var patches = @stalks.map(stalk => stalk.patch())
   if @frond_patch() is some(frond) and @cover_at(place) != :stalk { patches.push(frond) }

@@ -27,7 +27,7 @@ These hold for every ant, in each tick of the world that the page runs, and thro
 **Turning back**
 - Heat turns her back on the first step at which her estimated return would use up her margin, and on no earlier one, whether or not she has been carried. The margin is what's left below 43 °C, and the estimate is her distance in steps times the heat that the sun now adds to a step.
 - She also turns back when she has food, at dusk, or once she has counted 1,200 steps, and for no other reason. She only hunts again by cooling off until she has margin to spare.
-- Once she has turned back, each step takes at least one off her estimate, or within ten steps of the real nest, off her distance from that. This goes on until she's at the nest or her sum is zero. The one exception is a detour, which she can only begin above 39 °C, and only keep up while there's shade within 70 steps.
+- Once she has turned back, each step takes at least one off her estimate, or within ten steps of the real nest, off her distance from that. This goes on until she's at the nest or her sum is zero. The one exception is a detour, which she can only begin above 39 °C, and only keep up while there's shade that's within 70 steps, and nearer than she thinks home is.
 
 **Shade**
 - Shade never adds heat.
@@ -46,6 +46,7 @@ These hold for every ant, in each tick of the world that the page runs, and thro
 ### Only tested
 - Ants set out, wander far and come home. Left alone, the hottest of them reaches 43 °C to within 0.1 °C in every minute of the noon, and their range shrinks toward twelve.
 - From 39 °C an ant does detour to shade that's in sight, and makes straight for it, unless she's homeward bound and home is nearer than that shade's far side. She stays until she's down to 36 °C, and keeps to her stalk if the frond comes over it. A lost ant holds out until 46 °C before she detours.
+- If her hunt ends on the way to shade, she goes home instead unless the shade is nearer by a quarter. So shade that stays put doesn't draw her past 43.1 °C.
 - She goes back to a meal that she has found, and each morsel is counted once. Her count toward 1,200 misses no step.
 - Her run home is straight, and her search widens around the place where the nest would have been.
 - She faints at 53.6 °C. Shade or the nest's doorway revives her. Without them she's lost after 40 seconds, and another takes her place.

@@ -18,6 +18,9 @@ const uncomfortable = 30_000
 // A lost ant holds out until 46 °C, or she would spend more time in resting than in searching.
 const desperate = 100_000
 
+// She aims to one side of a patch's middle, so a step may bring her only this much nearer its edge.
+const least_gain = 0.75
+
 // With enough shade she could hunt for ever, so she gives up after this many steps.
 const most_paces = 1200
 
@@ -212,12 +215,23 @@ table bearable_heat(activity: Activity) -> Int {
 }
 
 fn Forager.wanted_perch(self, shade: Shade) -> Vec2? {
+  claim if result is not none {
+    @ant.heat > bearable_heat(@activity)
+      and shade.is_within(70, @place())
+      and (if @ant.errand == :homing { shade.is_within(@sum().length(), @place()) })
+  }
+
   if @ant.heat <= bearable_heat(@activity) { return none }
 
   patch = try shade.seen_from(@place())
   is_home_as_near = @sum().length() < (patch.at - @place()).length() + patch.radius
   has_just_turned = @activity == :wandering and @ant.errand == :homing
   if (@activity == :returning or has_just_turned) and is_home_as_near { return none }
+
+  // If her hunt ends on the way, she only keeps on to shade that she'll reach sooner than home.
+  is_shade_sooner = patch.steps_from(@place()) < @sum().length() * least_gain
+  if @ant.errand == :homing and not is_shade_sooner { return none }
+  prove if is_shade_sooner { patch.steps_from(@place()) < @sum().length() }
 
   // Each ant has her own side of a patch, so that they don't stand on each other.
   patch.at + direction(@wander.bearing * 7) * patch.radius * 0.65

@@ -39,7 +39,7 @@ fn Stalk.patch(self) -> Patch { Patch { at: @at, radius: stalk_radius } }
 
 fn Shade.frond_patch(self) -> Patch? { Patch { at: try @frond, radius: frond_radius } }
 
-fn Patch.steps_from(self, place: Vec2) -> F32 { (@at - place).length() - @radius }
+pub fn Patch.steps_from(self, place: Vec2) -> F32 { (@at - place).length() - @radius }
 
 fn Patch.covers(self, place: Vec2) -> Bool { (@at - place).length() < @radius }
 
@@ -49,9 +49,13 @@ pub spec fn Shade.is_within(self, steps: F32, place: Vec2) -> Bool {
     or (@frond is some(center) and (center - place).length() - 32 < steps)
 }
 
+spec fn Shade.has(self, patch: Patch) -> Bool {
+  (any stalk in @stalks { identical(stalk.patch(), patch) }) or identical(@frond_patch(), patch)
+}
+
 // The nearest patch of shade, if it's in sight. An ant at a stalk has no use for the frond.
 pub fn Shade.seen_from(self, place: Vec2) -> Patch? {
-  claim if result is not none { @is_within(70, place) }
+  claim if result is some(patch) { @has(patch) and patch.steps_from(place) < 70 }
 
   var patches = @stalks.map(stalk => stalk.patch())
   if @frond_patch() is some(frond) and @cover_at(place) != :stalk { patches.push(frond) }

@@ -246,6 +246,27 @@ test "shade that stays put never draws an ant past 43.1 °C, wherever and whenev
   expect trial.worker.ant.errand == :home
 }
 
+// The frond has been kept just ahead of her, until she can barely get home without fainting.
+fn lured_to_her_limit() -> Trial {
+  var trial = Trial {}
+  trial.run_until(worker => worker.paces == 50)
+  for _ in 0..700 {
+    trial.shade.frond = trial.worker.place() + vec2(90, 0)
+    trial.run_until(_ => true)
+  }
+
+  trial.shade = Shade()
+  trial
+}
+
+test "an ant that's lured far out, and then carried to the nest's door, goes in" {
+  var trial = lured_to_her_limit()
+  trial.worker.carry_to(vec2(-8, 0))
+  trial.worker.set_down()
+  for _ in 0..8 { trial.run_until(_ => true) }
+  expect trial.worker.ant.errand == :home
+}
+
 // ## Shade upon shade
 
 test "a stalk under the frond cools at the stalk's rate, and the rest of the frond at its own" {

@@ -126,6 +126,15 @@ pub spec fn goes_home(before: Forager, after: Forager, today: Day, shade: Shade)
       or (is_in_doorway(before) and is_a_step_nearer(before.ant.at, after.ant.at)))
 }
 
+// Whatever her sum says, a homeward or lost ant makes straight for the nest once she can see it.
+pub spec fn goes_in(before: Forager, after: Forager, today: Day) -> Bool {
+  wants_nest = is_homeward(before, today) or before.ant.errand == :searching
+  if not wants_nest or not is_in_doorway(before) { return true }
+
+  after.ant.at == before.ant.at.one_step_shorter()
+    and (after.ant.errand == :home) == (after.ant.at == grid.zero)
+}
+
 // Her run goes on until she's at the real nest, or her sum is zero somewhere else.
 pub spec fn keeps_running(before: Forager, after: Forager, today: Day) -> Bool {
   if not is_homeward(before, today) { return true }
@@ -144,6 +153,7 @@ pub spec fn walks(before: Forager, after: Forager, today: Day, shade: Shade) -> 
     and takes_heat(before, after, today, shade)
     and turns_back_on_time(before, after, today)
     and goes_home(before, after, today, shade)
+    and goes_in(before, after, today)
     and keeps_running(before, after, today)
 }
 

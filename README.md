@@ -27,7 +27,8 @@ These hold for every ant, in each tick of the world that the page runs, and thro
 **Turning back**
 - Heat turns her back on the first step at which her estimated return would use up her margin, and on no earlier one, whether or not she has been carried. The margin is what's left below 43 °C, and the estimate is her distance in steps times the heat that the sun now adds to a step.
 - She also turns back when she has food, at dusk, or once she has counted 1,200 steps, and for no other reason. She only hunts again by cooling off until she has margin to spare.
-- Once she has turned back, each step takes at least one off her estimate, or within ten steps of the real nest, off her distance from that. This goes on until she's at the nest or her sum is zero. The one exception is a detour, which she can only begin above 39 °C, and only keep up while there's shade that's within 70 steps, and nearer than she thinks home is.
+- Once she has turned back, each step takes at least one off her estimate, until she sees the nest or her sum is zero. The one exception is a detour, which she can only begin above 39 °C, and only keep up while there's shade that's within 70 steps, and nearer than she thinks home is.
+- Within ten steps of the real nest, a homeward or lost ant walks straight to it and goes in, whatever her sum says.
 
 **Shade**
 - Shade never adds heat.

@@ -86,8 +86,6 @@ pub fn Forager.is_out(self) -> Bool { @activity != :indoors }
 
 pub fn Forager.has_perished(self) -> Bool { @ticks_scorched >= ticks_to_perish }
 
-fn Forager.sees_nest(self) -> Bool { @ant.at.steps() <= spiral.nest_sight }
-
 pub fn Forager.stand_still(edit self) { @came_from = @place() }
 
 // Until she's set down, she takes no steps, and is too far from the sand to heat up.
@@ -186,7 +184,7 @@ fn Forager.reconsider(edit self, today: Day) {
 // The night shades everyone, and the nest's doorway shades an ant that's laid there in a faint.
 fn Forager.cover(self, today: Day, shade: Shade) -> Cover {
   offered = shade.cover_at(@place())
-  is_sheltered = not today.is_noon() or (@ant.errand == :fainted and @sees_nest())
+  is_sheltered = not today.is_noon() or (@ant.errand == :fainted and @ant.sees_nest())
   if offered == :open_sand and is_sheltered { :shadow } else { offered }
 }
 
@@ -195,7 +193,7 @@ fn Forager.decide(edit self, shade: Shade, food: Food, edit rng: Rng) -> (Activi
   claim if @ant.errand == :foraging { result.0 is :wandering | :detouring | :cooling }
 
   if @ant.errand == :fainted { return (:fainted, none) }
-  if @ant.errand != :foraging and @sees_nest() { return (:returning, @ant.at.step_back()) }
+  if @ant.errand != :foraging and @ant.sees_nest() { return (:returning, @ant.at.step_back()) }
   if @wanted_perch(shade) is some(perch) {
     way = perch - @place()
     return (if way.length() < 1 { :cooling } else { :detouring }, ground.step_along(way))

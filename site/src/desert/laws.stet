@@ -135,11 +135,15 @@ pub spec fn goes_in(before: Forager, after: Forager, today: Day) -> Bool {
     and (after.ant.errand == :home) == (after.ant.at == grid.zero)
 }
 
-// Her run goes on until she's at the real nest, or her sum is zero somewhere else.
+// Her run goes on until she's at the real nest, or her sum is zero somewhere else. In the doorway
+// she also counts as lost if going by her sum could now make her faint.
 pub spec fn keeps_running(before: Forager, after: Forager, today: Day) -> Bool {
   if not is_homeward(before, today) { return true }
   if after.ant.at == grid.zero { return after.ant.errand == :home }
-  after.ant.errand == (if after.ant.reckoning.sum == grid.zero { :searching } else { :homing })
+  sum = after.ant.reckoning.sum
+  is_lost =
+    sum == grid.zero or (is_in_doorway(before) and after.ant.heat + sum.steps() * 160 >= 176_000)
+  after.ant.errand == (if is_lost { :searching } else { :homing })
 }
 
 // ## A whole tick

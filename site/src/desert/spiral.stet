@@ -4,9 +4,6 @@ import shading { Vec2, direction }
 import ../rules/grid { Step }
 import ./ground
 
-// An ant sees the nest from this many steps away.
-pub const nest_sight = 10
-
 // The turns are near enough to each other that the nest can't hide between them.
 const steps_between_turns = 14
 

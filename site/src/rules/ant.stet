@@ -6,7 +6,11 @@ import ./reckoning { Reckoning }
 
 pub const nest = grid.zero
 
-// An ant is `searching` once its sum has run down to zero somewhere other than the nest.
+// An ant sees the nest from this many steps away.
+const nest_sight = 10
+
+// An ant is `searching` once its sum has run down to zero somewhere other than the nest, or it has
+// seen the nest and gone toward it so far that it could no longer get back by its sum.
 pub type Errand = foraging | homing | searching | fainted | home
 
 // `at` is where the ant really is, which it has no way to know.
@@ -34,6 +38,8 @@ pub fn Ant.new() -> Ant {
 
   Ant { at: nest, reckoning: Reckoning() }
 }
+
+pub fn Ant.sees_nest(self) -> Bool { @at.steps() <= nest_sight }
 
 // How much more heat it's willing to take.
 pub fn Ant.margin(self) -> Int { heat.limit - @heat }
@@ -91,10 +97,9 @@ pub fn Ant.advance(edit self, wish: Step?, sun: Sun, cover: Cover) {
 fn Ant.choose_step(self, wish: Step?, body: Heat) -> Step {
   sum = @reckoning.sum
   if @errand is :fainted | :home { return grid.zero }
-  if wish is some(step) and (@errand == :searching or can_get_back(sum.plus(step), body)) {
-    return step
-  }
-
+  step = wish else return sum.step_back()
+  is_going_in = @errand == :homing and @sees_nest() and step == @at.step_back()
+  if is_going_in or @errand == :searching or can_get_back(sum.plus(step), body) { return step }
   sum.step_back()
 }
 
@@ -102,7 +107,7 @@ fn next_errand(errand: Errand, is_at_nest: Bool, sum: Offset, body: Heat, sun: S
   match errand {
     :foraging if body + sum.steps() * sun >= heat.limit => :homing
     :homing | :searching if is_at_nest => :home
-    :homing if sum == grid.zero => :searching
+    :homing if sum == grid.zero or not can_get_back(sum, body) => :searching
     :searching if body == heat.fainting => :fainted
     :fainted if body <= heat.limit => :searching
     else => errand

@@ -38,6 +38,14 @@ test "a second touch pulls a stalk up" {
   expect shade.is_empty()
 }
 
+test "a touch on one of two stalks that stand close pulls up that one" {
+  var shade = Shade()
+  shade.plant_or_pull(vec2(100, 0))
+  shade.plant_or_pull(vec2(115, 0))
+  shade.plant_or_pull(vec2(113, 0))
+  expect shade.stalks.map(stalk => stalk.at.x) == [100]
+}
+
 test "a ninth stalk replaces the first" {
   var shade = Shade()
   for k in 1..=9 { shade.plant_or_pull(vec2(F32(k) * 30, 0)) }

@@ -46,6 +46,27 @@ test "a touch on one of two stalks that stand close pulls up that one" {
   expect shade.stalks.map(stalk => stalk.at.x) == [100]
 }
 
+test "a touch pulls up just the nearest stalk in reach, or else plants one and keeps the newest" (
+  touches: [(i8, i8); 30],
+) {
+  var shade = Shade()
+  for (x, y) in touches {
+    (east, south) = (Int(x / 3), Int(y / 3))
+    place = vec2(F32(east), F32(south))
+    (before, under) = (copy shade, Offset { x: east * 100, y: south * 100 })
+    shade.plant_or_pull(place)
+    if plain_shade.cover(before, under) == :stalk {
+      pulled = before.stalks.filter(stalk => not shade.stalks.has(stalk))
+      expect pulled.size == 1 and shade.stalks.size == before.stalks.size - 1
+      expect plain_shade.grains_to_edge(Shade { stalks: pulled }, under)
+        == plain_shade.grains_to_edge(before, under)
+    } else {
+      kept = before.stalks[max(before.stalks.size - 7, 0)..]
+      expect shade.stalks == kept + [Stalk { at: place }]
+    }
+  }
+}
+
 test "a ninth stalk replaces the first" {
   var shade = Shade()
   for k in 1..=9 { shade.plant_or_pull(vec2(F32(k) * 30, 0)) }

@@ -3,7 +3,7 @@
 Silver ants forage on sand that's too hot to hold a scent, so each adds up her steps to know the way home. Dotted tracks wander out, white ones run straight back, and a blue spiral shows where an ant's sum came to zero and the nest wasn't there. Noon lasts ten real minutes, and the colony's range shrinks as the sand heats up. Then a short night passes, and there's a tally to beat.
 
 - **Lift** an ant and put her down somewhere else. Now and then a whirlwind does the same.
-- **Plant** up to eight cooling stalks, which bring distant meals within reach.
+- **Plant** up to eight cooling stalks, which bring distant meals within reach. A ninth takes the place of the oldest, and a tap in a stalk's shade pulls up the nearest.
 - **Shade** the sand with a palm frond, to lure hot ants or revive one that has fainted.
 - **Tap an ant,** with Lift chosen, to see her arithmetic without disturbing her. A ruler points to where she thinks home is, and a red circle shows how far she could run on the heat margin that she has left. She turns back when it reaches her.
 

@@ -24,10 +24,12 @@ pub fn Shade.tick(edit self) {
   for edit stalk in @stalks { stalk.age += 1 }
 }
 
-// Pulls up the stalk that's here, or else plants one. With none to spare, the oldest is moved.
+// Pulls up the nearest stalk if it shades this place, or else plants one. With none to spare, the
+// oldest is moved.
 pub fn Shade.plant_or_pull(edit self, place: Vec2) {
-  if @stalks.find_where(stalk => (stalk.at - place).length() < stalk_radius) is some(index) {
-    _ = @stalks.remove(index)
+  nearest = @stalks.min_by(stalk => stalk.patch().steps_from(place))?.patch()
+  if nearest is some(patch) and patch.covers(place) {
+    @stalks.retain(stalk => stalk.at != patch.at)
     return
   }
 

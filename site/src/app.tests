@@ -1,4 +1,4 @@
-import shading { direction }
+import shading { Vec2, direction }
 import test_tabs { TestColor, becomes_true, css, open_tab, wait }
 import extra/gestures
 import ./desert/food { Insect }
@@ -179,6 +179,34 @@ test "on a phone, the buttons fit, and a second finger makes the first let go of
   expect tab.is_visible("In the air, counting nothing")
   tab.finger_down(css("canvas"), 100.0, 450.0, finger: 2)
   expect tab.is_visible("Looking for food")
+}
+
+// Spreads two fingers and closes them again, which leaves the view as it was.
+fn pinch(visit: Visit, place: Vec2) {
+  (tab, first) = (visit.tab, visit.camera.pixel_of(place).to_f64())
+  tab.finger_down(css("canvas"), first.x, first.y)
+  tab.finger_down(css("canvas"), first.x + 50.0, first.y, finger: 2)
+  tab.finger_move(css("canvas"), first.x + 70.0, first.y, finger: 2)
+  tab.finger_move(css("canvas"), first.x + 50.0, first.y, finger: 2)
+  tab.finger_up(finger: 2)
+  tab.finger_up()
+}
+
+test "a pinch leaves the frond where it was" {
+  set_time_limit(180s)
+  var visit = Visit()
+  visit.tab.click("Shade")
+  visit.tap(vec2(-280, 40))
+  pinch(visit, vec2(100, 0))
+  visit.look()
+  expect visit.color_at(vec2(-280, 40)).r < 150
+}
+
+test "a pinch that begins on an ant leaves the card on the one that was followed" {
+  set_time_limit(180s)
+  visit = Visit()
+  pinch(visit, visit.twin.foragers[1].place())
+  expect visit.tab.is_visible("Forager 44")
 }
 
 test "the page explains itself" {

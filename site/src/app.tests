@@ -209,6 +209,38 @@ test "a pinch that begins on an ant leaves the card on the one that was followed
   expect visit.tab.is_visible("Forager 44")
 }
 
+// The words on the page, and the colors around each of these places.
+fn appearance(edit visit: Visit, places: [Vec2]) -> (Text, List<TestColor>) {
+  visit.look()
+  around = places.flat_map(place => List.filled_by(5, k => place + direction(F32(k)) * F32(k * 2)))
+  (visit.tab.screen(), around.map(place => visit.color_at(place)))
+}
+
+test "whatever the tool and wherever it begins, a pinch changes nothing that a tap would" {
+  set_time_limit(360s)
+  var visit = Visit()
+  (frond, stalk, ant, sand) =
+    (vec2(-280, 40), vec2(-150, 60), visit.twin.foragers[1].place(), vec2(150, 90))
+  visit.tab.click("Pause")
+  visit.tab.click("Shade")
+  visit.tap(frond)
+  visit.tab.click("Plant")
+  visit.tap(stalk)
+
+  places = [frond, stalk, ant, sand]
+  for tool in ["Lift", "Plant", "Shade"] {
+    visit.tab.click(tool)
+    before = appearance(edit visit, places)
+    for place in places { pinch(visit, place) }
+    expect appearance(edit visit, places) == before
+
+    on_ant = visit.camera.pixel_of(ant).to_f64()
+    visit.tab.finger_down(css("canvas"), on_ant.x, on_ant.y)
+    visit.tab.finger_up()
+    expect appearance(edit visit, places) != before
+  }
+}
+
 test "the page explains itself" {
   tab = open_tab("/")
   tab.click("About the ants")

@@ -53,6 +53,7 @@ These hold for every ant, in each tick of the world that the page runs, and thro
 - She faints at 53.6 °C. Shade or the nest's doorway revives her. Without them she's lost after 40 seconds, and another takes her place.
 - A whirlwind carries its rider some way, and sets her down.
 - The card only speaks of turning back while she's out and has yet to. It does so again if she cools off and takes up the hunt anew.
+- A pinch only moves the view, whichever tool is chosen.
 - The picture and the words. Tests open the page on a software GPU, look for the nest, ants, tracks, insects, shade, whirlwind, diagram and night, and read the clock, the tally and the card. It hasn't been run on a real GPU.
 
 ## The code

@@ -28,23 +28,27 @@ pub fn press(event: PointerEvent) {
 
   reach = max(catching_pixels / session.camera.scale(), 8)
   if @tool == :lift and session.pick_up(place_of(event), reach) { @grip = :ant }
-  if @tool == :shade {
-    @grip = :frond
-    session.cast_shade(place_of(event))
-  }
+  if @tool == :shade { @grip = :frond }
+
+  // A finger may be the first of a pinch, so nothing shows until it has tapped or dragged.
+  if not event.touch { use_grip(place_of(event)) }
+}
+
+fn use_grip(place: Vec2) {
+  if @grip == :ant { session.follow_held() }
+  if @grip == :frond { session.cast_shade(place) }
 }
 
 pub fn move(event: PointerEvent) {
   motion = @pointers.move(event) else return
-  match @grip {
-    :sand => move_view(motion)
-    :ant => session.carry_to(place_of(event))
-    :frond => session.cast_shade(place_of(event))
-  }
+  use_grip(place_of(event))
+  if @grip == :sand { move_view(motion) }
+  if @grip == :ant { session.carry_to(place_of(event)) }
 }
 
 pub fn release(event: PointerEvent) {
   is_tap = @pointers.lift(event)
+  if is_tap and event.touch { use_grip(place_of(event)) }
   if is_tap and @tool == :plant { session.plant_or_pull(place_of(event)) }
   let_go()
 }

@@ -43,16 +43,17 @@ pub fn cast_shade(place: Vec2) { @world.shade.frond = place }
 
 pub fn clear_shade() { @world.shade = Shade() }
 
-// Lifts an ant and follows her. Returns false if there's no ant in reach.
+// Takes hold of an ant. Returns false if there's no ant in reach.
 pub fn pick_up(place: Vec2, reach: F32) -> Bool {
   @world.pick_up(place, reach)
-  @followed = @world.in_hand else return false
-  true
+  @world.in_hand is not none
 }
 
 pub fn carry_to(place: Vec2) { @world.carry_to(place) }
 
 pub fn set_down() { @world.set_down() }
+
+pub fn follow_held() { @followed = @world.in_hand }
 
 pub fn follow_next() { @followed = @world.next_one_out(@followed else -1) }
 

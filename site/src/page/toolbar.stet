@@ -20,7 +20,7 @@ table Control | label: Str            | shortcut: shortcuts.Keys {
 table hint(tool: Tool) -> Text {
   :lift  => "Drag an ant somewhere else, and see where she looks for home."
   :plant => "Tap to plant a cooling stalk, or to pull one up. You have {shade.most_stalks}."
-  :shade => "Press to cast a palm frond's shadow, and drag to move it."
+  :shade => "Tap to cast a palm frond's shadow, and drag to move it."
 }
 
 live commands = Control.all.map(id => Command { id, label: id.label, keys: id.shortcut })

@@ -249,6 +249,16 @@ test "the page explains itself" {
   expect not tab.is_visible("Ants that count")
 }
 
+// ## With only a keyboard
+
+test "the frond can be cast from the keyboard" {
+  set_time_limit(180s)
+  var visit = Visit()
+  for key in ["tab", "3", "enter"] { visit.tab.press(key) }
+  visit.look()
+  for k in 0..8 { expect visit.color_at(direction(F32(k) * 0.8) * 29).r < 150 }
+}
+
 // ## Following an ant
 
 test "a carried ant's card stays as it was, while her idea of home moves with her" {

@@ -3,6 +3,7 @@ import test_tabs { TestColor, becomes_true, css, open_tab, wait }
 import extra/gestures
 import ./desert/food { Insect }
 import ./desert/forager { Activity }
+import ./page/pointer { Tool }
 import ./looking { Visit, is_clear_of_ants, is_sand, is_silver }
 
 with test_tabs
@@ -257,6 +258,54 @@ test "the frond can be cast from the keyboard" {
   for key in ["tab", "3", "enter"] { visit.tab.press(key) }
   visit.look()
   for k in 0..8 { expect visit.color_at(direction(F32(k) * 0.8) * 29).r < 150 }
+}
+
+// Moves the crosshairs by this many presses, each of 20 pixels.
+fn aim(visit: Visit, right: Int, down: Int) {
+  for _ in 0..right.abs() {
+    visit.tab.press(if right > 0 { "shift+right" } else { "shift+left" })
+  }
+
+  for _ in 0..down.abs() {
+    visit.tab.press(if down > 0 { "shift+down" } else { "shift+up" })
+  }
+}
+
+test "the keys use each tool at the crosshairs, just as a pointer would there" {
+  set_time_limit(360s)
+  var visit = Visit()
+  tool = each(Tool.lift, :plant, :shade)
+  visit.follow(37)
+  visit.tab.focus(css("canvas"))
+  visit.tab.press("{Int(tool) + 1}")
+
+  // The crosshairs begin in the middle of the window. Forager 38 is hot, and near this place.
+  aim(visit, 7, -5)
+  place = visit.camera.place_at(vec2(460, 100))
+  visit.tab.press("enter")
+  match tool {
+    :plant => visit.twin.shade.plant_or_pull(place)
+    :shade => visit.twin.shade.frond = place
+    :lift => {
+      visit.twin.pick_up(place, 30 / visit.camera.scale())
+      aim(visit, -20, 0)
+      expect visit.tab.is_visible("In the air, counting nothing")
+      visit.tab.press("space")
+      visit.twin.carry_to(visit.camera.place_at(vec2(60, 100)))
+      visit.twin.set_down()
+    }
+  }
+
+  // Where she rests depends on where the shade is, and where she's drawn on where she was put down.
+  visit.look_when(world => tool == :lift or world.foragers[37].activity == :cooling)
+  worker = visit.twin.foragers[37]
+  expect worker.ant.was_carried == (tool == :lift)
+  expect visit.tab.is_visible("Cooling off") == (tool != :lift)
+  expect visit.tab.is_visible("Forager 38")
+  expect visit.tab.texts(css("dd"))[1] == "{worker.ant.reckoning.sum.steps()} steps away"
+  if tool == :lift {
+    expect is_silver(visit.color_at(worker.came_from - direction(worker.heading) * 3.3))
+  }
 }
 
 // ## Following an ant

@@ -7,7 +7,7 @@ Silver ants forage on sand that's too hot to hold a scent, so each adds up her s
 - **Shade** the sand with a palm frond, to lure hot ants or revive one that has fainted.
 - **Tap an ant,** with Lift chosen, to see her arithmetic without disturbing her. A ruler points to where she thinks home is, and a red circle shows how far she could run on the heat margin that she has left. She turns back when it reaches her.
 
-Drag the sand to pan, and scroll or pinch to zoom. `?` lists the keys. It needs a browser that has WebGPU.
+Drag the sand to pan, and scroll or pinch to zoom. With a keyboard, Tab to the sand, aim with Shift and the arrows, and press Enter to use the tool. `?` lists the keys. It needs a browser that has WebGPU.
 
     stet run      # serves it at http://127.0.0.1:8080
     stet prove    # proves the claims
@@ -53,7 +53,7 @@ These hold for every ant, in each tick of the world that the page runs, and thro
 - She faints at 53.6 °C. Shade or the nest's doorway revives her. Without them she's lost after 40 seconds, and another takes her place.
 - A whirlwind carries its rider some way, and sets her down.
 - The card only speaks of turning back while she's out and has yet to. It does so again if she cools off and takes up the hunt anew.
-- A pinch only moves the view, whichever tool is chosen.
+- A pinch only moves the view, whichever tool is chosen. Each tool works from the keyboard as it does from a pointer.
 - The picture and the words. Tests open the page on a software GPU, look for the nest, ants, tracks, insects, shade, whirlwind, diagram and night, and read the clock, the tally and the card. It hasn't been run on a real GPU.
 
 ## The code

@@ -16,6 +16,8 @@ dialog { background: var(--paper); color: var(--ink); }
 html, body { height: 100%; overflow: hidden; background: #d99558; }
 canvas { position: fixed; inset: 0; width: 100%; height: 100%; outline-offset: -3px; touch-action: none; }
 main > .alert { position: fixed; inset: 0; width: fit-content; height: fit-content; margin: auto; }
+.crosshairs { display: none; position: fixed; translate: -50% -50%; color: var(--paper); font-size: 1.75rem; filter: drop-shadow(0 0 1px var(--ink)) drop-shadow(0 0 1px var(--ink)); pointer-events: none; }
+canvas:focus-visible + .crosshairs { display: flex; }
 canvas.lift { cursor: grab; }
 canvas.lift:active { cursor: grabbing; }
 canvas.plant, canvas.shade { cursor: crosshair; }

@@ -2,6 +2,7 @@
 import browser
 import gpu
 import graphics
+import icons { Icon }
 import shading { vec2 }
 import widgets/tooltips
 import ./page/card { Card }
@@ -57,12 +58,20 @@ view Page() {
       on.mount={@screen = element}
       tabindex="0"
       on.keydown={pointer.press_key(event)}
+      on.blur={pointer.lose_focus()}
       on.pointerdown={pointer.press(event)}
       on.pointermove={pointer.move(event)}
       on.pointerup={pointer.release(event)}
       on.pointercancel={pointer.cancel(event)}
       on.wheel.prevent={pointer.turn_wheel(event)}
     ></canvas>
+    <div
+      class="crosshairs"
+      style.left="{pointer.crosshairs.x}px"
+      style.top="{pointer.crosshairs.y}px"
+    >
+      <Icon name={icons.crosshair}/>
+    </div>
     <Readout/>
     <Key/>
     if session.followed is some(id) { <Card id={id}/> }

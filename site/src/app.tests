@@ -308,6 +308,20 @@ test "the keys use each tool at the crosshairs, just as a pointer would there" {
   }
 }
 
+test "the crosshairs show while the keys are on the sand, and an ant isn't left hanging from them" {
+  set_time_limit(180s)
+  visit = Visit()
+  expect not visit.tab.is_visible(css(".crosshairs"))
+  visit.tab.press("tab")
+  expect visit.tab.is_visible(css(".crosshairs"))
+
+  aim(visit, 7, -5)
+  for key in ["enter", "left"] { visit.tab.press(key) }
+  expect visit.tab.is_visible("In the air, counting nothing")
+  visit.tab.press("tab")
+  expect visit.tab.is_visible("Looking for food") and not visit.tab.is_visible(css(".crosshairs"))
+}
+
 // ## Following an ant
 
 test "a carried ant's card stays as it was, while her idea of home moves with her" {

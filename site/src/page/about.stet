@@ -18,6 +18,10 @@ pub view About(on.close, children: view()) {
         "Toward twelve the colony's range shrinks, and many locusts lie out of reach. "
         "Plant stalks on the way, and see how much you can help it bring home."
       </p>
+      <p>
+        "With a keyboard, Tab to the sand. The arrows pan, + and − zoom, and Shift with an arrow "
+        "moves the crosshairs. Enter uses the tool there, and lets go of an ant that it took."
+      </p>
       children()
       <button type="button" class="primary" on.click={on.close()}>"Back to the sand"</button>
     </div>

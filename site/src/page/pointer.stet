@@ -1,4 +1,4 @@
-// What the mouse, the fingers and the arrow keys do on the sand.
+// What the mouse, the fingers and the keys do on the sand.
 import shading { Vec2, vec2 }
 import extra/gestures { Motion }
 
@@ -7,14 +7,21 @@ import ./session
 // Ants are small and quick, so a press catches the nearest one within this many pixels.
 const catching_pixels = 30
 
+// Shift and an arrow move the crosshairs this far, so no ant can lie out of their reach.
+const aiming_pixels = 20
+
 pub type Tool = lift | plant | shade
 
-// What a drag would move.
-type Grip = sand | ant | frond
+// What a drag would move, or else that the keys have an ant.
+type Grip = sand | ant | frond | ant_by_keys
 
 pub var tool = Tool.lift
 var grip = Grip.sand
 var pointers = gestures.Pointers.new()
+
+// How far the keyboard's crosshairs have been moved from the middle of the window, in pixels.
+var aim = Vec2.zero()
+pub live crosshairs = (session.camera.window / 2 + @aim).max(Vec2.zero()).min(session.camera.window)
 
 pub fn choose(chosen: Tool) { @tool = chosen }
 
@@ -26,12 +33,15 @@ pub fn press(event: PointerEvent) {
   let_go()
   if @pointers.count() > 1 { return }
 
-  reach = max(catching_pixels / session.camera.scale(), 8)
-  if @tool == :lift and session.pick_up(place_of(event), reach) { @grip = :ant }
+  if @tool == :lift and pick_up(place_of(event)) { @grip = :ant }
   if @tool == :shade { @grip = :frond }
 
   // A finger may be the first of a pinch, so nothing shows until it has tapped or dragged.
   if not event.touch { use_grip(place_of(event)) }
+}
+
+fn pick_up(place: Vec2) -> Bool {
+  session.pick_up(place, max(catching_pixels / session.camera.scale(), 8))
 }
 
 fn use_grip(place: Vec2) {
@@ -65,9 +75,48 @@ fn let_go() {
 
 pub fn turn_wheel(event: PointerEvent) { move_view(gestures.wheel(event, always_zooms: true)) }
 
+table arrow(key: Str) -> Vec2? {
+  "ArrowLeft" => vec2(-1, 0)
+  "ArrowRight" => vec2(1, 0)
+  "ArrowUp" => vec2(0, -1)
+  "ArrowDown" => vec2(0, 1)
+  else => none
+}
+
 pub fn press_key(event: KeyEvent) {
-  window = session.camera.window.to_f64()
-  if gestures.key(event, window.x, window.y) is some(motion) { move_view(motion) }
+  if event.key is "Enter" | " " {
+    if not event.repeat { use_tool_at_crosshairs() }
+    return
+  }
+
+  window = session.camera.window
+  if event.shift and arrow(event.key) is some(way) {
+    @aim = @crosshairs + way * aiming_pixels - window / 2
+  } else {
+    move_view(gestures.key(event, F64(window.x), F64(window.y)) else return)
+  }
+
+  if @grip == :ant_by_keys { session.carry_to(session.camera.place_at(@crosshairs)) }
+}
+
+// One press takes hold of an ant, and the next lets her go.
+fn use_tool_at_crosshairs() {
+  if @grip != :sand { return let_go() }
+
+  place = session.camera.place_at(@crosshairs)
+  match @tool {
+    :lift => if pick_up(place) {
+      @grip = :ant_by_keys
+      session.follow_held()
+    }
+    :plant => session.plant_or_pull(place)
+    :shade => session.cast_shade(place)
+  }
+}
+
+// The keys can't let go of an ant once the focus is elsewhere.
+pub fn lose_focus() {
+  if @grip == :ant_by_keys { let_go() }
 }
 
 fn move_view(motion: Motion) {

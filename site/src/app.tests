@@ -182,6 +182,13 @@ test "on a phone, the buttons fit, and a second finger makes the first let go of
   expect tab.is_visible("Looking for food")
 }
 
+test "on a narrow phone, the card doesn't cover the tally" {
+  set_time_limit(180s)
+  tab = Visit(width: 320, height: 568).tab
+  tally = tab.bounding_box(css(".readout p", text: "9 morsels brought home"))
+  expect tally.x + tally.width <= tab.bounding_box(css("aside")).x
+}
+
 // Spreads two fingers and closes them again, which leaves the view as it was.
 fn pinch(visit: Visit, place: Vec2) {
   (tab, first) = (visit.tab, visit.camera.pixel_of(place).to_f64())

@@ -189,6 +189,26 @@ test "on a narrow phone, the card doesn't cover the tally" {
   expect tally.x + tally.width <= tab.bounding_box(css("aside")).x
 }
 
+test "in a window of any usual size, each panel fits and none covers another" {
+  set_time_limit(180s)
+  tab = Visit().tab
+  for (width, height) in [(320, 568), (360, 700), (568, 320), (896, 480), (1280, 800)] {
+    tab.resize(width, height)
+    boxes = [css(".readout"), css("aside"), css(".key"), css("footer p"), css(".buttons")].map(
+      panel => tab.bounding_box(panel)
+    )
+    for k, box in boxes {
+      expect box.x >= 0.0 and box.x + box.width <= F64(width)
+      expect box.y >= 0.0 and box.y + box.height <= F64(height)
+      for other in boxes[..k] {
+        is_beside = box.x >= other.x + other.width or other.x >= box.x + box.width
+        is_over_or_under = box.y >= other.y + other.height or other.y >= box.y + box.height
+        expect is_beside or is_over_or_under
+      }
+    }
+  }
+}
+
 // Spreads two fingers and closes them again, which leaves the view as it was.
 fn pinch(visit: Visit, place: Vec2) {
   (tab, first) = (visit.tab, visit.camera.pixel_of(place).to_f64())

@@ -16,7 +16,8 @@ li::before { content: ""; width: 1.6rem; border-top: 2px solid; }
 .searching::before { color: #4b35c4; }
 
 @media (width < 56rem), (height < 30rem) {
-  .readout { top: 0.6rem; left: 0.75rem; font-size: 0.75rem; }
+  /* This leaves room for the card. */
+  .readout { top: 0.6rem; left: 0.75rem; max-width: calc(100vw - 13.5rem); font-size: 0.75rem; }
   h1 { font-size: 0.9rem; }
   .clock { font-size: 1.6rem; }
   .key { inset: auto 0 6rem; display: flex; flex-wrap: wrap; justify-content: center; gap: 0 0.6rem; font-size: 0.7rem; }

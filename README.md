@@ -13,6 +13,11 @@ Drag the sand to pan, and scroll or pinch to zoom. With a keyboard, Tab to the s
     stet prove    # proves the claims
     stet test     # runs the tests, which draw in software and take a few minutes
 
+## Questions for the owner
+1. **Should the frond be able to lure an ant past 43 °C?** A hot ant follows shade that's nearer than home, even after her margin has run out. Kept just ahead of her, the frond can draw her nearly 600 steps out, and she gets home at up to 53.5 °C. Moving it to a new place every ten seconds takes a few ants past 44 °C. The alternative is that an ant with no margin never steps away from home, and then few homeward ants would detour at all.
+2. **Should a hot ant take any shade that she sees?** A lost one holds out until 46 °C, so that she searches more than she rests. A homeward one runs on if home is nearer than the shade's far side, even from under the frond, so that shade over the nest doesn't divert her. The alternatives are 39 °C for all, and the near edge.
+3. **What should the card say when the followed ant is lost to the heat?** It moves to the ant that takes her place, who has the same number and is "Resting in the nest", which can be taken for a rescue. It could close instead, or say that she was lost.
+
 ## The rules
 
 ### Proved
@@ -32,8 +37,8 @@ These hold for every ant, in each tick of the world that the page runs, and thro
 
 **Shade**
 - Shade never adds heat.
-- In each tick on the sand, she cools by 0.038 °C within 14 steps of a stalk, and otherwise by 0.026 °C within 32 steps of the frond's middle, at night, or if she has fainted within ten steps of the nest. Anywhere else the sun adds its heat. She stays between 36 and 53.6 °C.
-- Adding a stalk or the frond never makes any spot worse for cooling, so where patches overlap, an ant cools at least as fast as the best of them would cool her. Nor do the night or the nest's doorway slow that.
+- In each tick on the sand, unless she's held, she cools by 0.038 °C within 14 steps of a stalk, and otherwise by 0.026 °C within 32 steps of the frond's middle, at night, or if she has fainted within ten steps of the nest. Anywhere else the sun adds its heat. She stays between 36 and 53.6 °C.
+- Where patches overlap, an ant cools at least as fast as the best of them would cool her. Nor do the night or the nest's doorway slow that.
 
 **The hand**
 - Taking hold of an ant and letting her go, without a drag, doesn't change her place, her sum, her heat or what she's doing, and doesn't count as carrying her. While she's held she keeps still, and no whirlwind picks her up.
@@ -42,19 +47,20 @@ These hold for every ant, in each tick of the world that the page runs, and thro
 ### Where the proofs stop
 - They say nothing of a call that panics, as one would for a sum of 30 million steps. That a step is at most 102 grains long is checked on every call, and isn't proved of the steering.
 - They take the sun's strength and the time of dusk as given, and also the conversion between grains and the floats in which shade and the pointer are placed. Those are tested, and who's in shade is compared with a plain count of grains.
+- They take the shade as they find it. What a tap does to the stalks is only tested, and a ninth stalk or a move of the frond does leave the old place bare.
 - They end at `World`'s methods. That the page calls the right ones at the right places, and tells a tap from a drag, is only tested.
 
 ### Only tested
 - Ants set out, wander far and come home. Left alone, the hottest of them reaches 43 °C to within 0.1 °C in every minute of the noon, and their range shrinks toward twelve.
 - From 39 °C an ant does detour to shade that's in sight, and makes straight for it, unless she's homeward bound and home is nearer than that shade's far side. She stays until she's down to 36 °C, and keeps to her stalk if the frond comes over it. A lost ant holds out until 46 °C before she detours.
-- If her hunt ends on the way to shade, she goes home instead unless the shade is nearer by a quarter. So shade that stays put doesn't draw her past 43.1 °C.
+- If her hunt ends on the way to shade, she goes home instead, unless the shade is less than three quarters as far. So shade that stays put doesn't draw her past 43.1 °C.
 - She goes back to a meal that she has found, and each morsel is counted once. Her count toward 1,200 misses no step.
 - Her run home is straight, and her search widens around the place where the nest would have been.
 - She faints at 53.6 °C. Shade or the nest's doorway revives her. Without them she's lost after 40 seconds, and another takes her place.
 - A whirlwind carries its rider some way, and sets her down.
 - The card only speaks of turning back while she's out and has yet to. It does so again if she cools off and takes up the hunt anew.
 - A pinch only moves the view, whichever tool is chosen. Each tool works from the keyboard as it does from a pointer.
-- The picture and the words. Tests open the page on a software GPU, look for the nest, ants, tracks, insects, shade, whirlwind, diagram and night, and read the clock, the tally and the card. It hasn't been run on a real GPU.
+- The picture and the words. Tests open the page on a software GPU, look for the nest, ants, tracks, insects, shade, whirlwind, diagram and night, read the clock, the tally and the card, and see that no panel covers another. It hasn't been run on a real GPU.
 
 ## The code
 It's in site/src. Each folder uses only those above it here.
@@ -64,6 +70,6 @@ It's in site/src. Each folder uses only those above it here.
 | rules/ | One ant's steps, sum and heat, in whole numbers, with the claims. Start with ant.stet. |
 | desert/ | What the ants choose to do, and their food, shade and weather. world.stet moves it all, 30 times a second, and laws.stet says what its claims let a tick do to an ant. |
 | picture/ | The shaders. scene.stet draws the layers in order. There are no images or meshes. |
-| page/ | The page's state, the pointer, the buttons and the words. |
+| page/ | The page's state, the pointer and keys, the buttons and the words. |
 
 The page uses Stet's look, icons, dialog, tooltips, shortcuts and extra/gestures. It leaves out extra/zoomable, which enlarges markup, since the canvas has to be drawn afresh at each zoom and a drag may be carrying an ant. It leaves out toasts too, since the call for shade should last just as long as an ant needs it.

@@ -166,6 +166,7 @@ pub fn Forager.tick(edit self, today: Day, shade: Shade, edit food: Food, edit r
   (activity, wish) = @decide(shade, food, edit rng)
   @activity = activity
   @ant.advance(wish, today.sun(), @cover(today, shade))
+  prove laws.takes_heat(old self, self, today, shade)
   @ticks_scorched = if @ant.heat == heat.fainting { @ticks_scorched + 1 } else { 0 }
   @face_forward()
   if @ant.errand == :foraging and food.bite(@place()) { @take_morsel_home() }

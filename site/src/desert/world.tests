@@ -1,3 +1,4 @@
+import math { tau }
 import shading { Vec2, direction, vec2 }
 import ../rules/heat
 import ./food { Carcass }
@@ -319,4 +320,72 @@ test "each noon has its own tally, and the best is remembered" {
     world.tick()
     expect world.tally == Tally { gathered: 0, perished: 0, best: 30 }
   }
+}
+
+// ## Shade that runs away
+
+// Forager 44, whom the page opens on.
+const last = 43
+
+fn as_she_turns_back() -> World {
+  var world = World.opening()
+  while world.foragers[last].ant.errand == :foraging { world.tick() }
+  world
+}
+
+// For one tick, the frond's edge is ten steps beyond her.
+fn lure(edit world: World) {
+  place = world.foragers[last].place()
+  world.shade.frond = place + place.normalize_or_zero() * 42
+  world.tick()
+}
+
+fn body_of(worker: Forager) -> Text { heat.celsius(worker.ant.heat).to_fixed(1) }
+
+test "an ant gives up once on a frond that's kept beyond her, and gets home at 45.5 °C" {
+  var world = as_she_turns_back(), her = world.foragers[last]
+  expect (world.day.clock(), her.ant.at.steps(), body_of(her)) == ("11:55:38", 223, "40.5")
+
+  var doings = List<Activity>(), farthest = 0
+  while world.foragers[last].is_out() {
+    her = world.foragers[last]
+    farthest = max(farthest, her.ant.at.steps())
+    lure(edit world)
+    doing = world.foragers[last].activity
+    if doings.last() != doing { doings.push(doing) }
+  }
+
+  expect 325 <= farthest <= 335 and body_of(her) == "45.5"
+  expect doings == [:detouring, :returning, :indoors]
+}
+
+test "an ant that has given up rests under a frond that's put right over her" {
+  var world = as_she_turns_back()
+  while world.foragers[last].ant.at.steps() > 200 { lure(edit world) }
+  expect world.foragers[last].activity == :returning
+
+  world.shade.frond = world.foragers[last].place()
+  while world.foragers[last].ant.heat > 0 {
+    world.tick()
+    expect world.foragers[last].activity is :detouring | :cooling
+    expect plain_shade.cover(world.shade, world.foragers[last].ant.at) == :shadow
+  }
+
+  expect world.foragers[last].activity == :cooling
+}
+
+test "a frond that circles the nest for two minutes takes no ant past 46 °C" {
+  var world = World.opening()
+  for tick in 0..120 * ticks_per_second {
+    world.shade.frond = direction(F32(tick) / F32(30 * ticks_per_second) * tau) * 160
+    world.tick()
+    for worker in world.foragers { expect worker.ant.was_carried or worker.ant.heat <= 100_000 }
+  }
+}
+
+test "left alone, the first noon brings 522 morsels and loses no ant" {
+  set_time_limit(120s)
+  var world = World.opening()
+  while world.day.clock() != "Dawn" { world.tick() }
+  expect world.tally == Tally { gathered: 522 }
 }

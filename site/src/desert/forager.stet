@@ -133,6 +133,7 @@ pub fn Forager.tick(edit self, today: Day, shade: Shade, edit food: Food, edit r
   claim if laws.is_on_sand(self) { laws.goes_home(old self, self, today, shade) }
   claim if laws.is_on_sand(self) { laws.goes_in(old self, self, today) }
   claim if laws.is_on_sand(self) { laws.keeps_running(old self, self, today) }
+  claim if laws.is_on_sand(self) { laws.keeps_enough_in_hand(old self, self, today, shade) }
   claim if laws.is_on_sand(self) { laws.walks(old self, self, today, shade) }
   claim if old @ant.errand != :home and (@ant.errand == :home or @has_perished()) {
     laws.may_end_outing(old self, today)

@@ -1,6 +1,7 @@
 import shading { vec2 }
 import ../rules/grid { Offset }
 import ./food { Carcass, falling_ticks }
+import ./plain_shade
 
 // One forager, alone under the fiercest sun.
 data Trial {
@@ -265,6 +266,87 @@ test "an ant that's lured far out, and then carried to the nest's door, goes in"
   trial.worker.set_down()
   for _ in 0..8 { trial.run_until(_ => true) }
   expect trial.worker.ant.errand == :home
+}
+
+// ## Shade that runs away
+
+// For some ticks the frond is kept right over her, or else with its edge a little way beyond her.
+type Ploy = over(ticks: u8) | beyond(ticks: u8, gap: u8, aside: i8)
+
+fn Ploy.ticks(self) -> Int {
+  match self {
+    :over(ticks) => Int(ticks) / 4 + 1
+    :beyond(ticks, _, _) => Int(ticks) * 2 + 1
+  }
+}
+
+fn Ploy.frond_for(self, worker: Forager) -> Vec2 {
+  outward = ground.angle_of(worker.sum())
+  match self {
+    :over(_) => worker.place() + direction(outward) * 30
+    :beyond(_, gap, aside) =>
+      worker.place() + direction(outward + F32(aside) / 80) * F32(33 + gap / 8)
+  }
+}
+
+// Plays the ploys on her in turn while the day goes on, until her outing is over. `check` sees her
+// before and after each tick.
+fn Trial.tease(edit self, start: Int, ploys: [Ploy], check: fn(Forager, Forager, Day, Shade)) {
+  var today = Day { tick: start }
+  loop {
+    for ploy in ploys {
+      for _ in 0..ploy.ticks() {
+        before = copy @worker
+        @shade.frond = ploy.frond_for(before)
+        today.advance()
+        @worker.tick(today, @shade, edit @food, edit @rng)
+        check(before, @worker, today, @shade)
+        if @worker.ant.errand is :home | :searching or today.tick == 0 { return }
+      }
+    }
+  }
+}
+
+test "however and whenever the frond is moved, an ant that nobody has carried stays under 46 °C" (
+  ploys: [Ploy; 8],
+  start: u16,
+) {
+  set_time_limit(120s)
+  var trial = Trial {}
+  trial.tease(start % day.noon_ticks, ploys, (_, after, _, _) => {
+    expect after.ant.heat < 100_000
+  })
+}
+
+test "a homeward ant gambles on shade up to 45.5 °C, and then runs home until she's in shade" (
+  ploys: [Ploy; 8],
+  start: u16,
+  ride: (i8, i8)?,
+) {
+  set_time_limit(120s)
+  var trial = trial_at(Offset { x: 20_000, y: 0 }), has_given_up = false
+  if ride is some((x, y)) { trial.worker.carry_to(vec2(F32(x), 2000 + F32(y))) }
+  trial.worker.take_morsel_home()
+  trial.worker.activity = :returning
+  trial.tease(start % day.noon_ticks, ploys, (before, after, today, shade) => {
+    is_shaded = plain_shade.cover(shade, before.ant.at) != :open_sand
+    if is_shaded { has_given_up = false }
+
+    // From this far out, home is never as near as the frond's far side.
+    steps = before.ant.reckoning.sum.steps()
+    if steps < 100 or before.ant.heat <= 30_000 { return }
+
+    if after.activity is :detouring | :cooling {
+      expect not has_given_up
+      expect is_shaded or after.ant.heat + after.ant.reckoning.sum.steps() * today.sun() < 95_000
+    } else {
+      // A step adds its own heat, and that of two more steps home at most.
+      expect not is_shaded
+      expect has_given_up or before.ant.heat + (steps + 3) * today.sun() >= 95_000
+      expect after.ant.reckoning.sum == before.ant.reckoning.sum.one_step_shorter()
+      has_given_up = true
+    }
+  })
 }
 
 // ## Shade upon shade

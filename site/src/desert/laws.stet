@@ -146,6 +146,32 @@ pub spec fn keeps_running(before: Forager, after: Forager, today: Day) -> Bool {
   after.ant.errand == (if is_lost { :searching } else { :homing })
 }
 
+// ## Gambling on shade
+
+// The card's "Body" plus "Return adds". Going in takes a step, even from the nest's very door.
+spec fn forecast(worker: Forager, today: Day) -> Int {
+  worker.ant.heat + max(worker.ant.reckoning.sum.steps(), 1) * today.sun()
+}
+
+spec fn is_in_the_open(worker: Forager, shade: Shade) -> Bool {
+  shade.cover_at(worker.place()) == :open_sand
+}
+
+// Whatever a homeward ant does on open sand, it doesn't raise her forecast to 45.5 °C. If she has
+// been carried, her last steps to the real nest are exempt, since they may lengthen her sum.
+pub spec fn keeps_enough_in_hand(
+  before: Forager,
+  after: Forager,
+  today: Day,
+  shade: Shade,
+) -> Bool {
+  if not is_homeward(before, today) or not is_in_the_open(before, shade) { return true }
+  if after.activity is :detouring | :cooling { return forecast(after, today) < 95_000 }
+  if before.ant.was_carried and is_in_doorway(before) { return true }
+
+  after.ant.heat + after.ant.reckoning.sum.steps() * today.sun() <= forecast(before, today)
+}
+
 // ## A whole tick
 
 // She may end the step in the air, if a whirlwind takes her just after it.
@@ -159,6 +185,7 @@ pub spec fn walks(before: Forager, after: Forager, today: Day, shade: Shade) -> 
     and goes_home(before, after, today, shade)
     and goes_in(before, after, today)
     and keeps_running(before, after, today)
+    and keeps_enough_in_hand(before, after, today, shade)
 }
 
 // She's in the nest, cool, with nothing in her sum or her jaws.

@@ -14,9 +14,8 @@ Drag the sand to pan, and scroll or pinch to zoom. With a keyboard, Tab to the s
     stet test     # runs the tests, which draw in software and take a few minutes
 
 ## Questions for the owner
-1. **Should the frond be able to lure an ant past 43 °C?** A hot ant follows shade that's nearer than home, even after her margin has run out. Kept just ahead of her, the frond can draw her nearly 600 steps out, and she gets home at up to 53.5 °C. Moving it to a new place every ten seconds takes a few ants past 44 °C. The alternative is that an ant with no margin never steps away from home, and then few homeward ants would detour at all.
-2. **Should a hot ant take any shade that she sees?** A lost one holds out until 46 °C, so that she searches more than she rests. A homeward one runs on if home is nearer than the shade's far side, even from under the frond, so that shade over the nest doesn't divert her. The alternatives are 39 °C for all, and the near edge.
-3. **What should the card say when the followed ant is lost to the heat?** It moves to the ant that takes her place, who has the same number and is "Resting in the nest", which can be taken for a rescue. It could close instead, or say that she was lost.
+1. **Should a long hold count as carrying an ant?** However the shade is moved, an ant that nobody has carried stays under 46 °C. But one that's held still on the sand isn't carried either, and the sun goes on growing while she waits. Lured 330 steps out in the first minute and then held for some 50 seconds, she passes 46 °C on her run home, and if she's held until twelve she reaches 47.0 °C. She never faints. To rule that out, a long hold would have to count as carrying or cool her, or else she'd have to reckon on the fiercest sun, and give up well before 45.5 °C.
+2. **What should the card say when the followed ant is lost to the heat?** It moves to the ant that takes her place, who has the same number and is "Resting in the nest", which can be taken for a rescue. It could close instead, or say that she was lost.
 
 ## The rules
 
@@ -33,6 +32,8 @@ These hold for every ant, in each tick of the world that the page runs, and thro
 - Heat turns her back on the first step at which her estimated return would use up her margin, and on no earlier one, whether or not she has been carried. The margin is what's left below 43 °C, and the estimate is her distance in steps times the heat that the sun now adds to a step.
 - She also turns back when she has food, at dusk, or once she has counted 1,200 steps, and for no other reason. She only hunts again by cooling off until she has margin to spare.
 - Once she has turned back, each step takes at least one off her estimate, until she sees the nest or her sum is zero. The one exception is a detour, which she can only begin above 39 °C, and only keep up while there's shade that's within 70 steps, and nearer than she thinks home is.
+- Her forecast is the card's "Body" plus "Return adds", whether or not she has been carried. A homeward ant takes no step of a detour on open sand that brings it to 45.5 °C, and her run home doesn't raise it, though a growing sun does.
+- Once she has given up a detour, she runs straight home, and begins no other until she has been in shade or is lost. The night doesn't count as shade for this.
 - Within ten steps of the real nest, a homeward or lost ant walks straight to it and goes in, whatever her sum says.
 
 **Shade**
@@ -47,6 +48,7 @@ These hold for every ant, in each tick of the world that the page runs, and thro
 ### Where the proofs stop
 - They say nothing of a call that panics, as one would for a sum of 30 million steps. That a step is at most 102 grains long is checked on every call, and isn't proved of the steering.
 - They take the sun's strength and the time of dusk as given, and also the conversion between grains and the floats in which shade and the pointer are placed. Those are tested, and who's in shade is compared with a plain count of grains.
+- That an ant stays under 46 °C rests on how slowly the sun grows, so it's only tested. So is the moment at which she gives up a detour.
 - They take the shade as they find it. What a tap does to the stalks is only tested, and a ninth stalk or a move of the frond does leave the old place bare.
 - They end at `World`'s methods. That the page calls the right ones at the right places, and tells a tap from a drag, is only tested.
 
@@ -54,6 +56,7 @@ These hold for every ant, in each tick of the world that the page runs, and thro
 - Ants set out, wander far and come home. Left alone, the hottest of them reaches 43 °C to within 0.1 °C in every minute of the noon, and their range shrinks toward twelve.
 - From 39 °C an ant does detour to shade that's in sight, and makes straight for it, unless she's homeward bound and home is nearer than that shade's far side. She stays until she's down to 36 °C, and keeps to her stalk if the frond comes over it. A lost ant holds out until 46 °C before she detours.
 - If her hunt ends on the way to shade, she goes home instead, unless the shade is less than three quarters as far. So shade that stays put doesn't draw her past 43.1 °C.
+- A homeward ant gives up a detour, or doesn't begin it, just when its next step on open sand would bring her forecast to 45.5 °C. Shade that's put over her still cools her, and she may rest in it. So however the shade is moved, an ant that nobody has carried stays under 46 °C, unless she's held for long (see the question above).
 - She goes back to a meal that she has found, and each morsel is counted once. Her count toward 1,200 misses no step.
 - Her run home is straight, and her search widens around the place where the nest would have been.
 - She faints at 53.6 °C. Shade or the nest's doorway revives her. Without them she's lost after 40 seconds, and another takes her place.

@@ -435,8 +435,7 @@ test "whatever an ant is doing outdoors, her card speaks of turning back just if
 
   var seen = Set<(Activity, Bool)>()
   for _ in 0..40 * 5 {
-    wait(200ms)
-    for _ in 0..6 { visit.twin.tick() }
+    visit.skip_frame()
     for id, worker in visit.twin.foragers {
       is_hunting = worker.ant.errand == :foraging
       if not worker.is_out() or seen.has((worker.activity, is_hunting)) { continue }
@@ -450,6 +449,26 @@ test "whatever an ant is doing outdoors, her card speaks of turning back just if
   for activity in [Activity.wandering, :detouring, :cooling, :carried] {
     expect seen.has((activity, true)) and seen.has((activity, false))
   }
+}
+
+test "the card of an ant that's lured by the frond changes just once, when she gives up" {
+  set_time_limit(360s)
+  var visit = Visit(), doings = List<Text>()
+  visit.zoom_out()
+  visit.tab.click("Shade")
+  while visit.twin.foragers[43].is_out() {
+    her = visit.twin.foragers[43]
+    if her.ant.errand == :homing {
+      doing = visit.tab.texts(css("aside p"))[0]
+      if not visit.twin.shade.is_empty() and doings.last() != doing { doings.push(doing) }
+      visit.cast_shade(her.place() + her.place().normalize_or_zero() * 42)
+    }
+
+    visit.skip_frame()
+  }
+
+  expect doings == ["Making for the shade", "Running home with nothing"]
+  expect visit.tab.is_visible("Resting in the nest")
 }
 
 // ## Watching an ant rest

@@ -39,6 +39,18 @@ pub fn Visit.look_when(edit self, is_ready: fn(World) -> Bool) {
 
 pub fn Visit.look(edit self) { @look_when(_ => true) }
 
+// Goes on by a frame, without drawing it.
+pub fn Visit.skip_frame(edit self) {
+  wait(frame_time)
+  for _ in 0..ticks_per_frame { @twin.tick() }
+}
+
+// Goes as far out as the camera will, about the middle of the window.
+pub fn Visit.zoom_out(edit self) {
+  for _ in 0..10 { @tab.press_in(css("canvas"), "-") }
+  @camera.zoom = 0.5
+}
+
 pub fn Visit.color_at(self, place: Vec2) -> TestColor {
   pixel = @camera.pixel_of(place)
   @tab.color_at(css("canvas"), F64(pixel.x), F64(pixel.y))
@@ -56,10 +68,14 @@ pub fn Visit.drag(self, from: Vec2, to: Vec2) {
   @tab.pointer_up()
 }
 
+fn Visit.on_a_pixel(self, place: Vec2) -> Vec2 {
+  @camera.place_at(@camera.pixel_of(place).map(shading.round))
+}
+
 // Drags a forager to a place, in both the page and its twin.
 pub fn Visit.carry(edit self, id: Int, to: Vec2) {
   from = @twin.foragers[id].place()
-  on_a_pixel = @camera.place_at(@camera.pixel_of(to).map(shading.round))
+  on_a_pixel = @on_a_pixel(to)
   @drag(from, on_a_pixel)
   @twin.pick_up(from, 1)
   @twin.carry_to(on_a_pixel)
@@ -67,6 +83,12 @@ pub fn Visit.carry(edit self, id: Int, to: Vec2) {
 }
 
 pub fn Visit.tap(self, place: Vec2) { @drag(place, place) }
+
+// With Shade chosen, moves the frond in both the page and its twin.
+pub fn Visit.cast_shade(edit self, place: Vec2) {
+  @tap(@on_a_pixel(place))
+  @twin.shade.frond = @on_a_pixel(place)
+}
 
 // Follows a forager by the button, which doesn't touch her.
 pub fn Visit.follow(self, id: Int) {

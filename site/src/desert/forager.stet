@@ -18,6 +18,10 @@ const uncomfortable = 30_000
 // A lost ant holds out until 46 °C, or she would spend more time in resting than in searching.
 const desperate = 100_000
 
+// A homeward ant won't gamble on shade if she could then expect to get home at 45.5 °C. The half
+// degree that's left below 46 °C is for a sun that grows fiercer during her run.
+const reckless = 95_000
+
 // She aims to one side of a patch's middle, so a step may bring her only this much nearer its edge.
 const least_gain = 0.75
 
@@ -39,6 +43,7 @@ pub type Activity =
   | fainted
 
 // `came_from` is where she was a tick ago, and `paces` counts her steps since she left the nest.
+// `has_given_up` is set once a detour has proved too risky, until she has been in shade.
 pub type Forager {
   pub readonly ant: Ant,
   pub readonly activity: Activity = :indoors,
@@ -46,6 +51,7 @@ pub type Forager {
   pub readonly came_from: Vec2 = Vec2.zero(),
   pub readonly paces: Int = 0,
   pub readonly has_morsel: Bool = false,
+  pub readonly has_given_up: Bool = false,
   wander: Wander,
   spiral: Spiral,
   ticks_to_wait: Int,
@@ -134,6 +140,7 @@ pub fn Forager.tick(edit self, today: Day, shade: Shade, edit food: Food, edit r
   claim if laws.is_on_sand(self) { laws.goes_in(old self, self, today) }
   claim if laws.is_on_sand(self) { laws.keeps_running(old self, self, today) }
   claim if laws.is_on_sand(self) { laws.keeps_enough_in_hand(old self, self, today, shade) }
+  claim if laws.is_on_sand(self) { laws.does_not_waver(old self, self, today, shade) }
   claim if laws.is_on_sand(self) { laws.walks(old self, self, today, shade) }
   claim if old @ant.errand != :home and (@ant.errand == :home or @has_perished()) {
     laws.may_end_outing(old self, today)
@@ -164,7 +171,7 @@ pub fn Forager.tick(edit self, today: Day, shade: Shade, edit food: Food, edit r
   if @activity == :carried or (not @is_out() and @ticks_to_wait >= 0) { return }
 
   @reconsider(today)
-  (activity, wish) = @decide(shade, food, edit rng)
+  (activity, wish) = @decide(today, shade, food, edit rng)
   @activity = activity
   @ant.advance(wish, today.sun(), @cover(today, shade))
   prove laws.takes_heat(old self, self, today, shade)
@@ -190,15 +197,34 @@ fn Forager.cover(self, today: Day, shade: Shade) -> Cover {
   if offered == :open_sand and is_sheltered { :shadow } else { offered }
 }
 
-fn Forager.decide(edit self, shade: Shade, food: Food, edit rng: Rng) -> (Activity, Step?) {
-  claim identical(self, Forager { ..old self, wander: @wander, spiral: @spiral })
+fn Forager.decide(
+  edit self,
+  today: Day,
+  shade: Shade,
+  food: Food,
+  edit rng: Rng,
+) -> (Activity, Step?) {
+  claim identical(self, Forager {
+    ..old self,
+    wander: @wander,
+    spiral: @spiral,
+    has_given_up: @has_given_up,
+  })
+
   claim if @ant.errand == :foraging { result.0 is :wandering | :detouring | :cooling }
+
+  is_at_risk = @ant.errand == :homing and shade.cover_at(@place()) == :open_sand
+  if not is_at_risk { @has_given_up = false }
 
   if @ant.errand == :fainted { return (:fainted, none) }
   if @ant.errand != :foraging and @ant.sees_nest() { return (:returning, @ant.at.step_back()) }
   if @wanted_perch(shade) is some(perch) {
     way = perch - @place()
-    return (if way.length() < 1 { :cooling } else { :detouring }, ground.step_along(way))
+    step = ground.step_along(way)
+    if is_at_risk and @forecast_after(step, today, shade) >= reckless { @has_given_up = true }
+    if not @has_given_up {
+      return (if way.length() < 1 { :cooling } else { :detouring }, step)
+    }
   }
 
   match @ant.errand {
@@ -206,6 +232,12 @@ fn Forager.decide(edit self, shade: Shade, food: Food, edit rng: Rng) -> (Activi
     :searching => (:searching, @spiral.next_step(@sum()))
     else => (:returning, none)
   }
+}
+
+// How hot she would expect to get home, if she took this step and then ran.
+fn Forager.forecast_after(self, step: Step, today: Day, shade: Shade) -> Int {
+  body = heat.after_step(@ant.heat, today.sun(), @cover(today, shade))
+  body + @ant.reckoning.sum.plus(step).steps() * today.sun()
 }
 
 // Once she has set out for shade, she stays until she's quite cool.

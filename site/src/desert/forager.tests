@@ -247,21 +247,31 @@ test "shade that stays put never draws an ant past 43.1 °C, wherever and whenev
   expect trial.worker.ant.errand == :home
 }
 
-// The frond has been kept just ahead of her, until she can barely get home without fainting.
-fn lured_to_her_limit() -> Trial {
+// She has been walked east until she can barely get home without fainting, which is farther than
+// any shade would lure her.
+fn walked_to_her_limit() -> Trial {
+  var trial = trial_at(Offset { x: 5000, y: 0 })
+  for _ in 0..700 {
+    trial.worker.ant.advance(Offset { x: 100, y: 0 }, 160, :open_sand)
+  }
+
+  expect trial.worker.ant.heat + trial.worker.ant.return_cost(160) > heat.fainting - 2 * 160
+  trial
+}
+
+fn lured_until_she_gives_up() -> Trial {
   var trial = Trial {}
   trial.run_until(worker => worker.paces == 50)
-  for _ in 0..700 {
+  while not trial.worker.has_given_up {
     trial.shade.frond = trial.worker.place() + vec2(90, 0)
     trial.run_until(_ => true)
   }
 
-  trial.shade = Shade()
   trial
 }
 
-test "an ant that's lured far out, and then carried to the nest's door, goes in" {
-  var trial = lured_to_her_limit()
+test "an ant that's far out, and then carried to the nest's door, goes in however large her sum" {
+  var trial = each(walked_to_her_limit(), lured_until_she_gives_up())
   trial.worker.carry_to(vec2(-8, 0))
   trial.worker.set_down()
   for _ in 0..8 { trial.run_until(_ => true) }
@@ -347,6 +357,41 @@ test "a homeward ant gambles on shade up to 45.5 °C, and then runs home until s
       has_given_up = true
     }
   })
+}
+
+test "the longest run that shade can leave her, under the sun that grows fastest, ends under 46 °C" {
+  var trial = Trial {}, today = Day { tick: each(0..100) * 30 }, farthest = 0
+  while trial.worker.ant.errand != :home {
+    // She's shaded just enough to be led on at nearly 36 °C, for as long as she'll come.
+    her = trial.worker
+    has_set_out = her.activity == :detouring
+    is_led_in_shade = has_set_out and her.ant.heat > 400 and her.ant.at.steps() == farthest
+    trial.shade.frond = her.place() + vec2(if is_led_in_shade { 31 } else { 33 }, 0)
+    today.advance()
+    trial.worker.tick(today, trial.shade, edit trial.food, edit trial.rng)
+    farthest = max(farthest, trial.worker.ant.at.steps())
+  }
+
+  expect farthest > 650 and 95_000 < trial.worker.ant.heat < 100_000
+}
+
+test "giving up on shade is no bar to a detour once she's lost" {
+  var trial = lured_until_she_gives_up()
+  trial.worker.carry_to(trial.worker.place() + vec2(0, 600))
+  trial.worker.set_down()
+  trial.run_until(worker => worker.activity == :searching)
+  trial.shade.frond = trial.worker.place() + vec2(90, 0)
+  trial.run_until(worker => worker.activity != :searching)
+  expect trial.worker.activity == :detouring and heat.celsius(trial.worker.ant.heat) < 46.1
+}
+
+test "nightfall isn't shade, so an ant that has given up keeps running" {
+  var trial = lured_until_she_gives_up()
+  while trial.worker.ant.errand != :home {
+    trial.shade.frond = trial.worker.place() + vec2(40, 0)
+    trial.worker.tick(Day { tick: day.noon_ticks }, trial.shade, edit trial.food, edit trial.rng)
+    expect trial.worker.activity == :returning
+  }
 }
 
 // ## Shade upon shade

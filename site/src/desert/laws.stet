@@ -27,6 +27,7 @@ pub spec fn knows_the_same(before: Forager, after: Forager) -> Bool {
     and after.ant.heat == before.ant.heat
     and after.ant.errand == before.ant.errand
     and after.has_morsel == before.has_morsel
+    and after.has_given_up == before.has_given_up
     and after.paces == before.paces
     and after.has_perished() == before.has_perished()
 }
@@ -148,9 +149,9 @@ pub spec fn keeps_running(before: Forager, after: Forager, today: Day) -> Bool {
 
 // ## Gambling on shade
 
-// The card's "Body" plus "Return adds". Going in takes a step, even from the nest's very door.
+// The card's "Body" plus "Return adds".
 spec fn forecast(worker: Forager, today: Day) -> Int {
-  worker.ant.heat + max(worker.ant.reckoning.sum.steps(), 1) * today.sun()
+  worker.ant.heat + worker.ant.reckoning.sum.steps() * today.sun()
 }
 
 spec fn is_in_the_open(worker: Forager, shade: Shade) -> Bool {
@@ -169,7 +170,18 @@ pub spec fn keeps_enough_in_hand(
   if after.activity is :detouring | :cooling { return forecast(after, today) < 95_000 }
   if before.ant.was_carried and is_in_doorway(before) { return true }
 
-  after.ant.heat + after.ant.reckoning.sum.steps() * today.sun() <= forecast(before, today)
+  // A tick on the sand adds its heat even if her sum is zero already.
+  forecast(after, today) <= max(forecast(before, today), before.ant.heat + today.sun())
+}
+
+// Once she has given up on a detour she only runs home, until she has been in shade or is lost.
+pub spec fn does_not_waver(before: Forager, after: Forager, today: Day, shade: Shade) -> Bool {
+  if not is_homeward(before, today) or not is_in_the_open(before, shade) {
+    return not after.has_given_up
+  }
+
+  (if before.has_given_up { after.has_given_up })
+    and (if after.has_given_up { after.activity is :returning | :carried })
 }
 
 // ## A whole tick
@@ -186,6 +198,7 @@ pub spec fn walks(before: Forager, after: Forager, today: Day, shade: Shade) -> 
     and goes_in(before, after, today)
     and keeps_running(before, after, today)
     and keeps_enough_in_hand(before, after, today, shade)
+    and does_not_waver(before, after, today, shade)
 }
 
 // She's in the nest, cool, with nothing in her sum or her jaws.

@@ -374,6 +374,22 @@ test "an ant that has given up rests under a frond that's put right over her" {
   expect world.foragers[last].activity == :cooling
 }
 
+// README.md asks the owner about this. The sun grows while she's held, and she still has to run.
+test "an ant that's held for minutes after she gives up gets home hotter than she reckoned" {
+  var world = as_she_turns_back(), her = world.foragers[last]
+  while not world.foragers[last].has_given_up { lure(edit world) }
+  (seconds, body) = each((30, "45.8"), (250, "47.0"))
+  world.pick_up(world.foragers[last].place(), 1)
+  world.run_for(seconds)
+  world.set_down()
+  while world.foragers[last].is_out() {
+    her = world.foragers[last]
+    world.tick()
+  }
+
+  expect body_of(her) == body and not her.ant.was_carried
+}
+
 test "a frond that circles the nest for two minutes takes no ant past 46 °C" {
   var world = World.opening()
   for tick in 0..120 * ticks_per_second {

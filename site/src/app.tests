@@ -574,3 +574,98 @@ test "a blue night ends the noon, and the next one has its tally to beat" {
     "The best noon brought {readout[1].cut(' ').0}",
   ]
 }
+
+// ## Losing the followed ant
+
+// Forager 44 has been dragged out of reach of the nest, and has just fainted.
+fn visit_fainted_ant() -> Visit {
+  var visit = Visit()
+  visit.carry(43, vec2(-70, 120))
+  while visit.twin.foragers[43].activity != :fainted { visit.skip_frame() }
+  expect card_of(visit).starts_with("Forager 44: Fainted. Only shade can save her")
+  visit
+}
+
+// All that the card says, but for its labels and caption.
+fn card_of(visit: Visit) -> Text { visit.tab.texts(css("aside :is(h2, p, dd)")).join(": ") }
+
+const lost_card = "Forager 44: Lost to the heat"
+
+test "the card says that she's lost from the moment that the tally does, and until the next dawn" {
+  set_time_limit(720s)
+  var visit = visit_fainted_ant()
+  while visit.twin.tally.perished == 0 {
+    expect not visit.tab.is_visible("Lost to the heat")
+    visit.skip_frame()
+  }
+
+  expect visit.tab.is_visible("1 ant lost to the heat") and card_of(visit) == lost_card
+
+  // By now her replacement is out.
+  expect becomes_true(20s, () => visit.tab.is_visible("11:57:07"))
+  expect card_of(visit) == lost_card
+  expect visit.tab.count(css("aside :is(dl, .gauge, small)")) == 0
+
+  visit.tab.click("Hurry")
+  for phase in ["Night", "Dawn"] {
+    expect becomes_true(3m, () => visit.tab.is_visible(phase))
+    expect card_of(visit) == lost_card
+  }
+
+  // No ant is out yet.
+  visit.tab.click("Follow the next ant")
+  expect card_of(visit) == lost_card
+  expect becomes_true(10s, () => visit.tab.is_visible("Looking for food"))
+  expect visit.tab.count(css("dd")) == 5
+}
+
+test "nothing on the sand is marked for a lost ant, or for the one that takes her place" {
+  set_time_limit(360s)
+  var visit = visit_fainted_ant()
+  fell_at = visit.twin.foragers[43].place()
+  while visit.twin.day.clock() != "11:57:07" { visit.skip_frame() }
+  visit.tab.click("Pause")
+
+  // These take in her ring, the ruler's far end, the red circle and her track.
+  new = visit.twin.foragers[43]
+  reach = F32(new.ant.margin()) / F32(visit.twin.day.sun())
+  track = visit.twin.tracks.marks.filter(mark => mark.walker == 43).map(mark => mark.from)
+  places =
+    [fell_at, new.place() + vec2(6, 0), vec2(0, 0), direction(2.8) * min(reach, 300)] + track[..6]
+  (_, colors) = appearance(edit visit, places)
+
+  visit.tab.click("Stop following")
+  expect visit.tab.count(css("aside")) == 0
+  expect appearance(edit visit, places).1 == colors
+
+  visit.follow(43)
+  expect visit.tab.is_visible("Looking for food")
+  expect appearance(edit visit, places).1 != colors
+}
+
+test "the loss of an ant that's no longer followed leaves the card alone" {
+  set_time_limit(360s)
+  var visit = visit_fainted_ant()
+  other = visit.twin.next_one_out(43) else panic("no other ant is out")
+  visit.tab.click("Follow the next ant")
+  while visit.twin.tally.perished == 0 { visit.skip_frame() }
+  expect visit.tab.is_visible("1 ant lost to the heat")
+  expect visit.tab.is_visible("Forager {other + 1}") and visit.tab.count(css("dd")) == 5
+}
+
+test "an ant that's shaded in her faint comes round, and her card never says that she's lost" {
+  set_time_limit(360s)
+  var visit = visit_fainted_ant()
+  while visit.twin.day.clock() != "11:56:32" { visit.skip_frame() }
+  visit.tab.click("Shade")
+  visit.cast_shade(visit.twin.foragers[43].place())
+
+  var has_come_round = false
+  while visit.twin.day.clock() != "11:57:15" {
+    visit.skip_frame()
+    expect visit.tab.is_visible("Forager 44") and not visit.tab.is_visible("Lost to the heat")
+    if visit.tab.is_visible("The nest isn't here. Searching") { has_come_round = true }
+  }
+
+  expect has_come_round
+}

@@ -4,6 +4,7 @@ import extra/gestures
 import ./desert/food { Insect }
 import ./desert/forager { Activity }
 import ./page/pointer { Tool }
+import ./rules/heat
 import ./looking { Visit, is_clear_of_ants, is_sand, is_silver }
 
 with test_tabs
@@ -668,4 +669,44 @@ test "an ant that's shaded in her faint comes round, and her card never says tha
   }
 
   expect has_come_round
+}
+
+// The twin tells of a death by its own means: an ant that lay at 53.6 °C is suddenly indoors.
+test "whoever is followed and whoever is lost, the card only ever shows the ant that was chosen" {
+  set_time_limit(720s)
+  var visit = Visit()
+  for id in [1, 43] { visit.carry(id, vec2(F32(id) * 4 - 200, 120)) }
+  visit.tab.click("Hurry")
+
+  // Forager 2 is lost after Forager 44, and Forager 6 goes in and out of the nest unharmed.
+  chosen = each(1, 5, 43)
+  visit.follow(chosen)
+  var is_lost = false, losses = 0
+  while visit.twin.day.clock() < "11:58:45" {
+    wait(200ms)
+    for _ in 0..24 {
+      was_scorched = visit.twin.foragers[chosen].ant.heat == 176_000
+      visit.twin.tick()
+      if was_scorched and not visit.twin.foragers[chosen].is_out() {
+        (is_lost, losses) = (true, losses + 1)
+      }
+    }
+
+    worker = visit.twin.foragers[chosen]
+    if not is_lost {
+      expect card_of(visit).starts_with("Forager {chosen + 1}: ")
+      expect card_of(visit).contains(": {heat.celsius(worker.ant.heat).to_fixed(1)} °C: ")
+      continue
+    }
+
+    expect card_of(visit) == "Forager {chosen + 1}: Lost to the heat"
+
+    // Taking hold of her replacement follows that one, who's then lost in her turn.
+    if losses == 1 and worker.paces > 60 {
+      visit.carry(chosen, vec2(-70, 120) + worker.sum())
+      is_lost = false
+    }
+  }
+
+  expect visit.twin.tally.perished >= 2 and losses == (if chosen == 5 { 0 } else { 2 })
 }

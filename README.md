@@ -15,7 +15,7 @@ Drag the sand to pan, and scroll or pinch to zoom. With a keyboard, Tab to the s
 
 ## Questions for the owner
 1. **Should a long hold count as carrying an ant?** However the shade is moved, an ant that nobody has carried stays under 46 °C. But one that's held still on the sand isn't carried either, and the sun goes on growing while she waits. Lured 330 steps out in the first minute and then held for some 50 seconds, she passes 46 °C on her run home, and if she's held until twelve she reaches 47.0 °C. She never faints. To rule that out, a long hold would have to count as carrying or cool her, or else she'd have to reckon on the fiercest sun, and give up well before 45.5 °C.
-2. **What should the card say when the followed ant is lost to the heat?** It moves to the ant that takes her place, who has the same number and is "Resting in the nest", which can be taken for a rescue. It could close instead, or say that she was lost.
+2. **Should a replacement have a number of her own?** She has the lost ant's, as she always has. The card never moves to her by itself, but a viewer who chooses to follow her sees "Forager 44" again.
 
 ## The rules
 
@@ -41,6 +41,9 @@ These hold for every ant, in each tick of the world that the page runs, and thro
 - In each tick on the sand, unless she's held, she cools by 0.038 °C within 14 steps of a stalk, and otherwise by 0.026 °C within 32 steps of the frond's middle, at night, or if she has fainted within ten steps of the nest. Anywhere else the sun adds its heat. She stays between 36 and 53.6 °C.
 - Where patches overlap, an ant cools at least as fast as the best of them would cool her. Nor do the night or the nest's doorway slow that.
 
+**Who's who**
+- An ant stays the same ant through every outing, ride and night. One that takes the place of a lost ant always counts as another. That the card goes by this is only tested.
+
 **The hand**
 - Taking hold of an ant and letting her go, without a drag, doesn't change her place, her sum, her heat or what she's doing, and doesn't count as carrying her. While she's held she keeps still, and no whirlwind picks her up.
 - An ant that's dragged moves to where she's taken, and lands there. The hand touches no other ant, and can't take one from a whirlwind. No ant is in the air unless one of those two has her.
@@ -56,12 +59,14 @@ These hold for every ant, in each tick of the world that the page runs, and thro
 - Ants set out, wander far and come home. Left alone, the hottest of them reaches 43 °C to within 0.1 °C in every minute of the noon, and their range shrinks toward twelve.
 - From 39 °C an ant does detour to shade that's in sight, and makes straight for it, unless she's homeward bound and home is nearer than that shade's far side. She stays until she's down to 36 °C, and keeps to her stalk if the frond comes over it. A lost ant holds out until 46 °C before she detours.
 - If her hunt ends on the way to shade, she goes home instead, unless the shade is less than three quarters as far. So shade that stays put doesn't draw her past 43.1 °C.
-- A homeward ant gives up a detour, or doesn't begin it, just when its next step on open sand would bring her forecast to 45.5 °C. Shade that's put over her still cools her, and she may rest in it. So however the shade is moved, an ant that nobody has carried stays under 46 °C, unless she's held for long (see the question above).
+- A homeward ant gives up a detour, or doesn't begin it, just when its next step on open sand would bring her forecast to 45.5 °C. Shade that's put over her still cools her, and she may rest in it. So however the shade is moved, an ant that nobody has carried stays under 46 °C, unless she's held for long (see the first question above).
 - She goes back to a meal that she has found, and each morsel is counted once. Her count toward 1,200 misses no step.
 - Her run home is straight, and her search widens around the place where the nest would have been.
 - She faints at 53.6 °C. Shade or the nest's doorway revives her. Without them she's lost after 40 seconds, and another takes her place.
 - A whirlwind carries its rider some way, and sets her down.
 - The card only speaks of turning back while she's out and has yet to. It does so again if she cools off and takes up the hunt anew.
+- When the followed ant is lost, her card keeps her name and says only "Lost to the heat", and nothing on the sand is marked for her or her replacement. It stays so until the viewer closes it or follows an ant. If none is out, "Follow the next ant" leaves that card up, and follows the first to set out. The loss of any other ant leaves the card alone.
+- A held ant's card says what she was doing.
 - A pinch only moves the view, whichever tool is chosen. Each tool works from the keyboard as it does from a pointer.
 - The picture and the words. Tests open the page on a software GPU, look for the nest, ants, tracks, insects, shade, whirlwind, diagram and night, read the clock, the tally and the card, and see that no panel covers another. It hasn't been run on a real GPU.
 

@@ -41,7 +41,7 @@ task play {
     session.resize(vec2(F32(max(canvas.client_width, 1)), F32(max(canvas.client_height, 1))))
     session.pass_time(F32(min(now - last_frame, longest_frame_ms) / 1000.0))
     last_frame = now
-    scene.draw(canvas, session.world, session.camera, session.followed, session.between)
+    scene.draw(canvas, session.world, session.camera, session.living, session.between)
   }
 }
 
@@ -74,7 +74,7 @@ view Page() {
     </div>
     <Readout/>
     <Key/>
-    if session.followed is some(id) { <Card id={id}/> }
+    if session.followed is some(who) { <Card id={who.id}/> }
     <Toolbar/>
     <tooltips.Tooltips/>
     if @has_gpu == false {

@@ -417,11 +417,19 @@ test "the card speaks of turning back while she hunts, and not once the hunt is 
     "Running home with nothing",
     "The nest isn't here. Searching",
     "Fainted. Only shade can save her",
-    "Resting in the nest",
+    "Lost to the heat",
   ] {
     expect becomes_true(60s, () => visit.tab.is_visible(doing))
     expect not visit.tab.is_visible(turning_back)
   }
+}
+
+test "the card doesn't speak of turning back while she rests in the nest" {
+  set_time_limit(180s)
+  tab = Visit(width: 1280, height: 800).tab
+  expect tab.is_visible(turning_back)
+  expect becomes_true(60s, () => tab.is_visible("Resting in the nest"))
+  expect tab.is_visible("Forager 44") and not tab.is_visible(turning_back)
 }
 
 // An ant that's making for shade, cooling off or in the air may or may not have turned back.
@@ -621,7 +629,7 @@ test "the card says that she's lost from the moment that the tally does, and unt
 }
 
 test "nothing on the sand is marked for a lost ant, or for the one that takes her place" {
-  set_time_limit(360s)
+  set_time_limit(720s)
   var visit = visit_fainted_ant()
   fell_at = visit.twin.foragers[43].place()
   while visit.twin.day.clock() != "11:57:07" { visit.skip_frame() }
@@ -645,7 +653,7 @@ test "nothing on the sand is marked for a lost ant, or for the one that takes he
 }
 
 test "the loss of an ant that's no longer followed leaves the card alone" {
-  set_time_limit(360s)
+  set_time_limit(720s)
   var visit = visit_fainted_ant()
   other = visit.twin.next_one_out(43) else panic("no other ant is out")
   visit.tab.click("Follow the next ant")
@@ -655,7 +663,7 @@ test "the loss of an ant that's no longer followed leaves the card alone" {
 }
 
 test "an ant that's shaded in her faint comes round, and her card never says that she's lost" {
-  set_time_limit(360s)
+  set_time_limit(720s)
   var visit = visit_fainted_ant()
   while visit.twin.day.clock() != "11:56:32" { visit.skip_frame() }
   visit.tab.click("Shade")

@@ -44,7 +44,9 @@ pub type Activity =
 
 // `came_from` is where she was a tick ago, and `paces` counts her steps since she left the nest.
 // `has_given_up` is set once a detour has proved too risky, until she has been in shade.
+// `generation` counts the ants that were lost from her place in the colony before she took it.
 pub type Forager {
+  pub readonly generation: Int,
   pub readonly ant: Ant,
   pub readonly activity: Activity = :indoors,
   pub readonly heading: F32,
@@ -61,10 +63,13 @@ pub type Forager {
   claim @ticks_scorched == 0 or @ant.heat == heat.fainting
   // Only the passing of time changes her sum, her heat or her errand. Handling her never does.
   claim every pub method except [tick] { laws.knows_the_same(old self, self) }
+  // Nothing that happens to her makes her another ant.
+  claim every pub method { @generation == old @generation }
 
 // She begins in the nest, and sets out with a sum of zero after her wait.
-pub fn Forager.new(bearing: F32, ticks_to_wait: Int = 0) -> Forager {
+pub fn Forager.new(bearing: F32, ticks_to_wait: Int = 0, generation: Int = 0) -> Forager {
   Forager {
+    generation,
     ant: Ant(),
     heading: bearing,
     wander: Wander(bearing),
@@ -75,9 +80,13 @@ pub fn Forager.new(bearing: F32, ticks_to_wait: Int = 0) -> Forager {
 
 // With no scent trail, she can't tell her sisters of a find. But she can go back to it herself.
 pub fn Forager.next_outing(self, edit rng: Rng) -> Forager {
-  var rested = Forager(ground.any_angle(edit rng), rng.between(30, 150))
+  var rested = Forager(ground.any_angle(edit rng), rng.between(30, 150), generation: @generation)
   if @has_morsel { rested.wander.goal = @wander.goal }
   rested
+}
+
+pub fn Forager.replacement(self, edit rng: Rng) -> Forager {
+  Forager(ground.any_angle(edit rng), 10 * day.ticks_per_second, generation: @generation + 1)
 }
 
 pub fn Forager.place(self) -> Vec2 { ground.in_steps(@ant.at) }
@@ -142,9 +151,8 @@ pub fn Forager.tick(edit self, today: Day, shade: Shade, edit food: Food, edit r
   claim if laws.is_on_sand(self) { laws.keeps_enough_in_hand(old self, self, today, shade) }
   claim if laws.is_on_sand(self) { laws.does_not_waver(old self, self, today, shade) }
   claim if laws.is_on_sand(self) { laws.walks(old self, self, today, shade) }
-  claim if old @ant.errand != :home and (@ant.errand == :home or @has_perished()) {
-    laws.may_end_outing(old self, today)
-  }
+  claim if old @ant.errand != :home and @ant.errand == :home { laws.is_at_door(old self, today) }
+  claim if @has_perished() { old @ant.heat == 176_000 }
 
   // She keeps a morsel that she has, and only gets one at a carcass.
   claim if old @has_morsel { @has_morsel }

@@ -24,6 +24,7 @@ pub spec fn counts_her_step(before: Forager, after: Forager) -> Bool {
 // She may have been moved, but nothing that she goes by has changed.
 pub spec fn knows_the_same(before: Forager, after: Forager) -> Bool {
   identical(after.ant.reckoning, before.ant.reckoning)
+    and after.generation == before.generation
     and after.ant.heat == before.ant.heat
     and after.ant.errand == before.ant.errand
     and after.has_morsel == before.has_morsel
@@ -191,6 +192,7 @@ pub spec fn walks(before: Forager, after: Forager, today: Day, shade: Shade) -> 
   opaque
 
   after.activity != :indoors
+    and after.generation == before.generation
     and counts_her_step(before, after)
     and takes_heat(before, after, today, shade)
     and turns_back_on_time(before, after, today)
@@ -213,15 +215,22 @@ pub spec fn is_fresh(worker: Forager) -> Bool {
     and worker.paces == 0
 }
 
-// An outing only ends with a homeward step into the real nest, or with her lying in a faint.
-pub spec fn may_end_outing(before: Forager, today: Day) -> Bool {
+// Her hunt is over, and she's within a step of the real nest.
+pub spec fn is_at_door(before: Forager, today: Day) -> Bool {
   (x, y) = (before.ant.at.x, before.ant.at.y)
-  is_at_door = x * x + y * y <= 102 * 102 and not hunts_in_this_tick(before, today)
-  is_at_door or before.ant.heat == 176_000
+  x * x + y * y <= 102 * 102 and not hunts_in_this_tick(before, today)
 }
 
 // This is all that can become of an ant that neither the hand nor a whirlwind had.
 pub spec fn lives_a_tick(before: Forager, after: Forager, today: Day, shade: Shade) -> Bool {
   if after.is_out() { return walks(before, after, today, shade) }
-  is_fresh(after) and (not before.is_out() or may_end_outing(before, today))
+
+  // The ant that's indoors is the same one only if she was there already, or has just walked in.
+  // Otherwise she's the next generation, in place of one that lay in a faint.
+  is_fresh(after)
+    and if after.generation == before.generation {
+      not before.is_out() or is_at_door(before, today)
+    } else {
+      after.generation == before.generation + 1 and before.ant.heat == 176_000
+    }
 }

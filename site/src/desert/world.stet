@@ -16,6 +16,9 @@ pub const forager_count = 44
 // never will. `best` is the most that was gathered on any earlier day.
 pub data Tally { gathered: Int = 0, perished: Int = 0, best: Int = 0 }
 
+// One ant for life. `id` is her place in the colony, which another takes if she's lost.
+pub data Identity { id: Int, generation: Int }
+
 pub type World {
   pub readonly day: Day = Day {},
   pub readonly foragers: List<Forager>,
@@ -148,10 +151,16 @@ fn World.move_foragers(edit self) {
       worker = worker.next_outing(edit @rng)
     } else if worker.has_perished() {
       @tally.perished += 1
-      worker = Forager(ground.any_angle(edit @rng), 10 * ticks_per_second)
+      worker = worker.replacement(edit @rng)
     }
   }
 }
+
+pub fn World.identify(self, id: Int) -> Identity {
+  Identity { id, generation: @foragers[id].generation }
+}
+
+pub fn World.has_lost(self, who: Identity) -> Bool { @identify(who.id) != who }
 
 // The first forager after this one who's out of the nest, going round to the start if need be.
 pub fn World.next_one_out(self, after: Int) -> Int? {

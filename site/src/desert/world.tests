@@ -102,15 +102,18 @@ test "the hand holds the nearest ant, and none that's indoors or out of reach" {
 
 test "an ant that's left far away is lost, and another takes her place" {
   var world = World(3)
+  colony = List.filled_by(forager_count, id => world.identify(id))
   world.run_for(1)
   world.pick_up(world.foragers[0].place(), 1)
   world.carry_to(vec2(0, 600))
   world.set_down()
   while world.foragers[0].is_out() { world.tick() }
   expect world.tally.perished == 1
+  expect colony.filter(who => world.has_lost(who)) == [colony[0]]
 
   world.run_for(11)
   expect world.foragers[0].activity == :wandering
+  expect world.has_lost(colony[0]) and not world.has_lost(world.identify(0))
 }
 
 fn tap(edit world: World, id: Int) {

@@ -6,9 +6,6 @@ import ../rules/heat
 import ./session
 
 pub view Card(id: Int) {
-  live worker = session.world.foragers[id]
-  live cost = @worker.ant.return_cost(session.world.day.sun())
-
   <aside aria-label="The followed ant">
     <header>
       <h2>"Forager {id + 1}"</h2>
@@ -16,23 +13,30 @@ pub view Card(id: Int) {
         <Icon name={icons.x}/>
       </button>
     </header>
-    <p>{describe(@worker.activity, @worker.has_morsel)}</p>
-    <dl>
-      <dt>"Sum of steps"</dt><dd>{in_words(@worker.ant.reckoning.sum)}</dd>
-      <dt>"So home is"</dt><dd>"{@worker.ant.reckoning.sum.steps().with_noun("step")} away"</dd>
-      <dt class="body">"Body"</dt><dd>"{heat.celsius(@worker.ant.heat).to_fixed(1)} °C"</dd>
-      <dt class="cost">"Return adds"</dt><dd>"{heat.degrees(@cost).to_fixed(1)} °C"</dd>
-      <dt class="spare">"To spare"</dt>
-      <dd>"{heat.degrees(max(@worker.ant.margin() - @cost, 0)).to_fixed(1)} °C"</dd>
-    </dl>
-    <div class="gauge">
-      <div class="body" style.width="{percent_of_limit(@worker.ant.heat)}%"></div>
-      <div class="cost" style.width="{percent_of_limit(@cost)}%"></div>
-    </div>
-    if @worker.is_out() and @worker.ant.errand == :foraging {
-      <small>"When the bar is full, the red circle has reached her, and she turns back."</small>
-    }
+    if session.living is not none { <Figures id={id}/> } else { <p>"Lost to the heat"</p> }
   </aside>
+}
+
+view Figures(id: Int) {
+  live worker = session.world.foragers[id]
+  live cost = @worker.ant.return_cost(session.world.day.sun())
+
+  <p>{describe(@worker.activity, @worker.has_morsel)}</p>
+  <dl>
+    <dt>"Sum of steps"</dt><dd>{in_words(@worker.ant.reckoning.sum)}</dd>
+    <dt>"So home is"</dt><dd>"{@worker.ant.reckoning.sum.steps().with_noun("step")} away"</dd>
+    <dt class="body">"Body"</dt><dd>"{heat.celsius(@worker.ant.heat).to_fixed(1)} °C"</dd>
+    <dt class="cost">"Return adds"</dt><dd>"{heat.degrees(@cost).to_fixed(1)} °C"</dd>
+    <dt class="spare">"To spare"</dt>
+    <dd>"{heat.degrees(max(@worker.ant.margin() - @cost, 0)).to_fixed(1)} °C"</dd>
+  </dl>
+  <div class="gauge">
+    <div class="body" style.width="{percent_of_limit(@worker.ant.heat)}%"></div>
+    <div class="cost" style.width="{percent_of_limit(@cost)}%"></div>
+  </div>
+  if @worker.is_out() and @worker.ant.errand == :foraging {
+    <small>"When the bar is full, the red circle has reached her, and she turns back."</small>
+  }
 }
 
 table describe(activity: Activity, has_morsel: Bool) -> Str {

@@ -2,7 +2,7 @@
 import shading { Vec2 }
 import ../desert/day
 import ../desert/shade { Shade }
-import ../desert/world { World, forager_count }
+import ../desert/world { Identity, World, forager_count }
 import ../picture/camera { Camera }
 
 const hurried_speed = 4
@@ -13,7 +13,14 @@ pub var is_paused = false
 pub var is_hurried = false
 
 // The page opens on the last ant to have set out, who'll soon have to turn back.
-pub var followed: Int? = forager_count - 1
+pub var followed: Identity? = @world.identify(forager_count - 1)
+live is_followed_lost = @followed is some(who) and @world.has_lost(who)
+
+// The followed ant's place in the colony, for as long as it's hers.
+pub live living: Int? = if @is_followed_lost { none } else { @followed?.id }
+
+// The viewer has asked to go on from a lost ant, but no other is out yet.
+var is_waiting_for_next = false
 
 // The part of a tick that has passed since the last whole one.
 pub var between: F32 = 0
@@ -27,6 +34,8 @@ pub fn pass_time(seconds: F32) {
     @world.tick()
     @between -= 1
   }
+
+  if @is_waiting_for_next { follow_next() }
 }
 
 pub fn resize(window: Vec2) { @camera.window = window }
@@ -53,8 +62,16 @@ pub fn carry_to(place: Vec2) { @world.carry_to(place) }
 
 pub fn set_down() { @world.set_down() }
 
-pub fn follow_held() { @followed = @world.in_hand }
+fn follow(chosen: Int?) {
+  @followed = chosen.map(id => @world.identify(id))
+  @is_waiting_for_next = false
+}
 
-pub fn follow_next() { @followed = @world.next_one_out(@followed else -1) }
+pub fn follow_held() { follow(@world.in_hand) }
 
-pub fn follow_none() { @followed = none }
+pub fn follow_next() {
+  next = @world.next_one_out(@followed?.id else -1)
+  if next is none and @is_followed_lost { @is_waiting_for_next = true } else { follow(next) }
+}
+
+pub fn follow_none() { follow(none) }

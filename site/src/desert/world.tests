@@ -408,3 +408,37 @@ test "left alone, the first noon brings 522 morsels and loses no ant" {
   while world.day.clock() != "Dawn" { world.tick() }
   expect world.tally == Tally { gathered: 522 }
 }
+
+// ## A stalk under the frond
+
+// Counts the ticks of rest in a minute at a stalk that's 130 steps east, and then those beside it.
+fn rests_with_frond_at(frond: Vec2) -> (Int, Int) {
+  var world = World.opening(), at_stalk = 0, beside = 0
+  world.shade.plant_or_pull(vec2(130, 0))
+  world.shade.frond = frond
+  for _ in 0..60 * ticks_per_second {
+    before = copy world.foragers
+    world.tick()
+    for id, after in world.foragers {
+      if after.activity != :cooling { continue }
+      if plain_shade.is_nearer_than(1400, vec2(130, 0), after.ant.at) {
+        at_stalk += 1
+        expect after.ant.heat == max(before[id].ant.heat - 380, 0)
+      } else {
+        beside += 1
+        expect after.ant.heat == max(before[id].ant.heat - 260, 0)
+      }
+    }
+  }
+
+  (at_stalk, beside)
+}
+
+test "with the frond over a stalk, every ant that stops to cool does so at the stalk" {
+  (at_stalk, beside) = rests_with_frond_at(vec2(130, 0))
+  expect at_stalk > 1000 and beside == 0
+}
+
+test "with the frond 50 steps from a stalk, ants rest under each as they always have" {
+  expect rests_with_frond_at(vec2(130, 50)) == (1397, 2842)
+}

@@ -450,3 +450,94 @@ test "wherever the frond falls, an ant rests at her stalk just as she would with
     expect covered.worker.ant.heat == alone.worker.ant.heat
   }
 }
+
+// She's 200 steps east of the nest, and hot enough to want shade.
+fn wanting_shade(errand: Errand, bearing: F32) -> Trial {
+  var trial = trial_at(Offset { x: 20_000, y: 0 })
+  trial.worker.wander = Wander(bearing)
+  while trial.worker.ant.heat < 45_000 { trial.worker.ant.advance(grid.zero, 100, :open_sand) }
+  if errand != :foraging { trial.worker.take_morsel_home() }
+  if errand is :searching | :fainted {
+    trial.worker.carry_to(vec2(400, 0))
+    trial.worker.set_down()
+    trial.run_until(worker => worker.ant.errand == errand and worker.ant.heat > 101_000)
+  }
+
+  trial
+}
+
+test "however shade overlaps, an ant under the frond rests at the nearest stalk that it covers" (
+  bearing: u8,
+  frond: (i8, i8),
+  stalks: [(i8, i8); 4],
+) {
+  set_time_limit(120s)
+  var trial = wanting_shade(each(Errand.foraging, :homing, :searching), F32(bearing))
+  middle = trial.worker.place() + vec2(F32(frond.0), F32(frond.1)) / 5.7
+  trial.shade.frond = middle
+
+  // The stalks are there when she comes, or are planted once she has settled.
+  if each(true, false) { trial.run_until(worker => worker.activity == :cooling) }
+  for (x, y) in stalks[..each(1, 4)] {
+    trial.shade.plant_or_pull(middle + vec2(F32(x), F32(y)) * 0.3)
+  }
+
+  covered = trial.shade.stalks.filter(
+    stalk => plain_shade.is_nearer_than(3200, middle, ground.in_grains(stalk.at))
+  )
+  start = trial.worker.ant.at
+  nearest = covered.map(stalk => plain_shade.squared_grains(stalk.at, start).isqrt()).min()
+
+  // She never leaves the shade, and makes straight for that stalk until she's at one.
+  var steps = 0, is_at_stalk = false
+  loop {
+    is_at_stalk =
+      is_at_stalk or plain_shade.cover(trial.shade, trial.worker.ant.at, wider: -1) == :stalk
+    trial.run_until(_ => true)
+    at = trial.worker.ant.at
+    expect plain_shade.cover(trial.shade, at, wider: 1) != :open_sand
+    if is_at_stalk {
+      expect plain_shade.cover(trial.shade, at, wider: 1) == :stalk
+    } else if nearest is some(grains) {
+      steps += 1
+      expect covered.any(stalk => plain_shade.is_nearer_than(grains - steps * 99 + 3, stalk.at, at))
+    }
+
+    if trial.worker.activity != :detouring { break }
+  }
+
+  expect trial.worker.activity == :cooling and (is_at_stalk or covered.is_empty())
+}
+
+test "a stalk is covered just if it's within 32 steps of the frond's middle" {
+  (north, cover) = each((31.9, Cover.stalk), (32.1, Cover.shadow))
+  var trial = wanting_shade(:foraging, 0)
+  trial.shade.frond = vec2(200, 0)
+  trial.shade.plant_or_pull(vec2(200, -F32(north)))
+  trial.run_until(worker => worker.activity == :cooling)
+  expect plain_shade.cover(trial.shade, trial.worker.ant.at) == cover
+}
+
+test "an ant that has fainted under the frond lies still, and goes to its stalk once she's round" {
+  var trial = wanting_shade(:fainted, 0)
+  fell_at = trial.worker.place()
+  trial.shade.frond = fell_at
+  trial.shade.plant_or_pull(fell_at + vec2(25, 0))
+  trial.run_until(worker => worker.ant.errand != :fainted)
+  expect trial.worker.place() == fell_at
+  trial.run_until(worker => worker.activity == :cooling)
+  expect plain_shade.cover(trial.shade, trial.worker.ant.at) == :stalk
+}
+
+test "a covered stalk has no say in whether a homeward ant seeks shade" {
+  var trial = trial_at(Offset { x: 4000, y: 0 })
+  while trial.worker.ant.heat <= 30_000 { trial.worker.ant.advance(grid.zero, 100, :open_sand) }
+  trial.worker.take_morsel_home()
+
+  // Home is 40 steps off. It's the frond's far side that she measures to, and not the stalk's.
+  (frond, stalk, activity) = each((9, 15, Activity.returning), (7, 35, Activity.detouring))
+  trial.shade.frond = vec2(40, F32(frond))
+  trial.shade.plant_or_pull(vec2(40, F32(stalk)))
+  trial.run_until(_ => true)
+  expect trial.worker.activity == activity
+}

@@ -5,7 +5,7 @@ import ../rules/grid { Offset }
 import ../rules/heat { Cover }
 import ./shade { Shade }
 
-fn squared_grains(center: Vec2, at: Offset) -> Int {
+pub fn squared_grains(center: Vec2, at: Offset) -> Int {
   east = (F64(center.x) * 100.0).round().to_int_clamped() - at.x
   south = (F64(center.y) * 100.0).round().to_int_clamped() - at.y
   east * east + south * south

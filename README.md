@@ -57,7 +57,8 @@ These hold for every ant, in each tick of the world that the page runs, and thro
 
 ### Only tested
 - Ants set out, wander far and come home. Left alone, the hottest of them reaches 43 °C to within 0.1 °C in every minute of the noon, and their range shrinks toward twelve.
-- From 39 °C an ant does detour to shade that's in sight, and makes straight for it, unless she's homeward bound and home is nearer than that shade's far side. She stays until she's down to 36 °C, and keeps to her stalk if the frond comes over it. A lost ant holds out until 46 °C before she detours.
+- From 39 °C an ant does detour to shade that's in sight, and makes straight for it, unless she's homeward bound and home is nearer than that shade's far side. She stays until she's down to 36 °C. A lost ant holds out until 46 °C before she detours.
+- A stalk is covered if it's within 32 steps of the frond's middle. An ant that has come under the frond to cool goes on to the nearest covered stalk, without leaving the shade, and rests there, whichever was placed first. One that's at a stalk keeps to it, even an uncovered one whose shade she meets on the way, and one that has fainted lies still.
 - If her hunt ends on the way to shade, she goes home instead, unless the shade is less than three quarters as far. So shade that stays put doesn't draw her past 43.1 °C.
 - A homeward ant gives up a detour, or doesn't begin it, just when its next step on open sand would bring her forecast to 45.5 °C. Shade that's put over her still cools her, and she may rest in it. So however the shade is moved, an ant that nobody has carried stays under 46 °C, unless she's held for long (see the first question above).
 - She goes back to a meal that she has found, and each morsel is counted once. Her count toward 1,200 misses no step.

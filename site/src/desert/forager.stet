@@ -274,6 +274,9 @@ fn Forager.wanted_perch(self, shade: Shade) -> Vec2? {
   if @ant.errand == :homing and not is_shade_sooner { return none }
   prove if is_shade_sooner { patch.steps_from(@place()) < @sum().length() }
 
+  // She aims at the stalk itself until she's in its shade, since that way is all under the frond.
+  if shade.covered_stalk_from(@place()) is some(stalk) { return stalk }
+
   // Each ant has her own side of a patch, so that they don't stand on each other.
   patch.at + direction(@wander.bearing * 7) * patch.radius * 0.65
 }

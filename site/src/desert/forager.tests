@@ -344,7 +344,8 @@ test "a homeward ant gambles on shade up to 45.5 °C, and then runs home until s
 
     // From this far out, home is never as near as the frond's far side.
     steps = before.ant.reckoning.sum.steps()
-    if steps < 100 or before.ant.heat <= 30_000 { return }
+    is_hot = before.ant.heat > (if before.activity == :returning { 30_000 } else { 0 })
+    if steps < 100 or not is_hot { return }
 
     if after.activity is :detouring | :cooling {
       expect not has_given_up
@@ -488,25 +489,26 @@ test "however shade overlaps, an ant under the frond rests at the nearest stalk 
   start = trial.worker.ant.at
   nearest = covered.map(stalk => plain_shade.squared_grains(stalk.at, start).isqrt()).min()
 
-  // She never leaves the shade, and makes straight for that stalk until she's at one.
-  var steps = 0, is_at_stalk = false
+  // She never leaves the shade, and makes straight for that stalk until she's at one. The desert
+  // rounds differently, so within a grain of a patch's edge either side is right.
+  var steps = 0
   loop {
-    is_at_stalk =
-      is_at_stalk or plain_shade.cover(trial.shade, trial.worker.ant.at, wider: -1) == :stalk
+    from = trial.worker.ant.at
     trial.run_until(_ => true)
     at = trial.worker.ant.at
+    steps += 1
     expect plain_shade.cover(trial.shade, at, wider: 1) != :open_sand
-    if is_at_stalk {
+    if plain_shade.cover(trial.shade, from, wider: -1) == :stalk {
       expect plain_shade.cover(trial.shade, at, wider: 1) == :stalk
-    } else if nearest is some(grains) {
-      steps += 1
+    } else if plain_shade.cover(trial.shade, from, wider: 1) != :stalk and nearest is some(grains) {
       expect covered.any(stalk => plain_shade.is_nearer_than(grains - steps * 99 + 3, stalk.at, at))
     }
 
     if trial.worker.activity != :detouring { break }
   }
 
-  expect trial.worker.activity == :cooling and (is_at_stalk or covered.is_empty())
+  expect trial.worker.activity == :cooling
+  expect covered.is_empty() or plain_shade.cover(trial.shade, trial.worker.ant.at) == :stalk
 }
 
 test "a stalk is covered just if it's within 32 steps of the frond's middle" {

@@ -66,6 +66,15 @@ pub fn Shade.seen_from(self, place: Vec2) -> Patch? {
   if nearest.steps_from(place) < sight_steps { nearest } else { none }
 }
 
+// From a place that only the frond shades, this is the nearest of the stalks that it covers.
+pub fn Shade.covered_stalk_from(self, place: Vec2) -> Vec2? {
+  frond = try @frond_patch()
+  if @cover_at(place) != :shadow { return none }
+
+  covered = @stalks.filter(stalk => frond.covers(stalk.at))
+  covered.min_by(stalk => stalk.patch().steps_from(place))?.at
+}
+
 // Where patches overlap, the one that cools fastest counts.
 pub fn Shade.cover_at(self, place: Vec2) -> Cover {
   // A stalk shades what's within 14 steps of it, and the frond what's within 32.

@@ -153,6 +153,8 @@ fn World.move_foragers(edit self) {
       @tally.perished += 1
       worker = worker.replacement(edit @rng)
     }
+
+    prove worker.ant.errand != :home
   }
 }
 

@@ -32,7 +32,7 @@ These hold for every ant, in each tick of the world that the page runs, and thro
 - Heat turns her back on the first step at which her estimated return would use up her margin, and on no earlier one, whether or not she has been carried. The margin is what's left below 43 °C, and the estimate is her distance in steps times the heat that the sun now adds to a step.
 - She also turns back when she has food, at dusk, or once she has counted 1,200 steps, and for no other reason. She only hunts again by cooling off until she has margin to spare.
 - Once she has turned back, each step takes at least one off her estimate, until she sees the nest or her sum is zero. The one exception is a detour, which she can only begin above 39 °C, and only keep up while there's shade that's within 70 steps, and nearer than she thinks home is.
-- Her forecast is the card's "Body" plus "Return adds", whether or not she has been carried. A homeward ant takes no step of a detour on open sand that brings it to 45.5 °C, and her run home doesn't raise it, though a growing sun does.
+- Her forecast is the card's "Body" plus "Return adds", whether or not she has been carried. A homeward ant takes no step of a detour on open sand that brings it to 45.5 °C, and running back along her sum doesn't raise it, though a growing sun does.
 - Once she has given up a detour, she runs straight home, and begins no other until she has been in shade or is lost. The night doesn't count as shade for this.
 - Within ten steps of the real nest, a homeward or lost ant walks straight to it and goes in, whatever her sum says.
 
@@ -42,7 +42,7 @@ These hold for every ant, in each tick of the world that the page runs, and thro
 - Where patches overlap, an ant cools at least as fast as the best of them would cool her. Nor do the night or the nest's doorway slow that.
 
 **Who's who**
-- An ant stays the same ant through every outing, ride and night. One that takes the place of a lost ant always counts as another. That the card goes by this is only tested.
+- An ant that was out is only found indoors, as the same ant, by walking in at the door. She only gives way to another if she lay at 53.6 °C, and never through a ride or the hand. That the card goes by this is only tested.
 
 **The hand**
 - Taking hold of an ant and letting her go, without a drag, doesn't change her place, her sum, her heat or what she's doing, and doesn't count as carrying her. While she's held she keeps still, and no whirlwind picks her up.
@@ -51,13 +51,13 @@ These hold for every ant, in each tick of the world that the page runs, and thro
 ### Where the proofs stop
 - They say nothing of a call that panics, as one would for a sum of 30 million steps. That a step is at most 102 grains long is checked on every call, and isn't proved of the steering.
 - They take the sun's strength and the time of dusk as given, and also the conversion between grains and the floats in which shade and the pointer are placed. Those are tested, and who's in shade is compared with a plain count of grains.
-- That an ant stays under 46 °C rests on how slowly the sun grows, so it's only tested. So is the moment at which she gives up a detour.
+- That an ant stays under 46 °C rests on how slowly the sun grows, so it's only tested. So is the moment at which she gives up a detour, and that she doesn't do so too soon.
 - They take the shade as they find it. What a tap does to the stalks is only tested, and a ninth stalk or a move of the frond does leave the old place bare.
 - They end at `World`'s methods. That the page calls the right ones at the right places, and tells a tap from a drag, is only tested.
 
 ### Only tested
 - Ants set out, wander far and come home. Left alone, the hottest of them reaches 43 °C to within 0.1 °C in every minute of the noon, and their range shrinks toward twelve.
-- From 39 °C an ant does detour to shade that's in sight, and makes straight for it, unless she's homeward bound and home is nearer than that shade's far side. She stays until she's down to 36 °C. A lost ant holds out until 46 °C before she detours.
+- From 39 °C an ant does detour to shade that's in sight, and makes straight for it, unless she's homeward bound and home is nearer than that shade's far side, even from under the frond. She stays until she's down to 36 °C. A lost ant holds out until 46 °C before she detours.
 - A stalk is covered if it's within 32 steps of the frond's middle. An ant that has come under the frond to cool goes on to the nearest covered stalk, without leaving the shade, and rests there, whichever was placed first. One that's at a stalk keeps to it, even an uncovered one whose shade she meets on the way, and one that has fainted lies still.
 - If her hunt ends on the way to shade, she goes home instead, unless the shade is less than three quarters as far. So shade that stays put doesn't draw her past 43.1 °C.
 - A homeward ant gives up a detour, or doesn't begin it, just when its next step on open sand would bring her forecast to 45.5 °C. Shade that's put over her still cools her, and she may rest in it. So however the shade is moved, an ant that nobody has carried stays under 46 °C, unless she's held for long (see the first question above).
@@ -66,7 +66,7 @@ These hold for every ant, in each tick of the world that the page runs, and thro
 - She faints at 53.6 °C. Shade or the nest's doorway revives her. Without them she's lost after 40 seconds, and another takes her place.
 - A whirlwind carries its rider some way, and sets her down.
 - The card only speaks of turning back while she's out and has yet to. It does so again if she cools off and takes up the hunt anew.
-- When the followed ant is lost, her card keeps her name and says only "Lost to the heat", and nothing on the sand is marked for her or her replacement. It stays so until the viewer closes it or follows an ant. If none is out, "Follow the next ant" leaves that card up, and follows the first to set out. The loss of any other ant leaves the card alone.
+- The card never passes one ant off as another. When the followed ant is lost, her card keeps her name and says only "Lost to the heat", and nothing on the sand is marked for her or her replacement. It stays so until the viewer closes it or follows an ant. If none is out, "Follow the next ant" leaves that card up, and follows the first to set out. The loss of any other ant leaves the card alone.
 - A held ant's card says what she was doing.
 - A pinch only moves the view, whichever tool is chosen. Each tool works from the keyboard as it does from a pointer.
 - The picture and the words. Tests open the page on a software GPU, look for the nest, ants, tracks, insects, shade, whirlwind, diagram and night, read the clock, the tally and the card, and see that no panel covers another. It hasn't been run on a real GPU.

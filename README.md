@@ -6,16 +6,14 @@ Silver ants forage on sand that's too hot to hold a scent, so each adds up her s
 - **Plant** up to eight cooling stalks, which bring distant meals within reach. A ninth takes the place of the oldest, and a tap in a stalk's shade pulls up the nearest.
 - **Shade** the sand with a palm frond, to lure hot ants or revive one that has fainted.
 - **Tap an ant,** with Lift chosen, to see her arithmetic without disturbing her. A ruler points to where she thinks home is, and a red circle shows how far she could run on the heat margin that she has left. She turns back when it reaches her.
+- **See what a carry costs her.** Once she has been carried, her card says how far out she is and what will become of her, and her way is drawn ahead of her. Move her or the shade, even while paused, to find what would save her.
+- **Press "1 ant needs shade!"** to go to the ant that has least time left.
 
 Drag the sand to pan, and scroll or pinch to zoom. With a keyboard, Tab to the sand, aim with Shift and the arrows, and press Enter to use the tool. `?` lists the keys. It needs a browser that has WebGPU.
 
     stet run      # serves it at http://127.0.0.1:8080
     stet prove    # proves the claims
     stet test     # runs the tests, which draw in software and take a few minutes
-
-## Questions for the owner
-1. **Should a long hold count as carrying an ant?** However the shade is moved, an ant that nobody has carried stays under 46 °C. But one that's held still on the sand isn't carried either, and the sun goes on growing while she waits. Lured 330 steps out in the first minute and then held for some 50 seconds, she passes 46 °C on her run home, and if she's held until twelve she reaches 47.0 °C. She never faints. To rule that out, a long hold would have to count as carrying or cool her, or else she'd have to reckon on the fiercest sun, and give up well before 45.5 °C.
-2. **Should a replacement have a number of her own?** She has the lost ant's, as she always has. The card never moves to her by itself, but a viewer who chooses to follow her sees "Forager 44" again.
 
 ## The rules
 
@@ -60,16 +58,26 @@ These hold for every ant, in each tick of the world that the page runs, and thro
 - From 39 °C an ant does detour to shade that's in sight, and makes straight for it, unless she's homeward bound and home is nearer than that shade's far side, even from under the frond. She stays until she's down to 36 °C. A lost ant holds out until 46 °C before she detours.
 - A stalk is covered if it's within 32 steps of the frond's middle. An ant that has come under the frond to cool goes on to the nearest covered stalk, without leaving the shade, and rests there, whichever was placed first. One that's at a stalk keeps to it, even an uncovered one whose shade she meets on the way, and one that has fainted lies still.
 - If her hunt ends on the way to shade, she goes home instead, unless the shade is less than three quarters as far. So shade that stays put doesn't draw her past 43.1 °C.
-- A homeward ant gives up a detour, or doesn't begin it, just when its next step on open sand would bring her forecast to 45.5 °C. Shade that's put over her still cools her, and she may rest in it. So however the shade is moved, an ant that nobody has carried stays under 46 °C, unless she's held for long (see the first question above).
+- A homeward ant gives up a detour, or doesn't begin it, just when its next step on open sand would bring her forecast to 45.5 °C. Shade that's put over her still cools her, and she may rest in it. So however the shade is moved, an ant that nobody has carried stays under 46 °C, with the one exception below.
+- A long hold isn't a carry, and is the one exception to 46 °C, since the sun goes on growing while she waits. Lured 330 steps out in the first minute and then held until twelve, she reaches 47.0 °C on her run home.
 - She goes back to a meal that she has found, and each morsel is counted once. Her count toward 1,200 misses no step.
 - Her run home is straight, and her search widens around the place where the nest would have been.
 - She faints at 53.6 °C. Shade or the nest's doorway revives her. Without them she's lost after 40 seconds, and another takes her place.
+- A replacement takes the next unused number, from 45. "Follow the next ant" goes by places in the colony, so it comes to her where it came to the ant that was lost.
 - A whirlwind carries its rider some way, and sets her down.
 - The card only speaks of turning back while she's out and has yet to. It does so again if she cools off and takes up the hunt anew.
 - The card never passes one ant off as another. When the followed ant is lost, her card keeps her name and says only "Lost to the heat", and nothing on the sand is marked for her or her replacement. It stays so until the viewer closes it or follows an ant. If none is out, "Follow the next ant" leaves that card up, and follows the first to set out. The loss of any other ant leaves the card alone.
 - A held ant's card says what she was doing.
 - A pinch only moves the view, whichever tool is chosen. Each tool works from the keyboard as it does from a pointer.
 - The picture and the words. Tests open the page on a software GPU, look for the nest, ants, tracks, insects, shade, whirlwind, diagram and night, read the clock, the tally and the card, and see that no panel covers another. It hasn't been run on a real GPU.
+
+**Her error and her outlook**
+- Once the followed ant has been carried on this outing, by hand or whirlwind, "Carried" is her real place less her sum, and "So she's out by" is its length, rounded up. Rides add up, and can cancel.
+- Her outlook is what will happen if the viewer does nothing more, with the shade as it stands, the changing sun and the night. Once her hunt is over, it's whichever comes first of "Home in", "Faints in" and "Lost in", or else "Still out in 2 minutes". Those are the desert's seconds, rounded up, whatever Hurry does. Her way is drawn that far, with a mark where she'll faint, and it all comes true to the tick.
+- A hunt can't be foreseen. While she's hunting, or if she'd take up the hunt again first, no way is drawn. She's then "Likely to find the nest" if she's out by 60 steps or less, and otherwise "Likely to faint without shade", and a dashed blue circle of 60 steps is drawn round where she thinks home is. **That's a rule of thumb,** and promises nothing.
+- For an ant in the hand, the outlook is for letting go here and now. It keeps up with the drag and the shade, even while paused. A whirlwind's rider has the two rows, but no outlook until she lands. An ant that's uncarried, indoors or lost to the heat has none of this.
+- Looking ahead changes nothing, and no ant goes by what the viewer is shown. The same acts give the same noon, whichever ant is followed.
+- Of the ants that "1 ant needs shade!" counts, that button follows the one with least time left, or the lowest number on a tie. It pans to put her as near the middle as the view allows, and leaves the tool, the zoom and the pause alone.
 
 ## The code
 It's in site/src. Each folder uses only those above it here.

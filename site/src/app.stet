@@ -74,7 +74,7 @@ view Page() {
     </div>
     <Readout/>
     <Key/>
-    if session.followed is some(who) { <Card id={who.id}/> }
+    if session.followed is some(who) { <Card who={who}/> }
     <Toolbar/>
     <tooltips.Tooltips/>
     if @has_gpu == false {

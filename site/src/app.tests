@@ -652,6 +652,22 @@ test "nothing on the sand is marked for a lost ant, or for the one that takes he
   expect appearance(edit visit, places).1 != colors
 }
 
+test "Forager 44's replacement is Forager 45, and is followed in her turn" {
+  set_time_limit(720s)
+  var visit = Visit()
+  visit.carry(1, vec2(-196, 120))
+  visit.carry(43, vec2(-70, 120))
+  visit.skip_until(world => world.tally.perished == 2 and world.foragers[1].is_out())
+
+  var names = List<Text>()
+  for _ in 0..visit.twin.foragers.count(worker => worker.is_out()) {
+    visit.tab.press("n")
+    names.extend(visit.tab.texts(css("aside h2")))
+  }
+
+  expect names[..3] == ["Forager 1", "Forager 46", "Forager 3"] and names.last() == "Forager 45"
+}
+
 test "the loss of an ant that's no longer followed leaves the card alone" {
   set_time_limit(720s)
   var visit = visit_fainted_ant()
@@ -689,7 +705,7 @@ test "whoever is followed and whoever is lost, the card only ever shows the ant 
   // Forager 2 is lost after Forager 44, and Forager 6 goes in and out of the nest unharmed.
   chosen = each(1, 5, 43)
   visit.follow(chosen)
-  var is_lost = false, losses = 0
+  var is_lost = false, losses = 0, number = chosen + 1
   while visit.twin.day.clock() < "11:58:45" {
     wait(200ms)
     for _ in 0..24 {
@@ -702,17 +718,18 @@ test "whoever is followed and whoever is lost, the card only ever shows the ant 
 
     worker = visit.twin.foragers[chosen]
     if not is_lost {
-      expect card_of(visit).starts_with("Forager {chosen + 1}: ")
+      expect card_of(visit).starts_with("Forager {number}: ")
       expect card_of(visit).contains(": {heat.celsius(worker.ant.heat).to_fixed(1)} °C: ")
       continue
     }
 
-    expect card_of(visit) == "Forager {chosen + 1}: Lost to the heat"
+    expect card_of(visit) == "Forager {number}: Lost to the heat"
 
     // Taking hold of her replacement follows that one, who's then lost in her turn.
     if losses == 1 and worker.paces > 60 {
       visit.carry(chosen, vec2(-70, 120) + worker.sum())
-      is_lost = false
+      expect worker.number > 44
+      (is_lost, number) = (false, worker.number)
     }
   }
 

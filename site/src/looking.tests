@@ -45,6 +45,18 @@ pub fn Visit.skip_frame(edit self) {
   for _ in 0..ticks_per_frame { @twin.tick() }
 }
 
+// Goes on by as many frames as it takes, without drawing any.
+pub fn Visit.skip_until(edit self, is_ready: fn(World) -> Bool) {
+  var skipped = 0s
+  while not is_ready(@twin) {
+    for _ in 0..ticks_per_frame { @twin.tick() }
+    skipped += frame_time
+    if skipped > 11m { panic("it never happened") }
+  }
+
+  wait(skipped)
+}
+
 // Goes as far out as the camera will, about the middle of the window.
 pub fn Visit.zoom_out(edit self) {
   for _ in 0..10 { @tab.press_in(css("canvas"), "-") }
@@ -94,7 +106,7 @@ pub fn Visit.cast_shade(edit self, place: Vec2) {
 pub fn Visit.follow(self, id: Int) {
   for _ in @twin.foragers {
     @tab.press_in("Follow the next ant", "enter")
-    if @tab.is_visible("Forager {id + 1}") { return }
+    if @tab.is_visible("Forager {@twin.foragers[id].number}") { return }
   }
 
   panic("she isn't out")

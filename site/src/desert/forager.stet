@@ -44,9 +44,9 @@ pub type Activity =
 
 // `came_from` is where she was a tick ago, and `paces` counts her steps since she left the nest.
 // `has_given_up` is set once a detour has proved too risky, until she has been in shade.
-// `generation` counts the ants that were lost from her place in the colony before she took it.
+// `number` is what the viewer knows her by.
 pub type Forager {
-  pub readonly generation: Int,
+  pub readonly number: Int,
   pub readonly ant: Ant,
   pub readonly activity: Activity = :indoors,
   pub readonly heading: F32,
@@ -64,12 +64,12 @@ pub type Forager {
   // Only the passing of time changes her sum, her heat or her errand. Handling her never does.
   claim every pub method except [tick] { laws.knows_the_same(old self, self) }
   // Nothing that happens to her makes her another ant.
-  claim every pub method { @generation == old @generation }
+  claim every pub method { @number == old @number }
 
 // She begins in the nest, and sets out with a sum of zero after her wait.
-pub fn Forager.new(bearing: F32, ticks_to_wait: Int = 0, generation: Int = 0) -> Forager {
+pub fn Forager.new(bearing: F32, ticks_to_wait: Int = 0, number: Int = 1) -> Forager {
   Forager {
-    generation,
+    number,
     ant: Ant(),
     heading: bearing,
     wander: Wander(bearing),
@@ -80,13 +80,13 @@ pub fn Forager.new(bearing: F32, ticks_to_wait: Int = 0, generation: Int = 0) ->
 
 // With no scent trail, she can't tell her sisters of a find. But she can go back to it herself.
 pub fn Forager.next_outing(self, edit rng: Rng) -> Forager {
-  var rested = Forager(ground.any_angle(edit rng), rng.between(30, 150), generation: @generation)
+  var rested = Forager(ground.any_angle(edit rng), rng.between(30, 150), number: @number)
   if @has_morsel { rested.wander.goal = @wander.goal }
   rested
 }
 
-pub fn Forager.replacement(self, edit rng: Rng) -> Forager {
-  Forager(ground.any_angle(edit rng), 10 * day.ticks_per_second, generation: @generation + 1)
+pub fn replacement(number: Int, edit rng: Rng) -> Forager {
+  Forager(ground.any_angle(edit rng), 10 * day.ticks_per_second, number: number)
 }
 
 pub fn Forager.place(self) -> Vec2 { ground.in_steps(@ant.at) }

@@ -24,7 +24,7 @@ pub spec fn counts_her_step(before: Forager, after: Forager) -> Bool {
 // She may have been moved, but nothing that she goes by has changed.
 pub spec fn knows_the_same(before: Forager, after: Forager) -> Bool {
   identical(after.ant.reckoning, before.ant.reckoning)
-    and after.generation == before.generation
+    and after.number == before.number
     and after.ant.heat == before.ant.heat
     and after.ant.errand == before.ant.errand
     and after.has_morsel == before.has_morsel
@@ -192,7 +192,7 @@ pub spec fn walks(before: Forager, after: Forager, today: Day, shade: Shade) -> 
   opaque
 
   after.activity != :indoors
-    and after.generation == before.generation
+    and after.number == before.number
     and counts_her_step(before, after)
     and takes_heat(before, after, today, shade)
     and turns_back_on_time(before, after, today)
@@ -226,11 +226,11 @@ pub spec fn lives_a_tick(before: Forager, after: Forager, today: Day, shade: Sha
   if after.is_out() { return walks(before, after, today, shade) }
 
   // The ant that's indoors is the same one only if she was there already, or has just walked in.
-  // Otherwise she's the next generation, in place of one that lay in a faint.
+  // Otherwise she's a newcomer, in place of one that lay in a faint.
   is_fresh(after)
-    and if after.generation == before.generation {
+    and if after.number == before.number {
       not before.is_out() or is_at_door(before, today)
     } else {
-      after.generation == before.generation + 1 and before.ant.heat == 176_000
+      after.number > before.number and before.ant.heat == 176_000
     }
 }

@@ -17,8 +17,9 @@ pub const forager_count = 44
 pub data Tally { gathered: Int = 0, perished: Int = 0, best: Int = 0 }
 
 // One ant for life. `id` is her place in the colony, which another takes if she's lost.
-pub data Identity { id: Int, generation: Int }
+pub data Identity { id: Int, number: Int }
 
+// `last_number` is that of the latest ant to have joined the colony.
 pub type World {
   pub readonly day: Day = Day {},
   pub readonly foragers: List<Forager>,
@@ -28,8 +29,14 @@ pub type World {
   pub readonly wind: Whirlwind? = none,
   pub readonly in_hand: Int? = none,
   pub readonly tally: Tally = Tally {},
+  last_number: Int = forager_count,
   rng: Rng,
 }
+  // No two ants have the same number, and none has one that's still to be given out.
+  claim every id, worker in @foragers {
+    worker.number <= @last_number
+      and every other in 0..id { @foragers[other].number != worker.number }
+  }
   // No ant is left in the air, and the hand and the whirlwind never have the same one.
   claim every id, worker in @foragers {
     if worker.activity == :carried { @in_hand == id or @wind?.rider == id }
@@ -51,7 +58,10 @@ pub type World {
 
 pub fn World.new(seed: Int) -> World {
   var rng = random.new(seed)
-  foragers = List.filled_by(forager_count, id => Forager(ground.any_angle(edit rng), id * 17))
+  foragers = List.filled_by(
+    forager_count,
+    id => Forager(ground.any_angle(edit rng), id * 17, number: id + 1),
+  )
   food = Food.scattered(edit rng)
   World { foragers, food, rng }
 }
@@ -89,6 +99,9 @@ pub fn World.tick(edit self) {
     }
   }
 
+  // Newcomers take the next unused numbers, and skip none.
+  claim are_numbered_on(old @foragers, @foragers, old @last_number, @last_number)
+
   // The clock and the shade that those laws go by are the next tick's and the viewer's.
   claim @day.tick == (if old @day.tick + 1 == 632 * 30 { 0 } else { old @day.tick + 1 })
   claim identical(@shade.frond, old @shade.frond) and @shade.stalks.size == old @shade.stalks.size
@@ -101,6 +114,12 @@ pub fn World.tick(edit self) {
   @tracks.fade()
   @move_foragers()
   @blow()
+}
+
+spec fn are_numbered_on(before: [Forager], after: [Forager], last_before: Int, last: Int) -> Bool {
+  last >= last_before
+    and (every id, worker in after { worker.number == before[id].number or worker.number > last_before })
+    and every number in last_before + 1..=last { any worker in after { worker.number == number } }
 }
 
 fn World.blow(edit self) {
@@ -151,16 +170,15 @@ fn World.move_foragers(edit self) {
       worker = worker.next_outing(edit @rng)
     } else if worker.has_perished() {
       @tally.perished += 1
-      worker = worker.replacement(edit @rng)
+      @last_number += 1
+      worker = forager.replacement(@last_number, edit @rng)
     }
 
     prove worker.ant.errand != :home
   }
 }
 
-pub fn World.identify(self, id: Int) -> Identity {
-  Identity { id, generation: @foragers[id].generation }
-}
+pub fn World.identify(self, id: Int) -> Identity { Identity { id, number: @foragers[id].number } }
 
 pub fn World.has_lost(self, who: Identity) -> Bool { @identify(who.id) != who }
 

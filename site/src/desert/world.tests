@@ -128,6 +128,23 @@ fn drag(edit world: World, id: Int, to: Vec2) {
   world.set_down()
 }
 
+// Leaves this ant far from the nest until she's lost, and gives her replacement's number.
+fn lose(edit world: World, id: Int) -> Int {
+  while world.foragers[id].paces < 20 { world.tick() }
+  drag(edit world, id, vec2(0, 600))
+  while world.foragers[id].is_out() { world.tick() }
+  world.foragers[id].number
+}
+
+test "replacements are numbered from 45, whoever is lost and on whichever day" {
+  var world = World(3)
+  expect world.foragers.map(worker => worker.number) == List.filled_by(44, id => id + 1)
+  expect [lose(edit world, 0), lose(edit world, 0)] == [45, 46]
+
+  world.day.tick = day.noon_ticks + day.night_ticks - 1
+  expect lose(edit world, 7) == 47
+}
+
 test "a lost ant that's tapped at a stalk rests until she's cool, and then takes up her spiral" {
   var world = World(3)
   world.run_for(1)
@@ -377,7 +394,7 @@ test "an ant that has given up rests under a frond that's put right over her" {
   expect world.foragers[last].activity == :cooling
 }
 
-// README.md asks the owner about this. The sun grows while she's held, and she still has to run.
+// This is the one exception to 46 °C. The sun grows while she's held, and she still has to run.
 test "an ant that's held for minutes after she gives up gets home hotter than she reckoned" {
   var world = as_she_turns_back(), her = world.foragers[last]
   while not world.foragers[last].has_given_up { lure(edit world) }

@@ -1,19 +1,20 @@
 // A card with the numbers that the followed ant keeps in her head.
 import icons { Icon }
 import ../desert/forager { Activity }
+import ../desert/world { Identity }
 import ../rules/grid { Offset }
 import ../rules/heat
 import ./session
 
-pub view Card(id: Int) {
+pub view Card(who: Identity) {
   <aside aria-label="The followed ant">
     <header>
-      <h2>"Forager {id + 1}"</h2>
+      <h2>"Forager {who.number}"</h2>
       <button class="ghost icon small" aria-label="Stop following" on.click={session.follow_none()}>
         <Icon name={icons.x}/>
       </button>
     </header>
-    if session.living is not none { <Figures id={id}/> } else { <p>"Lost to the heat"</p> }
+    if session.living is not none { <Figures id={who.id}/> } else { <p>"Lost to the heat"</p> }
   </aside>
 }
 

@@ -352,7 +352,7 @@ test "the crosshairs show while the keys are on the sand, and an ant isn't left 
 
 // ## Following an ant
 
-test "a carried ant's card stays as it was, while her idea of home moves with her" {
+test "a carried ant's own figures stay as they were, while her idea of home moves with her" {
   set_time_limit(180s)
   var visit = Visit()
   id = 1
@@ -370,7 +370,7 @@ test "a carried ant's card stays as it was, while her idea of home moves with he
   visit.point_at(home + worker.sum())
   wait(2s)
   visit.look()
-  expect visit.tab.texts(css("dd")) == card
+  expect visit.tab.texts(css("dd")) == card + ["300 west, 120 south", "323 steps"]
   expect visit.tab.is_visible("In the air, counting nothing")
 
   // The crosshairs and the ruler are in dark ink.
@@ -734,4 +734,27 @@ test "whoever is followed and whoever is lost, the card only ever shows the ant 
   }
 
   expect visit.twin.tally.perished >= 2 and losses == (if chosen == 5 { 0 } else { 2 })
+}
+
+// ## Her error
+
+fn error_of(visit: Visit) -> List<Text> { visit.tab.texts(css(".error :is(dt, dd)")) }
+
+test "the card says how far she has been carried on this outing, and a tap isn't a carry" {
+  set_time_limit(180s)
+  var visit = Visit(width: 1280, height: 800)
+  visit.tap(visit.twin.foragers[43].place())
+  expect error_of(visit).is_empty()
+
+  visit.carry(43, vec2(-70, 120))
+  expect visit.tab.texts(css("dd"))[0] == "85 east, 53 south"
+  expect error_of(visit) == ["Carried", "155 west, 67 south", "So she's out by", "169 steps"]
+
+  // A second ride undoes most of the first, so she finds the nest.
+  visit.carry(43, vec2(90, 48))
+  expect error_of(visit) == ["Carried", "5 east, 5 north", "So she's out by", "8 steps"]
+  visit.skip_until(world => not world.foragers[43].is_out())
+  expect visit.tab.is_visible("Resting in the nest") and error_of(visit).is_empty()
+  visit.skip_until(world => world.foragers[43].is_out())
+  expect visit.tab.is_visible("Looking for food") and error_of(visit).is_empty()
 }

@@ -1,4 +1,4 @@
-// A card with the numbers that the followed ant keeps in her head.
+// A card with the numbers that the followed ant keeps in her head, and how wrong they are.
 import icons { Icon }
 import ../desert/forager { Activity }
 import ../desert/world { Identity }
@@ -37,6 +37,12 @@ view Figures(id: Int) {
   </div>
   if @worker.is_out() and @worker.ant.errand == :foraging {
     <small>"When the bar is full, the red circle has reached her, and she turns back."</small>
+  }
+  if @worker.ant.was_carried {
+    <dl class="error">
+      <dt>"Carried"</dt><dd>{in_words(@worker.ant.error())}</dd>
+      <dt>"So she's out by"</dt><dd>{@worker.ant.error().steps().with_noun("step")}</dd>
+    </dl>
   }
 }
 

@@ -41,6 +41,14 @@ pub fn Ant.new() -> Ant {
 
 pub fn Ant.sees_nest(self) -> Bool { @at.steps() <= nest_sight }
 
+// How far it is from where it thinks it is. Only the viewer is shown this.
+pub fn Ant.error(self) -> Offset {
+  claim result.x == @at.x - @reckoning.sum.x and result.y == @at.y - @reckoning.sum.y
+  claim if not @was_carried { result == grid.zero }
+
+  @at.minus(@reckoning.sum)
+}
+
 // How much more heat it's willing to take.
 pub fn Ant.margin(self) -> Int { heat.limit - @heat }
 
@@ -58,6 +66,9 @@ pub fn Ant.advance(edit self, wish: Step?, sun: Sun, cover: Cover) {
   claim @reckoning.walked == old @reckoning.walked + [@at.minus(old @at)]
   claim Step.of(@at.minus(old @at)) is not none
   claim @was_carried == old @was_carried
+
+  // Walking never changes how wrong it is.
+  claim @error() == (old self).error()
 
   // It turns back as soon as its estimated return would use up its heat margin, and no sooner.
   claim if old @errand == :foraging {
@@ -132,6 +143,9 @@ pub fn Ant.forage_again(edit self, sun: Sun) {
 pub fn Ant.carry_to(edit self, place: Offset) {
   // Being carried changes where the ant is, and nothing that it knows.
   claim identical(self, Ant { ..old self, at: place, was_carried: true })
+
+  // Rides add up.
+  claim @error() == (old self).error().plus(place.minus(old @at))
 
   @was_carried = true
   @at = place

@@ -188,6 +188,15 @@ pub fn Forager.tick(edit self, today: Day, shade: Shade, edit food: Food, edit r
   if @ant.errand == :foraging and food.bite(@place()) { @take_morsel_home() }
 }
 
+// Whether a tick on the sand would find her hunting. Only a hunt depends on food and on chance.
+pub fn Forager.would_hunt(self, today: Day) -> Bool {
+  claim result == laws.hunts_in_this_tick(self, today)
+
+  var minded = self
+  minded.reconsider(today)
+  minded.ant.errand == :foraging
+}
+
 fn Forager.reconsider(edit self, today: Day) {
   claim (@ant.errand == :foraging) == laws.hunts_in_this_tick(old self, today)
 

@@ -5,6 +5,9 @@ import ./food { Carcass }
 import ./forager { Activity }
 import ./plain_shade
 
+// For the tests of other files, which can't reach the clock.
+pub fn set_clock(edit world: World, tick: Int) { world.day.tick = tick }
+
 test "left alone, foragers go far out and come home, and hardly pass their heat limit" {
   var world = World(3), farthest: F32 = 0, homecomings = 0
   for _ in 0..60 * ticks_per_second {

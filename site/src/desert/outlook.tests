@@ -1,0 +1,260 @@
+import shading { vec2 }
+import ./world { set_clock }
+
+// Forager 44, whom the page opens on.
+const last = 43
+
+fn at_her_turn() -> World {
+  var world = World.opening()
+  while world.foragers[last].ant.errand == :foraging { world.tick() }
+  world
+}
+
+fn run_to(edit world: World, clock: Str) {
+  while world.day.clock() != clock { world.tick() }
+}
+
+fn put_down(edit world: World, id: Int, to: Vec2) {
+  world.pick_up(world.foragers[id].place(), 0.01)
+  expect world.in_hand == id
+  world.carry_to(to)
+  world.set_down()
+}
+
+fn south_of(world: World, id: Int, steps: F32) -> Vec2 {
+  world.foragers[id].place() + vec2(0, steps)
+}
+
+fn course_of(world: World, id: Int) -> Course {
+  some(:foreseen(course)) = of(world, id) else panic("her outlook gives no time")
+  course
+}
+
+fn time_of(world: World, id: Int) -> (Fate, Int) {
+  course = course_of(world, id)
+  (course.fate, course.seconds())
+}
+
+// Lets go, and runs the real desert along the course. It tells of each fate by its own means.
+fn see_it_come_true(edit world: World, id: Int) {
+  course = course_of(world, id)
+  world.set_down()
+  expect course.way.size == course.ticks + 1 and course.way[0] == world.foragers[id].place()
+  for ticks in 1..=course.ticks {
+    before = copy world.foragers[id]
+    world.tick()
+    after = world.foragers[id]
+    (fate, place) = if after.number != before.number {
+      (Fate.lost, before.place())
+    } else if not after.is_out() {
+      (Fate.home, vec2(0, 0))
+    } else if after.ant.errand == :fainted and before.ant.errand != :fainted {
+      (Fate.faints, after.place())
+    } else {
+      (Fate.still_out, after.place())
+    }
+
+    expect place == course.way[ticks]
+    expect fate == (if ticks == course.ticks { course.fate } else { :still_out })
+  }
+
+  if course.fate == :still_out { expect course.ticks == 3600 }
+}
+
+// ## The ticket's cases
+
+test "a hunter that's dragged far is likely to faint, and then faints and is lost as foreseen" {
+  var world = World.opening()
+  expect of(world, last) is none
+  put_down(edit world, last, vec2(-70, 120))
+  while world.foragers[last].ant.errand == :foraging {
+    expect of(world, last) == :likely_faint
+    world.tick()
+  }
+
+  expect world.day.clock() == "11:55:38" and time_of(world, last) == (:faints, 38)
+  see_it_come_true(edit world, last)
+  expect world.day.clock() == "11:56:15"
+  expect world.foragers[last].place().map(shading.round) == vec2(-217, 59)
+
+  expect time_of(world, last) == (:lost, 40)
+  see_it_come_true(edit world, last)
+  expect world.day.clock() == "11:56:55" and of(world, last) is none
+}
+
+test "a hunter is likely to find the nest if she's out by 60 steps, and not by a grain more" {
+  var world = World.opening()
+  start = world.foragers[last].place()
+  world.pick_up(start, 1)
+  expect of(world, last) is none
+
+  for (south, steps, outlook) in [
+    (F32(60), 60, Outlook.likely_home),
+    (60.01, 61, :likely_faint),
+    (61, 61, :likely_faint),
+    (0, 0, :likely_home),
+  ] {
+    world.carry_to(start + vec2(0, south))
+    expect world.foragers[last].ant.error().steps() == steps and of(world, last) == outlook
+  }
+}
+
+test "in the hand, her outlook is for letting go here and now" {
+  var world = at_her_turn()
+  start = world.foragers[last].place()
+  world.pick_up(start, 1)
+  for (south, time) in [(F32(40), (Fate.home, 19)), (70, (:faints, 38)), (60, (:home, 28))] {
+    world.carry_to(start + vec2(0, south))
+    expect time_of(world, last) == time
+  }
+
+  if each(true, false) {
+    see_it_come_true(edit world, last)
+    expect world.day.clock() == "11:56:06" and of(world, last) is none
+  } else {
+    run_to(edit world, "11:59:38")
+    expect time_of(world, last) == (:faints, 28)
+    see_it_come_true(edit world, last)
+  }
+}
+
+test "a stalk saves her in two visits, for as long as it's planted" {
+  var world = at_her_turn()
+  put_down(edit world, last, south_of(world, last, 90))
+  for time in [(Fate.faints, 38), (:home, 82), (:faints, 38)] {
+    expect time_of(world, last) == time
+    world.shade.plant_or_pull(vec2(0, 90))
+  }
+
+  // She also runs through its shade once, but only a visit keeps her there for long.
+  var visits = 0, ticks_there = 0
+  for place in course_of(world, last).way {
+    ticks_there = if (place - vec2(0, 90)).length() < 14 { ticks_there + 1 } else { 0 }
+    if ticks_there == 150 { visits += 1 }
+  }
+
+  expect visits == 2
+  see_it_come_true(edit world, last)
+  expect world.day.clock() == "11:56:59"
+}
+
+test "an ant that would cool and hunt again has only the rule of thumb" {
+  var world = at_her_turn()
+  put_down(edit world, last, south_of(world, last, 40))
+  world.shade.frond = world.foragers[last].place()
+  expect of(world, last) == :likely_home
+}
+
+test "her outlook reckons on the night, and on the next day" {
+  set_time_limit(120s)
+  var world = World.opening()
+  run_to(edit world, "12:04:40")
+  her = copy world.foragers[12]
+  expect her.has_morsel and her.place().map(shading.round) == vec2(-109, -100)
+
+  var farther = copy world
+  put_down(edit farther, 12, south_of(world, 12, 120))
+  expect time_of(farther, 12) == (:faints, 107)
+  see_it_come_true(edit farther, 12)
+
+  put_down(edit world, 12, south_of(world, 12, 100))
+  expect time_of(world, 12) == (:home, 67)
+  see_it_come_true(edit world, 12)
+  expect (world.day.number, world.day.clock()) == (2, "11:55:14")
+}
+
+test "the frond over a fainted ant leaves her still out in two minutes" {
+  var world = World.opening()
+  put_down(edit world, last, vec2(-70, 120))
+  run_to(edit world, "11:56:32")
+  expect time_of(world, last) == (:lost, 24)
+  world.shade.frond = world.foragers[last].place()
+  expect time_of(world, last) == (:still_out, 120)
+  see_it_come_true(edit world, last)
+}
+
+test "each ant that a whirlwind takes has no outlook until she lands, and then a true one" {
+  set_time_limit(120s)
+  var world = World.opening(), judged = Set<Int>(), times_given = 0
+  while world.day.clock() != "Dawn" {
+    world.tick()
+    for id, worker in world.foragers {
+      outlook = of(world, id)
+      expect (outlook is none) == (not worker.ant.was_carried or worker.activity == :carried)
+      if outlook is not some(:foreseen(_)) {
+        _ = judged.swap_remove(id)
+      } else if not judged.has(id) {
+        var twin = copy world
+        see_it_come_true(edit twin, id)
+        judged.add(id)
+        times_given += 1
+      }
+    }
+  }
+
+  expect times_given > 10 and world.tally.gathered == 522
+}
+
+// ## Whatever the viewer has done
+
+test "a hunter that's held past dusk has a time, unless the night is about to end" {
+  var world = World.opening()
+  world.pick_up(world.foragers[last].place(), 1)
+  world.carry_to(south_of(world, last, 20))
+  set_clock(edit world, day.noon_ticks - 1)
+  expect of(world, last) == :likely_home
+
+  set_clock(edit world, day.noon_ticks + day.night_ticks - 1)
+  expect of(world, last) == :likely_home
+
+  set_clock(edit world, day.noon_ticks)
+  expect course_of(world, last).fate == :home
+  see_it_come_true(edit world, last)
+}
+
+data Spot { east: i8, south: i8 }
+
+fn Spot.offset(self) -> Vec2 { vec2(F32(@east), F32(@south)) }
+
+// After her turn she's dragged aside, and left for `seconds`. Then shade is put near her, and she
+// may be taken up again. The clock begins in a mild or a fierce minute, or shortly before dusk.
+type Hour = early | twelve | late
+data Ordeal { hour: Hour, aside: Spot, seconds: u8, stalks: [Spot?; 2], frond: Spot?, again: Spot? }
+
+test "whatever has been done to her, a time comes true, and none is given only if she hunts" (
+  ordeal: Ordeal,
+) {
+  set_time_limit(240s)
+  var world = World(3)
+  set_clock(edit world, [0, day.noon_ticks / 2, day.noon_ticks - 1800][Int(ordeal.hour)])
+  while world.foragers[0].ant.errand == :foraging or world.wind?.rider == 0 { world.tick() }
+  put_down(edit world, 0, world.foragers[0].place() + ordeal.aside.offset())
+  world.run_for(ordeal.seconds / 4)
+
+  her = copy world.foragers[0]
+  if not her.ant.was_carried or her.activity == :carried { return }
+  for spot in ordeal.stalks {
+    if spot is some(near) { world.shade.plant_or_pull(her.place() + near.offset() / 2) }
+  }
+
+  world.shade.frond = ordeal.frond.map(near => her.place() + near.offset() / 2)
+  if ordeal.again is some(spot) {
+    world.pick_up(her.place(), 0.01)
+    world.carry_to(her.place() + spot.offset())
+  }
+
+  if of(world, 0) is some(:foreseen(_)) { return see_it_come_true(edit world, 0) }
+
+  world.set_down()
+  var ticks = 0
+  while not has_hunted(her, world.foragers[0]) {
+    world.tick()
+    ticks += 1
+    expect ticks <= 3600 and world.foragers[0].is_out() and world.foragers[0].activity != :fainted
+  }
+}
+
+// A hunt may be over in the tick that it begins, if she rests beside a meal.
+fn has_hunted(before: Forager, now: Forager) -> Bool {
+  now.ant.errand == :foraging or now.activity == :wandering or now.has_morsel != before.has_morsel
+}

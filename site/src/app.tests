@@ -758,3 +758,87 @@ test "the card says how far she has been carried on this outing, and a tap isn't
   visit.skip_until(world => world.foragers[43].is_out())
   expect visit.tab.is_visible("Looking for food") and error_of(visit).is_empty()
 }
+
+// ## Her outlook
+
+fn outlook_of(visit: Visit) -> Text { visit.tab.texts(css(".outlook")).join("") }
+
+test "the card tells a far-carried ant's outlook from the drag until she's lost" {
+  set_time_limit(360s)
+  var visit = Visit(width: 1280, height: 800)
+  expect outlook_of(visit) == ""
+  visit.carry(43, vec2(-70, 120))
+  expect outlook_of(visit) == "Likely to faint without shade"
+
+  visit.skip_to_her_turn()
+  expect visit.tab.is_visible("11:55:38") and outlook_of(visit) == "Faints in 38 s"
+  for _ in 0..2 {
+    visit.tab.click("Hurry")
+    expect outlook_of(visit) == "Faints in 38 s"
+  }
+
+  visit.skip_until(world => world.foragers[43].ant.errand == :fainted)
+  expect visit.tab.is_visible("11:56:15") and outlook_of(visit) == "Lost in 40 s"
+
+  visit.skip_until(world => world.day.clock() == "11:56:32")
+  visit.tab.click("Shade")
+  expect outlook_of(visit) == "Lost in 24 s"
+  visit.tap(visit.twin.foragers[43].place())
+  expect outlook_of(visit) == "Still out in 2 minutes"
+
+  visit.tab.click("Clear all shade")
+  visit.skip_until(world => world.tally.perished == 1)
+  expect card_of(visit) == lost_card and outlook_of(visit) == ""
+}
+
+// The page is paused as Forager 44 turns back, with all her range in view.
+fn visit_at_her_turn() -> Visit {
+  var visit = Visit(width: 1280, height: 800)
+  visit.skip_to_her_turn()
+  visit.tab.click("Pause")
+  visit.zoom_out()
+  visit
+}
+
+test "while paused, her outlook keeps up with the drag and with each change of shade" {
+  set_time_limit(360s)
+  visit = visit_at_her_turn()
+  start = visit.twin.foragers[43].place()
+  visit.point_at(start)
+  visit.tab.pointer_down()
+  for (south, words) in [
+    (F32(40), "Home in 19 s"), (70, "Faints in 38 s"), (90, "Faints in 38 s"),
+  ] {
+    visit.point_at(start + vec2(0, south))
+    expect visit.tab.is_visible("In the air, counting nothing") and outlook_of(visit) == words
+  }
+
+  visit.tab.pointer_up()
+  visit.tab.click("Plant")
+  for words in ["Home in 82 s", "Faints in 38 s"] {
+    visit.tap(vec2(0, 90))
+    expect outlook_of(visit) == words
+  }
+
+  visit.tab.click("Lift")
+  visit.drag(start + vec2(0, 90), start + vec2(0, 40))
+  visit.tab.click("Shade")
+  visit.tap(start + vec2(0, 40))
+  expect outlook_of(visit) == "Likely to find the nest"
+}
+
+test "a noon in which each whirlwind's rider is followed still brings 522 morsels" {
+  set_time_limit(720s)
+  var visit = Visit(), riders = 0
+  loop {
+    visit.skip_until(world => world.wind?.rider is not none or world.day.clock() == "Dawn")
+    id = visit.twin.wind?.rider else break
+    riders += 1
+    visit.follow(id)
+    expect error_of(visit).size == 4 and outlook_of(visit) == ""
+    visit.skip_until(world => world.wind?.rider != id)
+    expect error_of(visit).size == 4 and outlook_of(visit) != ""
+  }
+
+  expect riders > 10 and visit.tab.is_visible("522 morsels brought home")
+}

@@ -57,6 +57,15 @@ pub fn Visit.skip_until(edit self, is_ready: fn(World) -> Bool) {
   wait(skipped)
 }
 
+// Goes on to the very tick on which Forager 44 turns back, which is half way through a frame.
+pub fn Visit.skip_to_her_turn(edit self) {
+  @tab.set_frame_rate(10)
+  wait(frame_time / 2)
+  @tab.set_frame_rate(5)
+  for _ in 0..ticks_per_frame / 2 { @twin.tick() }
+  @skip_until(world => world.foragers[43].ant.errand == :homing)
+}
+
 // Goes as far out as the camera will, about the middle of the window.
 pub fn Visit.zoom_out(edit self) {
   for _ in 0..10 { @tab.press_in(css("canvas"), "-") }

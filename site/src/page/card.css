@@ -22,6 +22,8 @@ dd { margin: 0; font-variant-numeric: tabular-nums; text-align: right; }
 small { display: block; margin-top: 0.4rem; color: inherit; line-height: 1.3; }
 
 .error { margin-top: 0.6em; padding-top: 0.4em; border-top: 1px solid #e3c193; }
+.outlook { display: block; margin-top: 0.2em; font-variant-numeric: tabular-nums; }
+.grim { color: #b3122a; }
 
 .body { --swatch: #cc1a30; }
 .cost { --swatch: var(--ink); }

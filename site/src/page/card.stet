@@ -1,6 +1,7 @@
 // A card with the numbers that the followed ant keeps in her head, and how wrong they are.
 import icons { Icon }
 import ../desert/forager { Activity }
+import ../desert/outlook { Outlook }
 import ../desert/world { Identity }
 import ../rules/grid { Offset }
 import ../rules/heat
@@ -44,6 +45,26 @@ view Figures(id: Int) {
       <dt>"So she's out by"</dt><dd>{@worker.ant.error().steps().with_noun("step")}</dd>
     </dl>
   }
+  if session.ahead is some(ahead) { 
+    <strong class="outlook" class.grim={is_grim(ahead)}>{foretell(ahead)}</strong>
+  }
+}
+
+fn foretell(ahead: Outlook) -> Text {
+  match ahead {
+    :likely_home => "Likely to find the nest"
+    :likely_faint => "Likely to faint without shade"
+    :foreseen(course) => match course.fate {
+      :home => "Home in {course.seconds()} s"
+      :faints => "Faints in {course.seconds()} s"
+      :lost => "Lost in {course.seconds()} s"
+      :still_out => "Still out in {outlook.minutes_ahead} minutes"
+    }
+  }
+}
+
+fn is_grim(ahead: Outlook) -> Bool {
+  ahead == :likely_faint or (ahead is :foreseen(course) and course.fate is :faints | :lost)
 }
 
 table describe(activity: Activity, has_morsel: Bool) -> Str {

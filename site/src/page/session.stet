@@ -1,6 +1,7 @@
 // The page's state: the world, and how it's being watched.
 import shading { Vec2 }
 import ../desert/day
+import ../desert/outlook { Outlook }
 import ../desert/shade { Shade }
 import ../desert/world { Identity, World, forager_count }
 import ../picture/camera { Camera }
@@ -18,6 +19,8 @@ live is_followed_lost = @followed is some(who) and @world.has_lost(who)
 
 // The followed ant's place in the colony, for as long as it's hers.
 pub live living: Int? = if @is_followed_lost { none } else { @followed?.id }
+
+pub live ahead: Outlook? = if @living is some(id) { outlook.of(@world, id) } else { none }
 
 // The viewer has asked to go on from a lost ant, but no other is out yet.
 var is_waiting_for_next = false

@@ -41,7 +41,9 @@ task play {
     session.resize(vec2(F32(max(canvas.client_width, 1)), F32(max(canvas.client_height, 1))))
     session.pass_time(F32(min(now - last_frame, longest_frame_ms) / 1000.0))
     last_frame = now
-    scene.draw(canvas, session.world, session.camera, session.living, session.between)
+    scene.draw(
+      canvas, session.world, session.camera, session.living, session.ahead, session.between,
+    )
   }
 }
 

@@ -842,3 +842,44 @@ test "a noon in which each whirlwind's rider is followed still brings 522 morsel
 
   expect riders > 10 and visit.tab.is_visible("522 morsels brought home")
 }
+
+fn is_magenta(color: TestColor) -> Bool { color.r > color.g + 90 and color.b > color.g + 20 }
+
+// How many of 72 places round the circle are blue. Dashes cover a little over half of them.
+fn blue_round(visit: Visit, center: Vec2, radius: F32) -> Int {
+  List
+    .filled_by(72, k => visit.color_at(center + direction(F32(k) * 0.41) * radius))
+    .count(color => color.b > color.r + 60 and color.g > color.r)
+}
+
+test "a dashed circle goes with the rule of thumb, and her way and its mark with a time" {
+  set_time_limit(360s)
+  var visit = Visit(width: 960, height: 600)
+  visit.carry(43, vec2(-70, 120))
+  home = visit.twin.foragers[43].place() - visit.twin.foragers[43].sum()
+
+  // Another twin runs ahead, to see where she really goes.
+  var later = copy visit.twin, spiral = List<Vec2>()
+  while later.foragers[43].ant.errand != :fainted {
+    later.tick()
+    her = later.foragers[43]
+    if her.ant.errand == :searching and her.paces % 40 == 0 { spiral.push(her.place()) }
+  }
+
+  mark = later.foragers[43].place() + vec2(3, 0)
+  visit.look()
+  expect 30 < blue_round(visit, home, 60) < 55
+  expect (spiral + [mark]).count(place => is_magenta(visit.color_at(place))) == 0
+
+  visit.look_when(world => world.foragers[43].ant.errand == :homing)
+  expect blue_round(visit, home, 60) == 0 and is_magenta(visit.color_at(mark))
+
+  // Her sisters stand on a few of these places.
+  expect spiral.size > 20
+  expect spiral.count(place => not is_magenta(visit.color_at(place))) <= 3
+  expect visit.tab.texts(css(".key li"))[4..] == ["her way ahead", "where she'll faint"]
+
+  visit.tab.click("Stop following")
+  visit.look()
+  expect (spiral + [mark]).count(place => is_magenta(visit.color_at(place))) == 0
+}

@@ -118,8 +118,12 @@ pub fn World.tick(edit self) {
 
 spec fn are_numbered_on(before: [Forager], after: [Forager], last_before: Int, last: Int) -> Bool {
   last >= last_before
-    and (every id, worker in after { worker.number == before[id].number or worker.number > last_before })
-    and every number in last_before + 1..=last { any worker in after { worker.number == number } }
+    and (every id, worker in after {
+      worker.number == before[id].number or worker.number > last_before
+    })
+    and every number in last_before + 1..=last {
+      any worker in after { worker.number == number }
+    }
 }
 
 fn World.blow(edit self) {

@@ -45,7 +45,7 @@ view Figures(id: Int) {
       <dt>"So she's out by"</dt><dd>{@worker.ant.error().steps().with_noun("step")}</dd>
     </dl>
   }
-  if session.ahead is some(ahead) { 
+  if session.ahead is some(ahead) {
     <strong class="outlook" class.grim={is_grim(ahead)}>{foretell(ahead)}</strong>
   }
 }

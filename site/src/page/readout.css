@@ -15,6 +15,14 @@ li::before { content: ""; width: 1.6rem; border-top: 2px solid; }
 .detouring::before { color: #00827d; }
 .searching::before { color: #4b35c4; }
 
+/* These are the ink and the mark of picture/way.stet. */
+.ahead::before, .faint::before { height: 1em; border: 0; }
+.ahead::before {
+  background: #c80d95;
+  clip-path: polygon(0 43%, calc(100% - 0.3em) 43%, calc(100% - 0.65em) 20%, calc(100% - 0.55em) 10%, 100% 50%, calc(100% - 0.55em) 90%, calc(100% - 0.65em) 80%, calc(100% - 0.3em) 57%, 0 57%);
+}
+.faint::before { content: "!" / ""; background: radial-gradient(circle closest-side, #c80d95 90%, transparent); color: white; font: 700 0.9em/1.2em sans-serif; height: 1.2em; text-align: center; }
+
 @media (width < 56rem), (height < 30rem) {
   /* This leaves room for the card. */
   .readout { top: 0.6rem; left: 0.75rem; max-width: calc(100vw - 13.5rem); font-size: 0.75rem; }
@@ -22,5 +30,5 @@ li::before { content: ""; width: 1.6rem; border-top: 2px solid; }
   .clock { font-size: 1.6rem; }
   .key { inset: auto 0 6rem; display: flex; flex-wrap: wrap; justify-content: center; gap: 0 0.6rem; font-size: 0.7rem; }
   li { gap: 0.25rem; }
-  li::before { width: 0.7rem; }
+  li::before { width: 0.75rem; }
 }

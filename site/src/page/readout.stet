@@ -28,5 +28,7 @@ pub view Key() {
     <li class="returning">"running home"</li>
     <li class="detouring">"seeking shade"</li>
     <li class="searching">"searching"</li>
+    <li class="ahead">"her way ahead"</li>
+    <li class="faint">"where she'll faint"</li>
   </ul>
 }

@@ -3,6 +3,7 @@ import browser
 import graphics { Frame, RenderPass }
 import shading { Rgb, Vec2, black, noise, rgb, vec2, white }
 import ../desert/day
+import ../desert/outlook { Outlook }
 import ../desert/world { World }
 import ./ants
 import ./camera { Camera }
@@ -13,24 +14,40 @@ import ./light { Light }
 import ./lines
 import ./plants
 import ./sand
+import ./way
 
 // `between` is how far the moment that's drawn has gone from the last tick to this one.
-pub fn draw(canvas: HTMLCanvasElement, world: World, camera: Camera, followed: Int?, between: F32) {
+pub fn draw(
+  canvas: HTMLCanvasElement,
+  world: World,
+  camera: Camera,
+  followed: Int?,
+  ahead: Outlook?,
+  between: F32,
+) {
   frame = Frame.new(canvas)
   bounds = camera.bounds()
   time = (F32(world.day.tick) + between) / F32(day.ticks_per_second)
   sun = Light.new(world.day, time, bounds.size.y / F32(frame.height), camera.zoom)
   frame.render_to_screen(black, (edit pass) => {
     pass.camera = bounds
-    draw_layers(edit pass, world, followed, between, sun)
+    draw_layers(edit pass, world, followed, ahead, between, sun)
   })
 }
 
-fn draw_layers(edit pass: RenderPass, world: World, followed: Int?, between: F32, sun: Light) {
+fn draw_layers(
+  edit pass: RenderPass,
+  world: World,
+  followed: Int?,
+  ahead: Outlook?,
+  between: F32,
+  sun: Light,
+) {
   var diagrams = List<Diagram>()
   if followed is some(id) and world.foragers[id].is_out() {
-    diagrams.push(Diagram.of(world.foragers[id], world.day.sun(), between))
+    diagrams.push(Diagram.of(world.foragers[id], ahead, world.day.sun(), between))
   }
+
 
   pass.fill(pixel => {
     at = pixel.position_2d()
@@ -41,6 +58,7 @@ fn draw_layers(edit pass: RenderPass, world: World, followed: Int?, between: F32
   plants.draw_stalks(edit pass, world.shade.stalks, sun)
   insects.draw(edit pass, world.food.carcasses, sun)
   diagram.draw(edit pass, diagrams, sun)
+  way.draw(edit pass, ahead, world.day, sun)
   ants.draw(edit pass, world.foragers.filter(worker => worker.is_out()), between, sun)
   plants.draw_frond(edit pass, world.shade.frond, sun)
   dust.draw(edit pass, world.wind, between, sun)

@@ -787,6 +787,7 @@ test "the card tells a far-carried ant's outlook from the drag until she's lost"
   expect outlook_of(visit) == "Still out in 2 minutes"
 
   visit.tab.click("Clear all shade")
+  expect outlook_of(visit) == "Lost in 24 s"
   visit.skip_until(world => world.tally.perished == 1)
   expect card_of(visit) == lost_card and outlook_of(visit) == ""
 }

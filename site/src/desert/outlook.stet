@@ -16,47 +16,66 @@ pub const searchable_steps = 60
 
 pub type Fate = home | faints | lost | still_out
 
-// Her fate comes in `ticks`. `way` is where she is now, and then where each of them leaves her.
-pub data Course { fate: Fate, ticks: Int, way: List<Vec2> }
+// `way` is where she is now, and then where each tick leaves her until her fate comes. `worker` and
+// `today` are the copy of her and the clock, as they are at its end.
+pub type Course {
+  pub readonly fate: Fate = :still_out,
+  pub readonly way: List<Vec2>,
+  worker: Forager,
+  today: Day,
+}
 
 // A hunt can't be foreseen, so if one comes first there's only the rule of thumb.
 pub type Outlook = foreseen(Course) | likely_home | likely_faint
 
 pub fn of(world: World, id: Int) -> Outlook? {
-  if not world.foragers[id].ant.was_carried or world.wind?.rider == id { return none }
-
   worker = world.foragers[id]
-  if foresee(worker, world.day, world.shade) is some(course) { return :foreseen(course) }
+  if not worker.ant.was_carried or world.wind?.rider == id { return none }
+
+  // A hunter that's held past dusk will go home as soon as she's let go.
+  if worker.ant.errand != :foraging or not world.day.is_noon() {
+    var course = Course { way: [worker.place()], worker, today: world.day }
+    course.worker.set_down()
+    if course.extend(world.shade) { return :foreseen(course) }
+  }
+
   if worker.ant.error().steps() <= searchable_steps { :likely_home } else { :likely_faint }
 }
 
-// No whirlwind takes an ant twice, and she pays no heed to her sisters, so she can be taken alone.
-fn foresee(as_she_is: Forager, now: Day, shade: Shade) -> Course? {
-  var worker = as_she_is, today = now
-  worker.set_down()
-
-  // A hunter that's held past dusk will go home as soon as she's let go.
-  if worker.ant.errand == :foraging and today.is_noon() { return none }
-
-  var way: List<Vec2> = [worker.place()], no_food = Food([]), unused_rng = random.new(0)
-  for ticks in 1..=ticks_ahead {
-    today.advance()
-    if worker.would_hunt(today) { return none }
-
-    had_fainted = worker.ant.errand == :fainted
-    worker.tick(today, shade, edit no_food, edit unused_rng)
-    way.push(worker.place())
-    if fate_of(worker, had_fainted) is some(fate) { return Course { fate, ticks, way } }
+// Brings her outlook up to date after `ticks` in which the viewer has done nothing. Two minutes of
+// her life are too slow to work out at every frame, so this keeps what's left of her course.
+pub fn renew(edit ahead: Outlook?, world: World, id: Int, ticks: Int) {
+  if edit ahead is some(:foreseen(course)) and world.in_hand != id and ticks < course.ticks() {
+    course.way.remove_range(0, ticks)
+    if course.extend(world.shade) { return }
   }
 
-  Course { fate: :still_out, ticks: ticks_ahead, way }
+  ahead = of(world, id)
 }
 
-fn fate_of(worker: Forager, had_fainted: Bool) -> Fate? {
+// Goes on to her fate or to the two minutes' end, and returns false if she would hunt first. No
+// whirlwind takes a carried ant, and she pays no heed to her sisters, so she can be taken alone.
+fn Course.extend(edit self, shade: Shade) -> Bool {
+  var no_food = Food([]), unused_rng = random.new(0)
+  while @fate == :still_out and @ticks() < ticks_ahead {
+    @today.advance()
+    if @worker.would_hunt(@today) { return false }
+
+    had_fainted = @worker.ant.errand == :fainted
+    @worker.tick(@today, shade, edit no_food, edit unused_rng)
+    @way.push(@worker.place())
+    @fate = fate_of(@worker, had_fainted)
+  }
+
+  true
+}
+
+fn fate_of(worker: Forager, had_fainted: Bool) -> Fate {
   if worker.ant.errand == :home { return :home }
   if worker.has_perished() { return :lost }
-  if worker.ant.errand == :fainted and not had_fainted { return :faints }
-  none
+  if worker.ant.errand == :fainted and not had_fainted { :faints } else { :still_out }
 }
 
-pub fn Course.seconds(self) -> Int { @ticks.ceil_div(ticks_per_second) }
+pub fn Course.ticks(self) -> Int { @way.size - 1 }
+
+pub fn Course.seconds(self) -> Int { @ticks().ceil_div(ticks_per_second) }

@@ -39,8 +39,8 @@ fn time_of(world: World, id: Int) -> (Fate, Int) {
 fn see_it_come_true(edit world: World, id: Int) {
   course = course_of(world, id)
   world.set_down()
-  expect course.way.size == course.ticks + 1 and course.way[0] == world.foragers[id].place()
-  for ticks in 1..=course.ticks {
+  expect course.way[0] == world.foragers[id].place()
+  for ticks in 1..=course.ticks() {
     before = copy world.foragers[id]
     world.tick()
     after = world.foragers[id]
@@ -55,10 +55,10 @@ fn see_it_come_true(edit world: World, id: Int) {
     }
 
     expect place == course.way[ticks]
-    expect fate == (if ticks == course.ticks { course.fate } else { :still_out })
+    expect fate == (if ticks == course.ticks() { course.fate } else { :still_out })
   }
 
-  if course.fate == :still_out { expect course.ticks == 3600 }
+  if course.fate == :still_out { expect course.ticks() == 3600 }
 }
 
 // ## The ticket's cases
@@ -68,7 +68,7 @@ test "a hunter that's dragged far is likely to faint, and then faints and is los
   expect of(world, last) is none
   put_down(edit world, last, vec2(-70, 120))
   while world.foragers[last].ant.errand == :foraging {
-    expect of(world, last) == :likely_faint
+    expect of(world, last) is some(:likely_faint)
     world.tick()
   }
 
@@ -88,14 +88,14 @@ test "a hunter is likely to find the nest if she's out by 60 steps, and not by a
   world.pick_up(start, 1)
   expect of(world, last) is none
 
-  for (south, steps, outlook) in [
-    (F32(60), 60, Outlook.likely_home),
-    (60.01, 61, :likely_faint),
-    (61, 61, :likely_faint),
-    (0, 0, :likely_home),
-  ] {
+  drags: List<(F32, Int, Bool)> = [
+    (60, 60, true), (60.01, 61, false), (61, 61, false), (0, 0, true),
+  ]
+  for (south, steps, is_likely_home) in drags {
     world.carry_to(start + vec2(0, south))
-    expect world.foragers[last].ant.error().steps() == steps and of(world, last) == outlook
+    expect world.foragers[last].ant.error().steps() == steps
+    expect (of(world, last) is some(:likely_home)) == is_likely_home
+    expect (of(world, last) is some(:likely_faint)) != is_likely_home
   }
 }
 
@@ -142,7 +142,7 @@ test "an ant that would cool and hunt again has only the rule of thumb" {
   var world = at_her_turn()
   put_down(edit world, last, south_of(world, last, 40))
   world.shade.frond = world.foragers[last].place()
-  expect of(world, last) == :likely_home
+  expect of(world, last) is some(:likely_home)
 }
 
 test "her outlook reckons on the night, and on the next day" {
@@ -202,10 +202,10 @@ test "a hunter that's held past dusk has a time, unless the night is about to en
   world.pick_up(world.foragers[last].place(), 1)
   world.carry_to(south_of(world, last, 20))
   set_clock(edit world, day.noon_ticks - 1)
-  expect of(world, last) == :likely_home
+  expect of(world, last) is some(:likely_home)
 
   set_clock(edit world, day.noon_ticks + day.night_ticks - 1)
-  expect of(world, last) == :likely_home
+  expect of(world, last) is some(:likely_home)
 
   set_clock(edit world, day.noon_ticks)
   expect course_of(world, last).fate == :home
@@ -221,10 +221,8 @@ fn Spot.offset(self) -> Vec2 { vec2(F32(@east), F32(@south)) }
 type Hour = early | twelve | late
 data Ordeal { hour: Hour, aside: Spot, seconds: u8, stalks: [Spot?; 2], frond: Spot?, again: Spot? }
 
-test "whatever has been done to her, a time comes true, and none is given only if she hunts" (
-  ordeal: Ordeal,
-) {
-  set_time_limit(240s)
+// This is none if she has got home by then.
+fn after(ordeal: Ordeal) -> World? {
   var world = World(3)
   set_clock(edit world, [0, day.noon_ticks / 2, day.noon_ticks - 1800][Int(ordeal.hour)])
   while world.foragers[0].ant.errand == :foraging or world.wind?.rider == 0 { world.tick() }
@@ -232,7 +230,7 @@ test "whatever has been done to her, a time comes true, and none is given only i
   world.run_for(ordeal.seconds / 4)
 
   her = copy world.foragers[0]
-  if not her.ant.was_carried or her.activity == :carried { return }
+  if not her.ant.was_carried or her.activity == :carried { return none }
   for spot in ordeal.stalks {
     if spot is some(near) { world.shade.plant_or_pull(her.place() + near.offset() / 2) }
   }
@@ -243,6 +241,15 @@ test "whatever has been done to her, a time comes true, and none is given only i
     world.carry_to(her.place() + spot.offset())
   }
 
+  world
+}
+
+test "whatever has been done to her, a time comes true, and none is given only if she hunts" (
+  ordeal: Ordeal,
+) {
+  set_time_limit(240s)
+  var world = after(ordeal) else return
+  her = copy world.foragers[0]
   if of(world, 0) is some(:foreseen(_)) { return see_it_come_true(edit world, 0) }
 
   world.set_down()
@@ -257,4 +264,45 @@ test "whatever has been done to her, a time comes true, and none is given only i
 // A hunt may be over in the tick that it begins, if she rests beside a meal.
 fn has_hunted(before: Forager, now: Forager) -> Bool {
   now.ant.errand == :foraging or now.activity == :wandering or now.has_morsel != before.has_morsel
+}
+
+fn is_same(one: Outlook?, other: Outlook?) -> Bool {
+  match (one, other) {
+    (some(:foreseen(a)), some(:foreseen(b))) => a.fate == b.fate and a.way == b.way
+    (some(:likely_home), some(:likely_home)) | (some(:likely_faint), some(:likely_faint)) => true
+    else => one is none and other is none
+  }
+}
+
+test "an outlook that's kept from frame to frame is the one that a fresh look would give" (
+  ordeal: Ordeal,
+  frames: [u8; 12],
+) {
+  set_time_limit(240s)
+  var world = after(ordeal) else return
+  var kept = of(world, 0)
+  for frame, ticks in frames {
+    if frame == 3 { world.set_down() }
+    for _ in 0..ticks { world.tick() }
+    renew(edit kept, world, 0, ticks)
+    expect is_same(kept, of(world, 0))
+  }
+}
+
+test "a kept outlook turns to the next fate on the very tick, and to one that comes into view" {
+  set_time_limit(120s)
+  var world = at_her_turn(), fates = List<Fate>()
+  put_down(edit world, last, south_of(world, last, each(90, 109)))
+  if world.foragers[last].ant.error().steps() > 100 { world.shade.plant_or_pull(vec2(0, 94)) }
+
+  var kept = of(world, last)
+  while kept is some(:foreseen(course)) {
+    is_near_a_change = course.ticks() < 3 or course.ticks() > 3597
+    if fates.last() != course.fate { fates.push(course.fate) }
+    world.tick()
+    renew(edit kept, world, last, 1)
+    if is_near_a_change { expect is_same(kept, of(world, last)) }
+  }
+
+  expect fates == (if world.shade.is_empty() { [:faints, :lost] } else { [:still_out, :home] })
 }

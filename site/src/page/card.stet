@@ -64,7 +64,7 @@ fn foretell(ahead: Outlook) -> Text {
 }
 
 fn is_grim(ahead: Outlook) -> Bool {
-  ahead == :likely_faint or (ahead is :foreseen(course) and course.fate is :faints | :lost)
+  ahead is :likely_faint or (ahead is :foreseen(course) and course.fate is :faints | :lost)
 }
 
 table describe(activity: Activity, has_morsel: Bool) -> Str {

@@ -20,7 +20,8 @@ live is_followed_lost = @followed is some(who) and @world.has_lost(who)
 // The followed ant's place in the colony, for as long as it's hers.
 pub live living: Int? = if @is_followed_lost { none } else { @followed?.id }
 
-pub live ahead: Outlook? = if @living is some(id) { outlook.of(@world, id) } else { none }
+// Her outlook. Whatever moves her, changes the shade or follows another has to `look_ahead` afresh.
+pub var ahead: Outlook? = none
 
 // The viewer has asked to go on from a lost ant, but no other is out yet.
 var is_waiting_for_next = false
@@ -33,12 +34,23 @@ pub fn pass_time(seconds: F32) {
 
   speed: F32 = if @is_hurried { hurried_speed } else { 1 }
   @between += seconds * speed * F32(day.ticks_per_second)
+  var ticks = 0
   while @between >= 1 {
     @world.tick()
     @between -= 1
+    ticks += 1
   }
 
+  if ticks > 0 { renew_outlook(ticks) }
   if @is_waiting_for_next { follow_next() }
+}
+
+fn renew_outlook(ticks: Int) {
+  if @living is some(id) { outlook.renew(edit @ahead, @world, id, ticks) } else { @ahead = none }
+}
+
+fn look_ahead() {
+  @ahead = if @living is some(id) { outlook.of(@world, id) } else { none }
 }
 
 pub fn resize(window: Vec2) { @camera.window = window }
@@ -49,11 +61,20 @@ pub fn toggle_pause() { @is_paused = not @is_paused }
 
 pub fn toggle_hurry() { @is_hurried = not @is_hurried }
 
-pub fn plant_or_pull(place: Vec2) { @world.shade.plant_or_pull(place) }
+pub fn plant_or_pull(place: Vec2) {
+  @world.shade.plant_or_pull(place)
+  look_ahead()
+}
 
-pub fn cast_shade(place: Vec2) { @world.shade.frond = place }
+pub fn cast_shade(place: Vec2) {
+  @world.shade.frond = place
+  look_ahead()
+}
 
-pub fn clear_shade() { @world.shade = Shade() }
+pub fn clear_shade() {
+  @world.shade = Shade()
+  look_ahead()
+}
 
 // Takes hold of an ant. Returns false if there's no ant in reach.
 pub fn pick_up(place: Vec2, reach: F32) -> Bool {
@@ -61,16 +82,23 @@ pub fn pick_up(place: Vec2, reach: F32) -> Bool {
   @world.in_hand is not none
 }
 
-pub fn carry_to(place: Vec2) { @world.carry_to(place) }
+pub fn carry_to(place: Vec2) {
+  @world.carry_to(place)
+  look_ahead()
+}
 
 pub fn set_down() { @world.set_down() }
 
 fn follow(chosen: Int?) {
   @followed = chosen.map(id => @world.identify(id))
   @is_waiting_for_next = false
+  look_ahead()
 }
 
-pub fn follow_held() { follow(@world.in_hand) }
+// Each move of a drag calls this, and needn't look ahead twice.
+pub fn follow_held() {
+  if @living != @world.in_hand { follow(@world.in_hand) }
+}
 
 pub fn follow_next() {
   next = @world.next_one_out(@followed?.id else -1)

@@ -48,7 +48,6 @@ fn draw_layers(
     diagrams.push(Diagram.of(world.foragers[id], ahead, world.day.sun(), between))
   }
 
-
   pass.fill(pixel => {
     at = pixel.position_2d()
     sand.color_at(at + shimmer(at, sun), sun) * vignette(pixel.uv)

@@ -18,7 +18,7 @@ pub fn draw(edit pass: RenderPass, ahead: Outlook?, today: Day, sun: Light) {
   var strides = List<Stride>(), faints = List<Vec2>()
   if ahead is some(:foreseen(course)) {
     strides = strides_along(course.way, today)
-    if course.fate == :faints { faints.push(course.way[course.ticks]) }
+    if course.fate == :faints { faints.push(course.way[course.ticks()]) }
   }
 
   pass.draw_quads(

@@ -884,3 +884,39 @@ test "a dashed circle goes with the rule of thumb, and her way and its mark with
   visit.look()
   expect (spiral + [mark]).count(place => is_magenta(visit.color_at(place))) == 0
 }
+
+// ## Finding her
+
+test "the call for shade follows the ant with least time left, and only pans the view" {
+  set_time_limit(360s)
+  var visit = Visit(width: 1280, height: 800)
+  visit.carry(43, vec2(-70, 120))
+  visit.tab.click("Stop following")
+  visit.zoom_out()
+  visit.tab.click("Plant")
+  visit.skip_until(world => world.foragers.count(worker => worker.ant.heat == 176_000) == 2)
+  expect visit.tab.is_visible("11:56:54")
+
+  visit.tab.click("Pause")
+  visit.tab.click("2 ants need shade!")
+  expect visit.tab.is_visible("Forager 44") and outlook_of(visit) == "Lost in 1 s"
+  expect visit.tab.texts(css("[aria-pressed=true]")) == ["Plant", ""]
+  expect visit.tab.attribute("Pause", "aria-pressed") == "true"
+
+  // She's red and in the middle, and the nest is where the old zoom puts it.
+  her = copy visit.twin.foragers[43]
+  visit.tab.set_gpu_drawing(true)
+  wait(200ms)
+  visit.tab.set_gpu_drawing(false)
+  visit.camera.center = her.place()
+  body = visit.color_at(her.place() - direction(her.heading) * 3)
+  expect body.r > body.g + 80
+  expect [-3, 0, 3].any(east => visit.color_at(vec2(F32(east), 0)).r < 60)
+
+  visit.tab.click("Pause")
+  visit.skip_until(world => world.tally.perished == 1)
+  expect card_of(visit) == lost_card
+  visit.tab.press_in("1 ant needs shade!", "enter")
+  expect visit.tab.is_visible("Forager 32") and outlook_of(visit) == "Lost in 39 s"
+  expect error_of(visit) == ["Carried", "19 west, 58 north", "So she's out by", "61 steps"]
+}

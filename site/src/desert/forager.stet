@@ -101,6 +101,11 @@ pub fn Forager.is_out(self) -> Bool { @activity != :indoors }
 
 pub fn Forager.has_perished(self) -> Bool { @ticks_scorched >= ticks_to_perish }
 
+pub fn Forager.needs_shade(self) -> Bool { @ant.heat == heat.fainting }
+
+// How much longer she can lie at 53.6 °C.
+pub fn Forager.ticks_left(self) -> Int { ticks_to_perish - @ticks_scorched }
+
 pub fn Forager.stand_still(edit self) { @came_from = @place() }
 
 // Until she's set down, she takes no steps, and is too far from the sand to heat up.

@@ -79,3 +79,18 @@ fn fate_of(worker: Forager, had_fainted: Bool) -> Fate {
 pub fn Course.ticks(self) -> Int { @way.size - 1 }
 
 pub fn Course.seconds(self) -> Int { @ticks().ceil_div(ticks_per_second) }
+
+// Of the ants that need shade, this is the one with least time left. While the page is paused, one
+// that has just been shaded still counts, but she has more time than any that's going to be lost.
+pub fn most_urgent(world: World) -> Int? {
+  var needy = List<Int>()
+  for id, worker in world.foragers {
+    if worker.needs_shade() { needy.push(id) }
+  }
+
+  needy.min_by(id => {
+    worker = world.foragers[id]
+    will_be_lost = of(world, id) is some(:foreseen(course)) and course.fate == :lost
+    (not will_be_lost, worker.ticks_left(), worker.number)
+  })
+}

@@ -306,3 +306,39 @@ test "a kept outlook turns to the next fate on the very tick, and to one that co
 
   expect fates == (if world.shade.is_empty() { [:faints, :lost] } else { [:still_out, :home] })
 }
+
+// ## Who needs shade most
+
+test "the most urgent is the one with least time left, unless she has just been shaded" {
+  var world = World.opening()
+  put_down(edit world, last, vec2(-70, 120))
+  expect most_urgent(world) is none
+  run_to(edit world, "11:56:54")
+  while world.foragers.count(worker => worker.needs_shade()) < 2 { world.tick() }
+  expect most_urgent(world) == last and time_of(world, last) == (:lost, 1)
+
+  var shaded = copy world
+  shaded.shade.frond = world.foragers[last].place()
+  expect most_urgent(shaded) == 31
+
+  see_it_come_true(edit world, last)
+  expect most_urgent(world) == 31 and time_of(world, 31) == (:lost, 39)
+  expect world.foragers[last].number == 45
+}
+
+// An ant's time stands still while she's held, which is how these two are brought to a tie.
+test "of two that have the same time left, the lower number is the more urgent, and not the place" {
+  var world = World(3)
+  world.run_for(2)
+  put_down(edit world, 0, vec2(0, 600))
+  while world.foragers[0].number == 1 or world.foragers[0].paces < 20 { world.tick() }
+  while world.foragers[1].activity != :wandering { world.tick() }
+  for id in [0, 1] { put_down(edit world, id, vec2(F32(id) * 900, 600)) }
+  while not world.foragers[..2].all(worker => worker.needs_shade()) { world.tick() }
+
+  first = if world.foragers[0].ticks_left() < world.foragers[1].ticks_left() { 0 } else { 1 }
+  expect most_urgent(world) == first
+  world.pick_up(world.foragers[first].place(), 1)
+  while world.foragers[0].ticks_left() != world.foragers[1].ticks_left() { world.tick() }
+  expect world.foragers[0].number == 45 and most_urgent(world) == 1
+}

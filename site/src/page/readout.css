@@ -3,7 +3,8 @@
 .readout { top: 1rem; }
 h1 { font: italic 600 1.35rem/1.2 var(--font-heading); }
 p { margin: 0; font-weight: 500; }
-strong { display: inline-block; margin-top: 0.3em; padding: 0 0.7em; border-radius: 1em; background: #b3122a; color: white; }
+button { height: auto; margin-top: 0.3em; padding: 0.25em 0.7em; border: 0; border-radius: 1.2em; background: #b3122a; box-shadow: var(--lifted); color: white; font: inherit; font-weight: 700; white-space: normal; pointer-events: auto; }
+button:hover { background: #8f0e22; }
 .clock { font: 2.4rem/1.2 var(--font-heading); font-variant-numeric: lining-nums tabular-nums; }
 
 /* These are the inks of picture/lines.stet. */

@@ -1,9 +1,8 @@
 // The words that are written on the sand: the time, the day's tally, and the key to the tracks.
-import ../rules/heat
 import ./session
 
 pub view Readout() {
-  live fainted = session.world.foragers.count(worker => worker.ant.heat == heat.fainting)
+  live fainted = session.world.foragers.count(worker => worker.needs_shade())
 
   <header class="readout">
     <h1>"Ten Minutes of Noon"</h1>
@@ -16,7 +15,9 @@ pub view Readout() {
     if session.world.day.number > 1 { <p>"The best noon brought {session.world.tally.best}"</p> }
     <div role="status">
       if @fainted > 0 {
-        <strong>"{@fainted.with_noun("ant needs", "ants need")} shade!"</strong>
+        <button on.click={session.follow_most_urgent()}>
+          "{@fainted.with_noun("ant needs", "ants need")} shade!"
+        </button>
       }
     </div>
   </header>

@@ -105,4 +105,10 @@ pub fn follow_next() {
   if next is none and @is_followed_lost { @is_waiting_for_next = true } else { follow(next) }
 }
 
+pub fn follow_most_urgent() {
+  id = outlook.most_urgent(@world) else return
+  follow(id)
+  @camera.pan_to(@world.foragers[id].place())
+}
+
 pub fn follow_none() { follow(none) }

@@ -21,12 +21,14 @@ pub fn Camera.bounds(self) -> Camera2d {
   Camera2d { top_left: @place_at(Vec2.zero()), size: @window / @scale() }
 }
 
-// Zooms by `growth`, and slides the sand that was under one pixel to another. The middle of the
-// window stays over the colony's range, so the viewer can't get lost.
+// The middle of the window stays over the colony's range, so the viewer can't get lost.
+pub fn Camera.pan_to(edit self, place: Vec2) { @center = place.max(-ground.range).min(ground.range) }
+
+// Zooms by `growth`, and slides the sand that was under one pixel to another.
 pub fn Camera.drag(edit self, from: Vec2, to: Vec2, growth: F32) {
   held = @place_at(from)
   @zoom = clamp(@zoom * growth, least_zoom, most_zoom)
-  @center = (@center + held - @place_at(to)).max(-ground.range).min(ground.range)
+  @pan_to(@center + held - @place_at(to))
 }
 
 test "the sand under the pointer stays under it" {
@@ -40,4 +42,10 @@ test "the camera can't leave the range, or zoom without end" {
   var camera = Camera {}
   camera.drag(vec2(90_000, 90_000), vec2(0, 0), 0)
   expect camera.center == ground.range and camera.zoom == least_zoom
+}
+
+test "a pan goes as near to a place as the range allows, at the same zoom" {
+  var camera = Camera { zoom: 3 }
+  camera.pan_to(vec2(-217, 600))
+  expect camera.center == vec2(-217, 175) and camera.zoom == 3
 }

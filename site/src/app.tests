@@ -17,6 +17,20 @@ test "the nest is a dark hole in the sand" {
   expect is_sand(visit.color_at(vec2(-280, 150)))
 }
 
+// This strip crosses a crest. Its ripples are averaged out.
+test "a dune's dark side is far paler than shade, and has no edge" {
+  set_time_limit(180s)
+  var visit = Visit()
+  visit.look()
+  reds = List.filled_by(20, k => {
+    List.filled_by(12, row => visit.color_at(vec2(F32(k * 8 - 300), F32(140 + row * 2))).r).sum()
+      / 12
+  })
+
+  expect (reds.min() else 0) * 100 > (reds.max() else 0) * 93
+  for k in 1..reds.size { expect (reds[k] - reds[k - 1]).abs() <= 6 }
+}
+
 test "the picture comes back after the GPU is lost" {
   set_time_limit(180s)
   var visit = Visit()

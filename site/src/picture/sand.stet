@@ -10,13 +10,15 @@ const downwind = vec2(0.86, 0.5)
 
 pub fn color_at(at: Vec2, sun: Light) -> Rgb {
   across = dune_phase(at)
-  lee = smoothstep(0.7, 0.706, across) * smoothstep(1, 0.72, across)
-  crest = smoothstep(0, 0.7, across) * smoothstep(0.706, 0.7, across)
-  tint = ruddy.mix(pale, 0.2 + crest * 0.6 + noise(at * 0.012 + 7) * 0.25)
+
+  // The lee is only a little darker, and has no sharp edge, or it would look like shade.
+  lee = smoothstep(0.68, 0.74, across) * smoothstep(1, 0.74, across)
+  crest = smoothstep(0, 0.68, across) * smoothstep(0.76, 0.68, across)
+  tint = ruddy.mix(pale, 0.34 + crest * 0.36 + noise(at * 0.012 + 7) * 0.25)
 
   // Sliding sand smooths the lee of a dune, and the ants' feet smooth their doorstep.
   rippled = (1 - lee * 0.85) * smoothstep(12, 42, at.length())
-  slope = downwind * (ripple_slope(at) * rippled * 0.2 - lee * 0.42) + mound_slope(at)
+  slope = downwind * (ripple_slope(at) * rippled * 0.2 - lee * 0.08) + mound_slope(at)
   facing = clamp(slope.dot(sun.slant), -0.8, 0.6)
   lit = tint.mix(shaded, max(-facing, 0) * 1.2) * (1 + max(facing, 0) * 0.9 + grain(at, sun))
   lit.mix(burrow, hole(at, sun)) * sun.color + rgb(1, 0.95, 0.85) * glint(at, sun)

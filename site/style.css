@@ -6,11 +6,10 @@
   --ink: #2e1209;
   --paper: #fff4e0;
   --on-sand: var(--ink);
-  --halo: 0 0 4px #e6ab6e, 0 0 8px #e6ab6e;
   --lifted: 0 2px 12px #4a1a0a55;
 }
 
-main.after-dark { --on-sand: var(--paper); --halo: none; }
+main.after-dark { --on-sand: var(--paper); }
 
 dialog { background: var(--paper); color: var(--ink); }
 html, body { height: 100%; overflow: hidden; background: #d99558; }

@@ -75,9 +75,8 @@ view Page() {
       <Icon name={icons.crosshair}/>
     </div>
     <Readout/>
-    <Key/>
     if session.followed is some(who) { <Card who={who}/> }
-    <Toolbar/>
+    <Toolbar><Key/></Toolbar>
     <tooltips.Tooltips/>
     if @has_gpu == false {
       <p class="alert">"This page needs a browser that has WebGPU."</p>

@@ -1,5 +1,5 @@
 import shading { Vec2, direction }
-import test_tabs { TestColor, becomes_true, css, open_tab, wait }
+import test_tabs { BrowserTab, TestColor, becomes_true, css, open_tab, wait }
 import extra/gestures
 import ./desert/food { Insect }
 import ./desert/forager { Activity }
@@ -204,11 +204,10 @@ test "on a narrow phone, the card doesn't cover the tally" {
   expect tally.x + tally.width <= tab.bounding_box(css("aside")).x
 }
 
-test "in a window of any usual size, each panel fits and none covers another" {
-  set_time_limit(180s)
-  tab = Visit().tab
+fn expect_panels_to_fit(tab: BrowserTab) {
   for (width, height) in [(320, 568), (360, 700), (568, 320), (896, 480), (1280, 800)] {
     tab.resize(width, height)
+    expect not tab.overflows_horizontally(css("aside"))
     boxes = [css(".readout"), css("aside"), css(".key"), css("footer p"), css(".buttons")].map(
       panel => tab.bounding_box(panel)
     )
@@ -222,6 +221,25 @@ test "in a window of any usual size, each panel fits and none covers another" {
       }
     }
   }
+}
+
+test "in a window of any usual size, each panel fits and none covers another" {
+  set_time_limit(180s)
+  expect_panels_to_fit(Visit().tab)
+}
+
+test "the panels still fit with a carried ant's card, the call for shade and a finger's buttons" {
+  set_time_limit(360s)
+  var visit = Visit(has_touch_screen: each(true, false))
+  visit.carry(43, vec2(-70, 120))
+  expect outlook_of(visit) == "Likely to faint without shade"
+  expect_panels_to_fit(visit.tab)
+
+  visit.skip_until(world => world.tally.perished == 1)
+  visit.tab.click("1 ant needs shade!")
+  visit.tab.press("3")
+  expect outlook_of(visit).starts_with("Lost in")
+  expect_panels_to_fit(visit.tab)
 }
 
 // Spreads two fingers and closes them again, which leaves the view as it was.

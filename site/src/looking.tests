@@ -11,9 +11,10 @@ const ticks_per_frame = 6
 pub data Visit { tab: BrowserTab, twin: World, camera: Camera }
 
 // The GPU is drawn in software, so the window is small, and it's only drawn for a look.
-pub fn Visit.new(width: Int = 640, height: Int = 400) -> Visit {
+pub fn Visit.new(width: Int = 640, height: Int = 400, has_touch_screen: Bool = false) -> Visit {
   tab = open_blank_tab()
   tab.add_gpu()
+  if has_touch_screen { tab.add_touch_screen() }
   tab.resize(width, height)
   tab.set_frame_rate(5)
   tab.visit("/")

@@ -29,7 +29,12 @@ li::before { content: ""; width: 1.6rem; border-top: 2px solid; }
   .readout { top: 0.6rem; left: 0.75rem; max-width: calc(100vw - 13.5rem); font-size: 0.75rem; }
   h1 { font-size: 0.9rem; }
   .clock { font-size: 1.6rem; }
-  .key { inset: auto 0 6rem; display: flex; flex-wrap: wrap; justify-content: center; gap: 0 0.6rem; font-size: 0.7rem; }
+  .key { position: static; display: flex; flex-wrap: wrap; justify-content: center; gap: 0 0.6rem; font-size: 0.7rem; }
   li { gap: 0.25rem; }
   li::before { width: 0.75rem; }
+}
+
+/* On a phone that's held sideways, the card reaches down beside the key. */
+@media (height < 24rem) {
+  .key { justify-self: start; justify-content: start; max-width: calc(100vw - 13.5rem); margin-left: 0.75rem; }
 }

@@ -3,10 +3,15 @@ footer { position: fixed; inset: auto 0 0.9rem; display: grid; justify-items: ce
 button { padding-inline: 0.75rem; border-radius: 2rem; color: var(--ink); }
 button[aria-pressed="true"] { background: var(--ink); color: var(--paper); }
 
-p { margin: 0 0.5rem; color: var(--on-sand); font: italic 1.05rem var(--font-heading); text-align: center; text-shadow: var(--halo); }
+/* The hint has a solid ground, so that no track crosses its words. */
+p { margin: 0 0.5rem; padding: 0.1em 0.7em; border-radius: 0.8em; background: var(--paper); color: var(--ink); font: italic 1.05rem var(--font-heading); text-align: center; }
 
 @media (width < 36rem) {
   p { font-size: 0.8rem; }
   button { padding-inline: 0.6rem; }
   button[aria-pressed="false"] span { display: none; }
+}
+
+@media (width < 23rem) {
+  button { padding-inline: 0.45rem; }
 }

@@ -44,8 +44,10 @@ fn operate(control: Control) {
   }
 }
 
-pub view Toolbar() {
+// In a small window, `children` stand on top of the hint, however many lines that takes.
+pub view Toolbar(children: view()) {
   <footer>
+    children()
     <p>{hint(pointer.tool)}</p>
     <div class="buttons">
       <Button control={:lift} is_on={pointer.tool == :lift}>

@@ -314,3 +314,19 @@ fn Forager.face_forward(edit self) {
   @heading = ground.angle_of(@place() - @came_from)
   @paces += 1
 }
+
+// An outlook rests on this: unless she's hunting, no food and no chance make any difference to her.
+pub fn ignores_food_and_chance(
+  worker: Forager,
+  today: Day,
+  shade: Shade,
+  foods: (Food, Food),
+  rngs: (Rng, Rng),
+) -> ProofOnly<Bool> {
+  claim if not laws.hunts_in_this_tick(worker, today) { result }
+
+  var one = worker, other = worker, meals = foods, chances = rngs
+  one.tick(today, shade, edit meals.0, edit chances.0)
+  other.tick(today, shade, edit meals.1, edit chances.1)
+  proof_only(identical(one, other))
+}

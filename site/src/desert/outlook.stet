@@ -29,6 +29,16 @@ pub type Course {
 pub type Outlook = foreseen(Course) | likely_home | likely_faint
 
 pub fn of(world: World, id: Int) -> Outlook? {
+  spec her = world.foragers[id]
+  claim (result is none) == (not her.is_out() or not her.ant.was_carried or world.wind?.rider == id)
+
+  // A hunter is never promised a time, and the rule of thumb turns at 60 steps.
+  claim if her.ant.errand == :foraging and world.day.is_noon() { result is not some(:foreseen(_)) }
+  spec east = her.ant.at.x - her.ant.reckoning.sum.x
+  spec south = her.ant.at.y - her.ant.reckoning.sum.y
+  claim if result is some(:likely_home) { east * east + south * south <= 6000 * 6000 }
+  claim if result is some(:likely_faint) { east * east + south * south > 6000 * 6000 }
+
   worker = world.foragers[id]
   if not worker.ant.was_carried or world.wind?.rider == id { return none }
 
@@ -78,11 +88,18 @@ fn fate_of(worker: Forager, had_fainted: Bool) -> Fate {
 
 pub fn Course.ticks(self) -> Int { @way.size - 1 }
 
-pub fn Course.seconds(self) -> Int { @ticks().ceil_div(ticks_per_second) }
+pub fn Course.seconds(self) -> Int {
+  claim (result - 1) * 30 < @ticks() <= result * 30
+
+  @ticks().ceil_div(ticks_per_second)
+}
 
 // Of the ants that need shade, this is the one with least time left. While the page is paused, one
 // that has just been shaded still counts, but she has more time than any that's going to be lost.
 pub fn most_urgent(world: World) -> Int? {
+  claim (result is none) == every worker in world.foragers { worker.ant.heat < 176_000 }
+  claim if result is some(id) { world.foragers[id].ant.heat == 176_000 }
+
   var needy = List<Int>()
   for id, worker in world.foragers {
     if worker.needs_shade() { needy.push(id) }

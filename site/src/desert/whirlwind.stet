@@ -48,7 +48,10 @@ pub fn Whirlwind.tick(edit self, edit foragers: [Forager], in_hand: Int?) {
         and after.ant.was_carried
         and (if @rider == id { after.activity == :carried } else { laws.is_on_sand(after) })
     } else if @rider == id {
-      in_hand != id and before.activity is :wandering | :returning and laws.is_lifted(before, after)
+      in_hand != id
+        and not before.ant.was_carried
+        and before.activity is :wandering | :returning
+        and laws.is_lifted(before, after)
     } else {
       identical(after, before)
     }

@@ -99,6 +99,11 @@ pub fn World.tick(edit self) {
     }
   }
 
+  // No whirlwind takes an ant that's carried already, and so spoils her outlook.
+  claim if @wind?.rider is some(id) and old @wind?.rider != id {
+    not (old @foragers)[id].ant.was_carried
+  }
+
   // Newcomers take the next unused numbers, and skip none.
   claim are_numbered_on(old @foragers, @foragers, old @last_number, @last_number)
 
@@ -157,7 +162,10 @@ fn World.move_foragers(edit self) {
     has_moved(before, @foragers[id], @in_hand == id, @day, @shade)
   }
 
+  claim are_numbered_on(old @foragers, @foragers, old @last_number, @last_number)
+
   for id, edit worker in @foragers {
+    invariant are_numbered_on(old @foragers, @foragers, old @last_number, @last_number)
     invariant every done in 0..id {
       has_moved((old @foragers)[done], @foragers[done], @in_hand == done, @day, @shade)
     }

@@ -22,7 +22,9 @@ pub fn Camera.bounds(self) -> Camera2d {
 }
 
 // The middle of the window stays over the colony's range, so the viewer can't get lost.
-pub fn Camera.pan_to(edit self, place: Vec2) { @center = place.max(-ground.range).min(ground.range) }
+pub fn Camera.pan_to(edit self, place: Vec2) {
+  @center = place.max(-ground.range).min(ground.range)
+}
 
 // Zooms by `growth`, and slides the sand that was under one pixel to another.
 pub fn Camera.drag(edit self, from: Vec2, to: Vec2, growth: F32) {

@@ -202,6 +202,13 @@ pub fn Forager.would_hunt(self, today: Day) -> Bool {
   minded.ant.errand == :foraging
 }
 
+// How she would be after a tick with no food about. An outlook is made of these.
+pub fn Forager.after_tick_alone(self, today: Day, shade: Shade) -> Forager {
+  var later = self, no_food = Food([]), unused_rng = random.new(0)
+  later.tick(today, shade, edit no_food, edit unused_rng)
+  later
+}
+
 fn Forager.reconsider(edit self, today: Day) {
   claim (@ant.errand == :foraging) == laws.hunts_in_this_tick(old self, today)
 
@@ -313,20 +320,4 @@ fn Forager.face_forward(edit self) {
   if @place() == @came_from { return }
   @heading = ground.angle_of(@place() - @came_from)
   @paces += 1
-}
-
-// An outlook rests on this: unless she's hunting, no food and no chance make any difference to her.
-pub fn ignores_food_and_chance(
-  worker: Forager,
-  today: Day,
-  shade: Shade,
-  foods: (Food, Food),
-  rngs: (Rng, Rng),
-) -> ProofOnly<Bool> {
-  claim if not laws.hunts_in_this_tick(worker, today) { result }
-
-  var one = worker, other = worker, meals = foods, chances = rngs
-  one.tick(today, shade, edit meals.0, edit chances.0)
-  other.tick(today, shade, edit meals.1, edit chances.1)
-  proof_only(identical(one, other))
 }

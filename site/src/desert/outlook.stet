@@ -1,9 +1,7 @@
 // What will become of a carried ant if the viewer does nothing more. It's found by letting a copy
 // of her live on, by the same tick that she will. It's only for the viewer, and no ant goes by it.
-import random
 import shading { Vec2 }
 import ./day { Day, ticks_per_second }
-import ./food { Food }
 import ./forager { Forager }
 import ./shade { Shade }
 import ./world { World }
@@ -66,13 +64,12 @@ pub fn renew(edit ahead: Outlook?, world: World, id: Int, ticks: Int) {
 // Goes on to her fate or to the two minutes' end, and returns false if she would hunt first. No
 // whirlwind takes a carried ant, and she pays no heed to her sisters, so she can be taken alone.
 fn Course.extend(edit self, shade: Shade) -> Bool {
-  var no_food = Food([]), unused_rng = random.new(0)
   while @fate == :still_out and @ticks() < ticks_ahead {
     @today.advance()
     if @worker.would_hunt(@today) { return false }
 
     had_fainted = @worker.ant.errand == :fainted
-    @worker.tick(@today, shade, edit no_food, edit unused_rng)
+    @worker = @worker.after_tick_alone(@today, shade)
     @way.push(@worker.place())
     @fate = fate_of(@worker, had_fainted)
   }

@@ -104,6 +104,13 @@ pub fn World.tick(edit self) {
     not (old @foragers)[id].ant.was_carried
   }
 
+  // And one that's on the sand does in this tick what her outlook foresaw for it.
+  claim every id, before in old @foragers {
+    if before.ant.was_carried and @in_hand != id {
+      goes_as_foreseen(before, @foragers[id], @day, @shade)
+    }
+  }
+
   // Newcomers take the next unused numbers, and skip none.
   claim are_numbered_on(old @foragers, @foragers, old @last_number, @last_number)
 
@@ -129,6 +136,17 @@ spec fn are_numbered_on(before: [Forager], after: [Forager], last_before: Int, l
     and every number in last_before + 1..=last {
       any worker in after { worker.number == number }
     }
+}
+
+// Unless she's hunting, she does just what a copy of her would do alone, whatever food, chance and
+// her sisters do. So she goes in, or is lost, just when the copy would.
+spec fn goes_as_foreseen(before: Forager, after: Forager, today: Day, shade: Shade) -> Bool {
+  if not laws.is_on_sand(before) or laws.hunts_in_this_tick(before, today) { return true }
+
+  alone = before.after_tick_alone(today, shade)
+  if alone.ant.errand == :home { return not after.is_out() and after.number == before.number }
+  if alone.has_perished() { return after.number != before.number }
+  identical(after, alone)
 }
 
 fn World.blow(edit self) {
@@ -163,8 +181,15 @@ fn World.move_foragers(edit self) {
   }
 
   claim are_numbered_on(old @foragers, @foragers, old @last_number, @last_number)
+  claim every id, before in old @foragers {
+    @in_hand == id or goes_as_foreseen(before, @foragers[id], @day, @shade)
+  }
 
   for id, edit worker in @foragers {
+    invariant every done in 0..id {
+      @in_hand == done or goes_as_foreseen((old @foragers)[done], @foragers[done], @day, @shade)
+    }
+
     invariant are_numbered_on(old @foragers, @foragers, old @last_number, @last_number)
     invariant every done in 0..id {
       has_moved((old @foragers)[done], @foragers[done], @in_hand == done, @day, @shade)
@@ -175,7 +200,10 @@ fn World.move_foragers(edit self) {
       continue
     }
 
+    spec before = worker
     worker.tick(@day, @shade, edit @food, edit @rng)
+    prove laws.hunts_in_this_tick(before, @day)
+      or identical(worker, before.after_tick_alone(@day, @shade))
     @tracks.record(u8(id), worker)
     if worker.ant.errand == :home {
       if worker.has_morsel { @tally.gathered += 1 }
@@ -187,6 +215,7 @@ fn World.move_foragers(edit self) {
     }
 
     prove worker.ant.errand != :home
+    prove goes_as_foreseen(before, worker, @day, @shade)
   }
 }
 

@@ -791,6 +791,23 @@ test "the card says how far she has been carried on this outing, and a tap isn't
   expect visit.tab.is_visible("Looking for food") and error_of(visit).is_empty()
 }
 
+test "an ant that's dragged due south and back to just where she was is out by 0 steps" {
+  set_time_limit(180s)
+  visit = Visit(width: 1280, height: 800)
+  visit.tab.click("Pause")
+  start = visit.twin.foragers[43].place()
+  visit.point_at(start)
+  visit.tab.pointer_down()
+  for (south, words) in [
+    (F32(60), ["60 steps", "Likely to find the nest"]),
+    (F32(61), ["61 steps", "Likely to faint without shade"]),
+    (F32(0), ["0 steps", "Likely to find the nest"]),
+  ] {
+    visit.point_at(start + vec2(0, south))
+    expect [error_of(visit)[3], outlook_of(visit)] == words
+  }
+}
+
 // ## Her outlook
 
 fn outlook_of(visit: Visit) -> Text { visit.tab.texts(css(".outlook")).join("") }

@@ -41,6 +41,13 @@ These hold for every ant, in each tick of the world that the page runs, and thro
 
 **Who's who**
 - An ant that was out is only found indoors, as the same ant, by walking in at the door. She only gives way to another if she lay at 53.6 °C, and never through a ride or the hand. That the card goes by this is only tested.
+- No two ants have the same number, and a replacement takes the next unused one.
+
+**Her error and her outlook**
+- Her error is her real place less her sum. It's zero until she's carried. Walking never changes it, and each ride adds just the way that she was moved.
+- An ant has an outlook just if she's out, has been carried on this outing and isn't in a whirlwind. At noon, one that's hunting is never given a time. Where the rule of thumb is given, it turns at 60 steps.
+- In each tick, a carried ant that's on the sand, not held and not hunting does exactly what a copy of her would do alone, whatever food, chance and her sisters do. She goes in, or is lost, just when the copy would, and no whirlwind takes her. An outlook is made of such ticks. Stringing them into a time and a way is only tested.
+- The call for shade finds an ant that lies at 53.6 °C, whenever there is one. Which of them it picks is only tested.
 
 **The hand**
 - Taking hold of an ant and letting her go, without a drag, doesn't change her place, her sum, her heat or what she's doing, and doesn't count as carrying her. While she's held she keeps still, and no whirlwind picks her up.
@@ -63,21 +70,21 @@ These hold for every ant, in each tick of the world that the page runs, and thro
 - She goes back to a meal that she has found, and each morsel is counted once. Her count toward 1,200 misses no step.
 - Her run home is straight, and her search widens around the place where the nest would have been.
 - She faints at 53.6 °C. Shade or the nest's doorway revives her. Without them she's lost after 40 seconds, and another takes her place.
-- A replacement takes the next unused number, from 45. "Follow the next ant" goes by places in the colony, so it comes to her where it came to the ant that was lost.
+- The first replacement is Forager 45, and a new day doesn't start the numbers again. "Follow the next ant" goes by places in the colony, so it comes to her where it came to the ant that was lost.
 - A whirlwind carries its rider some way, and sets her down.
 - The card only speaks of turning back while she's out and has yet to. It does so again if she cools off and takes up the hunt anew.
 - The card never passes one ant off as another. When the followed ant is lost, her card keeps her name and says only "Lost to the heat", and nothing on the sand is marked for her or her replacement. It stays so until the viewer closes it or follows an ant. If none is out, "Follow the next ant" leaves that card up, and follows the first to set out. The loss of any other ant leaves the card alone.
 - A held ant's card says what she was doing.
 - A pinch only moves the view, whichever tool is chosen. Each tool works from the keyboard as it does from a pointer.
-- The picture and the words. Tests open the page on a software GPU, look for the nest, ants, tracks, insects, shade, whirlwind, diagram and night, read the clock, the tally and the card, and see that no panel covers another. It hasn't been run on a real GPU.
+- The picture and the words. Tests open the page on a software GPU, look for the nest, dunes, ants, tracks, insects, shade, whirlwind, diagram, way ahead and night, read the clock, the tally and the card, and see that no panel covers another. That the hint's ground hides the tracks was only looked at. It hasn't been run on a real GPU.
 
-**Her error and her outlook**
+**What the viewer is shown of a carry**
 - Once the followed ant has been carried on this outing, by hand or whirlwind, "Carried" is her real place less her sum, and "So she's out by" is its length, rounded up. Rides add up, and can cancel.
 - Her outlook is what will happen if the viewer does nothing more, with the shade as it stands, the changing sun and the night. Once her hunt is over, it's whichever comes first of "Home in", "Faints in" and "Lost in", or else "Still out in 2 minutes". Those are the desert's seconds, rounded up, whatever Hurry does. Her way is drawn that far, with a mark where she'll faint, and it all comes true to the tick.
-- A hunt can't be foreseen. While she's hunting, or if she'd take up the hunt again first, no way is drawn. She's then "Likely to find the nest" if she's out by 60 steps or less, and otherwise "Likely to faint without shade", and a dashed blue circle of 60 steps is drawn round where she thinks home is. **That's a rule of thumb,** and promises nothing.
-- For an ant in the hand, the outlook is for letting go here and now. It keeps up with the drag and the shade, even while paused. A whirlwind's rider has the two rows, but no outlook until she lands. An ant that's uncarried, indoors or lost to the heat has none of this.
+- A hunt can't be foreseen. While she's hunting, or if she'd take up the hunt again first, no way is drawn. She's then "Likely to find the nest" if she's out by 60 steps or less, and otherwise "Likely to faint without shade", and a dashed blue circle of 60 steps is drawn round where she thinks home is. **That's a rule of thumb,** and promises nothing. In one trial of 58 hunters, all got home from 50 steps out, about half from 60, and one in twelve from 70.
+- For an ant in the hand, the outlook is for letting go here and now, so a hunter that's held past dusk is given a time. It keeps up with the drag and the shade, even while paused. A whirlwind's rider has the two rows, but no outlook until she lands. An ant that's uncarried, indoors or lost to the heat has none of this.
 - Looking ahead changes nothing, and no ant goes by what the viewer is shown. The same acts give the same noon, whichever ant is followed.
-- Of the ants that "1 ant needs shade!" counts, that button follows the one with least time left, or the lowest number on a tie. It pans to put her as near the middle as the view allows, and leaves the tool, the zoom and the pause alone.
+- Of the ants that "1 ant needs shade!" counts, that button follows the one with least time left, or the lowest number on a tie. One that won't be lost as the shade stands, as when she has been shaded during a pause, comes after any that will. It pans to put her as near the middle as the view allows, and leaves the tool, the zoom and the pause alone.
 
 ## The code
 It's in site/src. Each folder uses only those above it here.
@@ -85,7 +92,7 @@ It's in site/src. Each folder uses only those above it here.
 | Folder | What it has |
 |-|-|
 | rules/ | One ant's steps, sum and heat, in whole numbers, with the claims. Start with ant.stet. |
-| desert/ | What the ants choose to do, and their food, shade and weather. world.stet moves it all, 30 times a second, and laws.stet says what its claims let a tick do to an ant. |
+| desert/ | What the ants choose to do, and their food, shade and weather. world.stet moves it all, 30 times a second, and laws.stet says what its claims let a tick do to an ant. outlook.stet looks ahead, and nothing else in the folder uses it. |
 | picture/ | The shaders. scene.stet draws the layers in order. There are no images or meshes. |
 | page/ | The page's state, the pointer and keys, the buttons and the words. |
 

@@ -1,4 +1,5 @@
-// The words that are written on the sand: the time, the day's tally, and the key to the tracks.
+// The words that are written on the sand: the time, the day's tally, the call for shade, and the
+// key to the tracks.
 import ./session
 
 pub view Readout() {

@@ -58,7 +58,7 @@ These hold for every ant, in each tick of the world that the page runs, and thro
 - They take the sun's strength and the time of dusk as given, and also the conversion between grains and the floats in which shade and the pointer are placed. Those are tested, and who's in shade is compared with a plain count of grains.
 - That an ant stays under 46 °C rests on how slowly the sun grows, so it's only tested. So is the moment at which she gives up a detour, and that she doesn't do so too soon.
 - They take the shade as they find it. What a tap does to the stalks is only tested, and a ninth stalk or a move of the frond does leave the old place bare.
-- They end at `World`'s methods. That the page calls the right ones at the right places, and tells a tap from a drag, is only tested.
+- They end at `World`'s methods and a fresh outlook. That the page calls the right ones at the right places, tells a tap from a drag, and keeps the outlook up to date from frame to frame, is only tested.
 
 ### Only tested
 - Ants set out, wander far and come home. Left alone, the hottest of them reaches 43 °C to within 0.1 °C in every minute of the noon, and their range shrinks toward twelve.

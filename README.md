@@ -7,6 +7,7 @@ Silver ants forage on sand that's too hot to hold a scent, so each adds up her s
 - **Shade** the sand with a palm frond, to lure hot ants or revive one that has fainted.
 - **Tap an ant,** with Lift chosen, to see her arithmetic without disturbing her. A ruler points to where she thinks home is, and a red circle shows how far she could run on the heat margin that she has left. She turns back when it reaches her.
 - **See what a carry costs her.** Once she has been carried, her card says how far out she is and what will become of her, and her way is drawn ahead of her. Move her or the shade, even while paused, to find what would save her.
+- **Press "Put her back"** on her card to undo every carry of this outing, a whirlwind's too, unless she's already too hot to get home.
 - **Press "1 ant needs shade!"** to go to the ant that has least time left.
 
 Drag the sand to pan, and scroll or pinch to zoom. With a keyboard, Tab to the sand, aim with Shift and the arrows, and press Enter to use the tool. `?` lists the keys. It needs a browser that has WebGPU.
@@ -14,6 +15,9 @@ Drag the sand to pan, and scroll or pinch to zoom. With a keyboard, Tab to the s
     stet run      # serves it at http://127.0.0.1:8080
     stet prove    # proves the claims
     stet test     # runs the tests, which draw in software and take a few minutes
+
+## A question for the owner
+**Should an ant that's too hot to get home be put back?** She would then count as uncarried, with no outlook, and yet faint or be lost. That breaks the rule that an uncarried ant never faints, and cooling her would break the rule that handling never changes her heat. So both rules stand, and her card says "Too hot to put back" until shade has cooled her enough.
 
 ## The rules
 
@@ -85,6 +89,13 @@ These hold for every ant, in each tick of the world that the page runs, and thro
 - For an ant in the hand, the outlook is for letting go here and now, so a hunter that's held past dusk is given a time. It keeps up with the drag and the shade, even while paused. A whirlwind's rider has the two rows, but no outlook until she lands. An ant that's uncarried, indoors or lost to the heat has none of this.
 - Looking ahead changes nothing, and no ant goes by what the viewer is shown. The same acts give the same noon, whichever ant is followed.
 - Of the ants that "1 ant needs shade!" counts, that button follows the one with least time left, or the lowest number on a tie. One that won't be lost as the shade stands, as when she has been shaded during a pause, comes after any that will. It pans to put her as near the middle as the view allows, and leaves the tool, the zoom and the pause alone.
+
+**Putting her back**
+- "Put her back" moves a carried ant to just where her sum says she is, and she counts as uncarried from then on. The two rows go, with her outlook, what was drawn for it and the button. A whirlwind may take her again, and a later carry is counted afresh.
+- She keeps her sum, her heat and her morsel. A hunter hunts on, and any other ant makes for home, even one that was searching or had fainted. If she hasn't walked since she was first lifted, she goes on with just what she was doing, such as resting.
+- It isn't offered while she's in the hand or a whirlwind. Nor is it if a straight run home under the fiercest sun, 0.016 °C a step, would bring her to 53.6 °C. One that got hot by searching may still pass 46 °C on her way.
+- It touches no other ant, nor the clock, the tally or the shade, and leaves no track. She stays the followed ant, and the view, the tool, the pause and Hurry stay as they were. It works while paused, with any tool, and from the keyboard, whose focus stays in the card.
+- The key calls the dashed blue circle "as far as she can search".
 
 ## The code
 It's in site/src. Each folder uses only those above it here.

@@ -13,7 +13,8 @@ const nest_sight = 10
 // seen the nest and gone toward it so far that it could no longer get back by its sum.
 pub type Errand = foraging | homing | searching | fainted | home
 
-// `at` is where the ant really is, which it has no way to know.
+// `at` is where the ant really is, which it has no way to know. One that has been put back no
+// longer counts as carried.
 pub type Ant {
   pub readonly at: Offset,
   pub readonly reckoning: Reckoning,
@@ -149,4 +150,22 @@ pub fn Ant.carry_to(edit self, place: Offset) {
 
   @was_carried = true
   @at = place
+}
+
+// An ant that counts as uncarried never faints, so one that's too hot for the run has to stay as it
+// is.
+pub fn Ant.can_be_put_back(self) -> Bool { @was_carried and can_get_back(@reckoning.sum, @heat) }
+
+// Undoes every ride.
+pub fn Ant.put_back(edit self) {
+  require @can_be_put_back()
+  claim @error() == grid.zero and not @was_carried
+
+  // It keeps its sum and its heat, and only changes its errand if it was lost.
+  claim identical(@reckoning, old @reckoning) and @heat == old @heat
+  claim @errand == (if old @errand is :searching | :fainted { :homing } else { old @errand })
+
+  @at = @reckoning.sum
+  @was_carried = false
+  if @errand is :searching | :fainted { @errand = :homing }
 }

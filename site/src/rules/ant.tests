@@ -74,3 +74,32 @@ test "the estimate adds up the walking, and leaves out the carrying" (events: Li
     expect ant.reckoning.sum == Offset { x: east_total, y: south_total }
   }
 }
+
+test "a searching ant that's put back stops searching, and runs to the real nest" {
+  var ant = walked_east(40)
+  ant.carry_to(Offset { x: 4000, y: 9000 })
+  ant.head_home()
+  for _ in 0..40 { ant.advance(none, 100, :open_sand) }
+  for _ in 0..25 { ant.advance(east, 100, :open_sand) }
+  expect ant.errand == :searching
+
+  ant.put_back()
+  expect ant.at == Offset { x: 2500, y: 0 } and not ant.can_be_put_back()
+  for _ in 0..25 { ant.advance(none, 100, :open_sand) }
+  expect ant.errand == :home
+}
+
+test "the hottest ant that can be put back gets home under the fiercest sun, and no hotter would" {
+  var ant = Ant()
+  ant.carry_to(Offset { x: 0, y: 9000 })
+  wait_in(edit ant, :open_sand, 1499)
+  for _ in 0..100 { ant.advance(east, 100, :open_sand) }
+
+  var hotter = copy ant
+  wait_in(edit hotter, :open_sand, 1)
+  expect hotter.heat + 100 * 160 == 176_000 and not hotter.can_be_put_back()
+
+  ant.put_back()
+  for _ in 0..100 { ant.advance(none, 160, :open_sand) }
+  expect ant.errand == :home and ant.heat == 175_900
+}

@@ -42,9 +42,12 @@ pub type Activity =
   | carried
   | fainted
 
+type ActivityOnSand = Activity where it is not :indoors | :carried
+
 // `came_from` is where she was a tick ago, and `paces` counts her steps since she left the nest.
 // `has_given_up` is set once a detour has proved too risky, until she has been in shade.
-// `number` is what the viewer knows her by.
+// `number` is what the viewer knows her by. `interrupted` is what she was doing when she was first
+// lifted, until she walks again.
 pub type Forager {
   pub readonly number: Int,
   pub readonly ant: Ant,
@@ -58,11 +61,13 @@ pub type Forager {
   spiral: Spiral,
   ticks_to_wait: Int,
   ticks_scorched: Int = 0,
+  interrupted: ActivityOnSand? = none,
 }
   // She only perishes of lying at 53.6 °C.
   claim @ticks_scorched == 0 or @ant.heat == heat.fainting
-  // Only the passing of time changes her sum, her heat or her errand. Handling her never does.
-  claim every pub method except [tick] { laws.knows_the_same(old self, self) }
+  // Only the passing of time changes her sum, her heat or her errand. Handling her never does,
+  // but that putting her back ends her search or her faint.
+  claim every pub method except [tick, put_back] { laws.knows_the_same(old self, self) }
   // Nothing that happens to her makes her another ant.
   claim every pub method { @number == old @number }
 
@@ -112,6 +117,7 @@ pub fn Forager.stand_still(edit self) { @came_from = @place() }
 pub fn Forager.lift(edit self) {
   claim laws.is_lifted(old self, self)
 
+  if not @ant.was_carried { @interrupted = ActivityOnSand.of(@activity) }
   @ant.carry_to(@ant.at)
   @came_from = @place()
   @activity = :carried
@@ -120,14 +126,26 @@ pub fn Forager.lift(edit self) {
 pub fn Forager.carry_to(edit self, place: Vec2) {
   claim identical(@ant.reckoning, old @ant.reckoning)
 
-  @ant.carry_to(ground.in_grains(place))
   @lift()
+  @ant.carry_to(ground.in_grains(place))
+  @stand_still()
 }
 
 pub fn Forager.set_down(edit self) {
   claim identical(@ant, old @ant)
 
   if @activity == :carried { @activity = usual_activity(@ant.errand) }
+}
+
+// If she's ever lost again, her search starts from its middle.
+pub fn Forager.put_back(edit self) {
+  require @ant.can_be_put_back()
+  claim if old @ant.errand != :home { laws.is_put_back(old self, self) }
+
+  @ant.put_back()
+  @stand_still()
+  @activity = @interrupted.take() else usual_activity(@ant.errand)
+  @spiral = Spiral(@wander.bearing)
 }
 
 table usual_activity(errand: Errand) -> Activity {
@@ -183,6 +201,7 @@ pub fn Forager.tick(edit self, today: Day, shade: Shade, edit food: Food, edit r
   if not @is_out() and today.is_noon() { @ticks_to_wait -= 1 }
   if @activity == :carried or (not @is_out() and @ticks_to_wait >= 0) { return }
 
+  @interrupted = none
   @reconsider(today)
   (activity, wish) = @decide(today, shade, food, edit rng)
   @activity = activity

@@ -41,6 +41,21 @@ pub spec fn is_lifted(before: Forager, after: Forager) -> Bool {
     and after.activity == :carried
 }
 
+// She's on the sand, just where she thinks she is, and counts as uncarried. She knows the same,
+// except that she's no longer lost.
+pub spec fn is_put_back(before: Forager, after: Forager) -> Bool {
+  is_on_sand(after)
+    and after.ant.at == before.ant.reckoning.sum
+    and not after.ant.was_carried
+    and identical(after.ant.reckoning, before.ant.reckoning)
+    and after.number == before.number
+    and after.ant.heat == before.ant.heat
+    and after.ant.errand == (if before.ant.errand == :foraging { :foraging } else { :homing })
+    and after.has_morsel == before.has_morsel
+    and after.has_given_up == before.has_given_up
+    and after.paces == before.paces
+}
+
 // ## Her heat
 
 // A stalk takes 0.038 °C off her and a shadow 0.026 °C, and otherwise the sun adds its heat. The

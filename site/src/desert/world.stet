@@ -49,7 +49,8 @@ pub type World {
   claim every worker in @foragers { worker.ant.errand != :home and not worker.has_perished() }
   claim every worker in @foragers { worker.is_out() or laws.is_fresh(worker) }
   // Nothing that the viewer does changes what an ant knows, or touches one that isn't in hand.
-  claim every pub method except [tick, run_for] {
+  // Putting one back has claims of its own.
+  claim every pub method except [tick, run_for, put_back] {
     @foragers.size == old @foragers.size and every id, before in old @foragers {
       laws.knows_the_same(before, @foragers[id])
         and (old @in_hand == id or identical(@foragers[id], before))
@@ -279,4 +280,45 @@ pub fn World.set_down(edit self) {
   claim every id, worker in old @foragers { identical(@foragers[id].ant, worker.ant) }
 
   if @in_hand.take() is some(id) { @foragers[id].set_down() }
+}
+
+// ## Putting her back
+
+// She has been carried on this outing, and neither the hand nor a whirlwind has her now.
+pub fn World.has_landed(self, id: Int) -> Bool {
+  @foragers[id].ant.was_carried and @in_hand != id and @wind?.rider != id
+}
+
+pub fn World.can_put_back(self, id: Int) -> Bool {
+  // Only an ant that a run home under the fiercest sun would bring to 53.6 °C is refused.
+  spec her = @foragers[id].ant
+  spec is_free = @in_hand != id and @wind?.rider != id
+  spec is_too_hot = her.heat + max(her.reckoning.sum.steps(), 1) * 160 >= 176_000
+  claim result == (her.was_carried and is_free and not is_too_hot)
+
+  // So no ant is refused before she's lost.
+  claim if her.was_carried and is_free and her.errand is :foraging | :homing { result }
+
+  @has_landed(id) and @foragers[id].ant.can_be_put_back()
+}
+
+pub fn World.put_back(edit self, id: Int) {
+  claim if (old self).can_put_back(id) {
+    laws.is_put_back((old @foragers)[id], @foragers[id])
+  } else {
+    identical(self, old self)
+  }
+
+  // An ant that has been put back is right about where home is, and isn't left lost or in a faint.
+  claim if (old self).can_put_back(id) {
+    her = @foragers[id].ant
+    her.at == her.reckoning.sum and her.errand is :foraging | :homing
+  }
+
+  // No other ant is touched, nor the clock, the tally, the shade, the tracks or anything else.
+  claim identical(self, World { ..old self, foragers: @foragers })
+  claim @foragers.size == old @foragers.size
+  claim every other, before in old @foragers { other == id or identical(@foragers[other], before) }
+
+  if @can_put_back(id) { @foragers[id].put_back() }
 }

@@ -462,3 +462,159 @@ test "with the frond over a stalk, every ant that stops to cool does so at the s
 test "with the frond 50 steps from a stalk, ants rest under each as they always have" {
   expect rests_with_frond_at(vec2(130, 50)) == (1397, 2842)
 }
+
+// ## Putting her back
+
+fn run_to(edit world: World, clock: Str) {
+  while world.day.clock() != clock { world.tick() }
+}
+
+fn roll_call(world: World) -> List<(Vec2, Vec2, Int, Activity)> {
+  world.foragers.map(worker => (worker.place(), worker.sum(), worker.ant.heat, worker.activity))
+}
+
+// Lets her run until she's indoors, and gives what she did on the way.
+fn see_her_in(edit world: World, id: Int) -> List<Activity> {
+  who = world.identify(id)
+  var doings = List<Activity>()
+  while world.foragers[id].is_out() {
+    if doings.last() != world.foragers[id].activity { doings.push(world.foragers[id].activity) }
+    world.tick()
+  }
+
+  expect not world.has_lost(who)
+  doings
+}
+
+test "a hunter that's put back goes in on time, and the noon still brings 522 morsels" {
+  set_time_limit(120s)
+  var world = World.opening()
+  expect not world.can_put_back(last)
+  world.pick_up(world.foragers[last].place(), 1)
+  world.carry_to(vec2(-70, 120))
+  expect not world.can_put_back(last)
+  world.set_down()
+
+  world.put_back(last)
+  expect world.foragers[last].place().map(shading.round) == vec2(85, 53)
+  expect see_her_in(edit world, last) == [:wandering, :returning]
+  expect world.day.clock() == "11:55:45"
+  run_to(edit world, "Dawn")
+  expect world.tally == Tally { gathered: 522 }
+}
+
+test "whatever an ant is doing, drags that are undone at once leave the desert as it was" (
+  seed: u8,
+  spots: [(i8, i8); 2],
+) {
+  set_time_limit(120s)
+  var world = busy_desert(seed)
+  for activity in [Activity.wandering, :returning, :detouring, :cooling] {
+    while world.foragers.all(worker => worker.activity != activity or worker.ant.was_carried) {
+      world.tick()
+    }
+
+    id = world.foragers.find_where(
+      worker => worker.activity == activity and not worker.ant.was_carried
+    ) else panic("the loop waited for her")
+    var untouched = copy world
+    world.pick_up(world.foragers[id].place(), 0.01)
+    for (x, y) in spots { world.carry_to(vec2(F32(x), F32(y))) }
+    world.set_down()
+    world.put_back(id)
+    expect world.foragers[id].activity == activity
+
+    world.tick()
+    untouched.tick()
+    expect roll_call(world) == roll_call(untouched) and world.tracks == untouched.tracks
+  }
+}
+
+test "an ant that has walked since her ride doesn't go back to the rest that it interrupted" {
+  var world = busy_desert(3)
+  while world.foragers[1].activity != :cooling or world.foragers[1].ant.heat > 20_000 {
+    world.tick()
+  }
+
+  expect world.foragers[1].has_morsel
+  drag(edit world, 1, vec2(0, 600))
+  world.run_for(1)
+  drag(edit world, 1, vec2(600, 0))
+  world.put_back(1)
+  expect world.foragers[1].activity == :returning
+}
+
+// Forager 44 is 90 steps out, and has been searching for eight seconds.
+fn as_she_searches() -> World {
+  var world = as_she_turns_back()
+  drag(edit world, last, world.foragers[last].place() + vec2(0, 90))
+  while world.foragers[last].activity != :searching { world.tick() }
+  world.run_for(8)
+  world
+}
+
+test "a searching ant that's put back runs straight in, and the move leaves no track" {
+  var world = as_she_searches()
+  world.put_back(last)
+  her = copy world.foragers[last]
+  expect her.place() == her.sum() and her.came_from == her.place() and her.ant.at.steps() > 20
+
+  expect see_her_in(edit world, last) == [:returning]
+  expect world.tracks.marks.all(mark => (mark.to - mark.from).length() < 5)
+}
+
+test "an ant that's put back from a search, and lost again, begins a new spiral" {
+  var world = as_she_searches()
+  world.put_back(last)
+  drag(edit world, last, world.foragers[last].place() + vec2(0, 90))
+  while world.foragers[last].activity != :searching { world.tick() }
+  for _ in 0..ticks_per_second {
+    world.tick()
+    expect world.foragers[last].sum().length() < 15
+  }
+}
+
+test "a fainted ant can't be put back until shade has cooled her enough for the run" {
+  var world = as_she_searches()
+  while world.foragers[last].activity != :fainted { world.tick() }
+  before = roll_call(world)
+  world.put_back(last)
+  expect roll_call(world) == before
+
+  world.shade.frond = world.foragers[last].place()
+  while not world.can_put_back(last) { world.tick() }
+  expect world.foragers[last].activity == :fainted
+  world.shade.frond = none
+  world.put_back(last)
+  expect see_her_in(edit world, last) == [:returning]
+}
+
+test "whatever the viewer has done, an ant that's put back gets home, unless she's carried again" (
+  scene: Scene,
+  seconds: u8,
+) {
+  set_time_limit(240s)
+  var world = busy_desert(scene.seed)
+  world.day.tick = [0, day.noon_ticks / 2, day.noon_ticks - 700][Int(scene.hour)]
+  for meddling in scene.meddlings {
+    meddle(edit world, meddling)
+    world.run_for(seconds / 24)
+  }
+
+  world.set_down()
+  var on_their_way = List<Int>()
+  for id in 0..forager_count {
+    if world.can_put_back(id) { on_their_way.push(id) }
+    world.put_back(id)
+  }
+
+  while not on_their_way.is_empty() {
+    for id in on_their_way {
+      her = world.foragers[id]
+      expect her.place() == her.sum() and her.activity is not :searching | :fainted
+    }
+
+    world.tick()
+    on_their_way.retain(id => world.foragers[id].is_out() and world.wind?.rider != id)
+  }
+}

@@ -3,6 +3,7 @@ import test_tabs { BrowserTab, TestColor, becomes_true, css, open_tab, wait }
 import extra/gestures
 import ./desert/food { Insect }
 import ./desert/forager { Activity }
+import ./desert/outlook
 import ./page/pointer { Tool }
 import ./rules/heat
 import ./looking { Visit, is_clear_of_ants, is_sand, is_silver }
@@ -205,7 +206,10 @@ test "on a narrow phone, the card doesn't cover the tally" {
 }
 
 fn expect_panels_to_fit(tab: BrowserTab) {
-  for (width, height) in [(320, 568), (360, 700), (568, 320), (896, 480), (1280, 800)] {
+  for (width, height) in [
+    (320, 568), (360, 700), (568, 320), (640, 360), (844, 390), (740, 416), (896, 480), (960, 512),
+    (1280, 800),
+  ] {
     tab.resize(width, height)
     expect not tab.overflows_horizontally(css("aside"))
     boxes = [css(".readout"), css("aside"), css(".key"), css("footer p"), css(".buttons")].map(
@@ -232,13 +236,13 @@ test "the panels still fit with a carried ant's card, the call for shade and a f
   set_time_limit(360s)
   var visit = Visit(has_touch_screen: each(true, false))
   visit.carry(43, vec2(-70, 120))
-  expect outlook_of(visit) == "Likely to faint without shade"
+  expect outlook_of(visit) == "Likely to faint without shade" and visit.tab.is_visible(put_back)
   expect_panels_to_fit(visit.tab)
 
   visit.skip_until(world => world.tally.perished == 1)
   visit.tab.click("1 ant needs shade!")
   visit.tab.press("3")
-  expect outlook_of(visit).starts_with("Lost in")
+  expect outlook_of(visit).starts_with("Lost in") and visit.tab.is_visible(too_hot)
   expect_panels_to_fit(visit.tab)
 }
 
@@ -305,7 +309,7 @@ test "whatever the tool and wherever it begins, a pinch changes nothing that a t
 test "the page explains itself" {
   tab = open_tab("/")
   tab.click("About the ants")
-  expect tab.is_visible("Ants that count")
+  expect tab.is_visible("Ants that count") and tab.has_text(css("dialog"), "Put her back")
   tab.click("Back to the sand")
   expect not tab.is_visible("Ants that count")
 }
@@ -968,4 +972,201 @@ test "the call for shade follows the ant with least time left, and only pans the
   visit.tab.press_in("1 ant needs shade!", "enter")
   expect visit.tab.is_visible("Forager 32") and outlook_of(visit) == "Lost in 39 s"
   expect error_of(visit) == ["Carried", "19 west, 58 north", "So she's out by", "61 steps"]
+}
+
+// ## Putting her back
+
+const put_back = "Put her back"
+
+fn whole_card(visit: Visit) -> List<Text> { visit.tab.texts(css("aside")) }
+
+// Presses the button in the page, and does the same in its twin.
+fn put_her_back(edit visit: Visit, id: Int) {
+  visit.tab.click(put_back)
+  visit.twin.put_back(id)
+}
+
+// Draws a frame of the paused page.
+fn draw_paused(visit: Visit) {
+  visit.tab.set_gpu_drawing(true)
+  wait(200ms)
+  visit.tab.set_gpu_drawing(false)
+}
+
+// Plays until she's indoors, and gives what her card said that she did on the way.
+fn play_her_in(visit: Visit) -> List<Text> {
+  visit.tab.click("Pause")
+  var doings = List<Text>()
+  expect becomes_true(60s, () => {
+    doing = visit.tab.texts(css("aside p"))[0]
+    if doings.last() != doing { doings.push(doing) }
+    doing == "Resting in the nest"
+  })
+
+  doings[..doings.size - 1]
+}
+
+test "a drag is undone by one press, which is only offered once she's let go" {
+  set_time_limit(720s)
+  visit = Visit(width: 960, height: 600)
+  (tab, her) = (visit.tab, visit.twin.foragers[43])
+  tab.click("Pause")
+  before = tab.screen()
+  visit.tap(her.place())
+  expect not tab.is_visible(put_back)
+
+  visit.point_at(her.place())
+  tab.pointer_down()
+  visit.point_at(vec2(-70, 120))
+  expect not tab.is_visible(put_back) and not tab.is_visible(too_hot)
+  tab.pointer_up()
+  draw_paused(visit)
+  expect blue_round(visit, vec2(-70, 120) - her.sum(), 60) > 30
+
+  tab.click(put_back)
+  draw_paused(visit)
+  expect tab.screen() == before
+  expect is_silver(visit.color_at(vec2(85, 53) - direction(her.heading) * 3.3))
+  for home in [vec2(-70, 120) - her.sum(), vec2(0, 0)] { expect blue_round(visit, home, 60) == 0 }
+
+  expect play_her_in(visit) == ["Looking for food", "Running home with nothing"]
+  expect tab.is_visible("11:55:45")
+  tab.click("Hurry")
+  expect becomes_true(3m, () => tab.is_visible("Dawn"))
+  expect tab.is_visible("522 morsels brought home")
+}
+
+test "the keys put her back without using the tool, and the focus stays in the card" {
+  set_time_limit(360s)
+  var visit = visit_at_her_turn()
+  tab = visit.tab
+  visit.carry(43, visit.twin.foragers[43].place() + vec2(0, 90))
+  expect outlook_of(visit) == "Faints in 38 s"
+  some(:foreseen(course)) = outlook.of(visit.twin, 43) else panic("her outlook gives no time")
+  way = [course.way[60], course.way[120], course.way[course.ticks()] + vec2(4, 0)]
+  draw_paused(visit)
+  expect way.all(place => is_magenta(visit.color_at(place)))
+
+  tab.click("Plant")
+  for _ in 0..12 {
+    if not tab.is_focused(put_back) { tab.press("tab") }
+  }
+
+  expect tab.is_focused(put_back)
+  tab.press(each("enter", "space"))
+  expect tab.is_focused(css("aside")) and not tab.is_visible(put_back)
+  expect error_of(visit).is_empty() and outlook_of(visit) == ""
+  expect tab.texts(css("[aria-pressed=true]")) == ["Plant", ""]
+  expect tab.attribute("Pause", "aria-pressed") == "true"
+
+  // The nest is where the old view puts it, and a stalk at the crosshairs would have hidden it.
+  draw_paused(visit)
+  expect not way.any(place => is_magenta(visit.color_at(place)))
+  expect [-3, 0, 3].any(east => visit.color_at(vec2(F32(east), 0)).r < 60)
+
+  expect play_her_in(visit).last() == "Running home with nothing"
+  expect tab.is_visible("11:55:45")
+}
+
+test "one press undoes two carries, and the next is counted afresh" {
+  set_time_limit(180s)
+  var visit = Visit(width: 1280, height: 800)
+  visit.tab.click("Pause")
+  visit.tab.click("Hurry")
+  (start, before) = (visit.twin.foragers[43].place(), whole_card(visit))
+  visit.drag(start, start + vec2(0, 40))
+  visit.drag(start + vec2(0, 40), start + vec2(30, 40))
+  expect error_of(visit)[3] == "50 steps"
+
+  visit.tab.click(put_back)
+  expect whole_card(visit) == before and visit.tab.attribute("Hurry", "aria-pressed") == "true"
+
+  visit.drag(start, start - vec2(20, 0))
+  expect visit.tab.is_visible(put_back) and error_of(visit)[1] == "20 west, 0 south"
+  expect outlook_of(visit) == "Likely to find the nest"
+}
+
+test "a press clears an error of one step" {
+  set_time_limit(180s)
+  visit = Visit(width: 1280, height: 800)
+  visit.tab.click("Pause")
+  (start, before) = (visit.twin.foragers[43].place(), whole_card(visit))
+  visit.drag(start, start + vec2(0, 40))
+  visit.drag(start + vec2(0, 40), start + vec2(0, 0.5))
+  expect error_of(visit)[3] == "1 step"
+  visit.tab.click(put_back)
+  expect whole_card(visit) == before
+}
+
+// Follows Forager 22 through her ride, and pauses on the very tick on which she's set down.
+fn pause_as_she_lands(edit visit: Visit) {
+  visit.skip_until(world => world.wind?.rider == 21)
+  expect visit.tab.is_visible("11:56:02")
+  visit.follow(21)
+  visit.tab.set_frame_rate(30)
+  while visit.tab.is_visible("In the air, counting nothing") {
+    expect not visit.tab.is_visible(put_back) and not visit.tab.is_visible(too_hot)
+    wait(1s / 30)
+  }
+
+  visit.tab.set_frame_rate(5)
+  visit.tab.click("Pause")
+  while visit.twin.wind?.rider == 21 { visit.twin.tick() }
+  expect visit.tab.is_visible("11:56:04") and error_of(visit)[3] == "34 steps"
+}
+
+test "a whirlwind's ride can be undone once she has landed" {
+  set_time_limit(360s)
+  var visit = Visit(width: 1280, height: 800)
+  pause_as_she_lands(edit visit)
+  put_her_back(edit visit, 21)
+  expect visit.twin.foragers[21].place().map(shading.round) == vec2(-47, 65)
+  expect visit.tab.texts(css("dd"))[0] == "47 west, 65 south"
+  expect not play_her_in(visit).has(searching) and visit.tab.is_visible("11:56:19")
+}
+
+const searching = "The nest isn't here. Searching"
+
+test "a whirlwind takes an ant that has been put back, just as it would have" {
+  set_time_limit(360s)
+  var visit = Visit(width: 1280, height: 800)
+  visit.skip_until(world => world.day.clock() == "11:56:00")
+  visit.tab.click("Pause")
+  visit.carry(21, visit.twin.foragers[21].place() + vec2(0, 90))
+  put_her_back(edit visit, 21)
+  visit.tab.click("Pause")
+
+  pause_as_she_lands(edit visit)
+  expect play_her_in(visit).has(searching) and visit.tab.is_visible("11:56:24")
+}
+
+test "the button goes while a carried ant is held, even without a drag" {
+  set_time_limit(180s)
+  var visit = Visit()
+  visit.carry(43, vec2(-70, 60))
+  visit.tab.pointer_down()
+  expect not visit.tab.is_visible(put_back) and not visit.tab.is_visible(too_hot)
+  visit.tab.pointer_up()
+  expect visit.tab.is_visible(put_back)
+}
+
+const too_hot = "Too hot to put back"
+
+test "the card says when she's too hot to put back, until shade has cooled her" {
+  set_time_limit(360s)
+  var visit = Visit(width: 1280, height: 800)
+  tab = visit.tab
+  visit.carry(43, vec2(-70, 120))
+  visit.skip_until(world => world.foragers[43].activity == :searching)
+  expect tab.is_visible(put_back) and not tab.is_visible(too_hot)
+
+  visit.skip_until(world => world.foragers[43].activity == :fainted)
+  expect tab.is_visible(too_hot) and not tab.is_visible(put_back)
+
+  tab.click("Shade")
+  visit.tap(visit.twin.foragers[43].place())
+  wait(3s)
+  tab.click("Pause")
+  tab.click(put_back)
+  expect play_her_in(visit) == ["Running home with nothing"]
 }

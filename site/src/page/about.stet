@@ -13,7 +13,9 @@ pub view About(on.close, children: view()) {
       <p>
         "She can't count a ride. If she's lifted or blown away, she runs to where the nest "
         "ought to be, and searches from there. At 53.6 °C she faints, and needs shade to come round. "
-        "Her card says what will become of her, and what shade would change."
+        "Her card says what will become of her, and what shade would change. "
+        "Its button, “Put her back”, undoes every ride of this outing, unless she's already too "
+        "hot to get home."
       </p>
       <p>
         "Toward twelve the colony's range shrinks, and many locusts lie out of reach. "

@@ -24,6 +24,9 @@ small { display: block; margin-top: 0.4rem; color: inherit; line-height: 1.3; }
 .error { margin-top: 0.6em; padding-top: 0.4em; border-top: 1px solid #e3c193; }
 .outlook { display: block; margin-top: 0.2em; font-variant-numeric: tabular-nums; }
 .grim { color: #b3122a; }
+.put-back { width: 100%; height: auto; margin-top: 0.4em; padding-block: 0.35em; border: 1px solid #c99a5e; background: var(--paper); font: inherit; font-weight: 600; }
+.put-back:hover { background: #f7e0ba; }
+.too-hot { margin-top: 0.2em; font-style: italic; }
 
 .body { --swatch: #cc1a30; }
 .cost { --swatch: var(--ink); }
@@ -32,7 +35,7 @@ dt[class]::before { content: ""; display: inline-block; width: 0.6em; height: 0.
 .gauge { display: flex; height: 0.6em; margin-top: 0.4em; overflow: hidden; border-radius: 1em; background: var(--swatch); }
 .gauge div { flex: none; background: var(--swatch); }
 
-@media (width < 56rem), (height < 30rem) {
+@media (width < 56rem), (height < 32rem) {
   aside { top: 0.5rem; right: 0.5rem; width: 12rem; padding: 0.1rem 0.55rem 0.5rem; font-size: 0.68rem; }
   small { display: none; }
 }

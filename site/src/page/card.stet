@@ -7,8 +7,9 @@ import ../rules/grid { Offset }
 import ../rules/heat
 import ./session
 
+// The card's `tabindex` gives it the focus when a button that had it goes.
 pub view Card(who: Identity) {
-  <aside aria-label="The followed ant">
+  <aside aria-label="The followed ant" tabindex="-1">
     <header>
       <h2>"Forager {who.number}"</h2>
       <button class="ghost icon small" aria-label="Stop following" on.click={session.follow_none()}>
@@ -47,6 +48,11 @@ view Figures(id: Int) {
   }
   if session.ahead is some(ahead) {
     <strong class="outlook" class.grim={is_grim(ahead)}>{foretell(ahead)}</strong>
+  }
+  if session.world.can_put_back(id) {
+    <button class="put-back" on.click={session.put_back(id)}>"Put her back"</button>
+  } else if session.world.has_landed(id) {
+    <div class="too-hot">"Too hot to put back"</div>
   }
 }
 

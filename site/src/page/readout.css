@@ -24,7 +24,7 @@ li::before { content: ""; width: 1.6rem; border-top: 2px solid; }
 }
 .faint::before { content: "!" / ""; background: radial-gradient(circle closest-side, #c80d95 90%, transparent); color: white; font: 700 0.9em/1.2em sans-serif; height: 1.2em; text-align: center; }
 
-@media (width < 56rem), (height < 30rem) {
+@media (width < 56rem), (height < 32rem) {
   /* This leaves room for the card. */
   .readout { top: 0.6rem; left: 0.75rem; max-width: calc(100vw - 13.5rem); font-size: 0.75rem; }
   h1 { font-size: 0.9rem; }

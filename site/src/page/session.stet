@@ -89,6 +89,11 @@ pub fn carry_to(place: Vec2) {
 
 pub fn set_down() { @world.set_down() }
 
+pub fn put_back(id: Int) {
+  @world.put_back(id)
+  look_ahead()
+}
+
 fn follow(chosen: Int?) {
   @followed = chosen.map(id => @world.identify(id))
   @is_waiting_for_next = false

@@ -6,7 +6,7 @@ button[aria-pressed="true"] { background: var(--ink); color: var(--paper); }
 /* The hint has a solid ground, so that no track crosses its words. */
 p { margin: 0 0.5rem; padding: 0.1em 0.7em; border-radius: 0.8em; background: var(--paper); color: var(--ink); font: italic 1.05rem var(--font-heading); text-align: center; }
 
-@media (width < 36rem) {
+@media (width < 36rem), (width < 44rem) and (height < 26rem) {
   p { font-size: 0.8rem; }
   button { padding-inline: 0.6rem; }
   button[aria-pressed="false"] span { display: none; }
@@ -14,4 +14,9 @@ p { margin: 0 0.5rem; padding: 0.1em 0.7em; border-radius: 0.8em; background: va
 
 @media (width < 23rem) {
   button { padding-inline: 0.45rem; }
+}
+
+/* On a phone that's held sideways, a carried ant's card reaches down beside the buttons. */
+@media (height < 26rem) and (width >= 35rem) {
+  footer { right: 12.75rem; }
 }

@@ -211,7 +211,7 @@ fn expect_panels_to_fit(tab: BrowserTab) {
     (1280, 800),
   ] {
     tab.resize(width, height)
-    expect not tab.overflows_horizontally(css("aside"))
+    for panel in [css("aside"), css(".key")] { expect not tab.overflows_horizontally(panel) }
     boxes = [css(".readout"), css("aside"), css(".key"), css("footer p"), css(".buttons")].map(
       panel => tab.bounding_box(panel)
     )
@@ -931,7 +931,8 @@ test "a dashed circle goes with the rule of thumb, and her way and its mark with
   // Her sisters stand on a few of these places.
   expect spiral.size > 20
   expect spiral.count(place => not is_magenta(visit.color_at(place))) <= 3
-  expect visit.tab.texts(css(".key li"))[4..] == ["her way ahead", "where she'll faint"]
+  expect visit.tab.texts(css(".key li"))[4..]
+    == ["her way ahead", "where she'll faint", "as far as she can search"]
 
   visit.tab.click("Stop following")
   visit.look()

@@ -35,7 +35,7 @@ dt[class]::before { content: ""; display: inline-block; width: 0.6em; height: 0.
 .gauge { display: flex; height: 0.6em; margin-top: 0.4em; overflow: hidden; border-radius: 1em; background: var(--swatch); }
 .gauge div { flex: none; background: var(--swatch); }
 
-@media (width < 56rem), (height < 32rem) {
+@media (width < 60rem), (height < 32rem) {
   aside { top: 0.5rem; right: 0.5rem; width: 12rem; padding: 0.1rem 0.55rem 0.5rem; font-size: 0.68rem; }
   small { display: none; }
 }

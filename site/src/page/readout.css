@@ -24,7 +24,10 @@ li::before { content: ""; width: 1.6rem; border-top: 2px solid; }
 }
 .faint::before { content: "!" / ""; background: radial-gradient(circle closest-side, #c80d95 90%, transparent); color: white; font: 700 0.9em/1.2em sans-serif; height: 1.2em; text-align: center; }
 
-@media (width < 56rem), (height < 32rem) {
+/* This is the dashed circle of picture/diagram.stet. */
+.reach::before { height: 1.2em; border: 0; background: repeating-conic-gradient(#0d69e1 0 27deg, transparent 0 45deg); mask: radial-gradient(circle closest-side, transparent calc(100% - 2.5px), black calc(100% - 2px) calc(100% - 0.5px), transparent); }
+
+@media (width < 60rem), (height < 32rem) {
   /* This leaves room for the card. */
   .readout { top: 0.6rem; left: 0.75rem; max-width: calc(100vw - 13.5rem); font-size: 0.75rem; }
   h1 { font-size: 0.9rem; }

@@ -32,5 +32,6 @@ pub view Key() {
     <li class="searching">"searching"</li>
     <li class="ahead">"her way ahead"</li>
     <li class="faint">"where she'll faint"</li>
+    <li class="reach">"as far as she can search"</li>
   </ul>
 }

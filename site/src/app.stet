@@ -65,6 +65,8 @@ view Page() {
       on.pointermove={pointer.move(event)}
       on.pointerup={pointer.release(event)}
       on.pointercancel={pointer.cancel(event)}
+      // A finger's tap would end in a click, on any button that it had just brought up there.
+      on.touchend={event.prevent_default()}
       on.wheel.prevent={pointer.turn_wheel(event)}
     ></canvas>
     <div

@@ -1151,6 +1151,24 @@ test "the button goes while a carried ant is held, even without a drag" {
   expect visit.tab.is_visible(put_back)
 }
 
+test "a finger's tap on a carried ant doesn't press the button that then appears under it" {
+  set_time_limit(180s)
+  var visit = Visit(width: 320, height: 568, has_touch_screen: true)
+  tab = visit.tab
+  tab.click("Pause")
+  visit.carry(43, visit.camera.place_at(vec2(215, 240)))
+  button = tab.bounding_box(put_back)
+  expect button.x < 215.0 < button.x + button.width and button.y < 240.0 < button.y + button.height
+
+  tab.click("Stop following")
+  tab.finger_down(css("canvas"), 215.0, 240.0)
+  tab.finger_up()
+  wait(1s)
+  expect tab.is_visible(put_back)
+  tab.tap(put_back)
+  expect not tab.is_visible(put_back)
+}
+
 const too_hot = "Too hot to put back"
 
 test "the card says when she's too hot to put back, until shade has cooled her" {

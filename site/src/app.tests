@@ -987,8 +987,8 @@ fn put_her_back(edit visit: Visit, id: Int) {
   visit.twin.put_back(id)
 }
 
-// Draws a frame of the paused page.
-fn draw_paused(visit: Visit) {
+// Draws the next frame, and leaves the twin where it is.
+fn draw_frame(visit: Visit) {
   visit.tab.set_gpu_drawing(true)
   wait(200ms)
   visit.tab.set_gpu_drawing(false)
@@ -1021,11 +1021,11 @@ test "a drag is undone by one press, which is only offered once she's let go" {
   visit.point_at(vec2(-70, 120))
   expect not tab.is_visible(put_back) and not tab.is_visible(too_hot)
   tab.pointer_up()
-  draw_paused(visit)
+  draw_frame(visit)
   expect blue_round(visit, vec2(-70, 120) - her.sum(), 60) > 30
 
   tab.click(put_back)
-  draw_paused(visit)
+  draw_frame(visit)
   expect tab.screen() == before
   expect is_silver(visit.color_at(vec2(85, 53) - direction(her.heading) * 3.3))
   for home in [vec2(-70, 120) - her.sum(), vec2(0, 0)] { expect blue_round(visit, home, 60) == 0 }
@@ -1045,7 +1045,7 @@ test "the keys put her back without using the tool, and the focus stays in the c
   expect outlook_of(visit) == "Faints in 38 s"
   some(:foreseen(course)) = outlook.of(visit.twin, 43) else panic("her outlook gives no time")
   way = [course.way[60], course.way[120], course.way[course.ticks()] + vec2(4, 0)]
-  draw_paused(visit)
+  draw_frame(visit)
   expect way.all(place => is_magenta(visit.color_at(place)))
 
   tab.click("Plant")
@@ -1060,13 +1060,18 @@ test "the keys put her back without using the tool, and the focus stays in the c
   expect tab.texts(css("[aria-pressed=true]")) == ["Plant", ""]
   expect tab.attribute("Pause", "aria-pressed") == "true"
 
-  // The nest is where the old view puts it, and a stalk at the crosshairs would have hidden it.
-  draw_paused(visit)
+  // The nest is where the old view puts it.
+  draw_frame(visit)
   expect not way.any(place => is_magenta(visit.color_at(place)))
   expect [-3, 0, 3].any(east => visit.color_at(vec2(F32(east), 0)).r < 60)
 
   expect play_her_in(visit).last() == "Running home with nothing"
   expect tab.is_visible("11:55:45")
+
+  // A stalk at the crosshairs would be green by now, and would shade the sand round the nest.
+  draw_frame(visit)
+  expect visit.color_at(vec2(2, 0)).g < visit.color_at(vec2(2, 0)).r + 30
+  expect List.filled_by(8, k => visit.color_at(direction(F32(k) * 0.8) * 12)).count(is_sand) >= 4
 }
 
 test "one press undoes two carries, and the next is counted afresh" {

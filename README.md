@@ -22,13 +22,13 @@ Drag the sand to pan, and scroll or pinch to zoom. With a keyboard, Tab to the s
 ## The rules
 
 ### Proved
-These hold for every ant, in each tick of the world that the page runs, and through all that the viewer's hand or a whirlwind does to her. Her places and steps are whole numbers of grains, with 100 to a full step.
+These hold for every ant, in each tick of the world that the page runs, and through all that the viewer or a whirlwind does to her. Her places and steps are whole numbers of grains, with 100 to a full step.
 
 **Her sum**
 - Her estimate of home is exactly the sum of the steps that she has walked since she left the nest. On the sand she moves by at most one step in a tick, and counts just that step.
 - She only starts again from zero in the nest, after she has come within a step of the real one with her hunt over, or in place of an ant that lay at 53.6 °C.
 - Being carried, by the hand or by a whirlwind, doesn't change her estimate, her heat or whether she has turned back. Nothing else counts as carrying her.
-- An ant that hasn't been carried is right about where home is, and never gets lost or faints, even if shade lures her away and then vanishes.
+- An ant that hasn't been carried, or has been put back since, is right about where home is, and never gets lost or faints, even if shade lures her away and then vanishes.
 
 **Turning back**
 - Heat turns her back on the first step at which her estimated return would use up her margin, and on no earlier one, whether or not she has been carried. The margin is what's left below 43 °C, and the estimate is her distance in steps times the heat that the sun now adds to a step.
@@ -48,14 +48,20 @@ These hold for every ant, in each tick of the world that the page runs, and thro
 - No two ants have the same number, and a replacement takes the next unused one.
 
 **Her error and her outlook**
-- Her error is her real place less her sum. It's zero until she's carried. Walking never changes it, and each ride adds just the way that she was moved.
-- An ant has an outlook just if she's out, has been carried on this outing and isn't in a whirlwind. At noon, one that's hunting is never given a time. Where the rule of thumb is given, it turns at 60 steps.
+- Her error is her real place less her sum. It's zero until she's carried. Walking never changes it, each ride adds just the way that she was moved, and putting her back makes it zero again.
+- An ant has an outlook just if she's out, has been carried on this outing and not put back since, and isn't in a whirlwind. At noon, one that's hunting is never given a time. Where the rule of thumb is given, it turns at 60 steps.
 - In each tick, a carried ant that's on the sand, not held and not hunting does exactly what a copy of her would do alone, whatever food, chance and her sisters do. She goes in, or is lost, just when the copy would, and no whirlwind takes her. An outlook is made of such ticks. Stringing them into a time and a way is only tested.
 - The call for shade finds an ant that lies at 53.6 °C, whenever there is one. Which of them it picks is only tested.
 
 **The hand**
 - Taking hold of an ant and letting her go, without a drag, doesn't change her place, her sum, her heat or what she's doing, and doesn't count as carrying her. While she's held she keeps still, and no whirlwind picks her up.
 - An ant that's dragged moves to where she's taken, and lands there. The hand touches no other ant, and can't take one from a whirlwind. No ant is in the air unless one of those two has her.
+
+**Putting her back**
+- She can be put back just if she counts as carried, neither the hand nor a whirlwind has her, and a straight run home under the fiercest sun, 0.016 °C a step, wouldn't bring her to 53.6 °C. Only an ant that's searching or has fainted is ever too hot. A press that's refused changes nothing.
+- She's then on the sand, just where her sum says she is, and counts as uncarried. So she's right about where home is, has no outlook, and neither gets lost nor faints unless she's carried again.
+- She keeps her number, her sum, her heat and her morsel. A hunter is still a hunter, and any other ant is homeward bound, even one that was searching or had fainted.
+- It touches no other ant, nor the clock, the tally, the shade, the food, the whirlwind or the tracks.
 
 ### Where the proofs stop
 - They say nothing of a call that panics, as one would for a sum of 30 million steps. That a step is at most 102 grains long is checked on every call, and isn't proved of the steering.
@@ -85,17 +91,16 @@ These hold for every ant, in each tick of the world that the page runs, and thro
 **What the viewer is shown of a carry**
 - Once the followed ant has been carried on this outing, by hand or whirlwind, "Carried" is her real place less her sum, and "So she's out by" is its length, rounded up. Rides add up, and can cancel.
 - Her outlook is what will happen if the viewer does nothing more, with the shade as it stands, the changing sun and the night. Once her hunt is over, it's whichever comes first of "Home in", "Faints in" and "Lost in", or else "Still out in 2 minutes". Those are the desert's seconds, rounded up, whatever Hurry does. Her way is drawn that far, with a mark where she'll faint, and it all comes true to the tick.
-- A hunt can't be foreseen. While she's hunting, or if she'd take up the hunt again first, no way is drawn. She's then "Likely to find the nest" if she's out by 60 steps or less, and otherwise "Likely to faint without shade", and a dashed blue circle of 60 steps is drawn round where she thinks home is. **That's a rule of thumb,** and promises nothing. In one trial of 58 hunters, all got home from 50 steps out, about half from 60, and one in twelve from 70.
-- For an ant in the hand, the outlook is for letting go here and now, so a hunter that's held past dusk is given a time. It keeps up with the drag and the shade, even while paused. A whirlwind's rider has the two rows, but no outlook until she lands. An ant that's uncarried, indoors or lost to the heat has none of this.
+- A hunt can't be foreseen. While she's hunting, or if she'd take up the hunt again first, no way is drawn. She's then "Likely to find the nest" if she's out by 60 steps or less, and otherwise "Likely to faint without shade", and a dashed blue circle of 60 steps is drawn round where she thinks home is. The key calls it "as far as she can search". **That's a rule of thumb,** and promises nothing. In one trial of 58 hunters, all got home from 50 steps out, about half from 60, and one in twelve from 70.
+- For an ant in the hand, the outlook is for letting go here and now, so a hunter that's held past dusk is given a time. It keeps up with the drag and the shade, even while paused. A whirlwind's rider has the two rows, but no outlook until she lands. An ant that's uncarried, put back, indoors or lost to the heat has none of this.
 - Looking ahead changes nothing, and no ant goes by what the viewer is shown. The same acts give the same noon, whichever ant is followed.
 - Of the ants that "1 ant needs shade!" counts, that button follows the one with least time left, or the lowest number on a tie. One that won't be lost as the shade stands, as when she has been shaded during a pause, comes after any that will. It pans to put her as near the middle as the view allows, and leaves the tool, the zoom and the pause alone.
 
-**Putting her back**
-- "Put her back" moves a carried ant to just where her sum says she is, and she counts as uncarried from then on. The two rows go, with her outlook, what was drawn for it and the button. A whirlwind may take her again, and a later carry is counted afresh.
-- She keeps her sum, her heat and her morsel. A hunter hunts on, and any other ant makes for home, even one that was searching or had fainted. If she hasn't walked since she was first lifted, she goes on with just what she was doing, such as resting.
-- It isn't offered while she's in the hand or a whirlwind. Nor is it if a straight run home under the fiercest sun, 0.016 °C a step, would bring her to 53.6 °C. One that got hot by searching may still pass 46 °C on her way.
-- It touches no other ant, nor the clock, the tally or the shade, and leaves no track. She stays the followed ant, and the view, the tool, the pause and Hurry stay as they were. It works while paused, with any tool, and from the keyboard, whose focus stays in the card.
-- The key calls the dashed blue circle "as far as she can search".
+**What follows "Put her back"**
+- The two rows go, with her outlook, what was drawn for it and the button. She goes on to reach the nest, and the move leaves no track. A whirlwind may take her again, a later carry is counted afresh, and a later search begins a new spiral.
+- If she hasn't walked since she was first lifted, she goes on with just what she was doing, such as resting. Otherwise the move ends a rest or a detour, as any move does.
+- She has been carried, so 46 °C isn't promised for her. She keeps the heat of any search.
+- She stays the followed ant, and the view, the tool, the pause and Hurry stay as they were. The button works while paused, with any tool, and from the keyboard, whose focus stays in the card. A finger's tap that brings up her card doesn't press it.
 
 ## The code
 It's in site/src. Each folder uses only those above it here.

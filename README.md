@@ -17,26 +17,28 @@ Drag the sand to pan, and scroll or pinch to zoom. With a keyboard, Tab to the s
     stet test     # runs the tests, which draw in software and take a few minutes
 
 ## A question for the owner
-**Should an ant that's too hot to get home be put back?** She would then count as uncarried, with no outlook, and yet faint or be lost. That breaks the rule that an uncarried ant never faints, and cooling her would break the rule that handling never changes her heat. So both rules stand, and her card says "Too hot to put back" until shade has cooled her enough.
+**Should an ant that's too hot to get home be put back?** She would then count as uncarried, with no outlook, and yet faint or be lost to the heat. That breaks the rule that an uncarried ant never faints, and cooling her would break the rule that handling never changes her heat. So both rules stand, and her card says "Too hot to put back" until shade has cooled her enough.
 
 ## The rules
 
 ### Proved
 These hold for every ant, in each tick of the world that the page runs, and through all that the viewer or a whirlwind does to her. Her places and steps are whole numbers of grains, with 100 to a full step.
 
+A tick is a thirtieth of a second, the time of one step. An ant *hunts* until she turns back, and is then *homeward*. If her sum runs out and the nest isn't there, she's *searching*. One that lies too long at 53.6 °C is *lost* to the heat, and another takes her place.
+
 **Her sum**
 - Her estimate of home is exactly the sum of the steps that she has walked since she left the nest. On the sand she moves by at most one step in a tick, and counts just that step.
-- She only starts again from zero in the nest, after she has come within a step of the real one with her hunt over, or in place of an ant that lay at 53.6 °C.
+- Her sum is only wiped when she goes indoors, which takes coming within a step of the real nest with her hunt over. A replacement starts from zero too.
 - Being carried, by the hand or by a whirlwind, doesn't change her estimate, her heat or whether she has turned back. Nothing else counts as carrying her.
-- An ant that hasn't been carried, or has been put back since, is right about where home is, and never gets lost or faints, even if shade lures her away and then vanishes.
+- An ant that hasn't been carried, or has been put back since, is right about where home is. She never has to search, never faints and is never lost, even if shade lures her away and then vanishes.
 
 **Turning back**
-- Heat turns her back on the first step at which her estimated return would use up her margin, and on no earlier one, whether or not she has been carried. The margin is what's left below 43 °C, and the estimate is her distance in steps times the heat that the sun now adds to a step.
-- She also turns back when she has food, at dusk, or once she has counted 1,200 steps, and for no other reason. She only hunts again by cooling off until she has margin to spare.
-- Once she has turned back, each step takes at least one off her estimate, until she sees the nest or her sum is zero. The one exception is a detour, which she can only begin above 39 °C, and only keep up while there's shade that's within 70 steps, and nearer than she thinks home is.
-- Her forecast is the card's "Body" plus "Return adds", whether or not she has been carried. A homeward ant takes no step of a detour on open sand that brings it to 45.5 °C, and running back along her sum doesn't raise it, though a growing sun does.
-- Once she has given up a detour, she runs straight home, and begins no other until she has been in shade or is lost. The night doesn't count as shade for this.
-- Within ten steps of the real nest, a homeward or lost ant walks straight to it and goes in, whatever her sum says.
+- Heat turns her back on the first step at which her estimated return would use up her margin, and on no earlier one, whether or not she has been carried. The margin is what's left below 43 °C, and her estimated return is how many steps away she thinks home is, times the heat that the sun now adds to a step.
+- She also turns back when she has food, at dusk, or once she has counted 1,200 steps, and for no other reason. She only hunts again if she's cooling off and has margin to spare.
+- Once she has turned back, each step brings her a step nearer to where she thinks home is, until she sees the nest or her sum is zero. The one exception is a detour to shade. She can only begin one above 39 °C, and only keep it up while some shade is both within 70 steps and nearer than she thinks home is.
+- Her forecast is how hot she expects to get home: the card's "Body" plus "Return adds". On open sand, a homeward ant takes no step of a detour that brings it to 45.5 °C, whether or not she has been carried. Running back along her sum doesn't raise it, though a growing sun does.
+- Once she has given up a detour as too risky, she runs home, and begins no other until she has been in shade or is searching. The night doesn't count as shade for this. If the shade is just taken away, she hasn't given up, and can be lured again.
+- Within ten steps of the real nest, a homeward or searching ant walks to it, whatever her sum says, and goes in unless she faints first.
 
 **Shade**
 - Shade never adds heat.
@@ -44,35 +46,39 @@ These hold for every ant, in each tick of the world that the page runs, and thro
 - Where patches overlap, an ant cools at least as fast as the best of them would cool her. Nor do the night or the nest's doorway slow that.
 
 **Who's who**
-- An ant that was out is only found indoors, as the same ant, by walking in at the door. She only gives way to another if she lay at 53.6 °C, and never through a ride or the hand. That the card goes by this is only tested.
+- An ant only gets indoors by walking in at the door. She's only replaced if she lay at 53.6 °C, and never while the hand or a whirlwind has her. That the card goes by this is only tested.
 - No two ants have the same number, and a replacement takes the next unused one.
 
 **Her error and her outlook**
 - Her error is her real place less her sum. It's zero until she's carried. Walking never changes it, each ride adds just the way that she was moved, and putting her back makes it zero again.
-- An ant has an outlook just if she's out, has been carried on this outing and not put back since, and isn't in a whirlwind. At noon, one that's hunting is never given a time. Where the rule of thumb is given, it turns at 60 steps.
+- Her outlook is what her card says will become of her. She has one just if she's out, has been carried on this outing and not put back since, and isn't in a whirlwind.
+- At noon, a hunter's outlook never gives a time. An outlook with no time is a guess, which is "Likely to find the nest" just if she's out by 60 steps or less. That the guess comes true isn't proved, and it often doesn't.
 - In each tick, a carried ant that's on the sand, not held and not hunting does exactly what a copy of her would do alone, whatever food, chance and her sisters do. She goes in, or is lost, just when the copy would, and no whirlwind takes her. An outlook is made of such ticks. Stringing them into a time and a way is only tested.
-- The call for shade finds an ant that lies at 53.6 °C, whenever there is one. Which of them it picks is only tested.
+- The call for shade picks an ant that lies at 53.6 °C, whenever there is one. Which of them it picks is only tested, and she may lie beyond the view's reach.
 
 **The hand**
 - Taking hold of an ant and letting her go, without a drag, doesn't change her place, her sum, her heat or what she's doing, and doesn't count as carrying her. While she's held she keeps still, and no whirlwind picks her up.
 - An ant that's dragged moves to where she's taken, and lands there. The hand touches no other ant, and can't take one from a whirlwind. No ant is in the air unless one of those two has her.
 
 **Putting her back**
-- She can be put back just if she counts as carried, neither the hand nor a whirlwind has her, and a straight run home under the fiercest sun, 0.016 °C a step, wouldn't bring her to 53.6 °C. Only an ant that's searching or has fainted is ever too hot. A press that's refused changes nothing.
-- She's then on the sand, just where her sum says she is, and counts as uncarried. So she's right about where home is, has no outlook, and neither gets lost nor faints unless she's carried again.
+- She can be put back just if she counts as carried, neither the hand nor a whirlwind has her, and she isn't too hot. A press that's refused changes nothing.
+- She's too hot if a straight run home would bring her to 53.6 °C under the fiercest sun, 0.016 °C a step, even when the real sun is milder. That only happens to an ant that's searching or has fainted.
+- Once put back, she's on the sand, just where her sum says she is, and counts as uncarried. So she's right about where home is, has no outlook, and won't search or faint unless she's carried again.
 - She keeps her number, her sum, her heat and her morsel. A hunter is still a hunter, and any other ant is homeward bound, even one that was searching or had fainted.
-- It touches no other ant, nor the clock, the tally, the shade, the food, the whirlwind or the tracks.
+- Putting her back touches no other ant, nor the clock, the tally, the shade, the food, the whirlwind or the tracks.
 
 ### Where the proofs stop
 - They say nothing of a call that panics, as one would for a sum of 30 million steps. That a step is at most 102 grains long is checked on every call, and isn't proved of the steering.
 - They take the sun's strength and the time of dusk as given, and also the conversion between grains and the floats in which shade and the pointer are placed. Those are tested, and who's in shade is compared with a plain count of grains.
-- That an ant stays under 46 °C rests on how slowly the sun grows, so it's only tested. So is the moment at which she gives up a detour, and that she doesn't do so too soon.
+- That an ant stays under 46 °C rests on how slowly the sun grows, so it's only tested. So is her giving up a risky detour at all, and not too soon. The proofs alone would let her waver.
+- They prove that each step of a run home is a step nearer. That the run is straight is only tested.
+- That she only stops to cool off in shade, and that a move ends a rest or a detour, are only tested.
 - They take the shade as they find it. What a tap does to the stalks is only tested, and a ninth stalk or a move of the frond does leave the old place bare.
-- They end at `World`'s methods and a fresh outlook. That the page calls the right ones at the right places, tells a tap from a drag, and keeps the outlook up to date from frame to frame, is only tested.
+- They cover the desert, and not the page. It's only tested that a press does the right thing at the right place and takes the nearest ant, that a tap is told from a drag, that the card shows her own figures, and that her outlook is kept up to date.
 
 ### Only tested
 - Ants set out, wander far and come home. Left alone, the hottest of them reaches 43 °C to within 0.1 °C in every minute of the noon, and their range shrinks toward twelve.
-- From 39 °C an ant does detour to shade that's in sight, and makes straight for it, unless she's homeward bound and home is nearer than that shade's far side, even from under the frond. She stays until she's down to 36 °C. A lost ant holds out until 46 °C before she detours.
+- From 39 °C an ant does detour to shade that's in sight, and makes straight for it, unless she's homeward bound and home is nearer than that shade's far side, even from under the frond. She stays until she's down to 36 °C. A searching ant holds out until 46 °C before she detours.
 - A stalk is covered if it's within 32 steps of the frond's middle. An ant that has come under the frond to cool goes on to the nearest covered stalk, without leaving the shade, and rests there, whichever was placed first. One that's at a stalk keeps to it, even an uncovered one whose shade she meets on the way, and one that has fainted lies still.
 - If her hunt ends on the way to shade, she goes home instead, unless the shade is less than three quarters as far. So shade that stays put doesn't draw her past 43.1 °C.
 - A homeward ant gives up a detour, or doesn't begin it, just when its next step on open sand would bring her forecast to 45.5 °C. Shade that's put over her still cools her, and she may rest in it. So however the shade is moved, an ant that nobody has carried stays under 46 °C, with the one exception below.

@@ -618,3 +618,23 @@ test "whatever the viewer has done, an ant that's put back gets home, unless she
     on_their_way.retain(id => world.foragers[id].is_out() and world.wind?.rider != id)
   }
 }
+
+// ## Keeping still
+
+// This frond puts her resting place half way between two grains.
+test "Forager 43 neither moves nor turns while she rests under a frond 168 west and 89 south" {
+  var world = World.opening()
+  world.shade.frond = vec2(-168.01596, 88.602165)
+  while world.foragers[42].activity != :cooling { world.tick() }
+  expect world.day.clock() == "11:55:36"
+
+  resting = copy world.foragers[42]
+  while world.foragers[42].activity == :cooling {
+    her = world.foragers[42]
+    expect (her.place(), her.heading, her.sum(), her.paces)
+      == (resting.place(), resting.heading, resting.sum(), resting.paces)
+    world.tick()
+  }
+
+  expect world.foragers[42].activity == :wandering and world.day.clock() == "11:55:40"
+}

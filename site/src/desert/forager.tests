@@ -543,3 +543,37 @@ test "a covered stalk has no say in whether a homeward ant seeks shade" {
   trial.run_until(_ => true)
   expect trial.worker.activity == activity
 }
+
+// ## Keeping still
+
+fn somewhere_near(edit rng: Rng, place: Vec2, steps: F32) -> Vec2 {
+  place + direction(ground.any_angle(edit rng)) * ground.any_between(edit rng, 0, steps)
+}
+
+// Rounding only goes wrong at a few places in a thousand, so each run tries a hundred.
+test "in any crowd of shade, an ant that has come to rest stays there and keeps still" (seed: u32) {
+  set_time_limit(240s)
+  var rng = random.new(seed)
+  hot = wanting_shade(each(Errand.foraging, :homing, :searching), ground.any_angle(edit rng))
+  for _ in 0..100 {
+    var trial = copy hot
+    middle = somewhere_near(edit rng, vec2(1200, 0), 1000)
+    trial.worker.carry_to(middle)
+    trial.worker.set_down()
+    trial.shade.frond = somewhere_near(edit rng, middle, 30)
+    for _ in 0..rng.between(0, 8) {
+      trial.shade.plant_or_pull(somewhere_near(edit rng, middle, 40))
+    }
+
+    trial.run_until(worker => worker.activity == :cooling)
+
+    resting = copy trial.worker
+    for _ in 0..5 {
+      trial.run_until(_ => true)
+      her = trial.worker
+      expect her.activity == :cooling
+      expect (her.place(), her.heading, her.sum(), her.paces)
+        == (resting.place(), resting.heading, resting.sum(), resting.paces)
+    }
+  }
+}

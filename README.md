@@ -45,6 +45,9 @@ A tick is a thirtieth of a second, the time of one step. An ant *hunts* until sh
 - In each tick on the sand, unless she's held, she cools by 0.038 °C within 14 steps of a stalk, and otherwise by 0.026 °C within 32 steps of the frond's middle, at night, or if she has fainted within ten steps of the nest. Anywhere else the sun adds its heat. She stays between 36 and 53.6 °C.
 - Where patches overlap, an ant cools at least as fast as the best of them would cool her. Nor do the night or the nest's doorway slow that.
 
+**Resting**
+- From the tick on which she comes to rest in shade, she keeps her place, her heading and her sum, and counts no steps. That lasts until she gives up the rest for her hunt, her search or her run home, or she's carried, or the shade changes.
+
 **Who's who**
 - An ant only gets indoors by walking in at the door. She's only replaced if she lay at 53.6 °C, and never while the hand or a whirlwind has her. That the card goes by this is only tested.
 - No two ants have the same number, and a replacement takes the next unused one.

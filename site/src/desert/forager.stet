@@ -8,7 +8,7 @@ import ./day { Day }
 import ./food { Food }
 import ./ground
 import ./laws
-import ./shade { Shade }
+import ./shade { Patch, Shade }
 import ./spiral { Spiral }
 import ./wander { Wander }
 
@@ -24,6 +24,9 @@ const reckless = 95_000
 
 // She aims to one side of a patch's middle, so a step may bring her only this much nearer its edge.
 const least_gain = 0.75
+
+// A perch is seldom on a whole grain, so she's on it once she's within this part of a step.
+const perch_radius = 0.05
 
 // With enough shade she could hunt for ever, so she gives up after this many steps.
 const most_paces = 1200
@@ -197,6 +200,12 @@ pub fn Forager.tick(edit self, today: Day, shade: Shade, edit food: Food, edit r
     is_shaded or old @ant.errand == :fainted
   }
 
+  // She only comes to rest on her perch, and keeps still there until the shade moves it.
+  claim if @activity == :cooling { @is_on_perch(shade) }
+  claim if old @activity == :cooling and (old self).is_on_perch(shade) and is_shaded {
+    laws.keeps_still(old self, self)
+  }
+
   @came_from = @place()
   if not @is_out() and today.is_noon() { @ticks_to_wait -= 1 }
   if @activity == :carried or (not @is_out() and @ticks_to_wait >= 0) { return }
@@ -209,6 +218,10 @@ pub fn Forager.tick(edit self, today: Day, shade: Shade, edit food: Food, edit r
   prove laws.takes_heat(old self, self, today, shade)
   @ticks_scorched = if @ant.heat == heat.fainting { @ticks_scorched + 1 } else { 0 }
   @face_forward()
+
+  // Her last step to a perch may bring her nearer to other shade, and then she has farther to go.
+  if @activity == :cooling and not @is_on_perch(shade) { @activity = :detouring }
+
   if @ant.errand == :foraging and food.bite(@place()) { @take_morsel_home() }
 }
 
@@ -268,7 +281,8 @@ fn Forager.decide(
   if @ant.errand != :foraging and @ant.sees_nest() { return (:returning, @ant.at.step_back()) }
   if @wanted_perch(shade) is some(perch) {
     way = perch - @place()
-    step = ground.step_along(way)
+    is_settled = @activity == :cooling and way.length() < perch_radius
+    step = if is_settled { grid.zero } else { ground.step_along(way) }
     if is_at_risk and @forecast_after(step, today, shade) >= reckless { @has_given_up = true }
     if not @has_given_up {
       return (if way.length() < 1 { :cooling } else { :detouring }, step)
@@ -314,6 +328,15 @@ fn Forager.wanted_perch(self, shade: Shade) -> Vec2? {
   if @ant.errand == :homing and not is_shade_sooner { return none }
   prove if is_shade_sooner { patch.steps_from(@place()) < @sum().length() }
 
+  @perch_in(patch, shade)
+}
+
+fn Forager.is_on_perch(self, shade: Shade) -> Bool {
+  patch = shade.seen_from(@place()) else return false
+  (@perch_in(patch, shade) - @place()).length() < perch_radius
+}
+
+fn Forager.perch_in(self, patch: Patch, shade: Shade) -> Vec2 {
   // She aims at the stalk itself until she's in its shade, since that way is all under the frond.
   if shade.covered_stalk_from(@place()) is some(stalk) { return stalk }
 

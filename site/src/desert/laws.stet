@@ -200,6 +200,19 @@ pub spec fn does_not_waver(before: Forager, after: Forager, today: Day, shade: S
     and (if after.has_given_up { after.activity is :returning | :carried })
 }
 
+// ## Resting
+
+// For as long as she wants shade, she rests on just as she was.
+pub spec fn keeps_still(before: Forager, after: Forager) -> Bool {
+  if after.activity is not :detouring | :cooling { return true }
+
+  after.activity == :cooling
+    and after.ant.at == before.ant.at
+    and identical(after.heading, before.heading)
+    and after.ant.reckoning.sum == before.ant.reckoning.sum
+    and after.paces == before.paces
+}
+
 // ## A whole tick
 
 // She may end the step in the air, if a whirlwind takes her just after it.

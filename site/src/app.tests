@@ -166,6 +166,44 @@ test "the frond's shadow stays where it's dragged, until the shade is cleared" {
   expect is_sand(visit.color_at(last))
 }
 
+// The page is paused as Forager 44 faints, 217 steps west and 59 south of the nest.
+fn visit_paused_at_her_faint() -> Visit {
+  var visit = Visit(width: 960, height: 600)
+  visit.carry(43, vec2(-70, 120))
+  visit.skip_until(world => world.foragers[43].activity == :fainted)
+  visit.tab.click("Pause")
+  expect visit.tab.is_visible("11:56:15")
+  visit
+}
+
+test "the frond's shadow only falls on a fainted ant if it will save her" {
+  set_time_limit(360s)
+  var visit = visit_paused_at_her_faint()
+  her = visit.twin.foragers[43].place()
+  middle = her + vec2(1, 1).normalize_or_zero() * 35
+
+  // The stem points southeast, which is 0.94 radians.
+  ways = List.filled_by(60, k => direction(1.1 + F32(k) * 0.1))
+  (outside, inside) =
+    (ways.map(way => middle + way * 34) + [her], ways.map(way => middle + way * 24))
+  bare = colors_at(visit, outside + inside)
+
+  visit.tab.click("Shade")
+  visit.tap(middle)
+  expect outlook_of(visit) == "Lost in 40 s"
+  shaded = colors_at(visit, outside + inside)
+  for k in 0..outside.size { expect shaded[k] == bare[k] }
+  for k in outside.size..bare.size { expect shaded[k].r * 100 <= bare[k].r * 65 }
+
+  visit.tap(her + vec2(1, 1).normalize_or_zero() * 30)
+  expect outlook_of(visit) == "Still out in 2 minutes"
+}
+
+fn colors_at(visit: Visit, places: [Vec2]) -> List<TestColor> {
+  draw_frame(visit)
+  places.map(place => visit.color_at(place))
+}
+
 test "a lifted ant hangs under the pointer until she's let go" {
   set_time_limit(180s)
   var visit = Visit()

@@ -158,7 +158,7 @@ test "the frond's shadow stays where it's dragged, until the shade is cleared" {
   visit.look()
   expect is_sand(visit.color_at(first))
   for k in 0..8 {
-    expect visit.color_at(last + direction(F32(k) * 0.8) * 29).r < 150
+    expect visit.color_at(last + direction(F32(k) * 0.8) * 24).r < 150
   }
 
   visit.tab.click("Clear all shade")
@@ -359,7 +359,7 @@ test "the frond can be cast from the keyboard" {
   var visit = Visit()
   for key in ["tab", "3", "enter"] { visit.tab.press(key) }
   visit.look()
-  for k in 0..8 { expect visit.color_at(direction(F32(k) * 0.8) * 29).r < 150 }
+  for k in 0..8 { expect visit.color_at(direction(F32(k) * 0.8) * 24).r < 150 }
 }
 
 // Moves the crosshairs by this many presses, each of 20 pixels.

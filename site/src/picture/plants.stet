@@ -13,6 +13,9 @@ const blades_per_stalk = 26
 // Turning by this much each time spreads blades evenly around a stalk.
 const golden_angle = 2.4
 
+// The splits in the frond's leaf run this many steps in from its tips.
+const deepest_notch = 7
+
 // `span` reaches from the root to the tip, which is `height` above the sand.
 data Blade { root: Vec2, span: Vec2, height: F32, bend: F32, color: Rgb }
 
@@ -79,14 +82,16 @@ pub fn draw_frond(edit pass: RenderPass, frond: Vec2?, sun: Light) {
   )
 }
 
-// A fan palm's leaf is solid out to the radius that shades an ant, and then splits into points.
+// A fan palm's leaf splits into points, whose tips are at the radius that shades an ant.
 fn frond_depth(offset: Vec2, time: F32) -> F32 {
   at = seen_facing(offset, direction(sin(time * 0.9) * 0.05 - 2.2))
   from_hub = at + vec2(16, 0)
   angle = from_hub.y.atan2(from_hub.x)
-  fold = abs(fract(angle * 5.5 + sin(time * 2.3 + angle * 3) * at.length() * 0.002) * 2 - 1)
-  fringe = fold * (11 + cos(angle) * 8 + sin(angle * 13) * 2)
-  leaf = smoothstep(0.9, -0.9, at.length() - shade.frond_radius - fringe) * (0.93 + fold * 0.17)
+  fold = abs(fract(angle * 7 + sin(time * 2.3 + angle * 3) * at.length() * 0.002) * 2 - 1)
+
+  // The points dwindle toward the stem.
+  notch = (1 - fold * smoothstep(2.9, 1.9, abs(angle))) * deepest_notch
+  leaf = smoothstep(0.5, -0.5, at.length() - shade.frond_radius + notch) * (0.93 + fold * 0.17)
   stem = smoothstep(2.2, 0.8, line(at, vec2(-16, 0), vec2(-90, 0))) * smoothstep(-88, -45, at.x)
   max(leaf, stem * 1.1)
 }

@@ -1013,6 +1013,45 @@ test "the call for shade follows the ant with least time left, and only pans the
   expect error_of(visit) == ["Carried", "19 west, 58 north", "So she's out by", "61 steps"]
 }
 
+// Forager 44 was put down this far due west. The page is paused as she faints, and has been asked
+// to go to her.
+fn visit_called_west(steps: F32) -> Visit {
+  var visit = Visit(width: 960, height: 600)
+  visit.zoom_out()
+  visit.drag(vec2(-400, 280), vec2(-100, 280))
+  visit.camera.center = vec2(-300, 0)
+  visit.carry(43, vec2(-steps, 0))
+  visit.skip_until(world => world.foragers[43].activity == :fainted)
+  visit.tab.click("Pause")
+  expect visit.tab.is_visible("11:56:15")
+  visit.tab.click("1 ant needs shade!")
+  visit.camera.center = visit.twin.foragers[43].place()
+  visit
+}
+
+fn expect_her_in_the_middle(visit: Visit) {
+  her = visit.twin.foragers[43]
+  body = colors_at(visit, [her.place() - direction(her.heading) * 3])[0]
+  expect body.r > body.g + 80 and body.g < 110
+}
+
+test "the call for shade puts her in the middle of the window, however far out she lies" {
+  set_time_limit(360s)
+  (put_down, fell) = each((F32(500), vec2(-647, -61)), (F32(929), vec2(-1076, -61)))
+  var visit = visit_called_west(put_down)
+  expect (visit.camera.center - fell).length() < 1
+  expect_her_in_the_middle(visit)
+
+  visit.tab.press_in(css("canvas"), "right")
+  for _ in 0..10 { visit.tab.press("+") }
+  visit.camera.zoom = 6
+  visit.tab.click("Shade")
+  visit.tab.click("1 ant needs shade!")
+  expect_her_in_the_middle(visit)
+  visit.tap(visit.camera.center)
+  expect outlook_of(visit) == "Still out in 2 minutes"
+}
+
 // ## Putting her back
 
 const put_back = "Put her back"

@@ -57,7 +57,7 @@ A tick is a thirtieth of a second, the time of one step. An ant *hunts* until sh
 - Her outlook is what her card says will become of her. She has one just if she's out, has been carried on this outing and not put back since, and isn't in a whirlwind.
 - At noon, a hunter's outlook never gives a time. An outlook with no time is a guess, which is "Likely to find the nest" just if she's out by 60 steps or less. That the guess comes true isn't proved, and it often doesn't.
 - In each tick, a carried ant that's on the sand, not held and not hunting does exactly what a copy of her would do alone, whatever food, chance and her sisters do. She goes in, or is lost, just when the copy would, and no whirlwind takes her. An outlook is made of such ticks. Stringing them into a time and a way is only tested.
-- The call for shade picks an ant that lies at 53.6 °C, whenever there is one. Which of them it picks is only tested, and she may lie beyond the view's reach.
+- The call for shade picks an ant that lies at 53.6 °C, whenever there is one. Which of them it picks is only tested.
 
 **The hand**
 - Taking hold of an ant and letting her go, without a drag, doesn't change her place, her sum, her heat or what she's doing, and doesn't count as carrying her. While she's held she keeps still, and no whirlwind picks her up.
@@ -104,7 +104,8 @@ A tick is a thirtieth of a second, the time of one step. An ant *hunts* until sh
 - A hunt can't be foreseen. While she's hunting, or if she'd take up the hunt again first, no way is drawn. She's then "Likely to find the nest" if she's out by 60 steps or less, and otherwise "Likely to faint without shade", and a dashed blue circle of 60 steps is drawn round where she thinks home is. The key calls it "as far as she can search". **That's a rule of thumb,** and promises nothing. In one trial of 58 hunters, all got home from 50 steps out, about half from 60, and one in twelve from 70.
 - For an ant in the hand, the outlook is for letting go here and now, so a hunter that's held past dusk is given a time. It keeps up with the drag and the shade, even while paused. A whirlwind's rider has the two rows, but no outlook until she lands. An ant that's uncarried, put back, indoors or lost to the heat has none of this.
 - Looking ahead changes nothing, and no ant goes by what the viewer is shown. The same acts give the same noon, whichever ant is followed.
-- Of the ants that "1 ant needs shade!" counts, that button follows the one with least time left, or the lowest number on a tie. One that won't be lost as the shade stands, as when she has been shaded during a pause, comes after any that will. It pans to put her as near the middle as the view allows, and leaves the tool, the zoom and the pause alone.
+- Of the ants that "1 ant needs shade!" counts, that button follows the one with least time left, or the lowest number on a tie. One that won't be lost as the shade stands, as when she has been shaded during a pause, comes after any that will. It puts her in the middle of the window, however far out she lies, and leaves the tool, the zoom and the pause alone.
+- The viewer can pan the middle of the window as far as the colony's range, or any ant that's out and isn't in the hand. The view never moves by itself. If the ant that it went to is lost or put back, it stays there, and can be dragged back toward the nest.
 
 **What follows "Put her back"**
 - The two rows go, with her outlook, what was drawn for it and the button. She goes on to reach the nest, and the move leaves no track. A whirlwind may take her again, a later carry is counted afresh, and a later search begins a new spiral.

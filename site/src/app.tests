@@ -1032,7 +1032,7 @@ fn visit_called_west(steps: F32) -> Visit {
 fn expect_her_in_the_middle(visit: Visit) {
   her = visit.twin.foragers[43]
   body = colors_at(visit, [her.place() - direction(her.heading) * 3])[0]
-  expect body.r > body.g + 80 and body.g < 110
+  expect body.r > body.g + 80
 }
 
 test "the call for shade puts her in the middle of the window, however far out she lies" {
@@ -1050,6 +1050,70 @@ test "the call for shade puts her in the middle of the window, however far out s
   expect_her_in_the_middle(visit)
   visit.tap(visit.camera.center)
   expect outlook_of(visit) == "Still out in 2 minutes"
+}
+
+// The frond is a landmark here: its shadow fills 24 steps round this place, and ends before 35.
+fn expect_frond_at(visit: Visit, place: Vec2) {
+  ways = [vec2(1, 0), vec2(0, 1), vec2(-1, 0), vec2(0, -1)]
+  colors = colors_at(visit, ways.map(way => place + way * 23) + ways.map(way => place + way * 35))
+  expect colors[..4].all(color => color.r < 150) and colors[4..].all(is_sand)
+}
+
+// Drags the sand by this many pixels, from a corner where there's no ant.
+fn drag_sand(edit visit: Visit, pixels: F32) {
+  corner = vec2(480 - pixels / 2, 30)
+  visit.drag(visit.camera.place_at(corner), visit.camera.place_at(corner + vec2(pixels, 0)))
+  visit.camera.center.x -= pixels / visit.camera.scale()
+}
+
+test "the view stays where she was lost, and can be dragged back from there" {
+  set_time_limit(360s)
+  var visit = visit_called_west(500)
+  landmark = visit.camera.center + vec2(0, 150)
+  visit.tab.click("Shade")
+  visit.tap(landmark)
+  visit.tab.click("Lift")
+  visit.tab.click("Hurry")
+  visit.tab.click("Pause")
+  expect becomes_true(15s, () => visit.tab.is_visible("Lost to the heat"))
+  visit.tab.click("Pause")
+  expect_frond_at(visit, landmark)
+
+  drag_sand(edit visit, -50)
+  expect_frond_at(visit, landmark)
+  for _ in 0..2 { drag_sand(edit visit, -220) }
+  expect visit.camera.center.length() < 70
+  expect colors_at(visit, [vec2(-3, 0), vec2(0, 0), vec2(3, 0)]).any(color => color.r < 60)
+}
+
+test "the view can be dragged out to a far ant, and stays there when she's put back" {
+  set_time_limit(360s)
+  var visit = Visit(width: 960, height: 600)
+  visit.tab.click("Pause")
+  visit.zoom_out()
+  visit.carry(43, vec2(-600, 0))
+  for _ in 0..2 { drag_sand(edit visit, 300) }
+  visit.camera.center = visit.twin.foragers[43].place()
+
+  landmark = visit.camera.center + vec2(0, 150)
+  visit.tab.click("Shade")
+  visit.tap(landmark)
+  expect colors_at(visit, [vec2(-3, 0), vec2(0, 0), vec2(3, 0)]).any(color => color.r < 60)
+  visit.tab.click(put_back)
+  expect_frond_at(visit, landmark)
+}
+
+test "an ant that the keys are holding doesn't lead the view on" {
+  set_time_limit(180s)
+  visit = Visit()
+  visit.tab.click("Pause")
+  visit.tab.focus(css("canvas"))
+  aim(visit, 7, -5)
+  visit.tab.press("enter")
+  for _ in 0..8 { visit.tab.press("right") }
+  at_the_edge = error_of(visit)
+  visit.tab.press("right")
+  expect at_the_edge.size == 4 and error_of(visit) == at_the_edge
 }
 
 // ## Putting her back

@@ -55,7 +55,15 @@ fn look_ahead() {
 
 pub fn resize(window: Vec2) { @camera.window = window }
 
-pub fn drag_view(from: Vec2, to: Vec2, growth: F32) { @camera.drag(from, to, growth) }
+// An ant that the keys are holding moves with the view, so she would lead it on without end.
+pub fn drag_view(from: Vec2, to: Vec2, growth: F32) {
+  var ants = List<Vec2>()
+  for id, worker in @world.foragers {
+    if worker.is_out() and @world.in_hand != id { ants.push(worker.place()) }
+  }
+
+  @camera.drag(from, to, growth, ants)
+}
 
 pub fn toggle_pause() { @is_paused = not @is_paused }
 

@@ -21,33 +21,37 @@ pub fn Camera.bounds(self) -> Camera2d {
   Camera2d { top_left: @place_at(Vec2.zero()), size: @window / @scale() }
 }
 
-// The middle of the window stays over the colony's range, so the viewer can't get lost.
-pub fn Camera.pan_to(edit self, place: Vec2) {
-  @center = place.max(-ground.range).min(ground.range)
-}
+pub fn Camera.pan_to(edit self, place: Vec2) { @center = place }
 
-// Zooms by `growth`, and slides the sand that was under one pixel to another.
-pub fn Camera.drag(edit self, from: Vec2, to: Vec2, growth: F32) {
+// Zooms by `growth`, and slides the sand that was under one pixel to another. The middle of the
+// window goes no farther out than the colony's range or the `ants`, so the viewer can't get lost.
+// If it's beyond them already, it isn't pulled back.
+pub fn Camera.drag(edit self, from: Vec2, to: Vec2, growth: F32, ants: [Vec2]) {
+  var northwest = @center.min(-ground.range), southeast = @center.max(ground.range)
+  for ant in ants {
+    (northwest, southeast) = (northwest.min(ant), southeast.max(ant))
+  }
+
   held = @place_at(from)
   @zoom = clamp(@zoom * growth, least_zoom, most_zoom)
-  @pan_to(@center + held - @place_at(to))
+  @pan_to((@center + held - @place_at(to)).max(northwest).min(southeast))
 }
 
 test "the sand under the pointer stays under it" {
   var camera = Camera {}
   held = camera.place_at(vec2(900, 300))
-  camera.drag(vec2(900, 300), vec2(850, 420), 2.5)
+  camera.drag(vec2(900, 300), vec2(850, 420), 2.5, [])
   expect (camera.pixel_of(held) - vec2(850, 420)).length() < 0.01
 }
 
-test "the camera can't leave the range, or zoom without end" {
+test "with no ant beyond it, the camera can't leave the range, or zoom without end" {
   var camera = Camera {}
-  camera.drag(vec2(90_000, 90_000), vec2(0, 0), 0)
+  camera.drag(vec2(90_000, 90_000), vec2(0, 0), 0, [])
   expect camera.center == ground.range and camera.zoom == least_zoom
 }
 
-test "a pan goes as near to a place as the range allows, at the same zoom" {
-  var camera = Camera { zoom: 3 }
-  camera.pan_to(vec2(-217, 600))
-  expect camera.center == vec2(-217, 175) and camera.zoom == 3
+test "a drag goes as far as the farthest ant, and no farther" {
+  var camera = Camera {}
+  camera.drag(vec2(0, 90_000), vec2(90_000, 0), 1, [vec2(-647, -61), vec2(-217, 600)])
+  expect camera.center == vec2(-647, 600)
 }

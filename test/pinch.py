@@ -59,9 +59,14 @@ class Phone:
     def scale(self):
         return self.ask("visualViewport.scale")
 
+    def middles_of(self, selector):
+        found = f"[...document.querySelectorAll({json.dumps(selector)})]"
+        boxes = self.ask(f"{found}.map(part => part.getBoundingClientRect().toJSON())")
+        return [(b["x"] + b["width"] / 2, b["y"] + b["height"] / 2) for b in boxes if b["width"] > 0]
+
     def middle_of(self, selector):
-        box = self.ask(f"document.querySelector({json.dumps(selector)}).getBoundingClientRect().toJSON()")
-        return (box["x"] + box["width"] / 2, box["y"] + box["height"] / 2)
+        [point] = self.middles_of(selector)
+        return point
 
     def touch(self, kind, *points):
         scale = self.scale()
@@ -88,6 +93,18 @@ class Phone:
     def pinch_in(self):
         x, y = MIDDLE
         self.slide([(10, y), (WIDTH - 10, y)], [(x - 8, y), (x + 8, y)])
+
+    def spread_on_trackpad(self, point):
+        self.pinch_trackpad(point, 3)
+
+    def pinch_in_on_trackpad(self):
+        self.pinch_trackpad(MIDDLE, 0.2)
+
+    def pinch_trackpad(self, point, growth):
+        x, y = (along / self.scale() for along in point)
+        how = {"scaleFactor": growth, "relativeSpeed": 4000, "gestureSourceType": "mouse"}
+        self.send("Input.synthesizePinchGesture", x=x, y=y, **how)
+        self.settle()
 
 
 class QuietFiles(http.server.SimpleHTTPRequestHandler):
@@ -122,10 +139,10 @@ def expect_paused(phone, is_paused):
     phone.expect(f"{pressed} == '{json.dumps(is_paused)}'", "a tap on Pause works")
 
 
-def bring_back(phone, after):
+def bring_back(phone, pinch_in, after):
     for _ in range(3):
         if phone.scale() > 1:
-            phone.pinch_in()
+            pinch_in()
     assert phone.scale() == 1, f"the page stays at {phone.scale():.1f} times its size after {after}"
 
 
@@ -137,10 +154,30 @@ def test_enlarging_about(phone):
     assert phone.scale() > 1.5, "the words can't be enlarged"
     phone.tap((1, 300))
     phone.expect("!document.querySelector('dialog')", "a tap beside the dialog closes it")
-    bring_back(phone, "enlarging About")
+    bring_back(phone, phone.pinch_in, "enlarging About")
     phone.tap(phone.middle_of(PAUSE))
     expect_paused(phone, False)
 
 
+# Every button is tried, and the middle of all else that stands on the sand.
+def test_spreading_anywhere(phone, spread, pinch_in):
+    parts = "main :is(button, aside, h1, p, li)"
+    for point in phone.middles_of(parts):
+        spread(point)
+        bring_back(phone, pinch_in, f"a spread at {point}")
+
+    for point in [MIDDLE, (12, 300), (WIDTH / 2, 4)]:
+        open_about(phone)
+        spread(point)
+        phone.ask("document.querySelector('dialog .primary').click()")
+        phone.expect("!document.querySelector('dialog')", "the dialog closes")
+        bring_back(phone, pinch_in, f"a spread at {point}, with the dialog open")
+
+    spread(MIDDLE)
+    assert phone.scale() == 1, "a spread on the sand enlarges the page"
+
+
 with phone_at_page() as phone:
+    test_spreading_anywhere(phone, phone.spread, phone.pinch_in)
+    test_spreading_anywhere(phone, phone.spread_on_trackpad, phone.pinch_in_on_trackpad)
     test_enlarging_about(phone)

@@ -15,6 +15,7 @@ Drag the sand to pan, and scroll or pinch to zoom. With a keyboard, Tab to the s
     stet run      # serves it at http://127.0.0.1:8080
     stet prove    # proves the claims
     stet test     # runs the tests, which draw in software and take a few minutes
+                  # --scripts adds test/pinch.py, which needs Python
 
 ## A question for the owner
 **Should an ant that's too hot to get home be put back?** She would then count as uncarried, with no outlook, and yet faint or be lost to the heat. That breaks the rule that an uncarried ant never faints, and cooling her would break the rule that handling never changes her heat. So both rules stand, and her card says "Too hot to put back" until shade has cooled her enough.
@@ -95,7 +96,8 @@ A tick is a thirtieth of a second, the time of one step. An ant *hunts* until sh
 - The card never passes one ant off as another. When the followed ant is lost, her card keeps her name and says only "Lost to the heat", and nothing on the sand is marked for her or her replacement. It stays so until the viewer closes it or follows an ant. If none is out, "Follow the next ant" leaves that card up, and follows the first to set out. The loss of any other ant leaves the card alone.
 - A held ant's card says what she was doing.
 - However the frond sways, its shadow is solid to 24 steps from its middle, and its points end within a step of the 32 that it cools. Only its thin stem reaches farther.
-- A pinch only moves the view, whichever tool is chosen. Each tool works from the keyboard as it does from a pointer.
+- A pinch on the sand only moves the view, whichever tool is chosen. One on a panel or the dialog enlarges the whole page, and then a pinch anywhere, the sand included, sizes the page until it's whole again. test/pinch.py tries that with fingers and a trackpad, in Chromium's imitation of a phone. It hasn't been tried on a real one.
+- Each tool works from the keyboard as it does from a pointer.
 - The picture and the words. Tests open the page on a software GPU, look for the nest, dunes, ants, tracks, insects, shade, whirlwind, diagram, way ahead and night, read the clock, the tally and the card, and see that no panel covers another. That the hint's ground hides the tracks was only looked at. It hasn't been run on a real GPU.
 
 **What the viewer is shown of a carry**

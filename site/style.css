@@ -17,6 +17,7 @@ canvas { position: fixed; inset: 0; width: 100%; height: 100%; outline-offset: -
 main > .alert { position: fixed; inset: 0; width: fit-content; height: fit-content; margin: auto; }
 .crosshairs { display: none; position: fixed; translate: -50% -50%; color: var(--paper); font-size: 1.75rem; filter: drop-shadow(0 0 1px var(--ink)) drop-shadow(0 0 1px var(--ink)); pointer-events: none; }
 canvas:focus-visible + .crosshairs { display: flex; }
+canvas.enlarged { touch-action: pinch-zoom; }
 canvas.lift { cursor: grab; }
 canvas.lift:active { cursor: grabbing; }
 canvas.plant, canvas.shade { cursor: crosshair; }

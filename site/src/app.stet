@@ -55,6 +55,7 @@ view Page() {
   >
     <canvas
       class={pointer.tool.name}
+      class.enlarged={pointer.is_page_enlarged}
       role="img"
       aria-label="Silver ants foraging around their nest, on dunes at noon"
       on.mount={@screen = element}
@@ -67,7 +68,7 @@ view Page() {
       on.pointercancel={pointer.cancel(event)}
       // A finger's tap would end in a click, on any button that it had just brought up there.
       on.touchend={event.prevent_default()}
-      on.wheel.prevent={pointer.turn_wheel(event)}
+      on.wheel={pointer.turn_wheel(event)}
     ></canvas>
     <div
       class="crosshairs"

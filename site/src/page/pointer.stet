@@ -1,4 +1,5 @@
 // What the mouse, the fingers and the keys do on the sand.
+import browser
 import shading { Vec2, vec2 }
 import extra/gestures { Motion }
 
@@ -22,6 +23,18 @@ var pointers = gestures.Pointers.new()
 // How far the keyboard's crosshairs have been moved from the middle of the window, in pixels.
 var aim = Vec2.zero()
 pub live crosshairs = (session.camera.window / 2 + @aim).max(Vec2.zero()).min(session.camera.window)
+
+// A pinch on a panel enlarges the whole page, which may leave nothing on the screen but sand. So
+// until the page is its own size again, a pinch on the sand is left to the browser too.
+pub var is_page_enlarged = false
+
+task watch_page_size {
+  viewport = window.visual_viewport else return
+  loop {
+    @is_page_enlarged = viewport.scale > 1.001
+    _ = await viewport.next_resize()
+  }
+}
 
 pub fn choose(chosen: Tool) { @tool = chosen }
 
@@ -73,7 +86,13 @@ fn let_go() {
   @grip = :sand
 }
 
-pub fn turn_wheel(event: PointerEvent) { move_view(gestures.wheel(event, always_zooms: true)) }
+// A pinch on a trackpad comes as a turn of the wheel with Ctrl held.
+pub fn turn_wheel(event: PointerEvent) {
+  if event.ctrl and @is_page_enlarged { return }
+
+  event.prevent_default()
+  move_view(gestures.wheel(event, always_zooms: true))
+}
 
 table arrow(key: Str) -> Vec2? {
   "ArrowLeft"  => vec2(-1, 0)

@@ -1335,3 +1335,90 @@ test "the card says when she's too hot to put back, until shade has cooled her" 
   tab.click(put_back)
   expect play_her_in(visit) == ["Running home with nothing"]
 }
+
+// ## Presses that are aimed at a panel
+
+fn middle_of(tab: BrowserTab, target: Str) -> Vec2 {
+  box = tab.bounding_box(target)
+  vec2(F32(box.x + box.width / 2.0), F32(box.y + box.height / 2.0))
+}
+
+// Presses whatever is at this pixel of the window.
+fn press_at(tab: BrowserTab, pixel: Vec2, by_finger: Bool = false) {
+  (x, y) = (F64(pixel.x), F64(pixel.y))
+  if by_finger {
+    tab.finger_down(css("body"), x, y)
+    tab.finger_up()
+  } else {
+    tab.point_at(css("body"), x, y)
+    tab.pointer_down()
+    tab.pointer_up()
+  }
+}
+
+test "a double click on the button puts her back, and leaves the shade as it was" {
+  set_time_limit(360s)
+  var visit = Visit(width: 960, height: 600)
+  tab = visit.tab
+  tab.click("Pause")
+  visit.carry(43, vec2(-70, 120))
+  (tool, count) = each(("Shade", 1), ("Plant", 8))
+  tab.click(tool)
+  spots = List.filled_by(count, k => vec2(F32(k * 20 - 150), 50))
+  for spot in spots { visit.tap(spot) }
+
+  // The card hides the sand under the button, but these colors are the canvas's own.
+  button = middle_of(tab, put_back)
+  places = (spots + [visit.camera.place_at(button)]).map(spot => spot + vec2(2, 0))
+  tab.click("Stop following")
+  before = colors_at(visit, places)
+  visit.follow(43)
+
+  tab.double_click(put_back)
+  expect tab.texts(css("dd"))[0] == "85 east, 53 south" and error_of(visit).is_empty()
+  tab.click("Stop following")
+  expect colors_at(visit, places) == before
+
+  wait(1s)
+  press_at(tab, button)
+  expect colors_at(visit, places).last() != before.last()
+}
+
+test "two quick taps of a finger on the button leave the card on her, and a later one doesn't" {
+  set_time_limit(180s)
+  var visit = Visit(width: 320, height: 568, has_touch_screen: true)
+  tab = visit.tab
+  tab.click("Pause")
+  visit.carry(43, vec2(-70, 120))
+  button = middle_of(tab, put_back)
+  for _ in 0..2 { press_at(tab, button, by_finger: true) }
+  expect tab.is_visible("Forager 44") and not tab.is_visible(put_back)
+
+  wait(1s)
+  press_at(tab, button, by_finger: true)
+  expect tab.is_visible("Forager 21")
+}
+
+test "no click or double click on a panel takes the frond off a fainted ant" {
+  set_time_limit(360s)
+  visit = visit_paused_at_her_faint()
+  tab = visit.tab
+  tab.click("Shade")
+  visit.tap(visit.twin.foragers[43].place())
+  for target in [css(".too-hot"), css("footer p")] {
+    press_at(tab, middle_of(tab, target))
+    expect outlook_of(visit) == "Still out in 2 minutes"
+  }
+
+  tab.click("About the ants")
+  for _ in 0..2 { press_at(tab, vec2(60, 300)) }
+  expect tab.count(css("dialog")) == 0 and outlook_of(visit) == "Still out in 2 minutes"
+
+  tab.click("About the ants")
+  tab.double_click("Back to the sand")
+  expect tab.count(css("dialog")) == 0 and outlook_of(visit) == "Still out in 2 minutes"
+
+  tab.double_click("Stop following")
+  tab.click("1 ant needs shade!")
+  expect outlook_of(visit) == "Still out in 2 minutes"
+}

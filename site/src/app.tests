@@ -1399,12 +1399,18 @@ test "two quick taps of a finger on the button leave the card on her, and a late
   expect tab.is_visible("Forager 21")
 }
 
+// The frond is over a fainted ant, so her card tells if it's moved.
+fn visit_shaded_ant() -> Visit {
+  visit = visit_paused_at_her_faint()
+  visit.tab.click("Shade")
+  visit.tap(visit.twin.foragers[43].place())
+  visit
+}
+
 test "no click or double click on a panel takes the frond off a fainted ant" {
   set_time_limit(360s)
-  visit = visit_paused_at_her_faint()
+  visit = visit_shaded_ant()
   tab = visit.tab
-  tab.click("Shade")
-  visit.tap(visit.twin.foragers[43].place())
   for target in [css(".too-hot"), css("footer p")] {
     press_at(tab, middle_of(tab, target))
     expect outlook_of(visit) == "Still out in 2 minutes"
@@ -1421,4 +1427,46 @@ test "no click or double click on a panel takes the frond off a fainted ant" {
   tab.double_click("Stop following")
   tab.click("1 ant needs shade!")
   expect outlook_of(visit) == "Still out in 2 minutes"
+}
+
+// If the frond has left her, this puts it back. It then waits for any press to be forgotten.
+fn has_frond_moved(visit: Visit) -> Bool {
+  has_moved = outlook_of(visit) != "Still out in 2 minutes"
+  wait(600ms)
+  if has_moved { visit.tap(visit.twin.foragers[43].place()) }
+  has_moved
+}
+
+fn left_edge_of(tab: BrowserTab, target: Str) -> Vec2 {
+  vec2(F32(tab.bounding_box(target).x).ceil() + 1, middle_of(tab, target).y.round())
+}
+
+test "a press uses the tool just if it's not on a panel, nor in half a second and 20 pixels of one" {
+  set_time_limit(720s)
+  visit = visit_shaded_ant()
+  (tab, by_finger) = (visit.tab, each(false, true))
+  edges = [css("aside"), css("footer p"), css(".buttons")].map(panel => left_edge_of(tab, panel))
+
+  // The dialog and the dimmed page are gone by the time of the second press.
+  for k, first in edges + [vec2(480, 100), vec2(100, 300)] {
+    for (delay, way, is_aimed_at_sand) in [
+      (0ms, vec2(-19, 0), false), (480ms, vec2(-14, -14), false), (520ms, vec2(-19, 0), true),
+      (0ms, vec2(-21, 0), true), (0ms, vec2(-15, -15), true),
+    ] {
+      if k >= edges.size { tab.press("?") }
+      press_at(tab, first, by_finger: by_finger)
+      if tab.count(css("dialog")) > 0 { tab.press("escape") }
+      tab.press("3")
+      expect outlook_of(visit) == "Still out in 2 minutes"
+
+      wait(delay)
+      press_at(tab, first + way)
+      expect has_frond_moved(visit) == is_aimed_at_sand
+    }
+  }
+
+  for words in [css(".clock"), css(".key")] {
+    press_at(tab, middle_of(tab, words), by_finger: by_finger)
+    expect has_frond_moved(visit)
+  }
 }

@@ -96,6 +96,7 @@ A tick is a thirtieth of a second, the time of one step. An ant *hunts* until sh
 - The card never passes one ant off as another. When the followed ant is lost, her card keeps her name and says only "Lost to the heat", and nothing on the sand is marked for her or her replacement. It stays so until the viewer closes it or follows an ant. If none is out, "Follow the next ant" leaves that card up, and follows the first to set out. The loss of any other ant leaves the card alone.
 - A held ant's card says what she was doing.
 - However the frond sways, its shadow is solid to 24 steps from its middle, and its points end within a step of the 32 that it cools. Only its thin stem reaches farther.
+- A press that begins on the card, the hint, the toolbar, any button, the dialog or the dimmed page beside it does nothing to the sand. Nor does another within half a second and 20 pixels of where that one went down or came up, even if the panel has gone. Any other press on the sand works at once, also through the clock and the key. A drag from the sand goes on under a panel, and the wheel zooms through the card and the hint.
 - A pinch on the sand only moves the view, whichever tool is chosen. One on a panel or the dialog enlarges the whole page, and then a pinch anywhere, the sand included, sizes the page until it's whole again. test/pinch.py tries that with fingers and a trackpad, in Chromium's imitation of a phone. It hasn't been tried on a real one.
 - Each tool works from the keyboard as it does from a pointer.
 - The picture and the words. Tests open the page on a software GPU, look for the nest, dunes, ants, tracks, insects, shade, whirlwind, diagram, way ahead and night, read the clock, the tally and the card, and see that no panel covers another. That the hint's ground hides the tracks was only looked at. It hasn't been run on a real GPU.

@@ -77,9 +77,15 @@ view Page() {
     >
       <Icon name={icons.crosshair}/>
     </div>
-    <Readout/>
-    if session.followed is some(who) { <Card who={who}/> }
-    <Toolbar><Key/></Toolbar>
+    // All that can be pressed in here counts as a panel, the dialog and its backdrop included.
+    <div
+      on.pointerdown={pointer.note_panel_contact(event)}
+      on.pointerup={pointer.note_panel_contact(event)}
+    >
+      <Readout/>
+      if session.followed is some(who) { <Card who={who}/> }
+      <Toolbar><Key/></Toolbar>
+    </div>
     <tooltips.Tooltips/>
     if @has_gpu == false {
       <p class="alert">"This page needs a browser that has WebGPU."</p>

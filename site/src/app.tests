@@ -1345,12 +1345,14 @@ fn middle_of(tab: BrowserTab, target: Str) -> Vec2 {
 
 // Presses whatever is at this pixel of the window.
 fn press_at(tab: BrowserTab, pixel: Vec2, by_finger: Bool = false) {
-  (x, y) = (F64(pixel.x), F64(pixel.y))
+  top = css(if tab.count(css("dialog")) > 0 { "dialog" } else { "body" })
+  box = tab.bounding_box(top)
+  (x, y) = (F64(pixel.x) - box.x, F64(pixel.y) - box.y)
   if by_finger {
-    tab.finger_down(css("body"), x, y)
+    tab.finger_down(top, x, y)
     tab.finger_up()
   } else {
-    tab.point_at(css("body"), x, y)
+    tab.point_at(top, x, y)
     tab.pointer_down()
     tab.pointer_up()
   }
@@ -1469,4 +1471,42 @@ test "a press uses the tool just if it's not on a panel, nor in half a second an
     press_at(tab, middle_of(tab, words), by_finger: by_finger)
     expect has_frond_moved(visit)
   }
+}
+
+test "a drag goes on under the card, and a long press there is remembered from when it ends" {
+  set_time_limit(360s)
+  visit = visit_shaded_ant()
+  (tab, her) = (visit.tab, visit.twin.foragers[43].place())
+  edge = left_edge_of(tab, css("aside"))
+  visit.drag(her, visit.camera.place_at(edge + vec2(60, 0)))
+  expect has_frond_moved(visit)
+
+  tab.point_at(css("body"), F64(edge.x), F64(edge.y))
+  tab.pointer_down()
+  wait(1s)
+  tab.pointer_up()
+  press_at(tab, edge - vec2(10, 0))
+  expect not has_frond_moved(visit)
+
+  // A drag that begins on the card takes nothing with it onto the sand.
+  tab.point_at(css("body"), F64(edge.x), F64(edge.y))
+  tab.pointer_down()
+  visit.point_at(vec2(0, 0))
+  tab.pointer_up()
+  expect not has_frond_moved(visit)
+}
+
+test "the wheel still zooms the view through the card and the hint" {
+  set_time_limit(180s)
+  var visit = Visit(width: 960, height: 600)
+  visit.tab.click("Pause")
+  visit.tab.click("Shade")
+  visit.tap(vec2(60, 20))
+  growth = F32(gestures.wheel(PointerEvent { dy: -100.0 }, always_zooms: true).scale)
+  for panel in [css("aside"), css("footer p")] {
+    visit.tab.scroll_by(panel, 0.0, -100.0)
+    visit.camera.drag(middle_of(visit.tab, panel), middle_of(visit.tab, panel), growth, [])
+  }
+
+  expect_frond_at(visit, vec2(60, 20))
 }

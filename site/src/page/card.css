@@ -9,12 +9,13 @@ aside {
   box-shadow: var(--lifted);
   color: var(--ink);
   font-size: 0.85rem;
-  pointer-events: none;
+  touch-action: pinch-zoom;
+  user-select: none;
 }
 
 header { display: flex; align-items: center; margin-right: -0.4rem; }
 h2 { flex: 1; font: 600 1.3em var(--font-heading); }
-button { color: inherit; pointer-events: auto; }
+button { color: inherit; }
 p { margin: 0 0 0.4em; font: italic 1.1em var(--font-heading); }
 dl { display: grid; grid-template-columns: auto 1fr; gap: 0; margin: 0; white-space: nowrap; }
 dt { color: inherit; font: inherit; }

@@ -11,14 +11,22 @@ const catching_pixels = 30
 // Shift and an arrow move the crosshairs this far, so no ant can lie out of their reach.
 const aiming_pixels = 20
 
+// A press this soon after one on a panel, and this near it, is the rest of a double click.
+const repeat_ms = 500.0
+const repeat_pixels = 20
+
 pub type Tool = lift | plant | shade
 
 // What a drag would move, or else that the keys have an ant.
-type Grip = sand | ant | frond | ant_by_keys
+type Grip = sand | ant | frond | nothing | ant_by_keys
+
+// Where in the window a pointer went down or came up, and when.
+data Contact { pixel: Vec2, time: F64 }
 
 pub var tool = Tool.lift
 var grip = Grip.sand
 var pointers = gestures.Pointers.new()
+var panel_contacts = List<Contact>()
 
 // How far the keyboard's crosshairs have been moved from the middle of the window, in pixels.
 var aim = Vec2.zero()
@@ -46,11 +54,29 @@ pub fn press(event: PointerEvent) {
   let_go()
   if @pointers.count() > 1 { return }
 
+  if repeats_panel_press(event) {
+    @grip = :nothing
+    return
+  }
+
   if @tool == :lift and pick_up(place_of(event)) { @grip = :ant }
   if @tool == :shade { @grip = :frond }
 
   // A finger may be the first of a pinch, so nothing shows until it has tapped or dragged.
   if not event.touch { use_grip(place_of(event)) }
+}
+
+// The panel may be gone by the time of the next press, so this one is remembered.
+pub fn note_panel_contact(event: PointerEvent) {
+  @panel_contacts.retain(contact => event.time_stamp - contact.time <= repeat_ms)
+  @panel_contacts.push(Contact { pixel: pixel_of(event), time: event.time_stamp })
+}
+
+fn repeats_panel_press(event: PointerEvent) -> Bool {
+  @panel_contacts.any(
+    contact => event.time_stamp - contact.time <= repeat_ms
+      and (contact.pixel - pixel_of(event)).length() <= repeat_pixels
+  )
 }
 
 fn pick_up(place: Vec2) -> Bool {
@@ -72,7 +98,7 @@ pub fn move(event: PointerEvent) {
 pub fn release(event: PointerEvent) {
   is_tap = @pointers.lift(event)
   if is_tap and event.touch { use_grip(place_of(event)) }
-  if is_tap and @tool == :plant { session.plant_or_pull(place_of(event)) }
+  if is_tap and @tool == :plant and @grip != :nothing { session.plant_or_pull(place_of(event)) }
   let_go()
 }
 
@@ -91,7 +117,8 @@ pub fn turn_wheel(event: PointerEvent) {
   if event.ctrl and @is_page_enlarged { return }
 
   event.prevent_default()
-  move_view(gestures.wheel(event, always_zooms: true))
+  in_window = PointerEvent { ..event, x: event.client_x, y: event.client_y }
+  move_view(gestures.wheel(in_window, always_zooms: true))
 }
 
 table arrow(key: Str) -> Vec2? {
@@ -145,4 +172,6 @@ fn move_view(motion: Motion) {
 
 fn pixel(x: F64, y: F64) -> Vec2 { vec2(F32(x), F32(y)) }
 
-fn place_of(event: PointerEvent) -> Vec2 { session.camera.place_at(pixel(event.x, event.y)) }
+fn pixel_of(event: PointerEvent) -> Vec2 { pixel(event.client_x, event.client_y) }
+
+fn place_of(event: PointerEvent) -> Vec2 { session.camera.place_at(pixel_of(event)) }

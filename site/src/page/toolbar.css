@@ -4,7 +4,7 @@ button { padding-inline: 0.75rem; border-radius: 2rem; color: var(--ink); }
 button[aria-pressed="true"] { background: var(--ink); color: var(--paper); }
 
 /* The hint has a solid ground, so that no track crosses its words. */
-p { margin: 0 0.5rem; padding: 0.1em 0.7em; border-radius: 0.8em; background: var(--paper); color: var(--ink); font: italic 1.05rem var(--font-heading); text-align: center; }
+p { margin: 0 0.5rem; padding: 0.1em 0.7em; border-radius: 0.8em; background: var(--paper); color: var(--ink); font: italic 1.05rem var(--font-heading); text-align: center; pointer-events: auto; touch-action: pinch-zoom; user-select: none; }
 
 @media (width < 36rem), (width < 44rem) and (height < 26rem) {
   p { font-size: 0.8rem; }

@@ -48,7 +48,7 @@ fn operate(control: Control) {
 pub view Toolbar(children: view()) {
   <footer>
     children()
-    <p>{hint(pointer.tool)}</p>
+    <p on.wheel={pointer.turn_wheel(event)}>{hint(pointer.tool)}</p>
     <div class="buttons">
       <Button control={:lift} is_on={pointer.tool == :lift}>
         <Icon name={icons.hand}/><span>"Lift"</span>

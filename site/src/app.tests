@@ -1510,3 +1510,37 @@ test "the wheel still zooms the view through the card and the hint" {
 
   expect_frond_at(visit, vec2(60, 20))
 }
+
+test "a pinch with one finger on a panel leaves the frond alone, whichever lands or moves" {
+  set_time_limit(360s)
+  visit = visit_shaded_ant()
+  tab = visit.tab
+  for panel in [css("aside"), css("footer p"), css(".buttons")] {
+    edge = left_edge_of(tab, panel)
+    (on_panel, on_sand) = (edge.to_f64(), (edge - 80).to_f64())
+    for (first, second) in [(on_panel, on_sand), (on_sand, on_panel)] {
+      for moving in [1, 2] {
+        tab.finger_down(css("body"), first.x, first.y)
+        tab.finger_down(css("body"), second.x, second.y, finger: 2)
+        tab.finger_move(css("body"), 480.0, 100.0, finger: moving)
+        tab.finger_up(finger: 2)
+        tab.finger_up()
+        expect not has_frond_moved(visit)
+      }
+    }
+  }
+
+  press_at(tab, vec2(480, 100), by_finger: true)
+  expect has_frond_moved(visit)
+}
+
+test "a finger that's carrying an ant keeps her when another touches a panel" {
+  set_time_limit(180s)
+  visit = Visit()
+  (tab, ant) = (visit.tab, visit.camera.pixel_of(visit.twin.foragers[1].place()).to_f64())
+  tab.finger_down(css("canvas"), ant.x, ant.y)
+  tab.finger_move(css("canvas"), ant.x - 40.0, ant.y)
+  tab.finger_down(css("footer p"), 20.0, 8.0, finger: 2)
+  tab.finger_up(finger: 2)
+  expect tab.is_visible("In the air, counting nothing")
+}

@@ -97,7 +97,7 @@ A tick is a thirtieth of a second, the time of one step. An ant *hunts* until sh
 - A held ant's card says what she was doing.
 - However the frond sways, its shadow is solid to 24 steps from its middle, and its points end within a step of the 32 that it cools. Only its thin stem reaches farther.
 - A press that begins on the card, the hint, the toolbar, any button, the dialog or the dimmed page beside it does nothing to the sand. Nor does another within half a second and 20 pixels of where that one went down or came up, even if the panel has gone. Any other press on the sand works at once, also through the clock and the key. A drag from the sand goes on under a panel, and the wheel zooms through the card and the hint.
-- A pinch on the sand only moves the view, whichever tool is chosen. One on a panel or the dialog enlarges the whole page, and then a pinch anywhere, the sand included, sizes the page until it's whole again. test/pinch.py tries that with fingers and a trackpad, in Chromium's imitation of a phone. It hasn't been tried on a real one.
+- A pinch on the sand only moves the view, whichever tool is chosen. With one finger on a panel and one on the sand it does nothing, though a drag that's under way goes on. A pinch on a panel or the dialog enlarges the whole page, and then a pinch anywhere, the sand included, sizes the page until it's whole again. test/pinch.py tries that with fingers and a trackpad, in Chromium's imitation of a phone. It hasn't been tried on a real one.
 - Each tool works from the keyboard as it does from a pointer.
 - The picture and the words. Tests open the page on a software GPU, look for the nest, dunes, ants, tracks, insects, shade, whirlwind, diagram, way ahead and night, read the clock, the tally and the card, and see that no panel covers another. That the hint's ground hides the tracks was only looked at. It hasn't been run on a real GPU.
 

@@ -79,7 +79,7 @@ view Page() {
     </div>
     // All that can be pressed in here counts as a panel, the dialog and its backdrop included.
     <div
-      on.pointerdown={pointer.note_panel_contact(event)}
+      on.pointerdown={pointer.press_panel(event)}
       on.pointerup={pointer.note_panel_contact(event)}
     >
       <Readout/>

@@ -25,6 +25,7 @@ data Contact { pixel: Vec2, time: F64 }
 
 pub var tool = Tool.lift
 var grip = Grip.sand
+var is_dragging = false
 var pointers = gestures.Pointers.new()
 var panel_contacts = List<Contact>()
 
@@ -54,7 +55,7 @@ pub fn press(event: PointerEvent) {
   let_go()
   if @pointers.count() > 1 { return }
 
-  if repeats_panel_press(event) {
+  if repeats_panel_press(event) or (event.touch and not is_first_finger(event)) {
     @grip = :nothing
     return
   }
@@ -64,6 +65,19 @@ pub fn press(event: PointerEvent) {
 
   // A finger may be the first of a pinch, so nothing shows until it has tapped or dragged.
   if not event.touch { use_grip(place_of(event)) }
+}
+
+// The sand doesn't hear of a finger on a panel, but that may still be the other half of a pinch.
+fn is_first_finger(event: PointerEvent) -> Bool {
+  browser.event_of(event.handle)?.as<browser.PointerEvent>()?.is_primary == true
+}
+
+pub fn press_panel(event: PointerEvent) {
+  note_panel_contact(event)
+  if event.touch and @pointers.count() == 1 and not @is_dragging {
+    let_go()
+    @grip = :nothing
+  }
 }
 
 // The panel may be gone by the time of the next press, so this one is remembered.
@@ -90,6 +104,7 @@ fn use_grip(place: Vec2) {
 
 pub fn move(event: PointerEvent) {
   motion = @pointers.move(event) else return
+  @is_dragging = true
   use_grip(place_of(event))
   if @grip == :sand { move_view(motion) }
   if @grip == :ant { session.carry_to(place_of(event)) }
@@ -110,6 +125,7 @@ pub fn cancel(event: PointerEvent) {
 fn let_go() {
   session.set_down()
   @grip = :sand
+  @is_dragging = false
 }
 
 // A pinch on a trackpad comes as a turn of the wheel with Ctrl held.

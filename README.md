@@ -17,9 +17,6 @@ Drag the sand to pan, and scroll or pinch to zoom. With a keyboard, Tab to the s
     stet test     # runs the tests, which draw in software and take a few minutes
                   # --scripts adds test/pinch.py, which needs Python
 
-## A question for the owner
-**Should an ant that's too hot to get home be put back?** She would then count as uncarried, with no outlook, and yet faint or be lost to the heat. That breaks the rule that an uncarried ant never faints, and cooling her would break the rule that handling never changes her heat. So both rules stand, and her card says "Too hot to put back" until shade has cooled her enough.
-
 ## The rules
 
 ### Proved
@@ -113,6 +110,7 @@ A tick is a thirtieth of a second, the time of one step. An ant *hunts* until sh
 **What follows "Put her back"**
 - The two rows go, with her outlook, what was drawn for it and the button. She goes on to reach the nest, and the move leaves no track. A whirlwind may take her again, a later carry is counted afresh, and a later search begins a new spiral.
 - If she hasn't walked since she was first lifted, she goes on with just what she was doing, such as resting. Otherwise the move ends a rest or a detour, as any move does.
+- While she's too hot, her card says "Too hot to put back" in place of the button, until shade has cooled her enough.
 - She has been carried, so 46 °C isn't promised for her. She keeps the heat of any search.
 - She stays the followed ant, and the view, the tool, the pause and Hurry stay as they were. The button works while paused, with any tool, and from the keyboard, whose focus stays in the card. A finger's tap that brings up her card doesn't press it.
 

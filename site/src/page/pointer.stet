@@ -104,6 +104,10 @@ fn use_grip(place: Vec2) {
 
 pub fn move(event: PointerEvent) {
   motion = @pointers.move(event) else return
+
+  // The browser passes on the first moves of a pinch, before it takes that over.
+  if @is_page_enlarged and motion.pointer_count > 1 { return }
+
   @is_dragging = true
   use_grip(place_of(event))
   if @grip == :sand { move_view(motion) }

@@ -73,6 +73,7 @@ A tick is a thirtieth of a second, the time of one step. An ant *hunts* until sh
 - They take the sun's strength and the time of dusk as given, and also the conversion between grains and the floats in which shade and the pointer are placed. Those are tested, and who's in shade is compared with a plain count of grains.
 - That an ant stays under 46 °C rests on how slowly the sun grows, so it's only tested. So is her giving up a risky detour at all, and not too soon. The proofs alone would let her waver.
 - They prove that each step of a run home is a step nearer. That the run is straight is only tested.
+- A rest is proved still a tick at a time, given that her resting place hasn't moved. That only a change of shade moves it, and that she gets there at all, are only tested.
 - That she only stops to cool off in shade, and that a move ends a rest or a detour, are only tested.
 - They take the shade as they find it. What a tap does to the stalks is only tested, and a ninth stalk or a move of the frond does leave the old place bare.
 - They cover the desert, and not the page. It's only tested that a press does the right thing at the right place and takes the nearest ant, that a tap is told from a drag, that the card shows her own figures, and that her outlook is kept up to date.

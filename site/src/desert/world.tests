@@ -621,7 +621,8 @@ test "whatever the viewer has done, an ant that's put back gets home, unless she
 
 // ## Keeping still
 
-// This frond puts her resting place half way between two grains.
+// A click at pixel (224, 435) of a window of 960 by 600 casts this frond. It puts her resting place
+// half way between two grains.
 test "Forager 43 neither moves nor turns while she rests under a frond 168 west and 89 south" {
   var world = World.opening()
   world.shade.frond = vec2(-168.01596, 88.602165)

@@ -141,6 +141,7 @@ test "dragging the sand moves the nest with it, and the wheel enlarges it" {
 test "a stalk grows where it's planted, and ants leave green tracks to it" {
   set_time_limit(180s)
   var visit = Visit()
+  visit.tab.click("Stop following")
   visit.tab.click("Plant")
   visit.tap(vec2(130, -60))
   visit.twin.shade.plant_or_pull(vec2(130, -60))

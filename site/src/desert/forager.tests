@@ -11,9 +11,13 @@ data Trial {
   rng: Rng = random.new(2),
 }
 
+fn Trial.tick(edit self, today: Day = Day { tick: day.noon_ticks / 2 }) {
+  @worker.tick(today, @shade, edit @food, edit @rng)
+}
+
 fn Trial.run_until(edit self, is_done: fn(Forager) -> Bool) {
   for _ in 0..3000 {
-    @worker.tick(Day { tick: day.noon_ticks / 2 }, @shade, edit @food, edit @rng)
+    @tick()
     if is_done(@worker) { return }
   }
 
@@ -127,7 +131,7 @@ test "an ant that's held takes no steps and no heat" {
   trial.run_until(worker => worker.paces == 50)
   trial.worker.carry_to(vec2(70, 70))
   before = trial.worker.ant
-  trial.run_until(_ => true)
+  trial.tick()
   after = trial.worker.ant
   expect (after.at, after.reckoning.sum, after.heat)
     == (before.at, before.reckoning.sum, before.heat)
@@ -143,7 +147,7 @@ test "an ant makes for shade at 39 °C, or at 46 °C if she's lost" {
 
   while trial.worker.activity != :detouring {
     trial.shade.frond = trial.worker.place() + vec2(80, 0)
-    trial.run_until(_ => true)
+    trial.tick()
   }
 
   expect heat.celsius(trial.worker.ant.heat).to_fixed(1) == (if is_lost { "46.0" } else { "39.0" })
@@ -154,7 +158,7 @@ test "an ant that has fainted lasts for 40 seconds" {
   trial.displace(vec2(0, 400))
   trial.finish_outing()
   for second in 1..=40 {
-    for _ in 0..30 { trial.run_until(_ => true) }
+    for _ in 0..30 { trial.tick() }
     expect trial.worker.has_perished() == (second == 40)
   }
 }
@@ -163,11 +167,11 @@ test "an ant that's kept cool gives up her hunt after 1,200 steps" {
   var trial = Trial {}
   for _ in 0..1200 {
     trial.shade.frond = trial.worker.place()
-    trial.run_until(_ => true)
+    trial.tick()
     expect trial.worker.activity == :wandering
   }
 
-  trial.run_until(_ => true)
+  trial.tick()
   expect trial.worker.activity == :returning
 }
 
@@ -191,7 +195,7 @@ test "in sight of the nest, each step home still takes one off her estimate" {
     var trial = trial_at(Offset { x, y: (900 * 900 - x * x).isqrt() })
     trial.worker.ant.head_home()
     for left in reverse 0..9 {
-      trial.run_until(_ => true)
+      trial.tick()
       expect trial.worker.ant.reckoning.sum.steps() == left
     }
 
@@ -213,7 +217,7 @@ test "from the step after she turns back, she passes shade if home is nearer tha
     trial.shade.frond = vec2(60, F32(far_side - 32))
   }
 
-  trial.run_until(_ => true)
+  trial.tick()
   expect trial.worker.activity == activity
 }
 
@@ -221,7 +225,7 @@ test "an ant whose margin runs out on her way to shade goes home instead, if tha
   var trial = trial_at(Offset { x: 2000, y: 0 })
   while trial.worker.ant.heat < 66_000 { trial.worker.ant.advance(grid.zero, 100, :open_sand) }
   trial.shade.plant_or_pull(vec2(100, 0))
-  trial.run_until(_ => true)
+  trial.tick()
   expect trial.worker.activity == :detouring and trial.worker.ant.errand == :foraging
 
   trial.run_until(worker => worker.ant.errand == :home or worker.ant.heat > 71_000)
@@ -264,7 +268,7 @@ fn lured_until_she_gives_up() -> Trial {
   trial.run_until(worker => worker.paces == 50)
   while not trial.worker.has_given_up {
     trial.shade.frond = trial.worker.place() + vec2(90, 0)
-    trial.run_until(_ => true)
+    trial.tick()
   }
 
   trial
@@ -274,7 +278,7 @@ test "an ant that's far out, and then carried to the nest's door, goes in howeve
   var trial = each(walked_to_her_limit(), lured_until_she_gives_up())
   trial.worker.carry_to(vec2(-8, 0))
   trial.worker.set_down()
-  for _ in 0..8 { trial.run_until(_ => true) }
+  for _ in 0..8 { trial.tick() }
   expect trial.worker.ant.errand == :home
 }
 
@@ -309,7 +313,7 @@ fn Trial.tease(edit self, start: Int, ploys: [Ploy], check: fn(Forager, Forager,
         before = copy @worker
         @shade.frond = ploy.frond_for(before)
         today.advance()
-        @worker.tick(today, @shade, edit @food, edit @rng)
+        @tick(today: today)
         check(before, @worker, today, @shade)
         if @worker.ant.errand is :home | :searching or today.tick == 0 { return }
       }
@@ -369,7 +373,7 @@ test "the longest run that shade can leave her, under the sun that grows fastest
     is_led_in_shade = has_set_out and her.ant.heat > 400 and her.ant.at.steps() == farthest
     trial.shade.frond = her.place() + vec2(if is_led_in_shade { 31 } else { 33 }, 0)
     today.advance()
-    trial.worker.tick(today, trial.shade, edit trial.food, edit trial.rng)
+    trial.tick(today: today)
     farthest = max(farthest, trial.worker.ant.at.steps())
   }
 
@@ -390,7 +394,7 @@ test "nightfall isn't shade, so an ant that has given up keeps running" {
   var trial = lured_until_she_gives_up()
   while trial.worker.ant.errand != :home {
     trial.shade.frond = trial.worker.place() + vec2(40, 0)
-    trial.worker.tick(Day { tick: day.noon_ticks }, trial.shade, edit trial.food, edit trial.rng)
+    trial.tick(today: Day { tick: day.noon_ticks })
     expect trial.worker.activity == :returning
   }
 }
@@ -408,7 +412,7 @@ test "a stalk under the frond cools at the stalk's rate, and the rest of the fro
   trial.worker.set_down()
   expect heat.celsius(trial.worker.ant.heat) == 41.0
 
-  trial.run_until(_ => true)
+  trial.tick()
   expect heat.celsius(trial.worker.ant.heat).to_fixed(3) == celsius
 }
 
@@ -416,7 +420,7 @@ test "a stalk cools as fast at night" {
   var trial = Trial {}
   trial.run_until(worker => worker.paces == 100)
   trial.shade.plant_or_pull(trial.worker.place())
-  trial.worker.tick(Day { tick: day.noon_ticks }, trial.shade, edit trial.food, edit trial.rng)
+  trial.tick(today: Day { tick: day.noon_ticks })
   expect trial.worker.ant.heat == 100 * 160 - 380
 }
 
@@ -427,7 +431,7 @@ test "a stalk cools as fast in the nest's doorway" {
   trial.worker.carry_to(vec2(5, 5))
   trial.worker.set_down()
   trial.shade.plant_or_pull(vec2(5, 5))
-  trial.run_until(_ => true)
+  trial.tick()
   expect trial.worker.ant.heat == heat.fainting - 380
 }
 
@@ -445,8 +449,8 @@ test "wherever the frond falls, an ant rests at her stalk just as she would with
   var covered = copy alone
   covered.shade.frond = stalk + vec2(F32(east), F32(south)) / 3
   while alone.worker.ant.heat > 0 {
-    alone.run_until(_ => true)
-    covered.run_until(_ => true)
+    alone.tick()
+    covered.tick()
     expect covered.worker.activity == :cooling and covered.worker.place() == alone.worker.place()
     expect covered.worker.ant.heat == alone.worker.ant.heat
   }
@@ -494,7 +498,7 @@ test "however shade overlaps, an ant under the frond rests at the nearest stalk 
   var steps = 0
   loop {
     from = trial.worker.ant.at
-    trial.run_until(_ => true)
+    trial.tick()
     at = trial.worker.ant.at
     steps += 1
     expect plain_shade.cover(trial.shade, at, wider: 1) != :open_sand
@@ -540,7 +544,7 @@ test "a covered stalk has no say in whether a homeward ant seeks shade" {
   (frond, stalk, activity) = each((9, 15, Activity.returning), (7, 35, Activity.detouring))
   trial.shade.frond = vec2(40, F32(frond))
   trial.shade.plant_or_pull(vec2(40, F32(stalk)))
-  trial.run_until(_ => true)
+  trial.tick()
   expect trial.worker.activity == activity
 }
 
@@ -569,7 +573,7 @@ test "in any crowd of shade, an ant that has come to rest stays there and keeps 
 
     resting = copy trial.worker
     for _ in 0..5 {
-      trial.run_until(_ => true)
+      trial.tick()
       her = trial.worker
       expect her.activity == :cooling
       expect (her.place(), her.heading, her.sum(), her.paces)

@@ -1,29 +1,6 @@
 import shading { vec2 }
+import ./staging { Hour, at_her_turn, forager_44, hopeless_spot, put_down, run_to, south_of }
 import ./world { set_clock }
-
-// Forager 44, whom the page opens on.
-const last = 43
-
-fn at_her_turn() -> World {
-  var world = World.opening()
-  while world.foragers[last].ant.errand == :foraging { world.tick() }
-  world
-}
-
-fn run_to(edit world: World, clock: Str) {
-  while world.day.clock() != clock { world.tick() }
-}
-
-fn put_down(edit world: World, id: Int, to: Vec2) {
-  world.pick_up(world.foragers[id].place(), 0.01)
-  expect world.in_hand == id
-  world.carry_to(to)
-  world.set_down()
-}
-
-fn south_of(world: World, id: Int, steps: F32) -> Vec2 {
-  world.foragers[id].place() + vec2(0, steps)
-}
 
 fn course_of(world: World, id: Int) -> Course {
   some(:foreseen(course)) = of(world, id) else panic("her outlook gives no time")
@@ -61,88 +38,88 @@ fn see_it_come_true(edit world: World, id: Int) {
   if course.fate == :still_out { expect course.ticks() == 3600 }
 }
 
-// ## The ticket's cases
+// ## Outlooks in the first noon
 
 test "a hunter that's dragged far is likely to faint, and then faints and is lost as foreseen" {
   var world = World.opening()
-  expect of(world, last) is none
-  put_down(edit world, last, vec2(-70, 120))
-  while world.foragers[last].ant.errand == :foraging {
-    expect of(world, last) is some(:likely_faint)
+  expect of(world, forager_44) is none
+  put_down(edit world, forager_44, hopeless_spot)
+  while world.foragers[forager_44].ant.errand == :foraging {
+    expect of(world, forager_44) is some(:likely_faint)
     world.tick()
   }
 
-  expect world.day.clock() == "11:55:38" and time_of(world, last) == (:faints, 38)
-  see_it_come_true(edit world, last)
+  expect world.day.clock() == "11:55:38" and time_of(world, forager_44) == (:faints, 38)
+  see_it_come_true(edit world, forager_44)
   expect world.day.clock() == "11:56:15"
-  expect world.foragers[last].place().map(shading.round) == vec2(-217, 59)
+  expect world.foragers[forager_44].place().map(shading.round) == vec2(-217, 59)
 
-  expect time_of(world, last) == (:lost, 40)
-  see_it_come_true(edit world, last)
-  expect world.day.clock() == "11:56:55" and of(world, last) is none
+  expect time_of(world, forager_44) == (:lost, 40)
+  see_it_come_true(edit world, forager_44)
+  expect world.day.clock() == "11:56:55" and of(world, forager_44) is none
 }
 
 test "a hunter is likely to find the nest if she's out by 60 steps, and not by a grain more" {
   var world = World.opening()
-  start = world.foragers[last].place()
+  start = world.foragers[forager_44].place()
   world.pick_up(start, 1)
-  expect of(world, last) is none
+  expect of(world, forager_44) is none
 
   drags: List<(F32, Int, Bool)> = [
     (60, 60, true), (60.01, 61, false), (61, 61, false), (0, 0, true),
   ]
   for (south, steps, is_likely_home) in drags {
     world.carry_to(start + vec2(0, south))
-    expect world.foragers[last].ant.error().steps() == steps
-    expect (of(world, last) is some(:likely_home)) == is_likely_home
-    expect (of(world, last) is some(:likely_faint)) != is_likely_home
+    expect world.foragers[forager_44].ant.error().steps() == steps
+    expect (of(world, forager_44) is some(:likely_home)) == is_likely_home
+    expect (of(world, forager_44) is some(:likely_faint)) != is_likely_home
   }
 }
 
 test "in the hand, her outlook is for letting go here and now" {
   var world = at_her_turn()
-  start = world.foragers[last].place()
+  start = world.foragers[forager_44].place()
   world.pick_up(start, 1)
   for (south, time) in [(F32(40), (Fate.home, 19)), (70, (:faints, 38)), (60, (:home, 28))] {
     world.carry_to(start + vec2(0, south))
-    expect time_of(world, last) == time
+    expect time_of(world, forager_44) == time
   }
 
   if each(true, false) {
-    see_it_come_true(edit world, last)
-    expect world.day.clock() == "11:56:06" and of(world, last) is none
+    see_it_come_true(edit world, forager_44)
+    expect world.day.clock() == "11:56:06" and of(world, forager_44) is none
   } else {
     run_to(edit world, "11:59:38")
-    expect time_of(world, last) == (:faints, 28)
-    see_it_come_true(edit world, last)
+    expect time_of(world, forager_44) == (:faints, 28)
+    see_it_come_true(edit world, forager_44)
   }
 }
 
 test "a stalk saves her in two visits, for as long as it's planted" {
   var world = at_her_turn()
-  put_down(edit world, last, south_of(world, last, 90))
+  put_down(edit world, forager_44, south_of(world, forager_44, 90))
   for time in [(Fate.faints, 38), (:home, 82), (:faints, 38)] {
-    expect time_of(world, last) == time
+    expect time_of(world, forager_44) == time
     world.shade.plant_or_pull(vec2(0, 90))
   }
 
   // She also runs through its shade once, but only a visit keeps her there for long.
   var visits = 0, ticks_there = 0
-  for place in course_of(world, last).way {
+  for place in course_of(world, forager_44).way {
     ticks_there = if (place - vec2(0, 90)).length() < 14 { ticks_there + 1 } else { 0 }
     if ticks_there == 150 { visits += 1 }
   }
 
   expect visits == 2
-  see_it_come_true(edit world, last)
+  see_it_come_true(edit world, forager_44)
   expect world.day.clock() == "11:56:59"
 }
 
 test "an ant that would cool and hunt again has only the rule of thumb" {
   var world = at_her_turn()
-  put_down(edit world, last, south_of(world, last, 40))
-  world.shade.frond = world.foragers[last].place()
-  expect of(world, last) is some(:likely_home)
+  put_down(edit world, forager_44, south_of(world, forager_44, 40))
+  world.shade.frond = world.foragers[forager_44].place()
+  expect of(world, forager_44) is some(:likely_home)
 }
 
 test "her outlook reckons on the night, and on the next day" {
@@ -165,12 +142,12 @@ test "her outlook reckons on the night, and on the next day" {
 
 test "the frond over a fainted ant leaves her still out in two minutes" {
   var world = World.opening()
-  put_down(edit world, last, vec2(-70, 120))
+  put_down(edit world, forager_44, hopeless_spot)
   run_to(edit world, "11:56:32")
-  expect time_of(world, last) == (:lost, 24)
-  world.shade.frond = world.foragers[last].place()
-  expect time_of(world, last) == (:still_out, 120)
-  see_it_come_true(edit world, last)
+  expect time_of(world, forager_44) == (:lost, 24)
+  world.shade.frond = world.foragers[forager_44].place()
+  expect time_of(world, forager_44) == (:still_out, 120)
+  see_it_come_true(edit world, forager_44)
 }
 
 test "each ant that a whirlwind takes has no outlook until she lands, and then a true one" {
@@ -199,17 +176,17 @@ test "each ant that a whirlwind takes has no outlook until she lands, and then a
 
 test "a hunter that's held past dusk has a time, unless the night is about to end" {
   var world = World.opening()
-  world.pick_up(world.foragers[last].place(), 1)
-  world.carry_to(south_of(world, last, 20))
+  world.pick_up(world.foragers[forager_44].place(), 1)
+  world.carry_to(south_of(world, forager_44, 20))
   set_clock(edit world, day.noon_ticks - 1)
-  expect of(world, last) is some(:likely_home)
+  expect of(world, forager_44) is some(:likely_home)
 
   set_clock(edit world, day.noon_ticks + day.night_ticks - 1)
-  expect of(world, last) is some(:likely_home)
+  expect of(world, forager_44) is some(:likely_home)
 
   set_clock(edit world, day.noon_ticks)
-  expect course_of(world, last).fate == :home
-  see_it_come_true(edit world, last)
+  expect course_of(world, forager_44).fate == :home
+  see_it_come_true(edit world, forager_44)
 }
 
 data Spot { east: i8, south: i8 }
@@ -217,14 +194,13 @@ data Spot { east: i8, south: i8 }
 fn Spot.offset(self) -> Vec2 { vec2(F32(@east), F32(@south)) }
 
 // After her turn she's dragged aside, and left for `seconds`. Then shade is put near her, and she
-// may be taken up again. The clock begins in a mild or a fierce minute, or shortly before dusk.
-type Hour = early | twelve | late
+// may be taken up again.
 data Ordeal { hour: Hour, aside: Spot, seconds: u8, stalks: [Spot?; 2], frond: Spot?, again: Spot? }
 
 // This is none if she has got home by then.
 fn after(ordeal: Ordeal) -> World? {
   var world = World(3)
-  set_clock(edit world, [0, day.noon_ticks / 2, day.noon_ticks - 1800][Int(ordeal.hour)])
+  set_clock(edit world, ordeal.hour.tick)
   while world.foragers[0].ant.errand == :foraging or world.wind?.rider == 0 { world.tick() }
   put_down(edit world, 0, world.foragers[0].place() + ordeal.aside.offset())
   world.run_for(ordeal.seconds / 4)
@@ -292,16 +268,16 @@ test "an outlook that's kept from frame to frame is the one that a fresh look wo
 test "a kept outlook turns to the next fate on the very tick, and to one that comes into view" {
   set_time_limit(120s)
   var world = at_her_turn(), fates = List<Fate>()
-  put_down(edit world, last, south_of(world, last, each(90, 109)))
-  if world.foragers[last].ant.error().steps() > 100 { world.shade.plant_or_pull(vec2(0, 94)) }
+  put_down(edit world, forager_44, south_of(world, forager_44, each(90, 109)))
+  if world.foragers[forager_44].ant.error().steps() > 100 { world.shade.plant_or_pull(vec2(0, 94)) }
 
-  var kept = of(world, last)
+  var kept = of(world, forager_44)
   while kept is some(:foreseen(course)) {
     is_near_a_change = course.ticks() < 3 or course.ticks() > 3597
     if fates.last() != course.fate { fates.push(course.fate) }
     world.tick()
-    renew(edit kept, world, last, 1)
-    if is_near_a_change { expect is_same(kept, of(world, last)) }
+    renew(edit kept, world, forager_44, 1)
+    if is_near_a_change { expect is_same(kept, of(world, forager_44)) }
   }
 
   expect fates == (if world.shade.is_empty() { [:faints, :lost] } else { [:still_out, :home] })
@@ -311,19 +287,19 @@ test "a kept outlook turns to the next fate on the very tick, and to one that co
 
 test "the most urgent is the one with least time left, unless she has just been shaded" {
   var world = World.opening()
-  put_down(edit world, last, vec2(-70, 120))
+  put_down(edit world, forager_44, hopeless_spot)
   expect most_urgent(world) is none
   run_to(edit world, "11:56:54")
   while world.foragers.count(worker => worker.needs_shade()) < 2 { world.tick() }
-  expect most_urgent(world) == last and time_of(world, last) == (:lost, 1)
+  expect most_urgent(world) == forager_44 and time_of(world, forager_44) == (:lost, 1)
 
   var shaded = copy world
-  shaded.shade.frond = world.foragers[last].place()
+  shaded.shade.frond = world.foragers[forager_44].place()
   expect most_urgent(shaded) == 31
 
-  see_it_come_true(edit world, last)
+  see_it_come_true(edit world, forager_44)
   expect most_urgent(world) == 31 and time_of(world, 31) == (:lost, 39)
-  expect world.foragers[last].number == 45
+  expect world.foragers[forager_44].number == 45
 }
 
 // An ant's time stands still while she's held, which is how these two are brought to a tie.

@@ -4,6 +4,7 @@ import ../rules/heat
 import ./food { Carcass }
 import ./forager { Activity }
 import ./plain_shade
+import ./staging { Hour, at_her_turn, forager_44, hopeless_spot, put_down, run_to, south_of }
 
 // For the tests of other files, which can't reach the clock.
 pub fn set_clock(edit world: World, tick: Int) { world.day.tick = tick }
@@ -125,16 +126,10 @@ fn tap(edit world: World, id: Int) {
   world.set_down()
 }
 
-fn drag(edit world: World, id: Int, to: Vec2) {
-  world.pick_up(world.foragers[id].place(), 1)
-  world.carry_to(to)
-  world.set_down()
-}
-
 // Leaves this ant far from the nest until she's lost, and gives her replacement's number.
 fn lose(edit world: World, id: Int) -> Int {
   while world.foragers[id].paces < 20 { world.tick() }
-  drag(edit world, id, vec2(0, 600))
+  put_down(edit world, id, vec2(0, 600))
   while world.foragers[id].is_out() { world.tick() }
   world.foragers[id].number
 }
@@ -151,7 +146,7 @@ test "replacements are numbered from 45, whoever is lost and on whichever day" {
 test "a lost ant that's tapped at a stalk rests until she's cool, and then takes up her spiral" {
   var world = World(3)
   world.run_for(1)
-  drag(edit world, 0, vec2(0, 600))
+  put_down(edit world, 0, vec2(0, 600))
   while world.foragers[0].activity != :searching { world.tick() }
   world.shade.plant_or_pull(vec2(0, 600))
   while world.foragers[0].activity != :cooling { world.tick() }
@@ -194,7 +189,7 @@ test "a resting ant that's dragged to open sand counts as carried, and looks for
   before = world.foragers[0]
   expect before.activity == :cooling and not before.has_morsel
 
-  drag(edit world, 0, -before.place())
+  put_down(edit world, 0, -before.place())
   after = world.foragers[0].ant
   expect (after.reckoning.sum, after.heat) == (before.ant.reckoning.sum, before.ant.heat)
   expect after.was_carried and not before.ant.was_carried
@@ -241,19 +236,17 @@ test "whatever the viewer does, shade never warms an ant, and none is left in th
 fn busy_desert(seed: Int) -> World {
   var world = World(seed)
   world.run_for(1)
-  drag(edit world, 0, vec2(0, 600))
+  put_down(edit world, 0, vec2(0, 600))
   for k in 0..4 { world.shade.plant_or_pull(direction(F32(k) * 1.57) * 130) }
   world
 }
 
-// The clock is set to a mild or a fierce minute, or to just before dusk.
-type Hour = early | twelve | late
 data Scene { seed: u8, hour: Hour, meddlings: [Meddling; 6] }
 
 // Shows `check` each ant that walks in each tick, as she was before it and as she is after.
 fn watch_walkers(scene: Scene, check: fn(Forager, Forager, World)) {
   var world = busy_desert(scene.seed)
-  world.day.tick = [0, day.noon_ticks / 2, day.noon_ticks - 700][Int(scene.hour)]
+  world.day.tick = scene.hour.tick
   world.run_for(10)
   for meddling in scene.meddlings {
     meddle(edit world, meddling)
@@ -347,18 +340,9 @@ test "each noon has its own tally, and the best is remembered" {
 
 // ## Shade that runs away
 
-// Forager 44, whom the page opens on.
-const last = 43
-
-fn as_she_turns_back() -> World {
-  var world = World.opening()
-  while world.foragers[last].ant.errand == :foraging { world.tick() }
-  world
-}
-
 // For one tick, the frond's edge is ten steps beyond her.
 fn lure(edit world: World) {
-  place = world.foragers[last].place()
+  place = world.foragers[forager_44].place()
   world.shade.frond = place + place.normalize_or_zero() * 42
   world.tick()
 }
@@ -366,15 +350,15 @@ fn lure(edit world: World) {
 fn body_of(worker: Forager) -> Text { heat.celsius(worker.ant.heat).to_fixed(1) }
 
 test "an ant gives up once on a frond that's kept beyond her, and gets home at 45.5 °C" {
-  var world = as_she_turns_back(), her = world.foragers[last]
+  var world = at_her_turn(), her = world.foragers[forager_44]
   expect (world.day.clock(), her.ant.at.steps(), body_of(her)) == ("11:55:38", 223, "40.5")
 
   var doings = List<Activity>(), farthest = 0
-  while world.foragers[last].is_out() {
-    her = world.foragers[last]
+  while world.foragers[forager_44].is_out() {
+    her = world.foragers[forager_44]
     farthest = max(farthest, her.ant.at.steps())
     lure(edit world)
-    doing = world.foragers[last].activity
+    doing = world.foragers[forager_44].activity
     if doings.last() != doing { doings.push(doing) }
   }
 
@@ -383,30 +367,30 @@ test "an ant gives up once on a frond that's kept beyond her, and gets home at 4
 }
 
 test "an ant that has given up rests under a frond that's put right over her" {
-  var world = as_she_turns_back()
-  while world.foragers[last].ant.at.steps() > 200 { lure(edit world) }
-  expect world.foragers[last].activity == :returning
+  var world = at_her_turn()
+  while world.foragers[forager_44].ant.at.steps() > 200 { lure(edit world) }
+  expect world.foragers[forager_44].activity == :returning
 
-  world.shade.frond = world.foragers[last].place()
-  while world.foragers[last].ant.heat > 0 {
+  world.shade.frond = world.foragers[forager_44].place()
+  while world.foragers[forager_44].ant.heat > 0 {
     world.tick()
-    expect world.foragers[last].activity is :detouring | :cooling
-    expect plain_shade.cover(world.shade, world.foragers[last].ant.at) == :shadow
+    expect world.foragers[forager_44].activity is :detouring | :cooling
+    expect plain_shade.cover(world.shade, world.foragers[forager_44].ant.at) == :shadow
   }
 
-  expect world.foragers[last].activity == :cooling
+  expect world.foragers[forager_44].activity == :cooling
 }
 
 // This is the one exception to 46 °C. The sun grows while she's held, and she still has to run.
 test "an ant that's held for minutes after she gives up gets home hotter than she reckoned" {
-  var world = as_she_turns_back(), her = world.foragers[last]
-  while not world.foragers[last].has_given_up { lure(edit world) }
+  var world = at_her_turn(), her = world.foragers[forager_44]
+  while not world.foragers[forager_44].has_given_up { lure(edit world) }
   (seconds, body) = each((30, "45.8"), (250, "47.0"))
-  world.pick_up(world.foragers[last].place(), 1)
+  world.pick_up(world.foragers[forager_44].place(), 1)
   world.run_for(seconds)
   world.set_down()
-  while world.foragers[last].is_out() {
-    her = world.foragers[last]
+  while world.foragers[forager_44].is_out() {
+    her = world.foragers[forager_44]
     world.tick()
   }
 
@@ -459,15 +443,11 @@ test "with the frond over a stalk, every ant that stops to cool does so at the s
   expect at_stalk > 1000 and beside == 0
 }
 
-test "with the frond 50 steps from a stalk, ants rest under each as they always have" {
+test "with the frond 50 steps from a stalk, some ants rest under each" {
   expect rests_with_frond_at(vec2(130, 50)) == (1397, 2842)
 }
 
 // ## Putting her back
-
-fn run_to(edit world: World, clock: Str) {
-  while world.day.clock() != clock { world.tick() }
-}
 
 fn roll_call(world: World) -> List<(Vec2, Vec2, Int, Activity)> {
   world.foragers.map(worker => (worker.place(), worker.sum(), worker.ant.heat, worker.activity))
@@ -489,15 +469,15 @@ fn see_her_in(edit world: World, id: Int) -> List<Activity> {
 test "a hunter that's put back goes in on time, and the noon still brings 522 morsels" {
   set_time_limit(120s)
   var world = World.opening()
-  expect not world.can_put_back(last)
-  world.pick_up(world.foragers[last].place(), 1)
-  world.carry_to(vec2(-70, 120))
-  expect not world.can_put_back(last)
+  expect not world.can_put_back(forager_44)
+  world.pick_up(world.foragers[forager_44].place(), 1)
+  world.carry_to(hopeless_spot)
+  expect not world.can_put_back(forager_44)
   world.set_down()
 
-  world.put_back(last)
-  expect world.foragers[last].place().map(shading.round) == vec2(85, 53)
-  expect see_her_in(edit world, last) == [:wandering, :returning]
+  world.put_back(forager_44)
+  expect world.foragers[forager_44].place().map(shading.round) == vec2(85, 53)
+  expect see_her_in(edit world, forager_44) == [:wandering, :returning]
   expect world.day.clock() == "11:55:45"
   run_to(edit world, "Dawn")
   expect world.tally == Tally { gathered: 522 }
@@ -537,56 +517,56 @@ test "an ant that has walked since her ride doesn't go back to the rest that it 
   }
 
   expect world.foragers[1].has_morsel
-  drag(edit world, 1, vec2(0, 600))
+  put_down(edit world, 1, vec2(0, 600))
   world.run_for(1)
-  drag(edit world, 1, vec2(600, 0))
+  put_down(edit world, 1, vec2(600, 0))
   world.put_back(1)
   expect world.foragers[1].activity == :returning
 }
 
 // Forager 44 is 90 steps out, and has been searching for eight seconds.
 fn as_she_searches() -> World {
-  var world = as_she_turns_back()
-  drag(edit world, last, world.foragers[last].place() + vec2(0, 90))
-  while world.foragers[last].activity != :searching { world.tick() }
+  var world = at_her_turn()
+  put_down(edit world, forager_44, south_of(world, forager_44, 90))
+  while world.foragers[forager_44].activity != :searching { world.tick() }
   world.run_for(8)
   world
 }
 
 test "a searching ant that's put back runs straight in, and the move leaves no track" {
   var world = as_she_searches()
-  world.put_back(last)
-  her = copy world.foragers[last]
+  world.put_back(forager_44)
+  her = copy world.foragers[forager_44]
   expect her.place() == her.sum() and her.came_from == her.place() and her.ant.at.steps() > 20
 
-  expect see_her_in(edit world, last) == [:returning]
+  expect see_her_in(edit world, forager_44) == [:returning]
   expect world.tracks.marks.all(mark => (mark.to - mark.from).length() < 5)
 }
 
 test "an ant that's put back from a search, and lost again, begins a new spiral" {
   var world = as_she_searches()
-  world.put_back(last)
-  drag(edit world, last, world.foragers[last].place() + vec2(0, 90))
-  while world.foragers[last].activity != :searching { world.tick() }
+  world.put_back(forager_44)
+  put_down(edit world, forager_44, south_of(world, forager_44, 90))
+  while world.foragers[forager_44].activity != :searching { world.tick() }
   for _ in 0..ticks_per_second {
     world.tick()
-    expect world.foragers[last].sum().length() < 15
+    expect world.foragers[forager_44].sum().length() < 15
   }
 }
 
 test "a fainted ant can't be put back until shade has cooled her enough for the run" {
   var world = as_she_searches()
-  while world.foragers[last].activity != :fainted { world.tick() }
+  while world.foragers[forager_44].activity != :fainted { world.tick() }
   before = roll_call(world)
-  world.put_back(last)
+  world.put_back(forager_44)
   expect roll_call(world) == before
 
-  world.shade.frond = world.foragers[last].place()
-  while not world.can_put_back(last) { world.tick() }
-  expect world.foragers[last].activity == :fainted
+  world.shade.frond = world.foragers[forager_44].place()
+  while not world.can_put_back(forager_44) { world.tick() }
+  expect world.foragers[forager_44].activity == :fainted
   world.shade.frond = none
-  world.put_back(last)
-  expect see_her_in(edit world, last) == [:returning]
+  world.put_back(forager_44)
+  expect see_her_in(edit world, forager_44) == [:returning]
 }
 
 test "whatever the viewer has done, an ant that's put back gets home, unless she's carried again" (
@@ -595,7 +575,7 @@ test "whatever the viewer has done, an ant that's put back gets home, unless she
 ) {
   set_time_limit(240s)
   var world = busy_desert(scene.seed)
-  world.day.tick = [0, day.noon_ticks / 2, day.noon_ticks - 700][Int(scene.hour)]
+  world.day.tick = scene.hour.tick
   for meddling in scene.meddlings {
     meddle(edit world, meddling)
     world.run_for(seconds / 24)

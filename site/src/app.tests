@@ -6,14 +6,18 @@ import ./desert/forager { Activity }
 import ./desert/outlook
 import ./page/pointer { Tool }
 import ./rules/heat
-import ./looking { Visit, is_clear_of_ants, is_sand, is_silver }
+import ./desert/staging { forager_44, hopeless_spot }
+import ./looking {
+  Visit, fainted, is_clear_of_ants, is_sand, is_silver, lost_card, put_back, searching, too_hot,
+  visit_at_her_faint,
+}
 
 with test_tabs
 
 test "the nest is a dark hole in the sand" {
   set_time_limit(180s)
   var visit = Visit()
-  visit.look_when(world => is_clear_of_ants(world, vec2(0, 0)))
+  visit.look_in_both_when(world => is_clear_of_ants(world, vec2(0, 0)))
   expect visit.color_at(vec2(0, 0)).r < 60
   expect is_sand(visit.color_at(vec2(-280, 150)))
 }
@@ -22,7 +26,7 @@ test "the nest is a dark hole in the sand" {
 test "a dune's dark side is far paler than shade, and has no edge" {
   set_time_limit(180s)
   var visit = Visit()
-  visit.look()
+  visit.look_in_both()
   reds = List.filled_by(20, k => {
     List.filled_by(12, row => visit.color_at(vec2(F32(k * 8 - 300), F32(140 + row * 2))).r).sum()
       / 12
@@ -37,7 +41,7 @@ test "the picture comes back after the GPU is lost" {
   var visit = Visit()
   visit.tab.lose_gpu(missing_for: 1s)
   wait(3s)
-  visit.look()
+  visit.look_in_both()
   expect is_sand(visit.color_at(vec2(-280, 150)))
 }
 
@@ -48,7 +52,7 @@ test "a browser with no GPU is told so" {
 test "each cool ant is silver, and is drawn where it stands" {
   set_time_limit(180s)
   var visit = Visit()
-  visit.look()
+  visit.look_in_both()
   cool =
     visit.twin.foragers.filter(worker => worker.ant.heat < 45_000 and worker.place().length() > 10)
   expect cool.size > 5
@@ -67,7 +71,7 @@ fn track_colors(visit: Visit, activity: Activity) -> List<TestColor> {
 test "outward tracks are dark, homeward ones are pale, and spirals are blue" {
   set_time_limit(180s)
   var visit = Visit()
-  visit.look()
+  visit.look_in_both()
   expect track_colors(visit, :wandering).count(color => color.g < 125) >= 8
   expect track_colors(visit, :returning).count(color => color.b > 140) >= 8
   expect track_colors(visit, :searching).count(color => color.b > color.g + 15) >= 8
@@ -76,7 +80,7 @@ test "outward tracks are dark, homeward ones are pale, and spirals are blue" {
 test "beetles are blue-green, moths have white wings, and locusts and morsels are green" {
   set_time_limit(180s)
   var visit = Visit()
-  visit.look()
+  visit.look_in_both()
   for insect in Insect.all {
     of_kind = visit.twin.food.carcasses.filter(carcass => carcass.insect == insect)
     whole = of_kind.max_by(carcass => carcass.morsels) else panic("there's no {insect.name}")
@@ -100,7 +104,7 @@ test "beetles are blue-green, moths have white wings, and locusts and morsels ar
 test "a whirlwind raises pale dust where it is" {
   set_time_limit(180s)
   var visit = Visit()
-  visit.look_when(world => world.wind?.strength() == 1)
+  visit.look_in_both_when(world => world.wind?.strength() == 1)
   eye = visit.twin.wind?.at else panic("the look waited for a whirlwind")
   ring = List.filled_by(16, k => visit.color_at(eye + direction(F32(k) * 0.4) * 14))
   expect ring.count(color => color.b > 135) >= 6
@@ -131,7 +135,7 @@ test "dragging the sand moves the nest with it, and the wheel enlarges it" {
   var visit = Visit()
   visit.drag(vec2(-290, 0), vec2(-190, 40))
   visit.tab.scroll_by(css("canvas"), 0.0, -100.0)
-  visit.look_when(world => is_clear_of_ants(world, vec2(0, 0)))
+  visit.look_in_both_when(world => is_clear_of_ants(world, vec2(0, 0)))
 
   // The wheel zooms about the middle of the window, which pushes the nest farther out.
   growth = F32(gestures.wheel(PointerEvent { dy: -100.0 }, always_zooms: true).scale)
@@ -143,9 +147,8 @@ test "a stalk grows where it's planted, and ants leave green tracks to it" {
   var visit = Visit()
   visit.tab.click("Stop following")
   visit.tab.click("Plant")
-  visit.tap(vec2(130, -60))
-  visit.twin.shade.plant_or_pull(vec2(130, -60))
-  visit.look_when(world => world.shade.stalks[0].age > 70)
+  visit.plant_in_both(vec2(130, -60))
+  visit.look_in_both_when(world => world.shade.stalks[0].age > 70)
   expect visit.color_at(vec2(132, -60)).g > visit.color_at(vec2(132, -60)).r + 30
   expect track_colors(visit, :detouring).count(color => color.g > color.r - 10) >= 8
 }
@@ -156,53 +159,39 @@ test "the frond's shadow stays where it's dragged, until the shade is cleared" {
   (first, last) = (vec2(280, 40), vec2(-280, 40))
   visit.tab.click("Shade")
   visit.drag(first, last)
-  visit.look()
+  visit.look_in_both()
   expect is_sand(visit.color_at(first))
   for k in 0..8 {
     expect visit.color_at(last + direction(F32(k) * 0.8) * 24).r < 150
   }
 
   visit.tab.click("Clear all shade")
-  visit.look()
+  visit.look_in_both()
   expect is_sand(visit.color_at(last))
-}
-
-// The page is paused as Forager 44 faints, 217 steps west and 59 south of the nest.
-fn visit_paused_at_her_faint() -> Visit {
-  var visit = Visit(width: 960, height: 600)
-  visit.carry(43, vec2(-70, 120))
-  visit.skip_until(world => world.foragers[43].activity == :fainted)
-  visit.tab.click("Pause")
-  expect visit.tab.is_visible("11:56:15")
-  visit
 }
 
 test "the frond's shadow only falls on a fainted ant if it will save her" {
   set_time_limit(360s)
-  var visit = visit_paused_at_her_faint()
-  her = visit.twin.foragers[43].place()
+  visit = visit_at_her_faint(width: 960, height: 600)
+  visit.tab.click("Pause")
+  her = visit.twin.foragers[forager_44].place()
   middle = her + vec2(1, 1).normalize_or_zero() * 35
 
   // The stem points southeast, which is 0.94 radians.
   ways = List.filled_by(60, k => direction(1.1 + F32(k) * 0.1))
   (outside, inside) =
     (ways.map(way => middle + way * 34) + [her], ways.map(way => middle + way * 24))
-  bare = colors_at(visit, outside + inside)
+  bare = visit.colors_at(outside + inside)
 
   visit.tab.click("Shade")
   visit.tap(middle)
-  expect outlook_of(visit) == "Lost in 40 s"
-  shaded = colors_at(visit, outside + inside)
+  expect visit.outlook() == "Lost in 40 s"
+  shaded = visit.colors_at(outside + inside)
   for k in 0..outside.size { expect shaded[k] == bare[k] }
   for k in outside.size..bare.size { expect shaded[k].r * 100 <= bare[k].r * 65 }
 
   visit.tap(her + vec2(1, 1).normalize_or_zero() * 30)
-  expect outlook_of(visit) == "Still out in 2 minutes"
-}
-
-fn colors_at(visit: Visit, places: [Vec2]) -> List<TestColor> {
-  draw_frame(visit)
-  places.map(place => visit.color_at(place))
+  expect visit.outlook() == "Still out in 2 minutes"
 }
 
 test "a lifted ant hangs under the pointer until she's let go" {
@@ -213,12 +202,12 @@ test "a lifted ant hangs under the pointer until she's let go" {
   visit.tab.pointer_down()
   visit.point_at(vec2(-280, 60))
   wait(2s)
-  visit.look()
+  visit.look_in_both()
   expect is_silver(visit.color_at(vec2(-280, 60)))
 
   visit.tab.pointer_up()
   wait(1s)
-  visit.look()
+  visit.look_in_both()
   expect not is_silver(visit.color_at(vec2(-280, 60)))
 }
 
@@ -274,14 +263,14 @@ test "in a window of any usual size, each panel fits and none covers another" {
 test "the panels still fit with a carried ant's card, the call for shade and a finger's buttons" {
   set_time_limit(360s)
   var visit = Visit(has_touch_screen: each(true, false))
-  visit.carry(43, vec2(-70, 120))
-  expect outlook_of(visit) == "Likely to faint without shade" and visit.tab.is_visible(put_back)
+  visit.carry_in_both(forager_44, hopeless_spot)
+  expect visit.outlook() == "Likely to faint without shade" and visit.tab.is_visible(put_back)
   expect_panels_to_fit(visit.tab)
 
-  visit.skip_until(world => world.tally.perished == 1)
+  visit.skip_in_both_until(world => world.tally.perished == 1)
   visit.tab.click("1 ant needs shade!")
   visit.tab.press("3")
-  expect outlook_of(visit).starts_with("Lost in") and visit.tab.is_visible(too_hot)
+  expect visit.outlook().starts_with("Lost in") and visit.tab.is_visible(too_hot)
   expect_panels_to_fit(visit.tab)
 }
 
@@ -302,7 +291,7 @@ test "a pinch leaves the frond where it was" {
   visit.tab.click("Shade")
   visit.tap(vec2(-280, 40))
   pinch(visit, vec2(100, 0))
-  visit.look()
+  visit.look_in_both()
   expect visit.color_at(vec2(-280, 40)).r < 150
 }
 
@@ -314,10 +303,10 @@ test "a pinch that begins on an ant leaves the card on the one that was followed
 }
 
 // The words on the page, and the colors around each of these places.
-fn appearance(edit visit: Visit, places: [Vec2]) -> (Text, List<TestColor>) {
-  visit.look()
+fn appearance(visit: Visit, places: [Vec2]) -> (Text, List<TestColor>) {
   around = places.flat_map(place => List.filled_by(5, k => place + direction(F32(k)) * F32(k * 2)))
-  (visit.tab.screen(), around.map(place => visit.color_at(place)))
+  colors = visit.colors_at(around)
+  (visit.tab.screen(), colors)
 }
 
 test "whatever the tool and wherever it begins, a pinch changes nothing that a tap would" {
@@ -334,14 +323,14 @@ test "whatever the tool and wherever it begins, a pinch changes nothing that a t
   places = [frond, stalk, ant, sand]
   for tool in ["Lift", "Plant", "Shade"] {
     visit.tab.click(tool)
-    before = appearance(edit visit, places)
+    before = appearance(visit, places)
     for place in places { pinch(visit, place) }
-    expect appearance(edit visit, places) == before
+    expect appearance(visit, places) == before
 
     on_ant = visit.camera.pixel_of(ant).to_f64()
     visit.tab.finger_down(css("canvas"), on_ant.x, on_ant.y)
     visit.tab.finger_up()
-    expect appearance(edit visit, places) != before
+    expect appearance(visit, places) != before
   }
 }
 
@@ -359,7 +348,7 @@ test "the frond can be cast from the keyboard" {
   set_time_limit(180s)
   var visit = Visit()
   for key in ["tab", "3", "enter"] { visit.tab.press(key) }
-  visit.look()
+  visit.look_in_both()
   for k in 0..8 { expect visit.color_at(direction(F32(k) * 0.8) * 24).r < 150 }
 }
 
@@ -400,7 +389,7 @@ test "the keys use each tool at the crosshairs, just as a pointer would there" {
   }
 
   // Where she rests depends on where the shade is, and where she's drawn on where she was put down.
-  visit.look_when(world => tool == :lift or world.foragers[37].activity == :cooling)
+  visit.look_in_both_when(world => tool == :lift or world.foragers[37].activity == :cooling)
   worker = visit.twin.foragers[37]
   expect worker.ant.was_carried == (tool == :lift)
   expect visit.tab.is_visible("Cooling off") == (tool != :lift)
@@ -444,7 +433,7 @@ test "a carried ant's own figures stay as they were, while her idea of home move
   visit.tab.pointer_down()
   visit.point_at(home + worker.sum())
   wait(2s)
-  visit.look()
+  visit.look_in_both()
   expect visit.tab.texts(css("dd")) == card + ["300 west, 120 south", "323 steps"]
   expect visit.tab.is_visible("In the air, counting nothing")
 
@@ -465,7 +454,7 @@ test "the red circle reaches the followed ant as she turns back" {
     visit.tab.press("n")
   }
 
-  visit.look_when(world => world.foragers[id].activity == :returning)
+  visit.look_in_both_when(world => world.foragers[id].activity == :returning)
   expect visit.tab.texts(css("aside :is(h2, p)"))
     == ["Forager {id + 1}", "Running home with nothing"]
   expect visit.tab.texts(css("dd"))[4] == "0.0 °C"
@@ -487,13 +476,8 @@ test "the card speaks of turning back while she hunts, and not once the hunt is 
   visit.tap(visit.twin.foragers[1].place())
   expect visit.tab.is_visible("Looking for food") and visit.tab.is_visible(turning_back)
 
-  visit.carry(1, vec2(-280, 60))
-  for doing in [
-    "Running home with nothing",
-    "The nest isn't here. Searching",
-    "Fainted. Only shade can save her",
-    "Lost to the heat",
-  ] {
+  visit.carry_in_both(1, vec2(-280, 60))
+  for doing in ["Running home with nothing", searching, fainted, "Lost to the heat"] {
     expect becomes_true(60s, () => visit.tab.is_visible(doing))
     expect not visit.tab.is_visible(turning_back)
   }
@@ -511,15 +495,13 @@ test "the card doesn't speak of turning back while she rests in the nest" {
 test "whatever an ant is doing outdoors, her card speaks of turning back just if she has yet to" {
   set_time_limit(720s)
   var visit = Visit(width: 1280, height: 800)
-  stalk = visit.camera.place_at(stalk_pixel)
   visit.tab.click("Plant")
-  visit.tap(stalk)
-  visit.twin.shade.plant_or_pull(stalk)
+  visit.plant_in_both(visit.camera.place_at(stalk_pixel))
   visit.tab.click("Lift")
 
   var seen = Set<(Activity, Bool)>()
   for _ in 0..40 * 5 {
-    visit.skip_frame()
+    visit.skip_frame_in_both()
     for id, worker in visit.twin.foragers {
       is_hunting = worker.ant.errand == :foraging
       if not worker.is_out() or seen.has((worker.activity, is_hunting)) { continue }
@@ -538,17 +520,17 @@ test "whatever an ant is doing outdoors, her card speaks of turning back just if
 test "the card of an ant that's lured by the frond changes just once, when she gives up" {
   set_time_limit(360s)
   var visit = Visit(), doings = List<Text>()
-  visit.zoom_out()
+  visit.zoom_out_in_both()
   visit.tab.click("Shade")
-  while visit.twin.foragers[43].is_out() {
-    her = visit.twin.foragers[43]
+  while visit.twin.foragers[forager_44].is_out() {
+    her = visit.twin.foragers[forager_44]
     if her.ant.errand == :homing {
       doing = visit.tab.texts(css("aside p"))[0]
       if not visit.twin.shade.is_empty() and doings.last() != doing { doings.push(doing) }
-      visit.cast_shade(her.place() + her.place().normalize_or_zero() * 42)
+      visit.cast_shade_in_both(her.place() + her.place().normalize_or_zero() * 42)
     }
 
-    visit.skip_frame()
+    visit.skip_frame_in_both()
   }
 
   expect doings == ["Making for the shade", "Running home with nothing"]
@@ -620,8 +602,8 @@ test "an ant that's left far away turns red and faints, and the page asks for sh
   var visit = Visit()
   id = visit.twin.foragers.find_where(worker => worker.activity == :searching)
     else panic("none is lost")
-  visit.carry(id, vec2(-200, 0) + visit.twin.foragers[id].sum())
-  visit.look_when(world => world.foragers[id].activity == :fainted)
+  visit.carry_in_both(id, vec2(-200, 0) + visit.twin.foragers[id].sum())
+  visit.look_in_both_when(world => world.foragers[id].activity == :fainted)
   expect visit.tab.is_visible("1 ant needs shade!")
   worker = visit.twin.foragers[id]
   body = visit.color_at(worker.place() - direction(worker.heading) * 3)
@@ -644,7 +626,7 @@ test "a blue night ends the noon, and the next one has its tally to beat" {
   var visit = Visit()
   visit.tab.click("Hurry")
   wait(146s)
-  visit.look()
+  visit.look_in_both()
   sand = visit.color_at(vec2(-280, 150))
   expect sand.b > sand.r + 20 and sand.r < 70
 
@@ -661,78 +643,64 @@ test "a blue night ends the noon, and the next one has its tally to beat" {
 
 // ## Losing the followed ant
 
-// Forager 44 has been dragged out of reach of the nest, and has just fainted.
-fn visit_fainted_ant() -> Visit {
-  var visit = Visit()
-  visit.carry(43, vec2(-70, 120))
-  while visit.twin.foragers[43].activity != :fainted { visit.skip_frame() }
-  expect card_of(visit).starts_with("Forager 44: Fainted. Only shade can save her")
-  visit
-}
-
-// All that the card says, but for its labels and caption.
-fn card_of(visit: Visit) -> Text { visit.tab.texts(css("aside :is(h2, p, dd)")).join(": ") }
-
-const lost_card = "Forager 44: Lost to the heat"
-
 test "the card says that she's lost from the moment that the tally does, and until the next dawn" {
   set_time_limit(720s)
-  var visit = visit_fainted_ant()
+  var visit = visit_at_her_faint()
   while visit.twin.tally.perished == 0 {
     expect not visit.tab.is_visible("Lost to the heat")
-    visit.skip_frame()
+    visit.skip_frame_in_both()
   }
 
-  expect visit.tab.is_visible("1 ant lost to the heat") and card_of(visit) == lost_card
+  expect visit.tab.is_visible("1 ant lost to the heat") and visit.card() == lost_card
 
   // By now her replacement is out.
   expect becomes_true(20s, () => visit.tab.is_visible("11:57:07"))
-  expect card_of(visit) == lost_card
+  expect visit.card() == lost_card
   expect visit.tab.count(css("aside :is(dl, .gauge, small)")) == 0
 
   visit.tab.click("Hurry")
   for phase in ["Night", "Dawn"] {
     expect becomes_true(3m, () => visit.tab.is_visible(phase))
-    expect card_of(visit) == lost_card
+    expect visit.card() == lost_card
   }
 
   // No ant is out yet.
   visit.tab.click("Follow the next ant")
-  expect card_of(visit) == lost_card
+  expect visit.card() == lost_card
   expect becomes_true(10s, () => visit.tab.is_visible("Looking for food"))
   expect visit.tab.count(css("dd")) == 5
 }
 
 test "nothing on the sand is marked for a lost ant, or for the one that takes her place" {
   set_time_limit(720s)
-  var visit = visit_fainted_ant()
-  fell_at = visit.twin.foragers[43].place()
-  while visit.twin.day.clock() != "11:57:07" { visit.skip_frame() }
+  var visit = visit_at_her_faint()
+  fell_at = visit.twin.foragers[forager_44].place()
+  while visit.twin.day.clock() != "11:57:07" { visit.skip_frame_in_both() }
   visit.tab.click("Pause")
 
   // These take in her ring, the ruler's far end, the red circle and her track.
-  new = visit.twin.foragers[43]
+  new = visit.twin.foragers[forager_44]
   reach = F32(new.ant.margin()) / F32(visit.twin.day.sun())
-  track = visit.twin.tracks.marks.filter(mark => mark.walker == 43).map(mark => mark.from)
+  track = visit.twin.tracks.marks.filter(mark => mark.walker == forager_44).map(mark => mark.from)
   places =
     [fell_at, new.place() + vec2(6, 0), vec2(0, 0), direction(2.8) * min(reach, 300)] + track[..6]
-  (_, colors) = appearance(edit visit, places)
+  (_, colors) = appearance(visit, places)
 
   visit.tab.click("Stop following")
   expect visit.tab.count(css("aside")) == 0
-  expect appearance(edit visit, places).1 == colors
+  expect appearance(visit, places).1 == colors
 
-  visit.follow(43)
+  visit.follow(forager_44)
   expect visit.tab.is_visible("Looking for food")
-  expect appearance(edit visit, places).1 != colors
+  expect appearance(visit, places).1 != colors
 }
 
 test "Forager 44's replacement is Forager 45, and is followed in her turn" {
   set_time_limit(720s)
   var visit = Visit()
-  visit.carry(1, vec2(-196, 120))
-  visit.carry(43, vec2(-70, 120))
-  visit.skip_until(world => world.tally.perished == 2 and world.foragers[1].is_out())
+  visit.carry_in_both(1, vec2(-196, 120))
+  visit.carry_in_both(forager_44, hopeless_spot)
+  visit.skip_in_both_until(world => world.tally.perished == 2 and world.foragers[1].is_out())
 
   var names = List<Text>()
   for _ in 0..visit.twin.foragers.count(worker => worker.is_out()) {
@@ -745,26 +713,26 @@ test "Forager 44's replacement is Forager 45, and is followed in her turn" {
 
 test "the loss of an ant that's no longer followed leaves the card alone" {
   set_time_limit(720s)
-  var visit = visit_fainted_ant()
-  other = visit.twin.next_one_out(43) else panic("no other ant is out")
+  var visit = visit_at_her_faint()
+  other = visit.twin.next_one_out(forager_44) else panic("no other ant is out")
   visit.tab.click("Follow the next ant")
-  while visit.twin.tally.perished == 0 { visit.skip_frame() }
+  while visit.twin.tally.perished == 0 { visit.skip_frame_in_both() }
   expect visit.tab.is_visible("1 ant lost to the heat")
   expect visit.tab.is_visible("Forager {other + 1}") and visit.tab.count(css("dd")) == 5
 }
 
 test "an ant that's shaded in her faint comes round, and her card never says that she's lost" {
   set_time_limit(720s)
-  var visit = visit_fainted_ant()
-  while visit.twin.day.clock() != "11:56:32" { visit.skip_frame() }
+  var visit = visit_at_her_faint()
+  while visit.twin.day.clock() != "11:56:32" { visit.skip_frame_in_both() }
   visit.tab.click("Shade")
-  visit.cast_shade(visit.twin.foragers[43].place())
+  visit.cast_shade_in_both(visit.twin.foragers[forager_44].place())
 
   var has_come_round = false
   while visit.twin.day.clock() != "11:57:15" {
-    visit.skip_frame()
+    visit.skip_frame_in_both()
     expect visit.tab.is_visible("Forager 44") and not visit.tab.is_visible("Lost to the heat")
-    if visit.tab.is_visible("The nest isn't here. Searching") { has_come_round = true }
+    if visit.tab.is_visible(searching) { has_come_round = true }
   }
 
   expect has_come_round
@@ -774,11 +742,11 @@ test "an ant that's shaded in her faint comes round, and her card never says tha
 test "whoever is followed and whoever is lost, the card only ever shows the ant that was chosen" {
   set_time_limit(720s)
   var visit = Visit()
-  for id in [1, 43] { visit.carry(id, vec2(F32(id) * 4 - 200, 120)) }
+  for id in [1, forager_44] { visit.carry_in_both(id, vec2(F32(id) * 4 - 200, 120)) }
   visit.tab.click("Hurry")
 
   // Forager 2 is lost after Forager 44, and Forager 6 goes in and out of the nest unharmed.
-  chosen = each(1, 5, 43)
+  chosen = each(1, 5, forager_44)
   visit.follow(chosen)
   var is_lost = false, losses = 0, number = chosen + 1
   while visit.twin.day.clock() < "11:58:45" {
@@ -793,16 +761,16 @@ test "whoever is followed and whoever is lost, the card only ever shows the ant 
 
     worker = visit.twin.foragers[chosen]
     if not is_lost {
-      expect card_of(visit).starts_with("Forager {number}: ")
-      expect card_of(visit).contains(": {heat.celsius(worker.ant.heat).to_fixed(1)} °C: ")
+      expect visit.card().starts_with("Forager {number}: ")
+      expect visit.card().contains(": {heat.celsius(worker.ant.heat).to_fixed(1)} °C: ")
       continue
     }
 
-    expect card_of(visit) == "Forager {number}: Lost to the heat"
+    expect visit.card() == "Forager {number}: Lost to the heat"
 
     // Taking hold of her replacement follows that one, who's then lost in her turn.
     if losses == 1 and worker.paces > 60 {
-      visit.carry(chosen, vec2(-70, 120) + worker.sum())
+      visit.carry_in_both(chosen, hopeless_spot + worker.sum())
       expect worker.number > 44
       (is_lost, number) = (false, worker.number)
     }
@@ -813,32 +781,30 @@ test "whoever is followed and whoever is lost, the card only ever shows the ant 
 
 // ## Her error
 
-fn error_of(visit: Visit) -> List<Text> { visit.tab.texts(css(".error :is(dt, dd)")) }
-
 test "the card says how far she has been carried on this outing, and a tap isn't a carry" {
   set_time_limit(180s)
   var visit = Visit(width: 1280, height: 800)
-  visit.tap(visit.twin.foragers[43].place())
-  expect error_of(visit).is_empty()
+  visit.tap(visit.twin.foragers[forager_44].place())
+  expect visit.error_rows().is_empty()
 
-  visit.carry(43, vec2(-70, 120))
+  visit.carry_in_both(forager_44, hopeless_spot)
   expect visit.tab.texts(css("dd"))[0] == "85 east, 53 south"
-  expect error_of(visit) == ["Carried", "155 west, 67 south", "So she's out by", "169 steps"]
+  expect visit.error_rows() == ["Carried", "155 west, 67 south", "So she's out by", "169 steps"]
 
   // A second ride undoes most of the first, so she finds the nest.
-  visit.carry(43, vec2(90, 48))
-  expect error_of(visit) == ["Carried", "5 east, 5 north", "So she's out by", "8 steps"]
-  visit.skip_until(world => not world.foragers[43].is_out())
-  expect visit.tab.is_visible("Resting in the nest") and error_of(visit).is_empty()
-  visit.skip_until(world => world.foragers[43].is_out())
-  expect visit.tab.is_visible("Looking for food") and error_of(visit).is_empty()
+  visit.carry_in_both(forager_44, vec2(90, 48))
+  expect visit.error_rows() == ["Carried", "5 east, 5 north", "So she's out by", "8 steps"]
+  visit.skip_in_both_until(world => not world.foragers[forager_44].is_out())
+  expect visit.tab.is_visible("Resting in the nest") and visit.error_rows().is_empty()
+  visit.skip_in_both_until(world => world.foragers[forager_44].is_out())
+  expect visit.tab.is_visible("Looking for food") and visit.error_rows().is_empty()
 }
 
 test "an ant that's dragged due south and back to just where she was is out by 0 steps" {
   set_time_limit(180s)
   visit = Visit(width: 1280, height: 800)
   visit.tab.click("Pause")
-  start = visit.twin.foragers[43].place()
+  start = visit.twin.foragers[forager_44].place()
   visit.point_at(start)
   visit.tab.pointer_down()
   for (south, words) in [
@@ -847,90 +813,88 @@ test "an ant that's dragged due south and back to just where she was is out by 0
     (F32(0), ["0 steps", "Likely to find the nest"]),
   ] {
     visit.point_at(start + vec2(0, south))
-    expect [error_of(visit)[3], outlook_of(visit)] == words
+    expect [visit.error_rows()[3], visit.outlook()] == words
   }
 }
 
 // ## Her outlook
 
-fn outlook_of(visit: Visit) -> Text { visit.tab.texts(css(".outlook")).join("") }
-
 test "the card tells a far-carried ant's outlook from the drag until she's lost" {
   set_time_limit(360s)
   var visit = Visit(width: 1280, height: 800)
-  expect outlook_of(visit) == ""
-  visit.carry(43, vec2(-70, 120))
-  expect outlook_of(visit) == "Likely to faint without shade"
+  expect visit.outlook() == ""
+  visit.carry_in_both(forager_44, hopeless_spot)
+  expect visit.outlook() == "Likely to faint without shade"
 
-  visit.skip_to_her_turn()
-  expect visit.tab.is_visible("11:55:38") and outlook_of(visit) == "Faints in 38 s"
+  visit.skip_in_both_to_her_turn()
+  expect visit.tab.is_visible("11:55:38") and visit.outlook() == "Faints in 38 s"
   for _ in 0..2 {
     visit.tab.click("Hurry")
-    expect outlook_of(visit) == "Faints in 38 s"
+    expect visit.outlook() == "Faints in 38 s"
   }
 
-  visit.skip_until(world => world.foragers[43].ant.errand == :fainted)
-  expect visit.tab.is_visible("11:56:15") and outlook_of(visit) == "Lost in 40 s"
+  visit.skip_in_both_until(world => world.foragers[forager_44].ant.errand == :fainted)
+  expect visit.tab.is_visible("11:56:15") and visit.outlook() == "Lost in 40 s"
 
-  visit.skip_until(world => world.day.clock() == "11:56:32")
+  visit.skip_in_both_until(world => world.day.clock() == "11:56:32")
   visit.tab.click("Shade")
-  expect outlook_of(visit) == "Lost in 24 s"
-  visit.tap(visit.twin.foragers[43].place())
-  expect outlook_of(visit) == "Still out in 2 minutes"
+  expect visit.outlook() == "Lost in 24 s"
+  visit.tap(visit.twin.foragers[forager_44].place())
+  expect visit.outlook() == "Still out in 2 minutes"
 
   visit.tab.click("Clear all shade")
-  expect outlook_of(visit) == "Lost in 24 s"
-  visit.skip_until(world => world.tally.perished == 1)
-  expect card_of(visit) == lost_card and outlook_of(visit) == ""
+  expect visit.outlook() == "Lost in 24 s"
+  visit.skip_in_both_until(world => world.tally.perished == 1)
+  expect visit.card() == lost_card and visit.outlook() == ""
 }
 
 // The page is paused as Forager 44 turns back, with all her range in view.
 fn visit_at_her_turn() -> Visit {
   var visit = Visit(width: 1280, height: 800)
-  visit.skip_to_her_turn()
+  visit.skip_in_both_to_her_turn()
   visit.tab.click("Pause")
-  visit.zoom_out()
+  visit.zoom_out_in_both()
   visit
 }
 
 test "while paused, her outlook keeps up with the drag and with each change of shade" {
   set_time_limit(360s)
   visit = visit_at_her_turn()
-  start = visit.twin.foragers[43].place()
+  start = visit.twin.foragers[forager_44].place()
   visit.point_at(start)
   visit.tab.pointer_down()
   for (south, words) in [
     (F32(40), "Home in 19 s"), (70, "Faints in 38 s"), (90, "Faints in 38 s"),
   ] {
     visit.point_at(start + vec2(0, south))
-    expect visit.tab.is_visible("In the air, counting nothing") and outlook_of(visit) == words
+    expect visit.tab.is_visible("In the air, counting nothing") and visit.outlook() == words
   }
 
   visit.tab.pointer_up()
   visit.tab.click("Plant")
   for words in ["Home in 82 s", "Faints in 38 s"] {
     visit.tap(vec2(0, 90))
-    expect outlook_of(visit) == words
+    expect visit.outlook() == words
   }
 
   visit.tab.click("Lift")
   visit.drag(start + vec2(0, 90), start + vec2(0, 40))
   visit.tab.click("Shade")
   visit.tap(start + vec2(0, 40))
-  expect outlook_of(visit) == "Likely to find the nest"
+  expect visit.outlook() == "Likely to find the nest"
 }
 
 test "a noon in which each whirlwind's rider is followed still brings 522 morsels" {
   set_time_limit(720s)
   var visit = Visit(), riders = 0
   loop {
-    visit.skip_until(world => world.wind?.rider is not none or world.day.clock() == "Dawn")
+    visit.skip_in_both_until(world => world.wind?.rider is not none or world.day.clock() == "Dawn")
     id = visit.twin.wind?.rider else break
     riders += 1
     visit.follow(id)
-    expect error_of(visit).size == 4 and outlook_of(visit) == ""
-    visit.skip_until(world => world.wind?.rider != id)
-    expect error_of(visit).size == 4 and outlook_of(visit) != ""
+    expect visit.error_rows().size == 4 and visit.outlook() == ""
+    visit.skip_in_both_until(world => world.wind?.rider != id)
+    expect visit.error_rows().size == 4 and visit.outlook() != ""
   }
 
   expect riders > 10 and visit.tab.is_visible("522 morsels brought home")
@@ -948,23 +912,23 @@ fn blue_round(visit: Visit, center: Vec2, radius: F32) -> Int {
 test "a dashed circle goes with the rule of thumb, and her way and its mark with a time" {
   set_time_limit(360s)
   var visit = Visit(width: 960, height: 600)
-  visit.carry(43, vec2(-70, 120))
-  home = visit.twin.foragers[43].place() - visit.twin.foragers[43].sum()
+  visit.carry_in_both(forager_44, hopeless_spot)
+  home = visit.twin.foragers[forager_44].place() - visit.twin.foragers[forager_44].sum()
 
   // Another twin runs ahead, to see where she really goes.
   var later = copy visit.twin, spiral = List<Vec2>()
-  while later.foragers[43].ant.errand != :fainted {
+  while later.foragers[forager_44].ant.errand != :fainted {
     later.tick()
-    her = later.foragers[43]
+    her = later.foragers[forager_44]
     if her.ant.errand == :searching and her.paces % 40 == 0 { spiral.push(her.place()) }
   }
 
-  mark = later.foragers[43].place() + vec2(3, 0)
-  visit.look()
+  mark = later.foragers[forager_44].place() + vec2(3, 0)
+  visit.look_in_both()
   expect 30 < blue_round(visit, home, 60) < 55
   expect (spiral + [mark]).count(place => is_magenta(visit.color_at(place))) == 0
 
-  visit.look_when(world => world.foragers[43].ant.errand == :homing)
+  visit.look_in_both_when(world => world.foragers[forager_44].ant.errand == :homing)
   expect blue_round(visit, home, 60) == 0 and is_magenta(visit.color_at(mark))
 
   // Her sisters stand on a few of these places.
@@ -974,7 +938,7 @@ test "a dashed circle goes with the rule of thumb, and her way and its mark with
     == ["her way ahead", "where she'll faint", "as far as she can search"]
 
   visit.tab.click("Stop following")
-  visit.look()
+  visit.look_in_both()
   expect (spiral + [mark]).count(place => is_magenta(visit.color_at(place))) == 0
 }
 
@@ -983,56 +947,54 @@ test "a dashed circle goes with the rule of thumb, and her way and its mark with
 test "the call for shade follows the ant with least time left, and only pans the view" {
   set_time_limit(360s)
   var visit = Visit(width: 1280, height: 800)
-  visit.carry(43, vec2(-70, 120))
+  visit.carry_in_both(forager_44, hopeless_spot)
   visit.tab.click("Stop following")
-  visit.zoom_out()
+  visit.zoom_out_in_both()
   visit.tab.click("Plant")
-  visit.skip_until(world => world.foragers.count(worker => worker.ant.heat == 176_000) == 2)
+  visit.skip_in_both_until(world => world.foragers.count(worker => worker.ant.heat == 176_000) == 2)
   expect visit.tab.is_visible("11:56:54")
 
   visit.tab.click("Pause")
   visit.tab.click("2 ants need shade!")
-  expect visit.tab.is_visible("Forager 44") and outlook_of(visit) == "Lost in 1 s"
+  expect visit.tab.is_visible("Forager 44") and visit.outlook() == "Lost in 1 s"
   expect visit.tab.texts(css("[aria-pressed=true]")) == ["Plant", ""]
   expect visit.tab.attribute("Pause", "aria-pressed") == "true"
 
   // She's red and in the middle, and the nest is where the old zoom puts it.
-  her = copy visit.twin.foragers[43]
-  visit.tab.set_gpu_drawing(true)
-  wait(200ms)
-  visit.tab.set_gpu_drawing(false)
+  her = copy visit.twin.foragers[forager_44]
+  visit.draw_frame()
   visit.camera.center = her.place()
   body = visit.color_at(her.place() - direction(her.heading) * 3)
   expect body.r > body.g + 80
-  expect [-3, 0, 3].any(east => visit.color_at(vec2(F32(east), 0)).r < 60)
+  expect visit.shows_nest()
 
   visit.tab.click("Pause")
-  visit.skip_until(world => world.tally.perished == 1)
-  expect card_of(visit) == lost_card
+  visit.skip_in_both_until(world => world.tally.perished == 1)
+  expect visit.card() == lost_card
   visit.tab.press_in("1 ant needs shade!", "enter")
-  expect visit.tab.is_visible("Forager 32") and outlook_of(visit) == "Lost in 39 s"
-  expect error_of(visit) == ["Carried", "19 west, 58 north", "So she's out by", "61 steps"]
+  expect visit.tab.is_visible("Forager 32") and visit.outlook() == "Lost in 39 s"
+  expect visit.error_rows() == ["Carried", "19 west, 58 north", "So she's out by", "61 steps"]
 }
 
 // Forager 44 was put down this far due west. The page is paused as she faints, and has been asked
 // to go to her.
 fn visit_called_west(steps: F32) -> Visit {
   var visit = Visit(width: 960, height: 600)
-  visit.zoom_out()
+  visit.zoom_out_in_both()
   visit.drag(vec2(-400, 280), vec2(-100, 280))
   visit.camera.center = vec2(-300, 0)
-  visit.carry(43, vec2(-steps, 0))
-  visit.skip_until(world => world.foragers[43].activity == :fainted)
+  visit.carry_in_both(forager_44, vec2(-steps, 0))
+  visit.skip_in_both_until(world => world.foragers[forager_44].activity == :fainted)
   visit.tab.click("Pause")
   expect visit.tab.is_visible("11:56:15")
   visit.tab.click("1 ant needs shade!")
-  visit.camera.center = visit.twin.foragers[43].place()
+  visit.camera.center = visit.twin.foragers[forager_44].place()
   visit
 }
 
 fn expect_her_in_the_middle(visit: Visit) {
-  her = visit.twin.foragers[43]
-  body = colors_at(visit, [her.place() - direction(her.heading) * 3])[0]
+  her = visit.twin.foragers[forager_44]
+  body = visit.colors_at([her.place() - direction(her.heading) * 3])[0]
   expect body.r > body.g + 80
 }
 
@@ -1050,18 +1012,18 @@ test "the call for shade puts her in the middle of the window, however far out s
   visit.tab.click("1 ant needs shade!")
   expect_her_in_the_middle(visit)
   visit.tap(visit.camera.center)
-  expect outlook_of(visit) == "Still out in 2 minutes"
+  expect visit.outlook() == "Still out in 2 minutes"
 }
 
 // The frond is a landmark here: its shadow fills 24 steps round this place, and ends before 35.
 fn expect_frond_at(visit: Visit, place: Vec2) {
   ways = [vec2(1, 0), vec2(0, 1), vec2(-1, 0), vec2(0, -1)]
-  colors = colors_at(visit, ways.map(way => place + way * 23) + ways.map(way => place + way * 35))
+  colors = visit.colors_at(ways.map(way => place + way * 23) + ways.map(way => place + way * 35))
   expect colors[..4].all(color => color.r < 150) and colors[4..].all(is_sand)
 }
 
 // Drags the sand by this many pixels, from a corner where there's no ant.
-fn drag_sand(edit visit: Visit, pixels: F32) {
+fn drag_sand_in_both(edit visit: Visit, pixels: F32) {
   corner = vec2(480 - pixels / 2, 30)
   visit.drag(visit.camera.place_at(corner), visit.camera.place_at(corner + vec2(pixels, 0)))
   visit.camera.center.x -= pixels / visit.camera.scale()
@@ -1080,26 +1042,28 @@ test "the view stays where she was lost, and can be dragged back from there" {
   visit.tab.click("Pause")
   expect_frond_at(visit, landmark)
 
-  drag_sand(edit visit, -50)
+  drag_sand_in_both(edit visit, -50)
   expect_frond_at(visit, landmark)
-  for _ in 0..2 { drag_sand(edit visit, -220) }
+  for _ in 0..2 { drag_sand_in_both(edit visit, -220) }
   expect visit.camera.center.length() < 70
-  expect colors_at(visit, [vec2(-3, 0), vec2(0, 0), vec2(3, 0)]).any(color => color.r < 60)
+  visit.draw_frame()
+  expect visit.shows_nest()
 }
 
 test "the view can be dragged out to a far ant, and stays there when she's put back" {
   set_time_limit(360s)
   var visit = Visit(width: 960, height: 600)
   visit.tab.click("Pause")
-  visit.zoom_out()
-  visit.carry(43, vec2(-600, 0))
-  for _ in 0..2 { drag_sand(edit visit, 300) }
-  visit.camera.center = visit.twin.foragers[43].place()
+  visit.zoom_out_in_both()
+  visit.carry_in_both(forager_44, vec2(-600, 0))
+  for _ in 0..2 { drag_sand_in_both(edit visit, 300) }
+  visit.camera.center = visit.twin.foragers[forager_44].place()
 
   landmark = visit.camera.center + vec2(0, 150)
   visit.tab.click("Shade")
   visit.tap(landmark)
-  expect colors_at(visit, [vec2(-3, 0), vec2(0, 0), vec2(3, 0)]).any(color => color.r < 60)
+  visit.draw_frame()
+  expect visit.shows_nest()
   visit.tab.click(put_back)
   expect_frond_at(visit, landmark)
 }
@@ -1112,29 +1076,14 @@ test "an ant that the keys are holding doesn't lead the view on" {
   aim(visit, 7, -5)
   visit.tab.press("enter")
   for _ in 0..8 { visit.tab.press("right") }
-  at_the_edge = error_of(visit)
+  at_the_edge = visit.error_rows()
   visit.tab.press("right")
-  expect at_the_edge.size == 4 and error_of(visit) == at_the_edge
+  expect at_the_edge.size == 4 and visit.error_rows() == at_the_edge
 }
 
 // ## Putting her back
 
-const put_back = "Put her back"
-
 fn whole_card(visit: Visit) -> List<Text> { visit.tab.texts(css("aside")) }
-
-// Presses the button in the page, and does the same in its twin.
-fn put_her_back(edit visit: Visit, id: Int) {
-  visit.tab.click(put_back)
-  visit.twin.put_back(id)
-}
-
-// Draws the next frame, and leaves the twin where it is.
-fn draw_frame(visit: Visit) {
-  visit.tab.set_gpu_drawing(true)
-  wait(200ms)
-  visit.tab.set_gpu_drawing(false)
-}
 
 // Plays until she's indoors, and gives what her card said that she did on the way.
 fn play_her_in(visit: Visit) -> List<Text> {
@@ -1152,7 +1101,7 @@ fn play_her_in(visit: Visit) -> List<Text> {
 test "a drag is undone by one press, which is only offered once she's let go" {
   set_time_limit(720s)
   visit = Visit(width: 960, height: 600)
-  (tab, her) = (visit.tab, visit.twin.foragers[43])
+  (tab, her) = (visit.tab, visit.twin.foragers[forager_44])
   tab.click("Pause")
   before = tab.screen()
   visit.tap(her.place())
@@ -1160,17 +1109,17 @@ test "a drag is undone by one press, which is only offered once she's let go" {
 
   visit.point_at(her.place())
   tab.pointer_down()
-  visit.point_at(vec2(-70, 120))
+  visit.point_at(hopeless_spot)
   expect not tab.is_visible(put_back) and not tab.is_visible(too_hot)
   tab.pointer_up()
-  draw_frame(visit)
-  expect blue_round(visit, vec2(-70, 120) - her.sum(), 60) > 30
+  visit.draw_frame()
+  expect blue_round(visit, hopeless_spot - her.sum(), 60) > 30
 
   tab.click(put_back)
-  draw_frame(visit)
+  visit.draw_frame()
   expect tab.screen() == before
   expect is_silver(visit.color_at(vec2(85, 53) - direction(her.heading) * 3.3))
-  for home in [vec2(-70, 120) - her.sum(), vec2(0, 0)] { expect blue_round(visit, home, 60) == 0 }
+  for home in [hopeless_spot - her.sum(), vec2(0, 0)] { expect blue_round(visit, home, 60) == 0 }
 
   expect play_her_in(visit) == ["Looking for food", "Running home with nothing"]
   expect tab.is_visible("11:55:45")
@@ -1183,11 +1132,12 @@ test "the keys put her back without using the tool, and the focus stays in the c
   set_time_limit(360s)
   var visit = visit_at_her_turn()
   tab = visit.tab
-  visit.carry(43, visit.twin.foragers[43].place() + vec2(0, 90))
-  expect outlook_of(visit) == "Faints in 38 s"
-  some(:foreseen(course)) = outlook.of(visit.twin, 43) else panic("her outlook gives no time")
+  visit.carry_in_both(forager_44, visit.twin.foragers[forager_44].place() + vec2(0, 90))
+  expect visit.outlook() == "Faints in 38 s"
+  some(:foreseen(course)) =
+    outlook.of(visit.twin, forager_44) else panic("her outlook gives no time")
   way = [course.way[60], course.way[120], course.way[course.ticks()] + vec2(4, 0)]
-  draw_frame(visit)
+  visit.draw_frame()
   expect way.all(place => is_magenta(visit.color_at(place)))
 
   tab.click("Plant")
@@ -1198,20 +1148,20 @@ test "the keys put her back without using the tool, and the focus stays in the c
   expect tab.is_focused(put_back)
   tab.press(each("enter", "space"))
   expect tab.is_focused(css("aside")) and not tab.is_visible(put_back)
-  expect error_of(visit).is_empty() and outlook_of(visit) == ""
+  expect visit.error_rows().is_empty() and visit.outlook() == ""
   expect tab.texts(css("[aria-pressed=true]")) == ["Plant", ""]
   expect tab.attribute("Pause", "aria-pressed") == "true"
 
   // The nest is where the old view puts it.
-  draw_frame(visit)
+  visit.draw_frame()
   expect not way.any(place => is_magenta(visit.color_at(place)))
-  expect [-3, 0, 3].any(east => visit.color_at(vec2(F32(east), 0)).r < 60)
+  expect visit.shows_nest()
 
   expect play_her_in(visit).last() == "Running home with nothing"
   expect tab.is_visible("11:55:45")
 
   // A stalk at the crosshairs would be green by now, and would shade the sand round the nest.
-  draw_frame(visit)
+  visit.draw_frame()
   expect visit.color_at(vec2(2, 0)).g < visit.color_at(vec2(2, 0)).r + 30
   expect List.filled_by(8, k => visit.color_at(direction(F32(k) * 0.8) * 12)).count(is_sand) >= 4
 }
@@ -1221,34 +1171,34 @@ test "one press undoes two carries, and the next is counted afresh" {
   var visit = Visit(width: 1280, height: 800)
   visit.tab.click("Pause")
   visit.tab.click("Hurry")
-  (start, before) = (visit.twin.foragers[43].place(), whole_card(visit))
+  (start, before) = (visit.twin.foragers[forager_44].place(), whole_card(visit))
   visit.drag(start, start + vec2(0, 40))
   visit.drag(start + vec2(0, 40), start + vec2(30, 40))
-  expect error_of(visit)[3] == "50 steps"
+  expect visit.error_rows()[3] == "50 steps"
 
   visit.tab.click(put_back)
   expect whole_card(visit) == before and visit.tab.attribute("Hurry", "aria-pressed") == "true"
 
   visit.drag(start, start - vec2(20, 0))
-  expect visit.tab.is_visible(put_back) and error_of(visit)[1] == "20 west, 0 south"
-  expect outlook_of(visit) == "Likely to find the nest"
+  expect visit.tab.is_visible(put_back) and visit.error_rows()[1] == "20 west, 0 south"
+  expect visit.outlook() == "Likely to find the nest"
 }
 
 test "a press clears an error of one step" {
   set_time_limit(180s)
   visit = Visit(width: 1280, height: 800)
   visit.tab.click("Pause")
-  (start, before) = (visit.twin.foragers[43].place(), whole_card(visit))
+  (start, before) = (visit.twin.foragers[forager_44].place(), whole_card(visit))
   visit.drag(start, start + vec2(0, 40))
   visit.drag(start + vec2(0, 40), start + vec2(0, 0.5))
-  expect error_of(visit)[3] == "1 step"
+  expect visit.error_rows()[3] == "1 step"
   visit.tab.click(put_back)
   expect whole_card(visit) == before
 }
 
 // Follows Forager 22 through her ride, and pauses on the very tick on which she's set down.
-fn pause_as_she_lands(edit visit: Visit) {
-  visit.skip_until(world => world.wind?.rider == 21)
+fn pause_both_as_she_lands(edit visit: Visit) {
+  visit.skip_in_both_until(world => world.wind?.rider == 21)
   expect visit.tab.is_visible("11:56:02")
   visit.follow(21)
   visit.tab.set_frame_rate(30)
@@ -1260,38 +1210,36 @@ fn pause_as_she_lands(edit visit: Visit) {
   visit.tab.set_frame_rate(5)
   visit.tab.click("Pause")
   while visit.twin.wind?.rider == 21 { visit.twin.tick() }
-  expect visit.tab.is_visible("11:56:04") and error_of(visit)[3] == "34 steps"
+  expect visit.tab.is_visible("11:56:04") and visit.error_rows()[3] == "34 steps"
 }
 
 test "a whirlwind's ride can be undone once she has landed" {
   set_time_limit(360s)
   var visit = Visit(width: 1280, height: 800)
-  pause_as_she_lands(edit visit)
-  put_her_back(edit visit, 21)
+  pause_both_as_she_lands(edit visit)
+  visit.put_back_in_both(21)
   expect visit.twin.foragers[21].place().map(shading.round) == vec2(-47, 65)
   expect visit.tab.texts(css("dd"))[0] == "47 west, 65 south"
   expect not play_her_in(visit).has(searching) and visit.tab.is_visible("11:56:19")
 }
 
-const searching = "The nest isn't here. Searching"
-
 test "a whirlwind takes an ant that has been put back, just as it would have" {
   set_time_limit(360s)
   var visit = Visit(width: 1280, height: 800)
-  visit.skip_until(world => world.day.clock() == "11:56:00")
+  visit.skip_in_both_until(world => world.day.clock() == "11:56:00")
   visit.tab.click("Pause")
-  visit.carry(21, visit.twin.foragers[21].place() + vec2(0, 90))
-  put_her_back(edit visit, 21)
+  visit.carry_in_both(21, visit.twin.foragers[21].place() + vec2(0, 90))
+  visit.put_back_in_both(21)
   visit.tab.click("Pause")
 
-  pause_as_she_lands(edit visit)
+  pause_both_as_she_lands(edit visit)
   expect play_her_in(visit).has(searching) and visit.tab.is_visible("11:56:24")
 }
 
 test "the button goes while a carried ant is held, even without a drag" {
   set_time_limit(180s)
   var visit = Visit()
-  visit.carry(43, vec2(-70, 60))
+  visit.carry_in_both(forager_44, vec2(-70, 60))
   visit.tab.pointer_down()
   expect not visit.tab.is_visible(put_back) and not visit.tab.is_visible(too_hot)
   visit.tab.pointer_up()
@@ -1303,7 +1251,7 @@ test "a finger's tap on a carried ant doesn't press the button that then appears
   var visit = Visit(width: 320, height: 568, has_touch_screen: true)
   tab = visit.tab
   tab.click("Pause")
-  visit.carry(43, visit.camera.place_at(vec2(215, 240)))
+  visit.carry_in_both(forager_44, visit.camera.place_at(vec2(215, 240)))
   button = tab.bounding_box(put_back)
   expect button.x < 215.0 < button.x + button.width and button.y < 240.0 < button.y + button.height
 
@@ -1316,21 +1264,19 @@ test "a finger's tap on a carried ant doesn't press the button that then appears
   expect not tab.is_visible(put_back)
 }
 
-const too_hot = "Too hot to put back"
-
 test "the card says when she's too hot to put back, until shade has cooled her" {
   set_time_limit(360s)
   var visit = Visit(width: 1280, height: 800)
   tab = visit.tab
-  visit.carry(43, vec2(-70, 120))
-  visit.skip_until(world => world.foragers[43].activity == :searching)
+  visit.carry_in_both(forager_44, hopeless_spot)
+  visit.skip_in_both_until(world => world.foragers[forager_44].activity == :searching)
   expect tab.is_visible(put_back) and not tab.is_visible(too_hot)
 
-  visit.skip_until(world => world.foragers[43].activity == :fainted)
+  visit.skip_in_both_until(world => world.foragers[forager_44].activity == :fainted)
   expect tab.is_visible(too_hot) and not tab.is_visible(put_back)
 
   tab.click("Shade")
-  visit.tap(visit.twin.foragers[43].place())
+  visit.tap(visit.twin.foragers[forager_44].place())
   wait(3s)
   tab.click("Pause")
   tab.click(put_back)
@@ -1364,7 +1310,7 @@ test "a double click on the button puts her back, and leaves the shade as it was
   var visit = Visit(width: 960, height: 600)
   tab = visit.tab
   tab.click("Pause")
-  visit.carry(43, vec2(-70, 120))
+  visit.carry_in_both(forager_44, hopeless_spot)
   (tool, count) = each(("Shade", 1), ("Plant", 8))
   tab.click(tool)
   spots = List.filled_by(count, k => vec2(F32(k * 20 - 150), 50))
@@ -1374,17 +1320,17 @@ test "a double click on the button puts her back, and leaves the shade as it was
   button = middle_of(tab, put_back)
   places = (spots + [visit.camera.place_at(button)]).map(spot => spot + vec2(2, 0))
   tab.click("Stop following")
-  before = colors_at(visit, places)
-  visit.follow(43)
+  before = visit.colors_at(places)
+  visit.follow(forager_44)
 
   tab.double_click(put_back)
-  expect tab.texts(css("dd"))[0] == "85 east, 53 south" and error_of(visit).is_empty()
+  expect tab.texts(css("dd"))[0] == "85 east, 53 south" and visit.error_rows().is_empty()
   tab.click("Stop following")
-  expect colors_at(visit, places) == before
+  expect visit.colors_at(places) == before
 
   wait(1s)
   press_at(tab, button)
-  expect colors_at(visit, places).last() != before.last()
+  expect visit.colors_at(places).last() != before.last()
 }
 
 test "two quick taps of a finger on the button leave the card on her, and a later one doesn't" {
@@ -1392,7 +1338,7 @@ test "two quick taps of a finger on the button leave the card on her, and a late
   var visit = Visit(width: 320, height: 568, has_touch_screen: true)
   tab = visit.tab
   tab.click("Pause")
-  visit.carry(43, vec2(-70, 120))
+  visit.carry_in_both(forager_44, hopeless_spot)
   button = middle_of(tab, put_back)
   for _ in 0..2 { press_at(tab, button, by_finger: true) }
   expect tab.is_visible("Forager 44") and not tab.is_visible(put_back)
@@ -1404,9 +1350,10 @@ test "two quick taps of a finger on the button leave the card on her, and a late
 
 // The frond is over a fainted ant, so her card tells if it's moved.
 fn visit_shaded_ant() -> Visit {
-  visit = visit_paused_at_her_faint()
+  visit = visit_at_her_faint(width: 960, height: 600)
+  visit.tab.click("Pause")
   visit.tab.click("Shade")
-  visit.tap(visit.twin.foragers[43].place())
+  visit.tap(visit.twin.foragers[forager_44].place())
   visit
 }
 
@@ -1416,27 +1363,27 @@ test "no click or double click on a panel takes the frond off a fainted ant" {
   tab = visit.tab
   for target in [css(".too-hot"), css("footer p")] {
     press_at(tab, middle_of(tab, target))
-    expect outlook_of(visit) == "Still out in 2 minutes"
+    expect visit.outlook() == "Still out in 2 minutes"
   }
 
   tab.click("About the ants")
   for _ in 0..2 { press_at(tab, vec2(60, 300)) }
-  expect tab.count(css("dialog")) == 0 and outlook_of(visit) == "Still out in 2 minutes"
+  expect tab.count(css("dialog")) == 0 and visit.outlook() == "Still out in 2 minutes"
 
   tab.click("About the ants")
   tab.double_click("Back to the sand")
-  expect tab.count(css("dialog")) == 0 and outlook_of(visit) == "Still out in 2 minutes"
+  expect tab.count(css("dialog")) == 0 and visit.outlook() == "Still out in 2 minutes"
 
   tab.double_click("Stop following")
   tab.click("1 ant needs shade!")
-  expect outlook_of(visit) == "Still out in 2 minutes"
+  expect visit.outlook() == "Still out in 2 minutes"
 }
 
 // If the frond has left her, this puts it back. It then waits for any press to be forgotten.
 fn has_frond_moved(visit: Visit) -> Bool {
-  has_moved = outlook_of(visit) != "Still out in 2 minutes"
+  has_moved = visit.outlook() != "Still out in 2 minutes"
   wait(600ms)
-  if has_moved { visit.tap(visit.twin.foragers[43].place()) }
+  if has_moved { visit.tap(visit.twin.foragers[forager_44].place()) }
   has_moved
 }
 
@@ -1460,7 +1407,7 @@ test "a press uses the tool just if it's not on a panel, nor in half a second an
       press_at(tab, first, by_finger: by_finger)
       if tab.count(css("dialog")) > 0 { tab.press("escape") }
       tab.press("3")
-      expect outlook_of(visit) == "Still out in 2 minutes"
+      expect visit.outlook() == "Still out in 2 minutes"
 
       wait(delay)
       press_at(tab, first + way)
@@ -1477,7 +1424,7 @@ test "a press uses the tool just if it's not on a panel, nor in half a second an
 test "a drag goes on under the card, and a long press there is remembered from when it ends" {
   set_time_limit(360s)
   visit = visit_shaded_ant()
-  (tab, her) = (visit.tab, visit.twin.foragers[43].place())
+  (tab, her) = (visit.tab, visit.twin.foragers[forager_44].place())
   edge = left_edge_of(tab, css("aside"))
   visit.drag(her, visit.camera.place_at(edge + vec2(60, 0)))
   expect has_frond_moved(visit)

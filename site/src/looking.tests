@@ -1,5 +1,5 @@
 // Helpers for tests that open the page, and look at its picture and its words.
-import shading { Vec2, vec2 }
+import shading { Vec2, direction, vec2 }
 import test_tabs { BrowserTab, TestColor, css, open_blank_tab, wait }
 import ./desert/staging { forager_44, hopeless_spot }
 import ./desert/world { World }
@@ -50,11 +50,27 @@ pub fn Visit.shows_nest(self) -> Bool {
   [-3, 0, 3].any(east => @color_at(vec2(F32(east), 0)).r < 60)
 }
 
+// How many of 72 places round the circle are blue. Dashes cover a little over half of them.
+pub fn Visit.blue_round(self, center: Vec2, radius: F32) -> Int {
+  List
+    .filled_by(72, k => @color_at(center + direction(F32(k) * 0.41) * radius))
+    .count(color => color.b > color.r + 60 and color.g > color.r)
+}
+
+// The words on the page, and the colors around each of these places.
+pub fn Visit.appearance(self, places: [Vec2]) -> (Text, List<TestColor>) {
+  around = places.flat_map(place => List.filled_by(5, k => place + direction(F32(k)) * F32(k * 2)))
+  colors = @colors_at(around)
+  (@tab.screen(), colors)
+}
+
 pub fn is_sand(color: TestColor) -> Bool {
   color.r > 170 and color.r > color.g + 35 and color.g > color.b + 30
 }
 
 pub fn is_silver(color: TestColor) -> Bool { color.b > 150 and color.b > color.r - 25 }
+
+pub fn is_magenta(color: TestColor) -> Bool { color.r > color.g + 90 and color.b > color.g + 20 }
 
 pub fn is_clear_of_ants(world: World, place: Vec2) -> Bool {
   world.foragers.all(worker => not worker.is_out() or (worker.place() - place).length() > 10)
@@ -76,6 +92,11 @@ pub fn Visit.error_rows(self) -> List<Text> { @tab.texts(css(".error :is(dt, dd)
 pub fn Visit.outlook(self) -> Text { @tab.texts(css(".outlook")).join("") }
 
 // ## Acting on the page alone
+
+pub fn middle_of(tab: BrowserTab, target: Str) -> Vec2 {
+  box = tab.bounding_box(target)
+  vec2(F32(box.x + box.width / 2.0), F32(box.y + box.height / 2.0))
+}
 
 pub fn Visit.point_at(self, place: Vec2) {
   pixel = @camera.pixel_of(place)
@@ -177,6 +198,18 @@ pub fn Visit.skip_in_both_to_her_turn(edit self) {
 }
 
 // ## Scenes
+
+// In a window of 1280 by 800, a stalk that's planted here at once is soon visited by Forager 38.
+pub const stalk_pixel = vec2(904, 278)
+
+// The page is paused as Forager 44 turns back, with all her range in view.
+pub fn visit_paused_at_her_turn() -> Visit {
+  var visit = Visit(width: 1280, height: 800)
+  visit.skip_in_both_to_her_turn()
+  visit.tab.click("Pause")
+  visit.zoom_out_in_both()
+  visit
+}
 
 // Forager 44 was carried too far, and has just fainted, 217 steps west and 59 south of the nest.
 pub fn visit_at_her_faint(width: Int = 640, height: Int = 400) -> Visit {

@@ -43,6 +43,25 @@ test "the page tells the time and the tally, and can be paused and hurried" {
   expect tab.is_visible("11:55:43")
 }
 
+test "the clock stands still while the tab is hidden, and doesn't catch up afterward" {
+  set_time_limit(180s)
+  tab = Visit(width: 960, height: 600).tab
+  tab.hide()
+  wait(1m)
+  tab.show()
+  expect tab.is_visible("11:55:32")
+  wait(2s)
+  expect tab.is_visible("11:55:34")
+}
+
+test "a slow frame moves the clock by a quarter of a second at most" {
+  set_time_limit(180s)
+  tab = Visit(width: 960, height: 600).tab
+  tab.set_frame_rate(1)
+  wait(8s)
+  expect tab.is_visible("11:55:34")
+}
+
 test "a blue night ends the noon, and the next one has its tally to beat" {
   set_time_limit(720s)
   var visit = Visit()

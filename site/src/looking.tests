@@ -219,3 +219,13 @@ pub fn visit_at_her_faint(width: Int = 640, height: Int = 400) -> Visit {
   expect visit.tab.is_visible("11:56:15") and visit.card().starts_with("Forager 44: {fainted}")
   visit
 }
+
+// The page is paused at that faint, and the call for shade has put her in the middle of the window.
+pub fn visit_called_to_her() -> Visit {
+  var visit = visit_at_her_faint(width: 960, height: 600)
+  visit.tab.click("Pause")
+  visit.tab.click("1 ant needs shade!")
+  visit.camera.center = visit.twin.foragers[forager_44].place()
+  expect visit.outlook() == "Lost in 40 s"
+  visit
+}

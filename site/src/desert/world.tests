@@ -338,6 +338,31 @@ test "each noon has its own tally, and the best is remembered" {
   }
 }
 
+// ## Whole noons
+
+test "left alone, the first noon brings 522 morsels and loses no ant" {
+  set_time_limit(120s)
+  var world = World.opening()
+  run_to(edit world, "Dawn")
+  expect world.tally == Tally { gathered: 522 }
+}
+
+test "four stalks and a frond that stay put bring 765 morsels, and 754 on the next day" {
+  set_time_limit(120s)
+  var world = World.opening()
+  for place in [vec2(150, 0), vec2(-150, 0), vec2(0, 90), vec2(0, -90)] {
+    world.shade.plant_or_pull(place)
+  }
+
+  world.shade.frond = vec2(160, 10)
+  run_to(edit world, "Dawn")
+  expect world.tally == Tally { gathered: 765 }
+
+  run_to(edit world, "11:55:00")
+  run_to(edit world, "Dawn")
+  expect world.tally == Tally { gathered: 754, best: 765 } and world.shade.stalks.size == 4
+}
+
 // ## Shade that runs away
 
 // For one tick, the frond's edge is ten steps beyond her.
@@ -404,13 +429,6 @@ test "a frond that circles the nest for two minutes takes no ant past 46 °C" {
     world.tick()
     for worker in world.foragers { expect worker.ant.was_carried or worker.ant.heat <= 100_000 }
   }
-}
-
-test "left alone, the first noon brings 522 morsels and loses no ant" {
-  set_time_limit(120s)
-  var world = World.opening()
-  while world.day.clock() != "Dawn" { world.tick() }
-  expect world.tally == Tally { gathered: 522 }
 }
 
 // ## A stalk under the frond

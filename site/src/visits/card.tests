@@ -33,6 +33,16 @@ test "a carried ant's own figures stay as they were, while her idea of home move
   expect visit.color_at(home + worker.sum().normalize_or_zero() * 30).r < 160
 }
 
+test "the bar shows her heat and what the return adds, as parts of her limit" {
+  set_time_limit(180s)
+  tab = Visit(width: 960, height: 600).tab
+  tab.click("Pause")
+  whole = tab.bounding_box(css(".gauge")).width
+  for (part, percent) in [(css(".gauge .body"), 35.6), (css(".gauge .cost"), 15.7)] {
+    expect (tab.bounding_box(part).width / whole * 100.0 - percent).abs() <= 0.1
+  }
+}
+
 test "the red circle reaches the followed ant as she turns back" {
   set_time_limit(180s)
   var visit = Visit()

@@ -1,7 +1,7 @@
 // The tools, with only a keyboard.
 import shading { direction, vec2 }
 import test_tabs { css }
-import ../looking { Visit, is_silver }
+import ../looking { Visit, is_silver, middle_of, visit_called_to_her }
 import ../page/pointer { Tool }
 
 with test_tabs
@@ -87,4 +87,61 @@ test "an ant that the keys are holding doesn't lead the view on" {
   at_the_edge = visit.error_rows()
   visit.tab.press("right")
   expect at_the_edge.size == 4 and visit.error_rows() == at_the_edge
+}
+
+test "Enter plants, pulls up and casts shade, and does so only once when it's held" {
+  set_time_limit(360s)
+  visit = visit_called_to_her()
+  visit.tab.focus(css("canvas"))
+  presses: List<(List<Text>, Text)> = [
+    (["2", "enter"], "Still out in 2 minutes"),
+    (["enter"], "Lost in 40 s"),
+    (["3", "enter"], "Still out in 2 minutes"),
+    (["c"], "Lost in 40 s"),
+  ]
+  for (keys, words) in presses {
+    for key in keys { visit.tab.press(key) }
+    expect visit.outlook() == words
+  }
+
+  visit.tab.press("2")
+  visit.tab.key_down("enter")
+  visit.tab.key_repeat("enter")
+  visit.tab.key_up("enter")
+  expect visit.outlook() == "Still out in 2 minutes"
+}
+
+test "Enter lets go of the keys' ant, and doesn't use a tool that has been chosen since" {
+  set_time_limit(180s)
+  visit = Visit(width: 960, height: 600)
+  tab = visit.tab
+  tab.click("Pause")
+  tab.focus(css("canvas"))
+  aim(visit, 6, 4)
+  tab.press("enter")
+  aim(visit, 0, 3)
+  expect visit.card().starts_with("Forager 44: In the air, counting nothing")
+  expect visit.error_rows() == ["Carried", "6 west, 39 south", "So she's out by", "40 steps"]
+
+  for key in ["2", "enter"] { tab.press(key) }
+  expect visit.card().starts_with("Forager 44: Looking for food")
+
+  // A stalk would cast a shadow here, which clearing the shade would take away.
+  places = [visit.camera.place_at(vec2(600, 440))]
+  before = visit.appearance(places)
+  tab.press("c")
+  expect visit.appearance(places) == before
+  tab.press("enter")
+  expect visit.appearance(places) != before
+}
+
+test "the crosshairs stop at the window's edge, and come straight back from it" {
+  set_time_limit(180s)
+  visit = Visit(width: 960, height: 600)
+  visit.tab.click("Pause")
+  visit.tab.focus(css("canvas"))
+  aim(visit, -30, 0)
+  expect middle_of(visit.tab, css(".crosshairs")) == vec2(0, 300)
+  aim(visit, 1, 0)
+  expect middle_of(visit.tab, css(".crosshairs")) == vec2(20, 300)
 }

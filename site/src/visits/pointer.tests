@@ -1,7 +1,8 @@
 // The tools, as a mouse or a finger uses them.
 import shading { Vec2, direction, vec2 }
 import test_tabs { css, wait }
-import ../looking { Visit, is_sand, is_silver, stalk_pixel }
+import ../desert/staging { forager_44, hopeless_spot }
+import ../looking { Visit, is_sand, is_silver, put_back, stalk_pixel, visit_called_to_her }
 
 with test_tabs
 
@@ -37,6 +38,43 @@ test "a lifted ant hangs under the pointer until she's let go" {
   wait(1s)
   visit.look_in_both()
   expect not is_silver(visit.color_at(vec2(-280, 60)))
+}
+
+test "a right click uses no tool, and nor does an interrupted touch or a drag with Plant" {
+  set_time_limit(360s)
+  visit = visit_called_to_her()
+  (tab, her) = (visit.tab, visit.camera.center)
+  for tool in ["Shade", "Plant"] {
+    tab.click(tool)
+    visit.point_at(her)
+    tab.right_click(css("canvas"))
+    expect visit.outlook() == "Lost in 40 s"
+  }
+
+  tab.finger_down(css("canvas"), 480.0, 300.0)
+  tab.cancel_touch()
+  expect visit.outlook() == "Lost in 40 s"
+
+  // The drag moves the view, so she's still under the pointer when it ends.
+  end = visit.camera.place_at(vec2(580, 300))
+  visit.drag(her, end)
+  expect visit.outlook() == "Lost in 40 s"
+  visit.tap(end)
+  expect visit.outlook() == "Still out in 2 minutes"
+}
+
+test "an ant that a finger is carrying lands where she is when the touch is interrupted" {
+  set_time_limit(180s)
+  visit = Visit(width: 960, height: 600, has_touch_screen: true)
+  tab = visit.tab
+  tab.tap("Pause")
+  from = visit.camera.pixel_of(visit.twin.foragers[forager_44].place()).to_f64()
+  to = visit.camera.pixel_of(hopeless_spot).to_f64()
+  tab.finger_down(css("canvas"), from.x, from.y)
+  tab.finger_move(css("canvas"), to.x, to.y)
+  tab.cancel_touch()
+  expect visit.card().starts_with("Forager 44: Looking for food")
+  expect visit.error_rows()[1] == "155 west, 67 south" and tab.is_visible(put_back)
 }
 
 // ## Watching an ant rest

@@ -15,7 +15,7 @@ import ./wander { Wander }
 // She looks for shade from 39 °C. That's before a run straight out would have to turn back.
 const uncomfortable = 30_000
 
-// A lost ant holds out until 46 °C, or she would spend more time in resting than in searching.
+// A searching ant holds out until 46 °C, or she would rest for longer than she searched.
 const desperate = 100_000
 
 // A homeward ant won't gamble on shade if she could then expect to get home at 45.5 °C. The half
@@ -32,7 +32,7 @@ const perch_radius = 0.05
 const most_paces = 1200
 
 // An ant that has fainted lasts this long without shade.
-const ticks_to_perish = 40 * day.ticks_per_second
+const ticks_until_lost = 40 * day.ticks_per_second
 
 // What she's doing, as a viewer would describe it.
 pub type Activity =
@@ -66,7 +66,7 @@ pub type Forager {
   ticks_scorched: Int = 0,
   interrupted: ActivityOnSand? = none,
 }
-  // She only perishes of lying at 53.6 °C.
+  // She's only lost by lying at 53.6 °C.
   claim @ticks_scorched == 0 or @ant.heat == heat.fainting
   // Only the passing of time changes her sum, her heat or her errand. Handling her never does,
   // but that putting her back ends her search or her faint.
@@ -107,12 +107,13 @@ pub fn Forager.sum(self) -> Vec2 { ground.in_steps(@ant.reckoning.sum) }
 
 pub fn Forager.is_out(self) -> Bool { @activity != :indoors }
 
-pub fn Forager.has_perished(self) -> Bool { @ticks_scorched >= ticks_to_perish }
+// She has died of the heat. An ant that can't find the nest isn't called lost, but searching.
+pub fn Forager.is_lost(self) -> Bool { @ticks_scorched >= ticks_until_lost }
 
 pub fn Forager.needs_shade(self) -> Bool { @ant.heat == heat.fainting }
 
 // How much longer she can lie at 53.6 °C.
-pub fn Forager.ticks_left(self) -> Int { ticks_to_perish - @ticks_scorched }
+pub fn Forager.ticks_left(self) -> Int { ticks_until_lost - @ticks_scorched }
 
 pub fn Forager.stand_still(edit self) { @came_from = @place() }
 
@@ -140,7 +141,7 @@ pub fn Forager.set_down(edit self) {
   if @activity == :carried { @activity = usual_activity(@ant.errand) }
 }
 
-// If she's ever lost again, her search starts from its middle.
+// If she ever searches again, her spiral starts from its middle.
 pub fn Forager.put_back(edit self) {
   require @ant.can_be_put_back()
   claim if old @ant.errand != :home { laws.is_put_back(old self, self) }
@@ -178,7 +179,7 @@ pub fn Forager.tick(edit self, today: Day, shade: Shade, edit food: Food, edit r
   claim if laws.is_on_sand(self) { laws.does_not_waver(old self, self, today, shade) }
   claim if laws.is_on_sand(self) { laws.walks(old self, self, today, shade) }
   claim if old @ant.errand != :home and @ant.errand == :home { laws.is_at_door(old self, today) }
-  claim if @has_perished() { old @ant.heat == 176_000 }
+  claim if @is_lost() { old @ant.heat == 176_000 }
 
   // She keeps a morsel that she has, and only gets one at a carcass.
   claim if old @has_morsel { @has_morsel }

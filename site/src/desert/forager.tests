@@ -103,7 +103,7 @@ test "a spiral widens around the place where the nest would have been" {
   }
 }
 
-test "stalks let a lost ant search for long enough to get home" {
+test "stalks let an ant search for long enough to get home" {
   has_stalks = each(true, false)
   var trial = Trial {}
   trial.displace(vec2(0, 90))
@@ -112,7 +112,7 @@ test "stalks let a lost ant search for long enough to get home" {
   expect trial.worker.ant.errand == (if has_stalks { :home } else { :fainted })
 }
 
-test "an ant that has fainted perishes, unless she's laid at the nest's door" {
+test "an ant that has fainted is lost, unless she's laid at the nest's door" {
   var trial = Trial {}
   trial.displace(vec2(0, 400))
   trial.finish_outing()
@@ -122,8 +122,8 @@ test "an ant that has fainted perishes, unless she's laid at the nest's door" {
     trial.worker.set_down()
   }
 
-  trial.run_until(worker => worker.has_perished() or worker.ant.errand == :home)
-  expect trial.worker.has_perished() != is_rescued
+  trial.run_until(worker => worker.is_lost() or worker.ant.errand == :home)
+  expect trial.worker.is_lost() != is_rescued
 }
 
 test "an ant that's held takes no steps and no heat" {
@@ -137,10 +137,10 @@ test "an ant that's held takes no steps and no heat" {
     == (before.at, before.reckoning.sum, before.heat)
 }
 
-test "an ant makes for shade at 39 °C, or at 46 °C if she's lost" {
+test "an ant makes for shade at 39 °C, or at 46 °C if she's searching" {
   var trial = Trial {}
-  is_lost = each(true, false)
-  if is_lost {
+  is_searching = each(true, false)
+  if is_searching {
     trial.displace(vec2(0, 400))
     trial.run_until(worker => worker.activity == :searching)
   }
@@ -150,7 +150,8 @@ test "an ant makes for shade at 39 °C, or at 46 °C if she's lost" {
     trial.tick()
   }
 
-  expect heat.celsius(trial.worker.ant.heat).to_fixed(1) == (if is_lost { "46.0" } else { "39.0" })
+  expect heat.celsius(trial.worker.ant.heat).to_fixed(1)
+    == (if is_searching { "46.0" } else { "39.0" })
 }
 
 test "an ant that has fainted lasts for 40 seconds" {
@@ -159,7 +160,7 @@ test "an ant that has fainted lasts for 40 seconds" {
   trial.finish_outing()
   for second in 1..=40 {
     for _ in 0..30 { trial.tick() }
-    expect trial.worker.has_perished() == (second == 40)
+    expect trial.worker.is_lost() == (second == 40)
   }
 }
 
@@ -380,7 +381,7 @@ test "the longest run that shade can leave her, under the sun that grows fastest
   expect farthest > 650 and 95_000 < trial.worker.ant.heat < 100_000
 }
 
-test "giving up on shade is no bar to a detour once she's lost" {
+test "giving up on shade is no bar to a detour once she's searching" {
   var trial = lured_until_she_gives_up()
   trial.worker.carry_to(trial.worker.place() + vec2(0, 600))
   trial.worker.set_down()

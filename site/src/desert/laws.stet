@@ -30,7 +30,7 @@ pub spec fn knows_the_same(before: Forager, after: Forager) -> Bool {
     and after.has_morsel == before.has_morsel
     and after.has_given_up == before.has_given_up
     and after.paces == before.paces
-    and after.has_perished() == before.has_perished()
+    and after.is_lost() == before.is_lost()
 }
 
 // She's in the air now, just above where she stood.
@@ -42,7 +42,7 @@ pub spec fn is_lifted(before: Forager, after: Forager) -> Bool {
 }
 
 // She's on the sand, just where she thinks she is, and counts as uncarried. She knows the same,
-// except that she's no longer lost.
+// except that her search or her faint is over.
 pub spec fn is_put_back(before: Forager, after: Forager) -> Bool {
   is_on_sand(after)
     and after.ant.at == before.ant.reckoning.sum
@@ -143,7 +143,7 @@ pub spec fn goes_home(before: Forager, after: Forager, today: Day, shade: Shade)
       or (is_in_doorway(before) and is_a_step_nearer(before.ant.at, after.ant.at)))
 }
 
-// Whatever her sum says, a homeward or lost ant makes straight for the nest once she can see it.
+// Whatever her sum says, a homeward or searching ant makes straight for the nest once she sees it.
 pub spec fn goes_in(before: Forager, after: Forager, today: Day) -> Bool {
   wants_nest = is_homeward(before, today) or before.ant.errand == :searching
   if not wants_nest or not is_in_doorway(before) { return true }
@@ -153,14 +153,14 @@ pub spec fn goes_in(before: Forager, after: Forager, today: Day) -> Bool {
 }
 
 // Her run goes on until she's at the real nest, or her sum is zero somewhere else. In the doorway
-// she also counts as lost if going by her sum could now make her faint.
+// she also counts as searching if going by her sum could now make her faint.
 pub spec fn keeps_running(before: Forager, after: Forager, today: Day) -> Bool {
   if not is_homeward(before, today) { return true }
   if after.ant.at == grid.zero { return after.ant.errand == :home }
   sum = after.ant.reckoning.sum
-  is_lost =
+  must_search =
     sum == grid.zero or (is_in_doorway(before) and after.ant.heat + sum.steps() * 160 >= 176_000)
-  after.ant.errand == (if is_lost { :searching } else { :homing })
+  after.ant.errand == (if must_search { :searching } else { :homing })
 }
 
 // ## Gambling on shade
@@ -190,7 +190,7 @@ pub spec fn keeps_enough_in_hand(
   forecast(after, today) <= max(forecast(before, today), before.ant.heat + today.sun())
 }
 
-// Once she has given up on a detour she only runs home, until she has been in shade or is lost.
+// Once she has given up on a detour she only runs home, until she has been in shade or searches.
 pub spec fn does_not_waver(before: Forager, after: Forager, today: Day, shade: Shade) -> Bool {
   if not is_homeward(before, today) or not is_in_the_open(before, shade) {
     return not after.has_given_up

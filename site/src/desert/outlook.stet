@@ -79,7 +79,7 @@ fn Course.extend(edit self, shade: Shade) -> Bool {
 
 fn fate_of(worker: Forager, had_fainted: Bool) -> Fate {
   if worker.ant.errand == :home { return :home }
-  if worker.has_perished() { return :lost }
+  if worker.is_lost() { return :lost }
   if worker.ant.errand == :fainted and not had_fainted { :faints } else { :still_out }
 }
 

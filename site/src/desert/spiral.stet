@@ -1,4 +1,4 @@
-// The search of a lost ant, which winds outward from the place where its sum is zero.
+// An ant's search for the nest, which winds outward from the place where its sum is zero.
 import math { tau }
 import shading { Vec2, direction }
 import ../rules/grid { Step }

@@ -12,9 +12,9 @@ import ./whirlwind { Whirlwind }
 
 pub const forager_count = 44
 
-// `gathered` counts the morsels that have reached the nest today, and `perished` the ants that
-// never will. `best` is the most that was gathered on any earlier day.
-pub data Tally { gathered: Int = 0, perished: Int = 0, best: Int = 0 }
+// `gathered` counts the morsels that have reached the nest today, and `lost` the ants that the
+// heat has killed. `best` is the most that was gathered on any earlier day.
+pub data Tally { gathered: Int = 0, lost: Int = 0, best: Int = 0 }
 
 // One ant for life. `id` is her place in the colony, which another takes if she's lost.
 pub data Identity { id: Int, number: Int }
@@ -46,7 +46,7 @@ pub type World {
   }
   claim if @in_hand is some(id) { 0 <= id < @foragers.size and @foragers[id].is_out() }
   // An outing that's over has been counted, and a new one begun.
-  claim every worker in @foragers { worker.ant.errand != :home and not worker.has_perished() }
+  claim every worker in @foragers { worker.ant.errand != :home and not worker.is_lost() }
   claim every worker in @foragers { worker.is_out() or laws.is_fresh(worker) }
   // Nothing that the viewer does changes what an ant knows, or touches one that isn't in hand.
   // Putting one back has claims of its own.
@@ -146,7 +146,7 @@ spec fn goes_as_foreseen(before: Forager, after: Forager, today: Day, shade: Sha
 
   alone = before.after_tick_alone(today, shade)
   if alone.ant.errand == :home { return not after.is_out() and after.number == before.number }
-  if alone.has_perished() { return after.number != before.number }
+  if alone.is_lost() { return after.number != before.number }
   identical(after, alone)
 }
 
@@ -209,8 +209,8 @@ fn World.move_foragers(edit self) {
     if worker.ant.errand == :home {
       if worker.has_morsel { @tally.gathered += 1 }
       worker = worker.next_outing(edit @rng)
-    } else if worker.has_perished() {
-      @tally.perished += 1
+    } else if worker.is_lost() {
+      @tally.lost += 1
       @last_number += 1
       worker = forager.replacement(@last_number, edit @rng)
     }
@@ -296,7 +296,7 @@ pub fn World.can_put_back(self, id: Int) -> Bool {
   spec is_too_hot = her.heat + max(her.reckoning.sum.steps(), 1) * 160 >= 176_000
   claim result == (her.was_carried and is_free and not is_too_hot)
 
-  // So no ant is refused before she's lost.
+  // So only an ant that's searching or has fainted is ever too hot.
   claim if her.was_carried and is_free and her.errand is :foraging | :homing { result }
 
   @has_landed(id) and @foragers[id].ant.can_be_put_back()
@@ -309,7 +309,7 @@ pub fn World.put_back(edit self, id: Int) {
     identical(self, old self)
   }
 
-  // An ant that has been put back is right about where home is, and isn't left lost or in a faint.
+  // An ant that has been put back is right about where home is, and isn't searching or in a faint.
   claim if (old self).can_put_back(id) {
     her = @foragers[id].ant
     her.at == her.reckoning.sum and her.errand is :foraging | :homing

@@ -112,7 +112,7 @@ test "an ant that's left far away is lost, and another takes her place" {
   world.carry_to(vec2(0, 600))
   world.set_down()
   while world.foragers[0].is_out() { world.tick() }
-  expect world.tally.perished == 1
+  expect world.tally.lost == 1
   expect colony.filter(who => world.has_lost(who)) == [colony[0]]
 
   world.run_for(11)
@@ -143,7 +143,7 @@ test "replacements are numbered from 45, whoever is lost and on whichever day" {
   expect lose(edit world, 7) == 47
 }
 
-test "a lost ant that's tapped at a stalk rests until she's cool, and then takes up her spiral" {
+test "a searching ant that's tapped at a stalk rests until she's cool, and then takes up her spiral" {
   var world = World(3)
   world.run_for(1)
   put_down(edit world, 0, vec2(0, 600))
@@ -332,9 +332,9 @@ test "each noon has its own tally, and the best is remembered" {
   var world = World(3)
   for gathered in [30, 20] {
     world.day.tick = day.noon_ticks + day.night_ticks - 1
-    (world.tally.gathered, world.tally.perished) = (gathered, 2)
+    (world.tally.gathered, world.tally.lost) = (gathered, 2)
     world.tick()
-    expect world.tally == Tally { gathered: 0, perished: 0, best: 30 }
+    expect world.tally == Tally { gathered: 0, lost: 0, best: 30 }
   }
 }
 
@@ -561,7 +561,7 @@ test "a searching ant that's put back runs straight in, and the move leaves no t
   expect world.tracks.marks.all(mark => (mark.to - mark.from).length() < 5)
 }
 
-test "an ant that's put back from a search, and lost again, begins a new spiral" {
+test "an ant that's put back from a search, and carried off again, begins a new spiral" {
   var world = as_she_searches()
   world.put_back(forager_44)
   put_down(edit world, forager_44, south_of(world, forager_44, 90))

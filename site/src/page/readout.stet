@@ -10,8 +10,8 @@ pub view Readout() {
     <p class="clock">{session.world.day.clock()}</p>
     if session.world.day.is_noon() { <p>"Sand at {session.world.day.sand_celsius()} °C"</p> }
     <p>"{session.world.tally.gathered.with_noun("morsel")} brought home"</p>
-    if session.world.tally.perished > 0 {
-      <p>"{session.world.tally.perished.with_noun("ant")} lost to the heat"</p>
+    if session.world.tally.lost > 0 {
+      <p>"{session.world.tally.lost.with_noun("ant")} lost to the heat"</p>
     }
     if session.world.day.number > 1 { <p>"The best noon brought {session.world.tally.best}"</p> }
     <div role="status">

@@ -24,7 +24,7 @@ pub fn Camera.bounds(self) -> Camera2d {
 pub fn Camera.pan_to(edit self, place: Vec2) { @center = place }
 
 // Zooms by `growth`, and slides the sand that was under one pixel to another. The middle of the
-// window goes no farther out than the colony's range or the `ants`, so the viewer can't get lost.
+// window goes no farther out than the colony's range or the `ants`, so the viewer can't go astray.
 // If it's beyond them already, it isn't pulled back.
 pub fn Camera.drag(edit self, from: Vec2, to: Vec2, growth: F32, ants: [Vec2]) {
   var northwest = @center.min(-ground.range), southeast = @center.max(ground.range)

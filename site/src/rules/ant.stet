@@ -22,7 +22,7 @@ pub type Ant {
   pub readonly errand: Errand = :foraging,
   pub readonly was_carried: Bool = false,
 }
-  // An ant that nobody has carried is right about where home is, and never gets lost or faints.
+  // An ant that nobody has carried is right about where home is, and never searches or faints.
   claim @was_carried or (@at == @reckoning.sum and @errand is :foraging | :homing | :home)
   // Any ant can get to where it thinks home is, even if the sun turns fierce and all shade goes.
   claim if @errand is :foraging | :homing { can_get_back(@reckoning.sum, @heat) }
@@ -161,7 +161,7 @@ pub fn Ant.put_back(edit self) {
   require @can_be_put_back()
   claim @error() == grid.zero and not @was_carried
 
-  // It keeps its sum and its heat, and only changes its errand if it was lost.
+  // It keeps its sum and its heat, and only changes its errand if it was searching or had fainted.
   claim identical(@reckoning, old @reckoning) and @heat == old @heat
   claim @errand == (if old @errand is :searching | :fainted { :homing } else { old @errand })
 

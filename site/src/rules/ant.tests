@@ -29,7 +29,7 @@ test "a carried ant runs to where the nest would have been, and starts to search
   expect ant.errand == :searching and ant.at == Offset { x: 0, y: 2500 }
 }
 
-test "a lost ant faints in the sun, and comes round in the shade" {
+test "a searching ant faints in the sun, and comes round in the shade" {
   var ant = Ant()
   ant.carry_to(Offset { x: 9000, y: 0 })
   wait_in(edit ant, :open_sand, 1759)

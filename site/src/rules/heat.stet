@@ -3,7 +3,7 @@
 // An ant plans to be home before it reaches 43 °C.
 pub const limit = 70_000
 
-// It can bear more than that while it's lost, but at 53.6 °C it faints.
+// It can bear more than that while it searches, but at 53.6 °C it faints.
 pub const fainting = 176_000
 
 pub const mildest_sun = 100

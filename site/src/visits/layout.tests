@@ -39,7 +39,7 @@ test "the panels still fit with a carried ant's card, the call for shade and a f
   expect visit.outlook() == "Likely to faint without shade" and visit.tab.is_visible(put_back)
   expect_panels_to_fit(visit.tab)
 
-  visit.skip_in_both_until(world => world.tally.perished == 1)
+  visit.skip_in_both_until(world => world.tally.lost == 1)
   visit.tab.click("1 ant needs shade!")
   visit.tab.press("3")
   expect visit.outlook().starts_with("Lost in") and visit.tab.is_visible(too_hot)

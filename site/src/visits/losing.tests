@@ -10,7 +10,7 @@ with test_tabs
 test "the card says that she's lost from the moment that the tally does, and until the next dawn" {
   set_time_limit(720s)
   var visit = visit_at_her_faint()
-  while visit.twin.tally.perished == 0 {
+  while visit.twin.tally.lost == 0 {
     expect not visit.tab.is_visible("Lost to the heat")
     visit.skip_frame_in_both()
   }
@@ -64,7 +64,7 @@ test "Forager 44's replacement is Forager 45, and is followed in her turn" {
   var visit = Visit()
   visit.carry_in_both(1, vec2(-196, 120))
   visit.carry_in_both(forager_44, hopeless_spot)
-  visit.skip_in_both_until(world => world.tally.perished == 2 and world.foragers[1].is_out())
+  visit.skip_in_both_until(world => world.tally.lost == 2 and world.foragers[1].is_out())
 
   var names = List<Text>()
   for _ in 0..visit.twin.foragers.count(worker => worker.is_out()) {
@@ -80,7 +80,7 @@ test "the loss of an ant that's no longer followed leaves the card alone" {
   var visit = visit_at_her_faint()
   other = visit.twin.next_one_out(forager_44) else panic("no other ant is out")
   visit.tab.click("Follow the next ant")
-  while visit.twin.tally.perished == 0 { visit.skip_frame_in_both() }
+  while visit.twin.tally.lost == 0 { visit.skip_frame_in_both() }
   expect visit.tab.is_visible("1 ant lost to the heat")
   expect visit.tab.is_visible("Forager {other + 1}") and visit.tab.count(css("dd")) == 5
 }
@@ -140,5 +140,5 @@ test "whoever is followed and whoever is lost, the card only ever shows the ant 
     }
   }
 
-  expect visit.twin.tally.perished >= 2 and losses == (if chosen == 5 { 0 } else { 2 })
+  expect visit.twin.tally.lost >= 2 and losses == (if chosen == 5 { 0 } else { 2 })
 }

@@ -71,7 +71,7 @@ test "the card tells a far-carried ant's outlook from the drag until she's lost"
 
   visit.tab.click("Clear all shade")
   expect visit.outlook() == "Lost in 24 s"
-  visit.skip_in_both_until(world => world.tally.perished == 1)
+  visit.skip_in_both_until(world => world.tally.lost == 1)
   expect visit.card() == lost_card and visit.outlook() == ""
 }
 

@@ -95,7 +95,7 @@ test "an ant that's left far away turns red and faints, and the page asks for sh
   set_time_limit(180s)
   var visit = Visit()
   id = visit.twin.foragers.find_where(worker => worker.activity == :searching)
-    else panic("none is lost")
+    else panic("none is searching")
   visit.carry_in_both(id, vec2(-200, 0) + visit.twin.foragers[id].sum())
   visit.look_in_both_when(world => world.foragers[id].activity == :fainted)
   expect visit.tab.is_visible("1 ant needs shade!")

@@ -93,7 +93,7 @@ test "the call for shade follows the ant with least time left, and only pans the
   expect visit.shows_nest()
 
   visit.tab.click("Pause")
-  visit.skip_in_both_until(world => world.tally.perished == 1)
+  visit.skip_in_both_until(world => world.tally.lost == 1)
   expect visit.card() == lost_card
   visit.tab.press_in("1 ant needs shade!", "enter")
   expect visit.tab.is_visible("Forager 32") and visit.outlook() == "Lost in 39 s"

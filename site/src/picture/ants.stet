@@ -6,7 +6,7 @@ import shading {
 }
 import ../desert/forager { Activity, Forager }
 import ../rules/heat
-import ./light { Light }
+import ./light { Light, shadow }
 import ./shapes { limb, oval, paint, seen_facing }
 
 const chitin = rgb(0.035, 0.014, 0.012)
@@ -28,19 +28,19 @@ data Figure {
   has_morsel: Bool,
 }
 
-pub fn draw(edit pass: RenderPass, foragers: [Forager], between: F32, sun: Light) {
-  figures = gpu.Buffer.of(foragers.map(worker => Figure.of(worker, between, sun.time)))
+pub fn draw(edit pass: RenderPass, foragers: [Forager], between: F32, light: Light) {
+  figures = gpu.Buffer.of(foragers.map(worker => Figure.of(worker, between, light.time)))
   pass.draw_quads(
     figures,
     :multiply,
-    figure => Quad.square(figure.at + sun.slant * figure.height, figure.size * 7),
-    (pixel, figure) => figure.shadow_at(pixel.position_2d() - sun.slant * figure.height),
+    figure => Quad.square(figure.at + light.slant * figure.height, figure.size * 7),
+    (pixel, figure) => figure.shadow_at(pixel.position_2d() - light.slant * figure.height),
   )
   pass.draw_quads(
     figures,
     :premultiplied,
     figure => Quad.square(figure.at, figure.size * (if figure.has_fainted { 22 } else { 9 })),
-    (pixel, figure) => figure.color_at(pixel.position_2d(), sun),
+    (pixel, figure) => figure.color_at(pixel.position_2d(), light),
   )
 }
 
@@ -71,22 +71,22 @@ fn Figure.of(worker: Forager, between: F32, time: F32) -> Figure {
 fn Figure.local(self, place: Vec2) -> Vec2 { seen_facing(place - @at, @forward) / @size }
 
 fn Figure.shadow_at(self, place: Vec2) -> Rgba {
-  light.shadow(smoothstep(1, -0.5, nearest_segment(@local(place)).outside) * 0.85).opaque()
+  shadow(smoothstep(1, -0.5, nearest_segment(@local(place)).outside) * 0.85).opaque()
 }
 
-fn Figure.color_at(self, place: Vec2, sun: Light) -> Rgba {
+fn Figure.color_at(self, place: Vec2, light: Light) -> Rgba {
   at = @local(place)
   body = nearest_segment(at)
   dark_parts = min(body.outside - 0.26, min(@legs(at), feelers(at)))
-  alarm = paint(transparent, ember * 0.6, @distress(at, sun.time))
-  outlined = paint(alarm, chitin, sun.coverage(dark_parts * @size))
-  coated = paint(outlined, @sheen(body.bulge, sun), sun.coverage(body.outside * @size))
-  bare = paint(coated, chitin, sun.coverage(eyes(at) * @size))
+  alarm = paint(transparent, ember * 0.6, @distress(at, light.time))
+  outlined = paint(alarm, chitin, light.coverage(dark_parts * @size))
+  coated = paint(outlined, @sheen(body.bulge, light), light.coverage(body.outside * @size))
+  bare = paint(coated, chitin, light.coverage(eyes(at) * @size))
   if not @has_morsel { return bare }
 
   morsel = (oval(at - vec2(6, 0), vec2(1.7, 2)) + sin(at.y * 3 + at.x * 2) * 0.2) * @size
-  flesh = meat * sun.color * (0.55 - min(morsel, 0) * 0.45)
-  paint(paint(bare, chitin, sun.coverage(morsel - 0.25)), flesh, sun.coverage(morsel))
+  flesh = meat * light.color * (0.55 - min(morsel, 0) * 0.45)
+  paint(paint(bare, chitin, light.coverage(morsel - 0.25)), flesh, light.coverage(morsel))
 }
 
 // Rings spread from an ant that has fainted, so that the viewer can find it in time.
@@ -97,11 +97,11 @@ fn Figure.distress(self, at: Vec2, time: F32) -> F32 {
 }
 
 // The ant's prism-shaped hairs mirror the sun on the side that faces it.
-fn Figure.sheen(self, bulge: Vec2, sun: Light) -> Rgb {
-  from_highlight = (bulge + seen_facing(sun.slant.normalize_or_zero(), @forward) * 0.35).length()
+fn Figure.sheen(self, bulge: Vec2, light: Light) -> Rgb {
+  from_highlight = (bulge + seen_facing(light.slant.normalize_or_zero(), @forward) * 0.35).length()
   metal = silver.mix(pewter, smoothstep(0.45, 1.4, from_highlight))
   blushing = metal.mix(metal * ember, smoothstep(0.55, 1.5, @fever))
-  (blushing + silver * smoothstep(0.4, 0.1, from_highlight) * 0.6) * sun.color
+  (blushing + silver * smoothstep(0.4, 0.1, from_highlight) * 0.6) * light.color
 }
 
 // `bulge` says where a point is on a segment of the body, and is 1 long at its edge.

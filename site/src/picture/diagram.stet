@@ -33,12 +33,12 @@ pub fn Diagram.of(worker: Forager, ahead: Outlook?, sun: Sun, between: F32) -> D
   }
 }
 
-pub fn draw(edit pass: RenderPass, diagrams: [Diagram], sun: Light) {
+pub fn draw(edit pass: RenderPass, diagrams: [Diagram], light: Light) {
   pass.draw_quads(
     gpu.Buffer.of(diagrams),
     :premultiplied,
     shown => Quad.square(shown.home, shown.extent() + 30),
-    (pixel, shown) => shown.color_at(pixel.position_2d(), sun),
+    (pixel, shown) => shown.color_at(pixel.position_2d(), light),
   )
 }
 
@@ -46,24 +46,25 @@ fn Diagram.extent(self) -> F32 {
   max(max(@reach, outlook.searchable_steps), (@ant - @home).length())
 }
 
-fn Diagram.color_at(self, at: Vec2, sun: Light) -> Rgba {
+fn Diagram.color_at(self, at: Vec2, light: Light) -> Rgba {
   beyond = (at - @home).length() - @reach
   glow = step(0, beyond) * smoothstep(30, 0, beyond).powi(2) * 0.16
   urgency = 0.25 + smoothstep(160, 20, @reach - (@ant - @home).length()) * 0.75
-  circle = max(sun.coverage(abs(beyond) - sun.pen * 0.8), glow) * smoothstep(4, 16, @reach)
-  warning = paint(transparent, red, circle * urgency * (1 - sun.dark))
-  circles = paint(warning, blue.mix(white, sun.dark * 0.5), @search_circle(at - @home, sun))
+  circle = max(light.coverage(abs(beyond) - light.pen * 0.8), glow) * smoothstep(4, 16, @reach)
+  warning = paint(transparent, red, circle * urgency * (1 - light.dark))
+  circles = paint(warning, blue.mix(white, light.dark * 0.5), @search_circle(at - @home, light))
 
   from_halo = (at - @ant).length() - halo_radius
-  lines = max(sun.coverage(@ruler(at) - sun.pen * 0.4), @sides(at, sun) * 0.7) * step(0, from_halo)
-  ends = sun.coverage(min(abs(from_halo), crosshairs(at - @home)) - sun.pen * 0.45)
-  paint(circles, ink.mix(white, sun.dark), max(lines, ends))
+  lines =
+    max(light.coverage(@ruler(at) - light.pen * 0.4), @sides(at, light) * 0.7) * step(0, from_halo)
+  ends = light.coverage(min(abs(from_halo), crosshairs(at - @home)) - light.pen * 0.45)
+  paint(circles, ink.mix(white, light.dark), max(lines, ends))
 }
 
-fn Diagram.search_circle(self, offset: Vec2, sun: Light) -> F32 {
+fn Diagram.search_circle(self, offset: Vec2, light: Light) -> F32 {
   if not @shows_search { return 0 }
   dash = step(fract(offset.y.atan2(offset.x) / tau * dashes_round), 0.6)
-  sun.coverage(abs(offset.length() - outlook.searchable_steps) - sun.pen * 0.8) * dash
+  light.coverage(abs(offset.length() - outlook.searchable_steps) - light.pen * 0.8) * dash
 }
 
 fn Diagram.ruler(self, at: Vec2) -> F32 {
@@ -73,10 +74,10 @@ fn Diagram.ruler(self, at: Vec2) -> F32 {
 }
 
 // Dashes show the two parts of her sum: east or west, and then north or south.
-fn Diagram.sides(self, at: Vec2, sun: Light) -> F32 {
+fn Diagram.sides(self, at: Vec2, light: Light) -> F32 {
   corner = vec2(@ant.x, @home.y)
   dash = step(0.5, fract((abs(at.x - @home.x) + abs(at.y - @home.y)) / 5))
-  sun.coverage(min(line(at, @home, corner), line(at, corner, @ant)) - sun.pen * 0.3) * dash
+  light.coverage(min(line(at, @home, corner), line(at, corner, @ant)) - light.pen * 0.3) * dash
 }
 
 fn crosshairs(at: Vec2) -> F32 { line(at.abs(), vec2(1.5, 1.5), vec2(5, 5)) }

@@ -3,7 +3,7 @@ import gpu
 import graphics { RenderPass }
 import shading { Quad, Rgba, Vec2, direction, noise, rgb, sin, smoothstep, vec2 }
 import ../desert/whirlwind { Whirlwind }
-import ./light { Light }
+import ./light { Light, shadow }
 
 const ring_count = 9
 const funnel_height = 70
@@ -11,19 +11,19 @@ const funnel_height = 70
 // `level` runs from 0 at the sand to 1 at the top.
 data Ring { at: Vec2, radius: F32, level: F32, thickness: F32 }
 
-pub fn draw(edit pass: RenderPass, wind: Whirlwind?, between: F32, sun: Light) {
-  rings = gpu.Buffer.of(if wind is some(devil) { rings_of(devil, between, sun.time) } else { [] })
+pub fn draw(edit pass: RenderPass, wind: Whirlwind?, between: F32, light: Light) {
+  rings = gpu.Buffer.of(if wind is some(devil) { rings_of(devil, between, light.time) } else { [] })
   pass.draw_quads(
     rings,
     :multiply,
-    ring => Quad.square(ring.at + sun.slant * ring.level * funnel_height, ring.radius),
-    (pixel, ring) => light.shadow(ring.density(pixel.uv, sun.time) * 0.35).opaque(),
+    ring => Quad.square(ring.at + light.slant * ring.level * funnel_height, ring.radius),
+    (pixel, ring) => shadow(ring.density(pixel.uv, light.time) * 0.35).opaque(),
   )
   pass.draw_quads(
     rings,
     :alpha,
     ring => Quad.square(ring.at, ring.radius),
-    (pixel, ring) => ring.color_at(pixel.uv, sun),
+    (pixel, ring) => ring.color_at(pixel.uv, light),
   )
 }
 
@@ -47,7 +47,7 @@ fn Ring.density(self, uv: Vec2, time: F32) -> F32 {
     * @thickness
 }
 
-fn Ring.color_at(self, uv: Vec2, sun: Light) -> Rgba {
+fn Ring.color_at(self, uv: Vec2, light: Light) -> Rgba {
   dust = rgb(0.5, 0.2, 0.08).mix(rgb(1, 0.83, 0.6), smoothstep(0, 0.45, @level))
-  (dust * sun.color).with_alpha(@density(uv, sun.time))
+  (dust * light.color).with_alpha(@density(uv, light.time))
 }

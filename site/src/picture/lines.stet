@@ -19,34 +19,34 @@ table ink_for(activity: Activity) -> Ink {
 }
 
 // The followed ant's track is bolder than the rest.
-pub fn draw(edit pass: RenderPass, marks: [Mark], followed: Int?, sun: Light) {
+pub fn draw(edit pass: RenderPass, marks: [Mark], followed: Int?, light: Light) {
   bold = followed.map(id => u8(id))
   pass.draw_quads(
     gpu.Buffer.of(marks),
     :alpha,
-    mark => quad(mark, sun),
-    (pixel, mark) => color_at(pixel.uv, mark, bold == mark.walker, sun),
+    mark => quad(mark, light),
+    (pixel, mark) => color_at(pixel.uv, mark, bold == mark.walker, light),
   )
 }
 
 // A mark has square ends, so that it doesn't darken the next one by overlapping it.
-fn quad(mark: Mark, sun: Light) -> Quad {
+fn quad(mark: Mark, light: Light) -> Quad {
   half = (mark.to - mark.from) / 2
-  down = half.normalize_or_zero().perpendicular() * half_width(sun)
+  down = half.normalize_or_zero().perpendicular() * half_width(light)
   Quad { center: mark.from + half, across: half, down }
 }
 
-fn half_width(sun: Light) -> F32 { 1 + sun.pixel }
+fn half_width(light: Light) -> F32 { 1 + light.pixel }
 
-fn color_at(uv: Vec2, mark: Mark, is_bold: Bool, sun: Light) -> Rgba {
+fn color_at(uv: Vec2, mark: Mark, is_bold: Bool, light: Light) -> Rgba {
   ink = ink_for(mark.activity)
-  radius = (if is_bold { ink.radius + 0.35 } else { ink.radius }) * sun.pen
-  aside = abs(uv.y * 2 - 1) * half_width(sun)
+  radius = (if is_bold { ink.radius + 0.35 } else { ink.radius }) * light.pen
+  aside = abs(uv.y * 2 - 1) * half_width(light)
   past_dot = (fract(uv.x * dots) - 0.5) * (mark.to - mark.from).length() / dots
   distance = if ink.is_dotted { vec2(past_dot, aside).length() } else { aside }
 
   // The everyday lines fade where they crowd together, or they'd hide the nest.
   room: F32 = if mark.activity == :searching { 1 } else { smoothstep(6, 34, mark.to.length()) }
   strength = smoothstep(0, 0.9, mark.freshness()) * room * 0.9
-  (ink.color * (1 - sun.dark * 0.6)).with_alpha(sun.coverage(distance - radius) * strength)
+  (ink.color * (1 - light.dark * 0.6)).with_alpha(light.coverage(distance - radius) * strength)
 }

@@ -5,7 +5,7 @@ import shading {
   Quad, Rgb, Rgba, Vec2, abs, cos, direction, fract, mix, random, rgb, sin, smoothstep, vec2,
 }
 import ../desert/shade { Stalk }
-import ./light { Light }
+import ./light { Light, shadow }
 import ./shapes { line, seen_facing }
 
 const blades_per_stalk = 26
@@ -20,21 +20,21 @@ const deepest_notch = 7
 data Blade { root: Vec2, span: Vec2, height: F32, bend: F32, color: Rgb }
 
 // The ants climb the stalks, so these are drawn under them.
-pub fn draw_stalks(edit pass: RenderPass, stalks: [Stalk], sun: Light) {
+pub fn draw_stalks(edit pass: RenderPass, stalks: [Stalk], light: Light) {
   blades = gpu.Buffer.of(
-    stalks.flat_map(stalk => List.filled_by(blades_per_stalk, k => Blade.of(stalk, k, sun.time)))
+    stalks.flat_map(stalk => List.filled_by(blades_per_stalk, k => Blade.of(stalk, k, light.time)))
   )
   pass.draw_quads(
     blades,
     :multiply,
-    blade => quad_along(blade.root, blade.span + sun.slant * blade.height),
-    (pixel, blade) => light.shadow(smoothstep(0.9, -0.4, blade.outside(pixel.uv)) * 0.55).opaque(),
+    blade => quad_along(blade.root, blade.span + light.slant * blade.height),
+    (pixel, blade) => shadow(smoothstep(0.9, -0.4, blade.outside(pixel.uv)) * 0.55).opaque(),
   )
   pass.draw_quads(
     blades,
     :alpha,
     blade => quad_along(blade.root, blade.span),
-    (pixel, blade) => blade.color_at(pixel.uv, sun),
+    (pixel, blade) => blade.color_at(pixel.uv, light),
   )
 }
 
@@ -65,20 +65,20 @@ fn Blade.outside(self, uv: Vec2) -> F32 {
   aside - mix(1.15, -0.1, uv.x * uv.x)
 }
 
-fn Blade.color_at(self, uv: Vec2, sun: Light) -> Rgba {
+fn Blade.color_at(self, uv: Vec2, light: Light) -> Rgba {
   bleached = (@color * (0.5 + uv.x)).mix(rgb(0.75, 0.85, 0.5), smoothstep(0.7, 1.1, uv.x))
   rounded = bleached * mix(0.3, 1.15, smoothstep(0.1, -0.6, @outside(uv)))
-  (rounded * sun.color).with_alpha(sun.coverage(@outside(uv)))
+  (rounded * light.color).with_alpha(light.coverage(@outside(uv)))
 }
 
 // The frond's shadow falls on everything, so it's drawn over the ants.
-pub fn draw_frond(edit pass: RenderPass, frond: Vec2?, sun: Light) {
+pub fn draw_frond(edit pass: RenderPass, frond: Vec2?, light: Light) {
   centers: List<Vec2> = if frond is some(center) { [center] } else { [] }
   pass.draw_quads(
     gpu.Buffer.of(centers),
     :multiply,
     center => Quad.square(center, shade.frond_radius * 2.8),
-    (pixel, center) => light.shadow(frond_depth(pixel.position_2d() - center, sun.time)).opaque(),
+    (pixel, center) => shadow(frond_depth(pixel.position_2d() - center, light.time)).opaque(),
   )
 }
 

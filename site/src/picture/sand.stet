@@ -8,7 +8,7 @@ const shaded = rgb(0.2, 0.035, 0.04)
 const burrow = rgb(0.02, 0.006, 0.008)
 const downwind = vec2(0.86, 0.5)
 
-pub fn color_at(at: Vec2, sun: Light) -> Rgb {
+pub fn color_at(at: Vec2, light: Light) -> Rgb {
   across = dune_phase(at)
 
   // The lee is only a little darker, and has no sharp edge, or it would look like shade.
@@ -19,9 +19,9 @@ pub fn color_at(at: Vec2, sun: Light) -> Rgb {
   // Sliding sand smooths the lee of a dune, and the ants' feet smooth their doorstep.
   rippled = (1 - lee * 0.85) * smoothstep(12, 42, at.length())
   slope = downwind * (ripple_slope(at) * rippled * 0.2 - lee * 0.08) + mound_slope(at)
-  facing = clamp(slope.dot(sun.slant), -0.8, 0.6)
-  lit = tint.mix(shaded, max(-facing, 0) * 1.2) * (1 + max(facing, 0) * 0.9 + grain(at, sun))
-  lit.mix(burrow, hole(at, sun)) * sun.color + rgb(1, 0.95, 0.85) * glint(at, sun)
+  facing = clamp(slope.dot(light.slant), -0.8, 0.6)
+  lit = tint.mix(shaded, max(-facing, 0) * 1.2) * (1 + max(facing, 0) * 0.9 + grain(at, light))
+  lit.mix(burrow, hole(at, light)) * light.color + rgb(1, 0.95, 0.85) * glint(at, light)
 }
 
 // This runs from 0 to 1 across each dune, whose crest is at 0.7.
@@ -48,22 +48,26 @@ fn mound_slope(at: Vec2) -> Vec2 {
   at.normalize_or_zero() * (from_rim * exp(-from_rim * from_rim) * -2.4)
 }
 
-fn hole(at: Vec2, sun: Light) -> F32 {
-  smoothstep(5.6, 3.6, (at + sun.slant.normalize_or_zero() * 0.5).length() + noise(at * 0.6) * 0.9)
+fn hole(at: Vec2, light: Light) -> F32 {
+  smoothstep(
+    5.6,
+    3.6,
+    (at + light.slant.normalize_or_zero() * 0.5).length() + noise(at * 0.6) * 0.9,
+  )
 }
 
 // The finest grains only show from close up, since they'd flicker from farther away.
-fn grain(at: Vec2, sun: Light) -> F32 {
+fn grain(at: Vec2, light: Light) -> F32 {
   coarse = noise(at.rotate(vec2(1.1, 0.7))) - 0.5
-  fine = (noise(at.rotate(vec2(2.6, 3.9))) - 0.5) * smoothstep(0.35, 0.1, sun.pixel)
+  fine = (noise(at.rotate(vec2(2.6, 3.9))) - 0.5) * smoothstep(0.35, 0.1, light.pixel)
   coarse * 0.09 + fine * 0.2
 }
 
 // Here and there, a grain of quartz catches the sun or the moon.
-fn glint(at: Vec2, sun: Light) -> F32 {
+fn glint(at: Vec2, light: Light) -> F32 {
   cell = (at / 9).map(floor)
   (chance, beat) = (noise(cell), noise(cell + 500))
   center = (cell + vec2(beat, fract(chance * 91)) * 0.8 + 0.1) * 9
-  twinkle = max(sin(sun.time * (0.6 + beat) + beat * 80), 0).powi(12)
-  sun.coverage((at - center).length() - 0.25) * twinkle * smoothstep(0.7, 1, chance) * 0.7
+  twinkle = max(sin(light.time * (0.6 + beat) + beat * 80), 0).powi(12)
+  light.coverage((at - center).length() - 0.25) * twinkle * smoothstep(0.7, 1, chance) * 0.7
 }

@@ -28,10 +28,10 @@ pub fn draw(
   frame = Frame.new(canvas)
   bounds = camera.bounds()
   time = (F32(world.day.tick) + between) / F32(day.ticks_per_second)
-  sun = Light.new(world.day, time, bounds.size.y / F32(frame.height), camera.zoom)
+  light = Light.new(world.day, time, bounds.size.y / F32(frame.height), camera.zoom)
   frame.render_to_screen(black, (edit pass) => {
     pass.camera = bounds
-    draw_layers(edit pass, world, followed, ahead, between, sun)
+    draw_layers(edit pass, world, followed, ahead, between, light)
   })
 }
 
@@ -41,7 +41,7 @@ fn draw_layers(
   followed: Int?,
   ahead: Outlook?,
   between: F32,
-  sun: Light,
+  light: Light,
 ) {
   var diagrams = List<Diagram>()
   if followed is some(id) and world.foragers[id].is_out() {
@@ -50,23 +50,23 @@ fn draw_layers(
 
   pass.fill(pixel => {
     at = pixel.position_2d()
-    sand.color_at(at + shimmer(at, sun), sun) * vignette(pixel.uv)
+    sand.color_at(at + shimmer(at, light), light) * vignette(pixel.uv)
   })
 
-  lines.draw(edit pass, world.tracks.marks, followed, sun)
-  plants.draw_stalks(edit pass, world.shade.stalks, sun)
-  insects.draw(edit pass, world.food.carcasses, sun)
-  diagram.draw(edit pass, diagrams, sun)
-  way.draw(edit pass, ahead, world.day, sun)
-  ants.draw(edit pass, world.foragers.filter(worker => worker.is_out()), between, sun)
-  plants.draw_frond(edit pass, world.shade.frond, sun)
-  dust.draw(edit pass, world.wind, between, sun)
+  lines.draw(edit pass, world.tracks.marks, followed, light)
+  plants.draw_stalks(edit pass, world.shade.stalks, light)
+  insects.draw(edit pass, world.food.carcasses, light)
+  diagram.draw(edit pass, diagrams, light)
+  way.draw(edit pass, ahead, world.day, light)
+  ants.draw(edit pass, world.foragers.filter(worker => worker.is_out()), between, light)
+  plants.draw_frond(edit pass, world.shade.frond, light)
+  dust.draw(edit pass, world.wind, between, light)
 }
 
 // How far the rising air bends the view of the sand, in steps.
-fn shimmer(at: Vec2, sun: Light) -> Vec2 {
-  rising = at * vec2(0.04, 0.09) + vec2(0, sun.time * 1.7)
-  vec2(noise(rising) - 0.5, noise(rising + 31) - 0.5) * (sun.glare * 2.2)
+fn shimmer(at: Vec2, light: Light) -> Vec2 {
+  rising = at * vec2(0.04, 0.09) + vec2(0, light.time * 1.7)
+  vec2(noise(rising) - 0.5, noise(rising + 31) - 0.5) * (light.glare * 2.2)
 }
 
 fn vignette(uv: Vec2) -> Rgb {

@@ -14,7 +14,7 @@ const mark_radius = 6
 
 data Stride { from: Vec2, to: Vec2, has_arrowhead: Bool }
 
-pub fn draw(edit pass: RenderPass, ahead: Outlook?, today: Day, sun: Light) {
+pub fn draw(edit pass: RenderPass, ahead: Outlook?, today: Day, light: Light) {
   var strides = List<Stride>(), faints = List<Vec2>()
   if ahead is some(:foreseen(course)) {
     strides = strides_along(course.way, today)
@@ -26,15 +26,15 @@ pub fn draw(edit pass: RenderPass, ahead: Outlook?, today: Day, sun: Light) {
     :alpha,
     stride => Quad.square(
       stride.to,
-      (if stride.has_arrowhead { 4 } else { 2 }) * sun.pen + 1 + sun.pixel,
+      (if stride.has_arrowhead { 4 } else { 2 }) * light.pen + 1 + light.pixel,
     ),
-    (pixel, stride) => stride.color_at(pixel.position_2d(), sun),
+    (pixel, stride) => stride.color_at(pixel.position_2d(), light),
   )
   pass.draw_quads(
     gpu.Buffer.of(faints),
     :premultiplied,
-    place => Quad.square(place, mark_radius * 2 * sun.pen),
-    (pixel, place) => mark_at((pixel.position_2d() - place) / sun.pen, sun),
+    place => Quad.square(place, mark_radius * 2 * light.pen),
+    (pixel, place) => mark_at((pixel.position_2d() - place) / light.pen, light),
   )
 }
 
@@ -51,18 +51,22 @@ fn strides_along(way: [Vec2], today: Day) -> List<Stride> {
   strides
 }
 
-fn Stride.color_at(self, at: Vec2, sun: Light) -> Rgba {
+fn Stride.color_at(self, at: Vec2, light: Light) -> Rgba {
   seen = seen_facing(at - @to, (@to - @from).normalize_or_zero())
-  barbs = line(vec2(seen.x, abs(seen.y)), Vec2.zero(), vec2(-2.6, 2) * sun.pen)
+  barbs = line(vec2(seen.x, abs(seen.y)), Vec2.zero(), vec2(-2.6, 2) * light.pen)
   shaft = line(at, @from, @to)
   distance = if @has_arrowhead { min(shaft, barbs) } else { shaft }
-  magenta.mix(white, sun.dark * 0.35).with_alpha(sun.coverage(distance - sun.pen * 0.45))
+  magenta.mix(white, light.dark * 0.35).with_alpha(light.coverage(distance - light.pen * 0.45))
 }
 
 // An exclamation mark on a disc. `at` is from its middle, in widths of the pen.
-fn mark_at(at: Vec2, sun: Light) -> Rgba {
+fn mark_at(at: Vec2, light: Light) -> Rgba {
   outside = at.length() - mark_radius
   sign = min(line(at, vec2(0, -3.2), vec2(0, 0.6)), (at - vec2(0, 3.2)).length()) - 0.85
-  rim = paint(transparent, white, sun.coverage((outside - 0.9) * sun.pen))
-  paint(paint(rim, magenta, sun.coverage(outside * sun.pen)), white, sun.coverage(sign * sun.pen))
+  rim = paint(transparent, white, light.coverage((outside - 0.9) * light.pen))
+  paint(
+    paint(rim, magenta, light.coverage(outside * light.pen)),
+    white,
+    light.coverage(sign * light.pen),
+  )
 }

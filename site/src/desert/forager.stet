@@ -47,6 +47,10 @@ pub type Activity =
 
 type ActivityOnSand = Activity where it is not :indoors | :carried
 
+// What she means to do in one tick. To `give_up` is to run home in place of a detour that's too
+// risky.
+type Plan = lie_still | go_in | detour(perch: Vec2) | give_up | hunt | search | run_home
+
 // `came_from` is where she was a tick ago, and `paces` counts her steps since she left the nest.
 // `has_given_up` is set once a detour has proved too risky, until she has been in shade.
 // `number` is what the viewer knows her by. `interrupted` is what she was doing when she was first
@@ -213,16 +217,15 @@ pub fn Forager.tick(edit self, today: Day, shade: Shade, edit food: Food, edit r
 
   @interrupted = none
   @reconsider(today)
-  (activity, wish) = @decide(today, shade, food, edit rng)
-  @activity = activity
+  plan = @decide(today, shade)
+  @has_given_up = plan is :give_up or (@has_given_up and @is_at_risk(shade))
+
+  wish = @step_for(plan, food, edit rng)
   @ant.advance(wish, today.sun(), @cover(today, shade))
+  @activity = @activity_after(plan, shade)
   prove laws.takes_heat(old self, self, today, shade)
   @ticks_scorched = if @ant.heat == heat.fainting { @ticks_scorched + 1 } else { 0 }
   @face_forward()
-
-  // Her last step to a perch may bring her nearer to other shade, and then she has farther to go.
-  if @activity == :cooling and not @is_on_perch(shade) { @activity = :detouring }
-
   if @ant.errand == :foraging and food.bite(@place()) { @take_morsel_home() }
 }
 
@@ -242,6 +245,8 @@ pub fn Forager.after_tick_alone(self, today: Day, shade: Shade) -> Forager {
   later
 }
 
+// ## The parts of a tick
+
 fn Forager.reconsider(edit self, today: Day) {
   claim (@ant.errand == :foraging) == laws.hunts_in_this_tick(old self, today)
 
@@ -259,90 +264,44 @@ fn Forager.cover(self, today: Day, shade: Shade) -> Cover {
   if offered == :open_sand and is_sheltered { :shadow } else { offered }
 }
 
-fn Forager.decide(
-  edit self,
-  today: Day,
-  shade: Shade,
-  food: Food,
-  edit rng: Rng,
-) -> (Activity, Step?) {
-  claim identical(self, Forager {
-    ..old self,
-    wander: @wander,
-    spiral: @spiral,
-    has_given_up: @has_given_up,
-  })
+fn Forager.decide(self, today: Day, shade: Shade) -> Plan {
+  claim if @ant.errand == :foraging { result is :hunt | :detour(_) }
 
-  claim if @ant.errand == :foraging { result.0 is :wandering | :detouring | :cooling }
-
-  is_at_risk = @ant.errand == :homing and shade.cover_at(@place()) == :open_sand
-  if not is_at_risk { @has_given_up = false }
-
-  if @ant.errand == :fainted { return (:fainted, none) }
-  if @ant.errand != :foraging and @ant.sees_nest() { return (:returning, @ant.at.step_back()) }
+  if @ant.errand == :fainted { return :lie_still }
+  if @ant.errand != :foraging and @ant.sees_nest() { return :go_in }
   if @wanted_perch(shade) is some(perch) {
-    way = perch - @place()
-    is_settled = @activity == :cooling and way.length() < perch_radius
-    step = if is_settled { grid.zero } else { ground.step_along(way) }
-    if is_at_risk and @forecast_after(step, today, shade) >= reckless { @has_given_up = true }
-    if not @has_given_up {
-      return (if way.length() < 1 { :cooling } else { :detouring }, step)
-    }
+    return if @is_too_risky(perch, today, shade) { :give_up } else { :detour(perch) }
   }
 
   match @ant.errand {
-    :foraging => (:wandering, @hunt(food, edit rng))
-    :searching => (:searching, @spiral.next_step(@sum()))
-    else => (:returning, none)
+    :foraging => :hunt
+    :searching => :search
+    else => :run_home
   }
 }
 
-// How hot she would expect to get home, if she took this step and then ran.
-fn Forager.forecast_after(self, step: Step, today: Day, shade: Shade) -> Int {
-  body = heat.after_step(@ant.heat, today.sun(), @cover(today, shade))
-  body + @ant.reckoning.sum.plus(step).steps() * today.sun()
-}
+// With no step to wish for, her `Ant` runs home by its sum, or lies still if it has fainted.
+fn Forager.step_for(edit self, plan: Plan, food: Food, edit rng: Rng) -> Step? {
+  claim identical(self, Forager { ..old self, wander: @wander, spiral: @spiral })
 
-// Once she has set out for shade, she stays until she's quite cool.
-table bearable_heat(activity: Activity) -> Int {
-  :detouring or :cooling => 0
-  :searching             => desperate
-  else                   => uncomfortable
-}
-
-fn Forager.wanted_perch(self, shade: Shade) -> Vec2? {
-  claim if result is not none {
-    @ant.heat > bearable_heat(@activity)
-      and shade.is_within(70, @place())
-      and (if @ant.errand == :homing { shade.is_within(@sum().length(), @place()) })
+  match plan {
+    :go_in => @ant.at.step_back()
+    :detour(perch) => @step_to(perch)
+    :hunt => @hunt(food, edit rng)
+    :search => @spiral.next_step(@sum())
+    :lie_still | :give_up | :run_home => none
   }
-
-  if @ant.heat <= bearable_heat(@activity) { return none }
-
-  patch = try shade.seen_from(@place())
-  is_home_as_near = @sum().length() < (patch.at - @place()).length() + patch.radius
-  has_just_turned = @activity == :wandering and @ant.errand == :homing
-  if (@activity == :returning or has_just_turned) and is_home_as_near { return none }
-
-  // If her hunt ends on the way, she only keeps on to shade that she'll reach sooner than home.
-  is_shade_sooner = patch.steps_from(@place()) < @sum().length() * least_gain
-  if @ant.errand == :homing and not is_shade_sooner { return none }
-  prove if is_shade_sooner { patch.steps_from(@place()) < @sum().length() }
-
-  @perch_in(patch, shade)
 }
 
-fn Forager.is_on_perch(self, shade: Shade) -> Bool {
-  patch = shade.seen_from(@place()) else return false
-  (@perch_in(patch, shade) - @place()).length() < perch_radius
-}
-
-fn Forager.perch_in(self, patch: Patch, shade: Shade) -> Vec2 {
-  // She aims at the stalk itself until she's in its shade, since that way is all under the frond.
-  if shade.covered_stalk_from(@place()) is some(stalk) { return stalk }
-
-  // Each ant has her own side of a patch, so that they don't stand on each other.
-  patch.at + direction(@wander.bearing * 7) * patch.radius * 0.65
+// What she's seen to be doing, once she has taken that step.
+fn Forager.activity_after(self, plan: Plan, shade: Shade) -> Activity {
+  match plan {
+    :lie_still => :fainted
+    :go_in | :give_up | :run_home => :returning
+    :detour(perch) => if @has_arrived(perch, shade) { :cooling } else { :detouring }
+    :hunt => :wandering
+    :search => :searching
+  }
 }
 
 fn Forager.hunt(edit self, food: Food, edit rng: Rng) -> Step {
@@ -363,4 +322,81 @@ fn Forager.face_forward(edit self) {
   if @place() == @came_from { return }
   @heading = ground.angle_of(@place() - @came_from)
   @paces += 1
+}
+
+// ## Choosing a detour
+
+// Once she has set out for shade, she stays until she's quite cool.
+table bearable_heat(activity: Activity) -> Int {
+  :detouring or :cooling => 0
+  :searching             => desperate
+  else                   => uncomfortable
+}
+
+fn Forager.wanted_perch(self, shade: Shade) -> Vec2? {
+  claim if result is not none {
+    @ant.heat > bearable_heat(@activity)
+      and shade.is_within(70, @place())
+      and (if @ant.errand == :homing { shade.is_within(@sum().length(), @place()) })
+  }
+
+  if @ant.heat <= bearable_heat(@activity) { return none }
+
+  patch = try shade.seen_from(@place())
+  if not @prefers_to_home(patch) { return none }
+  @perch_in(patch, shade)
+}
+
+fn Forager.prefers_to_home(self, patch: Patch) -> Bool {
+  // From a run home, she only turns aside if even the patch's far side is as near as home.
+  has_just_turned = @activity == :wandering and @ant.errand == :homing
+  if @activity == :returning or has_just_turned {
+    return (patch.at - @place()).length() + patch.radius <= @sum().length()
+  }
+
+  // If she's on her way already, and her hunt is over, it's enough that she'll get there sooner.
+  @ant.errand != :homing or patch.steps_from(@place()) < @sum().length() * least_gain
+}
+
+fn Forager.is_at_risk(self, shade: Shade) -> Bool {
+  @ant.errand == :homing and shade.cover_at(@place()) == :open_sand
+}
+
+fn Forager.is_too_risky(self, perch: Vec2, today: Day, shade: Shade) -> Bool {
+  @is_at_risk(shade)
+    and (@has_given_up or @forecast_after(@step_to(perch), today, shade) >= reckless)
+}
+
+// How hot she would expect to get home, if she took this step and then ran.
+fn Forager.forecast_after(self, step: Step, today: Day, shade: Shade) -> Int {
+  body = heat.after_step(@ant.heat, today.sun(), @cover(today, shade))
+  body + @ant.reckoning.sum.plus(step).steps() * today.sun()
+}
+
+// ## Resting
+
+// Her perch is the spot in a patch at which she rests.
+fn Forager.perch_in(self, patch: Patch, shade: Shade) -> Vec2 {
+  // She aims at the stalk itself until she's in its shade, since that way is all under the frond.
+  if shade.covered_stalk_from(@place()) is some(stalk) { return stalk }
+
+  // Each ant has her own side of a patch, so that they don't stand on each other.
+  patch.at + direction(@wander.bearing * 7) * patch.radius * 0.65
+}
+
+fn Forager.is_on(self, perch: Vec2) -> Bool { (perch - @place()).length() < perch_radius }
+
+fn Forager.is_on_perch(self, shade: Shade) -> Bool {
+  shade.seen_from(@place()) is some(patch) and @is_on(@perch_in(patch, shade))
+}
+
+fn Forager.step_to(self, perch: Vec2) -> Step {
+  if @activity == :cooling and @is_on(perch) { return grid.zero }
+  ground.step_along(perch - @place())
+}
+
+// A detour ends with a short step that leaves her on her perch. That's looked for afresh, since the
+// step may have brought her nearer to other shade than to the one that she `aimed_at`.
+fn Forager.has_arrived(self, aimed_at: Vec2, shade: Shade) -> Bool {
+  (aimed_at - @came_from).length() < 1 and @is_on_perch(shade)
 }

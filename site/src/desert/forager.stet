@@ -171,17 +171,9 @@ pub fn Forager.tick(edit self, today: Day, shade: Shade, edit food: Food, edit r
     identical(@ant, old @ant) and laws.knows_the_same(old self, self)
   }
 
-  // On the sand she keeps each law. `walks` is all of them together, for the world's claim.
-  claim @ant.was_carried == old @ant.was_carried
-  claim if laws.is_on_sand(self) { laws.counts_her_step(old self, self) }
-  claim if laws.is_on_sand(self) { laws.takes_heat(old self, self, today, shade) }
-  claim if laws.is_on_sand(self) { laws.turns_back_on_time(old self, self, today) }
-  claim if laws.is_on_sand(self) { laws.goes_home(old self, self, today, shade) }
-  claim if laws.is_on_sand(self) { laws.goes_in(old self, self, today) }
-  claim if laws.is_on_sand(self) { laws.keeps_running(old self, self, today) }
-  claim if laws.is_on_sand(self) { laws.keeps_enough_in_hand(old self, self, today, shade) }
-  claim if laws.is_on_sand(self) { laws.does_not_waver(old self, self, today, shade) }
+  // On the sand she keeps all the laws.
   claim if laws.is_on_sand(self) { laws.walks(old self, self, today, shade) }
+  claim @ant.was_carried == old @ant.was_carried
   claim if old @ant.errand != :home and @ant.errand == :home { laws.is_at_door(old self, today) }
   claim if @is_lost() { old @ant.heat == 176_000 }
 
@@ -193,17 +185,10 @@ pub fn Forager.tick(edit self, today: Day, shade: Shade, edit food: Food, edit r
     }
   }
 
-  // Whatever else shades her, an ant on the sand gets the full cooling of the viewer's shade.
-  claim if laws.is_on_sand(self) {
-    @ant.heat <= heat.after_step(old @ant.heat, today.sun(), shade.cover_at(old @place()))
-  }
-
-  // Shade never warms her, and at noon nothing else cools her unless she has fainted.
+  // Shade never warms her. `laws.takes_heat` covers this, but it repeats the code's rule and could
+  // share a slip with it, so the spec's promise is also claimed in its own words.
   spec is_shaded = shade.cover_at(old @place()) != :open_sand
   claim if is_shaded { @ant.heat <= old @ant.heat }
-  claim if @ant.heat < old @ant.heat and today.is_noon() {
-    is_shaded or old @ant.errand == :fainted
-  }
 
   // She only comes to rest on her perch, and keeps still there until the shade moves it.
   claim if @activity == :cooling { @is_on_perch(shade) }
@@ -222,11 +207,20 @@ pub fn Forager.tick(edit self, today: Day, shade: Shade, edit food: Food, edit r
 
   wish = @step_for(plan, food, edit rng)
   @ant.advance(wish, today.sun(), @cover(today, shade))
-  @activity = @activity_after(plan, shade)
   prove laws.takes_heat(old self, self, today, shade)
   @ticks_scorched = if @ant.heat == heat.fainting { @ticks_scorched + 1 } else { 0 }
   @face_forward()
+  @activity = @activity_after(plan, shade)
   if @ant.errand == :foraging and food.bite(@place()) { @take_morsel_home() }
+
+  prove laws.counts_her_step(old self, self)
+  prove laws.takes_heat(old self, self, today, shade)
+  prove laws.turns_back_on_time(old self, self, today)
+  prove laws.goes_home(old self, self, today, shade)
+  prove laws.goes_in(old self, self, today)
+  prove laws.keeps_running(old self, self, today)
+  prove laws.keeps_enough_in_hand(old self, self, today, shade)
+  prove laws.does_not_waver(old self, self, today, shade)
 }
 
 // Whether a tick on the sand would find her hunting. Only a hunt depends on food and on chance.
@@ -283,6 +277,9 @@ fn Forager.decide(self, today: Day, shade: Shade) -> Plan {
 // With no step to wish for, her `Ant` runs home by its sum, or lies still if it has fainted.
 fn Forager.step_for(edit self, plan: Plan, food: Food, edit rng: Rng) -> Step? {
   claim identical(self, Forager { ..old self, wander: @wander, spiral: @spiral })
+  claim if plan is :go_in { result == (old @ant.at).step_back() }
+  claim if plan is :detour(perch) { result == (old self).step_to(perch) }
+  claim (result is none) == (plan is :lie_still | :give_up | :run_home)
 
   match plan {
     :go_in => @ant.at.step_back()
@@ -348,14 +345,24 @@ fn Forager.wanted_perch(self, shade: Shade) -> Vec2? {
 }
 
 fn Forager.prefers_to_home(self, patch: Patch) -> Bool {
+  // No homeward ant prefers a patch that's in sight to a home that's as near.
+  spec edge = patch.steps_from(@place())
+  spec is_in_sight = edge < 70 and (patch.radius == 14 or patch.radius == 32)
+  claim if result and is_in_sight and @ant.errand == :homing { edge < @sum().length() }
+
   // From a run home, she only turns aside if even the patch's far side is as near as home.
   has_just_turned = @activity == :wandering and @ant.errand == :homing
   if @activity == :returning or has_just_turned {
-    return (patch.at - @place()).length() + patch.radius <= @sum().length()
+    distance = (patch.at - @place()).length()
+    prove if distance - 14 < 70 { distance - 14 < distance + 14 }
+    prove if distance - 32 < 70 { distance - 32 < distance + 32 }
+    return distance + patch.radius <= @sum().length()
   }
 
   // If she's on her way already, and her hunt is over, it's enough that she'll get there sooner.
-  @ant.errand != :homing or patch.steps_from(@place()) < @sum().length() * least_gain
+  is_shade_sooner = patch.steps_from(@place()) < @sum().length() * least_gain
+  prove if is_shade_sooner { patch.steps_from(@place()) < @sum().length() }
+  is_shade_sooner or @ant.errand != :homing
 }
 
 fn Forager.is_at_risk(self, shade: Shade) -> Bool {

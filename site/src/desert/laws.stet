@@ -1,6 +1,10 @@
 // What one tick may do to a forager, from how she was `before` it to how she is `after`. Only the
 // claims on Forager and World read this. Its numbers are written out, so that a slip in one of the
 // code's constants doesn't change them too.
+//
+// A place is in grains, with 100 to a step. A heat is in ten-thousandths of a degree above 36 °C,
+// so 30,000 is 39 °C, 70,000 is 43 °C, 95,000 is 45.5 °C and 176,000 is 53.6 °C. The fiercest sun
+// adds 160 in a tick.
 import ../rules/grid { Offset }
 import ./day { Day }
 import ./forager { Forager }
@@ -260,5 +264,53 @@ pub spec fn lives_a_tick(before: Forager, after: Forager, today: Day, shade: Sha
       not before.is_out() or is_at_door(before, today)
     } else {
       after.number > before.number and before.ant.heat == 176_000
+    }
+}
+
+// ## The colony
+
+// How an ant stands once the ants have moved, and before the whirlwind has.
+pub spec fn has_moved(
+  before: Forager,
+  after: Forager,
+  is_held: Bool,
+  today: Day,
+  shade: Shade,
+) -> Bool {
+  if is_held or before.activity == :carried {
+    return knows_the_same(before, after)
+      and identical(after.ant, before.ant)
+      and after.activity == before.activity
+  }
+
+  lives_a_tick(before, after, today, shade)
+    and after.activity != :carried
+    and (if after.is_out() { after.ant.was_carried == before.ant.was_carried })
+}
+
+// Unless she's hunting, she does just what a copy of her would do alone, whatever food, chance and
+// her sisters do. So she goes in, or is lost, just when the copy would.
+pub spec fn goes_as_foreseen(before: Forager, after: Forager, today: Day, shade: Shade) -> Bool {
+  if not is_on_sand(before) or hunts_in_this_tick(before, today) { return true }
+
+  alone = before.after_tick_alone(today, shade)
+  if alone.ant.errand == :home { return not after.is_out() and after.number == before.number }
+  if alone.is_lost() { return after.number != before.number }
+  identical(after, alone)
+}
+
+// The newcomers have just the numbers after `last_before`, up to `last`.
+pub spec fn are_numbered_on(
+  before: [Forager],
+  after: [Forager],
+  last_before: Int,
+  last: Int,
+) -> Bool {
+  last >= last_before
+    and (every id, worker in after {
+      worker.number == before[id].number or worker.number > last_before
+    })
+    and every number in last_before + 1..=last {
+      any worker in after { worker.number == number }
     }
 }

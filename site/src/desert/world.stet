@@ -108,14 +108,15 @@ pub fn World.tick(edit self) {
   // And one that's on the sand does in this tick what her outlook foresaw for it.
   claim every id, before in old @foragers {
     if before.ant.was_carried and @in_hand != id {
-      goes_as_foreseen(before, @foragers[id], @day, @shade)
+      laws.goes_as_foreseen(before, @foragers[id], @day, @shade)
     }
   }
 
   // Newcomers take the next unused numbers, and skip none.
-  claim are_numbered_on(old @foragers, @foragers, old @last_number, @last_number)
+  claim laws.are_numbered_on(old @foragers, @foragers, old @last_number, @last_number)
 
-  // The clock and the shade that those laws go by are the next tick's and the viewer's.
+  // The clock and the shade that those laws go by are the next tick's and the viewer's. A day is
+  // 600 seconds of noon and 32 of night, at 30 ticks a second.
   claim @day.tick == (if old @day.tick + 1 == 632 * 30 { 0 } else { old @day.tick + 1 })
   claim identical(@shade.frond, old @shade.frond) and @shade.stalks.size == old @shade.stalks.size
   claim every k, stalk in old @shade.stalks { identical(@shade.stalks[k].at, stalk.at) }
@@ -129,71 +130,32 @@ pub fn World.tick(edit self) {
   @blow()
 }
 
-spec fn are_numbered_on(before: [Forager], after: [Forager], last_before: Int, last: Int) -> Bool {
-  last >= last_before
-    and (every id, worker in after {
-      worker.number == before[id].number or worker.number > last_before
-    })
-    and every number in last_before + 1..=last {
-      any worker in after { worker.number == number }
-    }
-}
-
-// Unless she's hunting, she does just what a copy of her would do alone, whatever food, chance and
-// her sisters do. So she goes in, or is lost, just when the copy would.
-spec fn goes_as_foreseen(before: Forager, after: Forager, today: Day, shade: Shade) -> Bool {
-  if not laws.is_on_sand(before) or laws.hunts_in_this_tick(before, today) { return true }
-
-  alone = before.after_tick_alone(today, shade)
-  if alone.ant.errand == :home { return not after.is_out() and after.number == before.number }
-  if alone.is_lost() { return after.number != before.number }
-  identical(after, alone)
-}
-
 fn World.blow(edit self) {
   if whirlwind.is_due(@day) and @wind is none { @wind = Whirlwind(edit @rng) }
   if edit @wind is some(devil) { devil.tick(edit @foragers, @in_hand) }
   if @wind?.is_spent() == true { @wind = none }
 }
 
-// How an ant stands once the ants have moved, and before the whirlwind has.
-spec fn has_moved(
-  before: Forager,
-  after: Forager,
-  is_held: Bool,
-  today: Day,
-  shade: Shade,
-) -> Bool {
-  if is_held or before.activity == :carried {
-    return laws.knows_the_same(before, after)
-      and identical(after.ant, before.ant)
-      and after.activity == before.activity
-  }
-
-  laws.lives_a_tick(before, after, today, shade)
-    and after.activity != :carried
-    and (if after.is_out() { after.ant.was_carried == before.ant.was_carried })
-}
-
 fn World.move_foragers(edit self) {
   claim @foragers.size == old @foragers.size
   claim every id, before in old @foragers {
-    has_moved(before, @foragers[id], @in_hand == id, @day, @shade)
+    laws.has_moved(before, @foragers[id], @in_hand == id, @day, @shade)
   }
 
-  claim are_numbered_on(old @foragers, @foragers, old @last_number, @last_number)
+  claim laws.are_numbered_on(old @foragers, @foragers, old @last_number, @last_number)
   claim every id, before in old @foragers {
-    @in_hand == id or goes_as_foreseen(before, @foragers[id], @day, @shade)
+    @in_hand == id or laws.goes_as_foreseen(before, @foragers[id], @day, @shade)
   }
 
   for id, edit worker in @foragers {
     invariant every done in 0..id {
-      @in_hand == done or goes_as_foreseen((old @foragers)[done], @foragers[done], @day, @shade)
+      @in_hand == done
+        or laws.goes_as_foreseen((old @foragers)[done], @foragers[done], @day, @shade)
     }
 
-    invariant are_numbered_on(old @foragers, @foragers, old @last_number, @last_number)
+    invariant laws.are_numbered_on(old @foragers, @foragers, old @last_number, @last_number)
     invariant every done in 0..id {
-      has_moved((old @foragers)[done], @foragers[done], @in_hand == done, @day, @shade)
+      laws.has_moved((old @foragers)[done], @foragers[done], @in_hand == done, @day, @shade)
     }
 
     if @in_hand == id {
@@ -216,7 +178,7 @@ fn World.move_foragers(edit self) {
     }
 
     prove worker.ant.errand != :home
-    prove goes_as_foreseen(before, worker, @day, @shade)
+    prove laws.goes_as_foreseen(before, worker, @day, @shade)
   }
 }
 
@@ -290,7 +252,8 @@ pub fn World.has_landed(self, id: Int) -> Bool {
 }
 
 pub fn World.can_put_back(self, id: Int) -> Bool {
-  // Only an ant that a run home under the fiercest sun would bring to 53.6 °C is refused.
+  // Only an ant that a run home under the fiercest sun would bring to 53.6 °C is refused. That
+  // sun adds 160 to her heat at each step, and 176,000 is 53.6 °C.
   spec her = @foragers[id].ant
   spec is_free = @in_hand != id and @wind?.rider != id
   spec is_too_hot = her.heat + max(her.reckoning.sum.steps(), 1) * 160 >= 176_000

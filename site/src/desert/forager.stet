@@ -213,6 +213,7 @@ pub fn Forager.tick(edit self, today: Day, shade: Shade, edit food: Food, edit r
   @activity = @activity_after(plan, shade)
   if @ant.errand == :foraging and food.bite(@place()) { @take_morsel_home() }
 
+  // The prover only finds `laws.walks` if it's led there a law at a time.
   prove laws.counts_her_step(old self, self)
   prove laws.takes_heat(old self, self, today, shade)
   prove laws.turns_back_on_time(old self, self, today)

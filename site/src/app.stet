@@ -10,6 +10,7 @@ import ./page/pointer
 import ./page/readout { Key, Readout }
 import ./page/session
 import ./page/toolbar { Toolbar }
+import ./page/watched
 import ./picture/scene
 
 // A hidden tab gets no frames, and the world shouldn't rush to catch up afterward.
@@ -42,7 +43,8 @@ task play {
     session.pass_time(F32(min(now - last_frame, longest_frame_ms) / 1000.0))
     last_frame = now
     scene.draw(
-      canvas, session.world, session.camera, session.living, session.ahead, session.between,
+      canvas, watched.world, session.camera, watched.followed_id, watched.followed_outlook,
+      session.between,
     )
   }
 }
@@ -50,7 +52,7 @@ task play {
 view Page() {
   <main
     class="light"
-    class.after-dark={0.2 < session.world.day.night_progress() < 0.8}
+    class.after-dark={0.2 < watched.world.day.night_progress() < 0.8}
     on.keydown={toolbar.press_key(event)}
   >
     <canvas
@@ -83,7 +85,7 @@ view Page() {
       on.pointerup={pointer.note_panel_contact(event)}
     >
       <Readout/>
-      if session.followed is some(who) { <Card who={who}/> }
+      if watched.followed is some(who) { <Card who={who}/> }
       <Toolbar><Key/></Toolbar>
     </div>
     <tooltips.Tooltips/>

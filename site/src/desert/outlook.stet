@@ -52,13 +52,13 @@ pub fn of(world: World, id: Int) -> Outlook? {
 
 // Brings her outlook up to date after `ticks` in which the viewer has done nothing. Two minutes of
 // her life are too slow to work out at every frame, so this keeps what's left of her course.
-pub fn renew(edit ahead: Outlook?, world: World, id: Int, ticks: Int) {
-  if edit ahead is some(:foreseen(course)) and world.in_hand != id and ticks < course.ticks() {
+pub fn renew(edit kept: Outlook?, world: World, id: Int, ticks: Int) {
+  if edit kept is some(:foreseen(course)) and world.in_hand != id and ticks < course.ticks() {
     course.way.remove_range(0, ticks)
     if course.extend(world.shade) { return }
   }
 
-  ahead = of(world, id)
+  kept = of(world, id)
 }
 
 // Goes on to her fate or to the two minutes' end, and returns false if she would hunt first. No

@@ -7,6 +7,7 @@ import ../rules/grid { Offset }
 import ../rules/heat
 import ./pointer
 import ./session
+import ./watched
 
 // The card's `tabindex` gives it the focus when a button that had it goes.
 pub view Card(who: Identity) {
@@ -17,13 +18,13 @@ pub view Card(who: Identity) {
         <Icon name={icons.x}/>
       </button>
     </header>
-    if session.living is not none { <Figures id={who.id}/> } else { <p>"Lost to the heat"</p> }
+    if watched.is_followed_lost { <p>"Lost to the heat"</p> } else { <Figures id={who.id}/> }
   </aside>
 }
 
 view Figures(id: Int) {
-  live worker = session.world.foragers[id]
-  live cost = @worker.ant.return_cost(session.world.day.sun())
+  live worker = watched.world.foragers[id]
+  live cost = @worker.ant.return_cost(watched.world.day.sun())
 
   <p>{describe(@worker.activity, @worker.has_morsel)}</p>
   <dl>
@@ -47,18 +48,20 @@ view Figures(id: Int) {
       <dt>"So she's out by"</dt><dd>{@worker.ant.error().steps().with_noun("step")}</dd>
     </dl>
   }
-  if session.ahead is some(ahead) {
-    <strong class="outlook" class.grim={is_grim(ahead)}>{foretell(ahead)}</strong>
+  if watched.followed_outlook is some(her_outlook) {
+    <strong class="outlook" class.grim={is_grim(her_outlook)}>{foretell(her_outlook)}</strong>
   }
-  if session.world.can_put_back(id) {
-    <button class="put-back" on.click={session.put_back(id)}>"Put her back"</button>
-  } else if session.world.has_landed(id) {
+  if watched.world.can_put_back(id) {
+    <button class="put-back" on.click={watched.change((edit world) => world.put_back(id))}>
+      "Put her back"
+    </button>
+  } else if watched.world.has_landed(id) {
     <div class="too-hot">"Too hot to put back"</div>
   }
 }
 
-fn foretell(ahead: Outlook) -> Text {
-  match ahead {
+fn foretell(her_outlook: Outlook) -> Text {
+  match her_outlook {
     :likely_home => "Likely to find the nest"
     :likely_faint => "Likely to faint without shade"
     :foreseen(course) => match course.fate {
@@ -70,8 +73,9 @@ fn foretell(ahead: Outlook) -> Text {
   }
 }
 
-fn is_grim(ahead: Outlook) -> Bool {
-  ahead is :likely_faint or (ahead is :foreseen(course) and course.fate is :faints | :lost)
+fn is_grim(her_outlook: Outlook) -> Bool {
+  her_outlook is :likely_faint
+    or (her_outlook is :foreseen(course) and course.fate is :faints | :lost)
 }
 
 table describe(activity: Activity, has_morsel: Bool) -> Str {

@@ -4,6 +4,7 @@ import shading { Vec2, vec2 }
 import extra/gestures { Motion }
 
 import ./session
+import ./watched
 
 // Ants are small and quick, so a press catches the nearest one within this many pixels.
 const catching_pixels = 30
@@ -94,12 +95,15 @@ fn repeats_panel_press(event: PointerEvent) -> Bool {
 }
 
 fn pick_up(place: Vec2) -> Bool {
-  session.pick_up(place, max(catching_pixels / session.camera.scale(), 8))
+  watched.pick_up(place, max(catching_pixels / session.camera.scale(), 8))
+  watched.world.in_hand is not none
 }
 
 fn use_grip(place: Vec2) {
   if @grip == :ant { session.follow_held() }
-  if @grip == :frond { session.cast_shade(place) }
+  if @grip == :frond {
+    watched.change((edit world) => { world.shade.frond = place })
+  }
 }
 
 pub fn move(event: PointerEvent) {
@@ -111,13 +115,18 @@ pub fn move(event: PointerEvent) {
   @is_dragging = true
   use_grip(place_of(event))
   if @grip == :sand { move_view(motion) }
-  if @grip == :ant { session.carry_to(place_of(event)) }
+  if @grip == :ant {
+    watched.change((edit world) => world.carry_to(place_of(event)))
+  }
 }
 
 pub fn release(event: PointerEvent) {
   is_tap = @pointers.lift(event)
   if is_tap and event.touch { use_grip(place_of(event)) }
-  if is_tap and @tool == :plant and @grip != :nothing { session.plant_or_pull(place_of(event)) }
+  if is_tap and @tool == :plant and @grip != :nothing {
+    watched.change((edit world) => world.shade.plant_or_pull(place_of(event)))
+  }
+
   let_go()
 }
 
@@ -127,7 +136,7 @@ pub fn cancel(event: PointerEvent) {
 }
 
 fn let_go() {
-  session.set_down()
+  watched.set_down()
   @grip = :sand
   @is_dragging = false
 }
@@ -162,7 +171,9 @@ pub fn press_key(event: KeyEvent) {
     move_view(gestures.key(event, F64(window.x), F64(window.y)) else return)
   }
 
-  if @grip == :ant_by_keys { session.carry_to(session.camera.place_at(@crosshairs)) }
+  if @grip == :ant_by_keys {
+    watched.change((edit world) => world.carry_to(session.camera.place_at(@crosshairs)))
+  }
 }
 
 // One press takes hold of an ant, and the next lets her go.
@@ -175,8 +186,8 @@ fn use_tool_at_crosshairs() {
       @grip = :ant_by_keys
       session.follow_held()
     }
-    :plant => session.plant_or_pull(place)
-    :shade => session.cast_shade(place)
+    :plant => watched.change((edit world) => world.shade.plant_or_pull(place))
+    :shade => watched.change((edit world) => { world.shade.frond = place })
   }
 }
 

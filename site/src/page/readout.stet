@@ -1,19 +1,20 @@
 // The words that are written on the sand: the time, the day's tally, the call for shade, and the
 // key to the tracks.
 import ./session
+import ./watched
 
 pub view Readout() {
-  live fainted = session.world.foragers.count(worker => worker.needs_shade())
+  live fainted = watched.world.foragers.count(worker => worker.needs_shade())
 
   <header class="readout">
     <h1>"Ten Minutes of Noon"</h1>
-    <p class="clock">{session.world.day.clock()}</p>
-    if session.world.day.is_noon() { <p>"Sand at {session.world.day.sand_celsius()} °C"</p> }
-    <p>"{session.world.tally.gathered.with_noun("morsel")} brought home"</p>
-    if session.world.tally.lost > 0 {
-      <p>"{session.world.tally.lost.with_noun("ant")} lost to the heat"</p>
+    <p class="clock">{watched.world.day.clock()}</p>
+    if watched.world.day.is_noon() { <p>"Sand at {watched.world.day.sand_celsius()} °C"</p> }
+    <p>"{watched.world.tally.gathered.with_noun("morsel")} brought home"</p>
+    if watched.world.tally.lost > 0 {
+      <p>"{watched.world.tally.lost.with_noun("ant")} lost to the heat"</p>
     }
-    if session.world.day.number > 1 { <p>"The best noon brought {session.world.tally.best}"</p> }
+    if watched.world.day.number > 1 { <p>"The best noon brought {watched.world.tally.best}"</p> }
     <div role="status">
       if @fainted > 0 {
         <button on.click={session.follow_most_urgent()}>

@@ -1,10 +1,11 @@
 // The buttons along the bottom, and the keys that do the same things.
 import icons { Icon }
 import widgets/shortcuts { Command }
-import ../desert/shade
+import ../desert/shade { Shade }
 import ./about { About }
 import ./pointer { Tool }
 import ./session
+import ./watched
 
 table Control | label: Str            | shortcut: shortcuts.Keys {
   lift        | "Lift"                | "1"
@@ -36,7 +37,7 @@ fn operate(control: Control) {
     :lift => pointer.choose(:lift)
     :plant => pointer.choose(:plant)
     :shade => pointer.choose(:shade)
-    :clear => session.clear_shade()
+    :clear => watched.change((edit world) => { world.shade = Shade() })
     :next => session.follow_next()
     :pause => session.toggle_pause()
     :hurry => session.toggle_hurry()

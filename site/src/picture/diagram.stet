@@ -23,13 +23,13 @@ const steps_per_notch = 10
 // `reach` is 0 if there's no red circle to draw.
 pub data Diagram { ant: Vec2, home: Vec2, reach: F32, shows_search: Bool }
 
-pub fn Diagram.of(worker: Forager, ahead: Outlook?, sun: Sun, between: F32) -> Diagram {
+pub fn Diagram.of(worker: Forager, her_outlook: Outlook?, sun: Sun, between: F32) -> Diagram {
   has_plan = worker.ant.errand is :foraging | :homing
   Diagram {
     ant: worker.place_between_ticks(between),
     home: worker.place() - worker.sum(),
     reach: if has_plan { F32(max(worker.ant.margin(), 0)) / F32(sun) } else { 0 },
-    shows_search: ahead is some(:likely_home | :likely_faint),
+    shows_search: her_outlook is some(:likely_home | :likely_faint),
   }
 }
 

@@ -22,7 +22,7 @@ pub fn draw(
   world: World,
   camera: Camera,
   followed: Int?,
-  ahead: Outlook?,
+  her_outlook: Outlook?,
   between: F32,
 ) {
   frame = Frame.new(canvas)
@@ -31,7 +31,7 @@ pub fn draw(
   light = Light.new(world.day, time, bounds.size.y / F32(frame.height), camera.zoom)
   frame.render_to_screen(black, (edit pass) => {
     pass.camera = bounds
-    draw_layers(edit pass, world, followed, ahead, between, light)
+    draw_layers(edit pass, world, followed, her_outlook, between, light)
   })
 }
 
@@ -39,13 +39,13 @@ fn draw_layers(
   edit pass: RenderPass,
   world: World,
   followed: Int?,
-  ahead: Outlook?,
+  her_outlook: Outlook?,
   between: F32,
   light: Light,
 ) {
   var diagrams = List<Diagram>()
   if followed is some(id) and world.foragers[id].is_out() {
-    diagrams.push(Diagram.of(world.foragers[id], ahead, world.day.sun(), between))
+    diagrams.push(Diagram.of(world.foragers[id], her_outlook, world.day.sun(), between))
   }
 
   pass.fill(pixel => {
@@ -57,7 +57,7 @@ fn draw_layers(
   plants.draw_stalks(edit pass, world.shade.stalks, light)
   insects.draw(edit pass, world.food.carcasses, light)
   diagram.draw(edit pass, diagrams, light)
-  way.draw(edit pass, ahead, world.day, light)
+  way.draw(edit pass, her_outlook, world.day, light)
   ants.draw(edit pass, world.foragers.filter(worker => worker.is_out()), between, light)
   plants.draw_frond(edit pass, world.shade.frond, light)
   dust.draw(edit pass, world.wind, between, light)

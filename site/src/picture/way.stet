@@ -14,9 +14,9 @@ const mark_radius = 6
 
 data Stride { from: Vec2, to: Vec2, has_arrowhead: Bool }
 
-pub fn draw(edit pass: RenderPass, ahead: Outlook?, today: Day, light: Light) {
+pub fn draw(edit pass: RenderPass, her_outlook: Outlook?, today: Day, light: Light) {
   var strides = List<Stride>(), faints = List<Vec2>()
-  if ahead is some(:foreseen(course)) {
+  if her_outlook is some(:foreseen(course)) {
     strides = strides_along(course.way, today)
     if course.fate == :faints { faints.push(course.way[course.ticks()]) }
   }

@@ -6,10 +6,14 @@ import icons { Icon }
 import shading { vec2 }
 import widgets/tooltips
 import ./page/card { Card }
+import ./page/keys
+import ./page/panels
 import ./page/pointer
 import ./page/readout { Key, Readout }
 import ./page/session
 import ./page/toolbar { Toolbar }
+import ./page/tools
+import ./page/viewport
 import ./page/watched
 import ./picture/scene
 
@@ -56,34 +60,27 @@ view Page() {
     on.keydown={toolbar.press_key(event)}
   >
     <canvas
-      class={pointer.tool.name}
-      class.enlarged={pointer.is_page_enlarged}
+      class={tools.chosen.name}
+      class.enlarged={viewport.is_page_enlarged}
       role="img"
       aria-label="Silver ants foraging around their nest, on dunes at noon"
       on.mount={@screen = element}
       tabindex="0"
-      on.keydown={pointer.press_key(event)}
-      on.blur={pointer.lose_focus()}
-      on.pointerdown={pointer.press(event)}
+      on.keydown={keys.press(event)}
+      on.blur={keys.lose_focus()}
+      on.pointerdown={pointer.begin(event)}
       on.pointermove={pointer.move(event)}
-      on.pointerup={pointer.release(event)}
+      on.pointerup={pointer.end(event)}
       on.pointercancel={pointer.cancel(event)}
       // A finger's tap would end in a click, on any button that it had just brought up there.
       on.touchend={event.prevent_default()}
-      on.wheel={pointer.turn_wheel(event)}
+      on.wheel={viewport.turn_wheel(event)}
     ></canvas>
-    <div
-      class="crosshairs"
-      style.left="{pointer.crosshairs.x}px"
-      style.top="{pointer.crosshairs.y}px"
-    >
+    <div class="crosshairs" style.left="{keys.crosshairs.x}px" style.top="{keys.crosshairs.y}px">
       <Icon name={icons.crosshair}/>
     </div>
     // All that can be pressed in here counts as a panel, the dialog and its backdrop included.
-    <div
-      on.pointerdown={pointer.press_panel(event)}
-      on.pointerup={pointer.note_panel_contact(event)}
-    >
+    <div on.pointerdown={pointer.begin_on_panel(event)} on.pointerup={panels.note_contact(event)}>
       <Readout/>
       if watched.followed is some(who) { <Card who={who}/> }
       <Toolbar><Key/></Toolbar>

@@ -5,13 +5,13 @@ import ../desert/outlook { Outlook }
 import ../desert/world { Identity }
 import ../rules/grid { Offset }
 import ../rules/heat
-import ./pointer
 import ./session
+import ./viewport
 import ./watched
 
 // The card's `tabindex` gives it the focus when a button that had it goes.
 pub view Card(who: Identity) {
-  <aside aria-label="The followed ant" tabindex="-1" on.wheel={pointer.turn_wheel(event)}>
+  <aside aria-label="The followed ant" tabindex="-1" on.wheel={viewport.turn_wheel(event)}>
     <header>
       <h2>"Forager {who.number}"</h2>
       <button class="ghost icon small" aria-label="Stop following" on.click={session.follow_none()}>

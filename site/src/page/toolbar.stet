@@ -3,8 +3,9 @@ import icons { Icon }
 import widgets/shortcuts { Command }
 import ../desert/shade { Shade }
 import ./about { About }
-import ./pointer { Tool }
 import ./session
+import ./tools { Tool }
+import ./viewport
 import ./watched
 
 table Control | label: Str            | shortcut: shortcuts.Keys {
@@ -34,9 +35,9 @@ pub fn press_key(event: KeyEvent) {
 
 fn operate(control: Control) {
   match control {
-    :lift => pointer.choose(:lift)
-    :plant => pointer.choose(:plant)
-    :shade => pointer.choose(:shade)
+    :lift => tools.choose(:lift)
+    :plant => tools.choose(:plant)
+    :shade => tools.choose(:shade)
     :clear => watched.change((edit world) => { world.shade = Shade() })
     :next => session.follow_next()
     :pause => session.toggle_pause()
@@ -49,15 +50,15 @@ fn operate(control: Control) {
 pub view Toolbar(children: view()) {
   <footer>
     children()
-    <p on.wheel={pointer.turn_wheel(event)}>{hint(pointer.tool)}</p>
+    <p on.wheel={viewport.turn_wheel(event)}>{hint(tools.chosen)}</p>
     <div class="buttons">
-      <Button control={:lift} is_on={pointer.tool == :lift}>
+      <Button control={:lift} is_on={tools.chosen == :lift}>
         <Icon name={icons.hand}/><span>"Lift"</span>
       </Button>
-      <Button control={:plant} is_on={pointer.tool == :plant}>
+      <Button control={:plant} is_on={tools.chosen == :plant}>
         <Icon name={icons.sprout}/><span>"Plant"</span>
       </Button>
-      <Button control={:shade} is_on={pointer.tool == :shade}>
+      <Button control={:shade} is_on={tools.chosen == :shade}>
         <Icon name={icons.tree_palm}/><span>"Shade"</span>
       </Button>
       <Button control={:clear}><Icon name={icons.eraser}/></Button>

@@ -2,7 +2,7 @@
 import shading { direction, vec2 }
 import test_tabs { css }
 import ../looking { Visit, is_silver, middle_of, visit_called_to_her }
-import ../page/pointer { Tool }
+import ../page/tools { Tool }
 
 with test_tabs
 

@@ -1,6 +1,7 @@
 // The page as a whole. Each of its parts has a file of tests in visits/.
-import test_tabs { css, open_tab, wait }
-import ./looking { Visit, is_sand }
+import test_tabs { becomes_true, css, open_tab, wait }
+import ./desert/staging { put_down }
+import ./looking { Visit, fainted, is_sand, put_back }
 
 with test_tabs
 
@@ -80,4 +81,43 @@ test "a blue night ends the noon, and the next one has its tally to beat" {
     "0 morsels brought home",
     "The best noon brought {readout[1].cut(' ').0}",
   ]
+}
+
+// A person takes a while to pause, and is slow to press each thing after that.
+test "README.md's example saves an ant, whenever the viewer pauses" {
+  set_time_limit(720s)
+  (seconds, width, height) = each((1, 960, 600), (6, 1280, 800), (20, 960, 600), (75, 960, 600))
+  var visit = Visit(width: width, height: height)
+  tab = visit.tab
+  for _ in 0..seconds * 5 { visit.skip_frame_in_both() }
+  tab.click("Pause")
+
+  id = visit.twin.foragers.find_where(
+    worker => worker.activity == :returning and 30 < worker.place().length() < 150
+  ) else panic("no ant is running home")
+  start = visit.twin.foragers[id].place()
+  visit.point_at(start)
+  tab.pointer_down()
+  var spot = copy start
+  while not visit.outlook().starts_with("Faints in") {
+    spot.x -= 25
+    expect start.x - spot.x <= 150
+    visit.point_at(spot)
+  }
+
+  tab.pointer_up()
+  put_down(edit visit.twin, id, spot)
+
+  tab.click("Pause")
+  visit.skip_in_both_until(world => world.foragers[id].activity == :fainted)
+  wait(10s)
+  expect tab.is_visible(fainted) and not tab.is_visible(put_back)
+
+  tab.click("Shade")
+  visit.tap(visit.twin.foragers[id].place() + vec2(5, 5))
+  expect becomes_true(5s, () => tab.is_visible(put_back))
+  wait(5s)
+  tab.click(put_back)
+  expect becomes_true(10s, () => tab.is_visible("Resting in the nest"))
+  expect tab.is_visible("Forager {visit.twin.foragers[id].number}")
 }
